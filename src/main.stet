@@ -8,14 +8,21 @@ import server/auth
 import server/config
 import server/http
 import server/members
+import server/private_rows
 import server/saved_state
+import ./access
 import ./accounts
+import ./people_routes
 import ./state { database }
 import ./table_routes
+
+// What a table holds can only be read for one of its people.
+claim never uses private_rows.read_as except [access.viewer_for]
 
 fn add_routes(edit router: http.Router<Text>) {
   accounts.add_routes(edit router)
   table_routes.add_routes(edit router)
+  people_routes.add_routes(edit router)
   router.health("/healthz", () => true)
 }
 

@@ -1,4 +1,5 @@
 // These tests run the real server on a simulated network, disk and clock.
+import json
 import server/scenarios { Reply, TestClient, anonymous, as_user }
 
 with scenarios
@@ -45,5 +46,44 @@ test "columns that make no sense are refused" {
     ] {
       expect post_table(ann, columns).status() == 400
     }
+  })
+}
+
+// Returns the table's path.
+fn new_table(designer: TestClient, columns: Str) -> Text {
+  "/tables/{post_table(designer, columns).text_at("id")}"
+}
+
+fn add_person(designer: TestClient, path: Str, name: Str) -> Reply {
+  designer.post("{path}/people", json.object().put("name", name).finish())
+}
+
+test "a table is only for the people whom its designer adds" {
+  with_server(() => {
+    (ann, bo) = (sign_up("ann"), sign_up("bo"))
+    jobs = new_table(ann, `{"name":"who"}`)
+    expect bo.get(jobs).status() == 404 and bo.get("/tables").int_at("tables.size") == 0
+    expect add_person(bo, jobs, "bo").status() == 404
+    expect add_person(ann, jobs, "nobody").status() == 404
+
+    bo_id = add_person(ann, jobs, "bo").text_at("id")
+    expect bo.get(jobs).text_at("role") == "contributor"
+    expect bo.get("/tables").text_at("tables.0.name") == "ann's jobs"
+    expect bo.get("{jobs}/people").int_at("people.size") == 2
+    expect add_person(bo, jobs, "bo").status() == 403
+    expect bo.delete("{jobs}/people/{bo_id}").status() == 403
+
+    expect ann.delete("{jobs}/people/{bo_id}").status() == 204
+    expect bo.get(jobs).status() == 404
+  })
+}
+
+test "a designer can't be demoted or removed" {
+  with_server(() => {
+    ann = sign_up("ann")
+    jobs = new_table(ann, `{"name":"who"}`)
+    added = add_person(ann, jobs, "ann")
+    expect added.text_at("role") == "designer"
+    expect ann.delete("{jobs}/people/{added.text_at("id")}").status() == 409
   })
 }

@@ -5,12 +5,32 @@ import server/store
 import ./columns { Name }
 import ./design { Design }
 
+const max_tables_per_designer = 100
+const max_people_per_table = 1_000
+
 // One of the users' tables. It has another name here so as not to be taken for a table of the
 // store.
 pub data Sheet { name: Name, design: Design }
 
+pub type Role = designer | contributor
+
+pub data SeatIndexes { member: store.Index<Text>, designer: store.Index<Text> }
+
+SeatIndexes is store.Indexes<(Text, Text), Role> {
+  fn add_keys(edit self, key: (Text, Text), role: Role) {
+    @member.add(key.1)
+    if role is :designer { @designer.add(key.1) }
+  }
+}
+
 // The owner of each `Private` row is its sheet's id, so it can only be read through access.stet.
-pub type State { pub sheets: store.Table<Text, Private<Frozen<Sheet>>> = store.Table() }
+pub type State {
+  pub sheets: store.Table<Text, Private<Frozen<Sheet>>> = store.Table(),
+
+  // By sheet and member.
+  pub seats: store.Table<(Text, Text), Role, store.InMemory, SeatIndexes> = store.Table(),
+}
+
 pub State is store.Tables
 
 pub const database = saved_state.Database<State>.new()
@@ -20,9 +40,34 @@ pub State is saved_state.Stored {
 
   fn rules(before: State, after: State, edit tx: Tx) {
     // A new table won't compile until it's listed here. Give it a rule, or write `name: _`.
-    State { sheets } = after
+    State { sheets, seats } = after
 
     true_owner = sheets.all_changes(before.sheets, (id, _, sheet) => sheet?.owner == id)
     tx.guard_rule("a sheet is kept under its own id, for good", true_owner)
+
+    by_designer = sheets.all_changes(before.sheets, (id, _, _) => after.designs(tx.user_id, id))
+      and seats.all_changes(before.seats, ((id, _), _, _) => after.designs(tx.user_id, id))
+    tx.guard_rule("only its designer changes a table's columns or people", by_designer)
+
+    same_designer = seats.all_changes(before.seats, ((id, _), was, now) => {
+      was is not some(:designer) and (now is not some(:designer) or not before.sheets.has(id))
+    })
+
+    tx.guard_rule("a table keeps its first designer", same_designer)
+
+    within_quotas = seats.count_by(it => it.designer, tx.user_id) <= max_tables_per_designer
+      and seats.all_changes(
+        before.seats,
+        ((id, _), _, _) => seats.count_under(id) <= max_people_per_table,
+      )
+    tx.guard_rule(
+      "tables and people are within their quotas",
+      within_quotas,
+      message: "A member may design 100 tables, and a table may have 1,000 people.",
+    )
   }
+}
+
+fn State.designs(self, member_id: Str, sheet_id: Str) -> Bool {
+  @seats.get((sheet_id, member_id)) is some(:designer)
 }

@@ -1,0 +1,39 @@
+// Who may do what. Handlers look inside rows only through these functions.
+import error
+import server/http
+import server/private_rows { Private, Reader }
+import ./state { Role, Sheet, State }
+
+// One of a table's people. The reader is private, so that it can't be used for anything else.
+pub check Viewer { reader: Reader, pub readonly role: Role }
+
+// Anyone else gets 404, as if the table didn't exist.
+pub fn viewer_for(state: State, caller: http.SignedIn<Text>, table_id: Str) -> Viewer {
+  claim if succeeds {
+    result.reader.owner == table_id and state.seats.row((table_id, caller.id)) == some(result.role)
+  }
+
+  role = error.found(state.seats.get((table_id, caller.id)))
+  Viewer { reader: private_rows.read_as(table_id), role }
+}
+
+pub fn designer_for(state: State, caller: http.SignedIn<Text>, table_id: Str) -> Viewer {
+  claim if succeeds { state.seats.row((table_id, caller.id)) is some(:designer) }
+
+  viewer = viewer_for(state, caller, table_id)
+  if viewer.role is not :designer {
+    fail error.forbidden("only the table's designer may do that")
+  }
+
+  viewer
+}
+
+pub fn Viewer.table_id(self) -> Str { @reader.owner }
+
+pub fn Viewer.open<T: Copy>(self, stored: Private<T>) -> T {
+  stored.read(@reader) else panic("a row is only looked up under its own table")
+}
+
+pub fn Viewer.sheet(self, state: State) -> Frozen<Sheet> {
+  @open(state.sheets.get(@table_id()) else panic("every seat is at a table that exists"))
+}

@@ -1,0 +1,51 @@
+// These tests break each rule in `State.rules` on purpose. The routes never do, so nothing else
+// would notice if a rule were weakened or removed.
+import ./columns { NewColumn }
+
+fn sheet_for(owner: Str, name: Name) -> Private<Frozen<Sheet>> {
+  Private(owner, Frozen.of(Sheet { name, design: Design([NewColumn { name: "who" }]) }))
+}
+
+fn add_sheet(edit state: State, id: Str, designer: Str) {
+  state.sheets.put(id, sheet_for(id, "jobs"))
+  state.seats.put((id, designer), :designer)
+}
+
+// Returns whether the rules let `user_id` make this edit, where Ann designs the table "t" and Bo
+// contributes to it.
+fn is_allowed(user_id: Str, make_edit: fn(edit State)) -> Bool {
+  var before = State {}
+  add_sheet(edit before, "t", "ann")
+  before.seats.put(("t", "bo"), :contributor)
+  var after = copy before, tx = saved_state.fake_tx(user_id, Moment.epoch())
+  make_edit(edit after)
+  saved_state.run_rules(before, after, edit tx)
+  tx.broken_rule is none
+}
+
+test "a sheet is kept under its own id, for good" {
+  expect not is_allowed("ann", state => state.sheets.put("t", sheet_for("u", "jobs")))
+  expect not is_allowed("ann", state => state.sheets.remove("t"))
+}
+
+test "only its designer changes a table's columns or people" {
+  user = each("ann", "bo", "cy")
+  expect is_allowed(user, state => state.sheets.put("t", sheet_for("t", "new"))) == (user == "ann")
+  expect is_allowed(user, state => state.seats.put(("t", "cy"), :contributor)) == (user == "ann")
+  expect is_allowed(user, state => state.seats.remove(("t", "bo"))) == (user == "ann")
+}
+
+test "a table keeps its first designer" {
+  expect not is_allowed(each("ann", "bo"), state => state.seats.put(("t", "bo"), :designer))
+  expect not is_allowed("ann", state => state.seats.remove(("t", "ann")))
+}
+
+test "tables and people are within their quotas" {
+  extra = each(0, 1)
+  expect is_allowed("bo", state => for i in 0..100 + extra { add_sheet(edit state, "{i}", "bo") })
+    == (extra == 0)
+  expect is_allowed(
+    "ann",
+    state => for i in 0..998 + extra { state.seats.put(("t", "{i}"), :contributor) },
+  ) == (extra == 0)
+}
