@@ -2,7 +2,7 @@
 import error
 import server/http
 import server/private_rows { Private, Reader }
-import ./state { Role, Sheet, State }
+import ./state { Record, Role, Sheet, State }
 
 // One of a table's people. The reader is private, so that it can't be used for anything else.
 pub check Viewer { reader: Reader, pub readonly role: Role }
@@ -36,4 +36,8 @@ pub fn Viewer.open<T: Copy>(self, stored: Private<T>) -> T {
 
 pub fn Viewer.sheet(self, state: State) -> Frozen<Sheet> {
   @open(state.sheets.get(@table_id()) else panic("every seat is at a table that exists"))
+}
+
+pub fn Viewer.record(self, state: State, row_id: Str) -> Record {
+  @open(error.found(state.records.get((@table_id(), row_id))))
 }

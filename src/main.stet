@@ -13,6 +13,7 @@ import server/saved_state
 import ./access
 import ./accounts
 import ./people_routes
+import ./row_routes
 import ./state { database }
 import ./table_routes
 
@@ -23,6 +24,7 @@ fn add_routes(edit router: http.Router<Text>) {
   accounts.add_routes(edit router)
   table_routes.add_routes(edit router)
   people_routes.add_routes(edit router)
+  row_routes.add_routes(edit router)
   router.health("/healthz", () => true)
 }
 

@@ -1,6 +1,6 @@
 // These tests run the real server on a simulated network, disk and clock.
 import json
-import server/scenarios { Reply, TestClient, anonymous, as_user }
+import server/scenarios { Reply, TestClient, anonymous, as_user, kill, start }
 
 with scenarios
 
@@ -85,5 +85,49 @@ test "a designer can't be demoted or removed" {
     added = add_person(ann, jobs, "ann")
     expect added.text_at("role") == "designer"
     expect ann.delete("{jobs}/people/{added.text_at("id")}").status() == 409
+  })
+}
+
+const who_and_load = `{"name":"who"},{"name":"load","type":"number","unit":"lb"}`
+
+fn post_row(client: TestClient, path: Str, values: Str) -> Reply {
+  client.post("{path}/rows", "\{\"values\":{values}}")
+}
+
+// Returns the row's path.
+fn new_row(client: TestClient, path: Str, values: Str) -> Text {
+  "{path}/rows/{post_row(client, path, values).text_at("row.id")}"
+}
+
+test "rows are added, listed in pages, kept through a crash and deleted" {
+  with_server(() => {
+    ann = sign_up("ann")
+    jobs = new_table(ann, who_and_load)
+    first = new_row(ann, jobs, `{"who":"Al","load":12.50}`)
+    second = new_row(ann, jobs, `{"load":" heavy"}`)
+    kill()
+    start([])
+    expect ann.get(first).json_at("values") == `{"who":"Al","load":"12.5"}`
+    expect ann.get(second).json_at("values") == `{"who":null,"load":" heavy"}`
+    expect ann.get(second).json_at("flags") == `{"load":"not_a_number"}`
+
+    page = ann.get("{jobs}/rows?limit=1")
+    expect page.json_at("rows") == "[{ann.get(first).body}]"
+    expect ann.get("{jobs}/rows?from={page.text_at("next")}").json_at("rows")
+      == "[{ann.get(second).body}]"
+
+    expect ann.delete(first).status() == 204
+    expect ann.get(first).status() == 404 and ann.delete(first).status() == 404
+  })
+}
+
+test "a row with an unknown column, or a value that isn't one, is refused whole" {
+  with_server(() => {
+    ann = sign_up("ann")
+    jobs = new_table(ann, who_and_load)
+    expect post_row(ann, jobs, `{"who":"Al","what":"x"}`).text_at("field") == "values.what"
+    expect post_row(ann, jobs, `{"who":["Al"]}`).status() == 400
+    expect post_row(ann, jobs, "\{\"who\":\"{"a".repeat(4_001)}\"}").status() == 400
+    expect ann.get("{jobs}/rows").int_at("rows.size") == 0
   })
 }

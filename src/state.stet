@@ -4,13 +4,17 @@ import server/saved_state { Tx }
 import server/store
 import ./columns { Name }
 import ./design { Design }
+import ./rows { Row }
 
 const max_tables_per_designer = 100
 const max_people_per_table = 1_000
+const max_rows_per_table = 100_000
 
 // One of the users' tables. It has another name here so as not to be taken for a table of the
 // store.
 pub data Sheet { name: Name, design: Design }
+
+pub data Record { row: Row }
 
 pub type Role = designer | contributor
 
@@ -29,6 +33,9 @@ pub type State {
 
   // By sheet and member.
   pub seats: store.Table<(Text, Text), Role, store.InMemory, SeatIndexes> = store.Table(),
+
+  // By sheet and row id.
+  pub records: store.Table<(Text, Text), Private<Record>> = store.Table(),
 }
 
 pub State is store.Tables
@@ -40,7 +47,7 @@ pub State is saved_state.Stored {
 
   fn rules(before: State, after: State, edit tx: Tx) {
     // A new table won't compile until it's listed here. Give it a rule, or write `name: _`.
-    State { sheets, seats } = after
+    State { sheets, seats, records } = after
 
     true_owner = sheets.all_changes(before.sheets, (id, _, sheet) => sheet?.owner == id)
     tx.guard_rule("a sheet is kept under its own id, for good", true_owner)
@@ -54,6 +61,21 @@ pub State is saved_state.Stored {
     })
 
     tx.guard_rule("a table keeps its first designer", same_designer)
+
+    by_its_people = records.all_changes(before.records, ((id, _), _, record) => {
+      seats.has((id, tx.user_id)) and (record is none or record?.owner == id)
+    })
+
+    tx.guard_rule("only a table's people change its rows", by_its_people)
+
+    tx.guard_rule(
+      "rows are within their quota",
+      records.all_changes(
+        before.records,
+        ((id, _), _, _) => records.count_under(id) <= max_rows_per_table,
+      ),
+      message: "A table may have 100,000 rows.",
+    )
 
     within_quotas = seats.count_by(it => it.designer, tx.user_id) <= max_tables_per_designer
       and seats.all_changes(

@@ -49,3 +49,20 @@ test "tables and people are within their quotas" {
     state => for i in 0..998 + extra { state.seats.put(("t", "{i}"), :contributor) },
   ) == (extra == 0)
 }
+
+fn add_record(edit state: State, id: Str, owner: Str = "t") {
+  state.records.put(("t", id), Private(owner, Record { row: Row([]) }))
+}
+
+test "only a table's people change its rows" {
+  user = each("ann", "bo", "cy")
+  expect is_allowed(user, state => add_record(edit state, "r")) == (user != "cy")
+  expect not is_allowed(user, state => add_record(edit state, "r", owner: "u"))
+}
+
+test "rows are within their quota" {
+  set_time_limit(120s)
+  extra = each(0, 1)
+  expect is_allowed("bo", state => for i in 0..100_000 + extra { add_record(edit state, "{i}") })
+    == (extra == 0)
+}

@@ -1,0 +1,47 @@
+// One value in one column.
+import unicode
+import ./columns { Column, ColumnId, Kind }
+import ./numbers
+
+pub type Problem = not_a_number | not_a_choice
+
+// `raised_in` is the column that first couldn't take the value.
+pub data Flag { problem: Problem, raised_in: ColumnId }
+
+// What a person typed, and where.
+pub data Original { text: Text, column: ColumnId }
+
+// `text` is what the column shows. An empty column has no Cell.
+pub data Cell { text: Text, original: Original, flag: Flag? = none }
+
+// Returns the column's own spelling of a text, or why it can't take it.
+fn spelling(kind: Kind, text: Str) -> Spelling {
+  match kind {
+    :text => :fits(text)
+    :number(_) => :fits(numbers.write(numbers.read(text) else return :misfit(:not_a_number)))
+    :choice(by_key) => :fits(by_key.get(unicode.name_key(text)) else return :misfit(:not_a_choice))
+  }
+}
+
+type Spelling = fits(Text) | misfit(Problem)
+
+// Puts a text in a column, and flags it if it doesn't fit.
+pub fn place(column: Column, text: Str, take original: Original) -> Cell {
+  claim result.original == original
+  claim result.flag is none or result.text == text
+
+  match spelling(column.kind, text) {
+    :fits(spelled) => Cell { text: spelled, original }
+    :misfit(problem) => Cell { text, original, flag: Flag { problem, raised_in: column.id } }
+  }
+}
+
+pub fn typed(column: Column, text: Str) -> Cell? {
+  claim (result is none) == text.is_empty()
+  claim if result is some(cell) {
+    cell.original.text == text and (cell.flag is none or cell.text == text)
+  }
+
+  if text.is_empty() { return none }
+  place(column, text, Original { text, column: column.id })
+}

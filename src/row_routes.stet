@@ -1,0 +1,113 @@
+// The routes for rows.
+import error
+import json { Json }
+import server/http { Created, Reply, Request, Response, SignedIn }
+import server/private_rows { Private }
+import server/verbs { Verbs }
+import ./access
+import ./cells { Problem }
+import ./columns { Column }
+import ./paging { Wanted }
+import ./rows { Entry, Row }
+import ./state { database, Record }
+
+pub fn add_routes(edit router: http.Router<Text>) {
+  router.read("GET /tables/:table_id/rows", list)
+  router.read("GET /tables/:table_id/rows/:row_id", show)
+  router.write("DELETE /tables/:table_id/rows/:row_id", delete)
+
+  // A client may send back a whole row, with every column full.
+  router.with(http.Options { max_body: 8 << 20, cpu: 1s }, group => {
+    group.write("POST /tables/:table_id/rows", create)
+  })
+}
+
+// Numbers are sent as text too, so that no client rounds one as it reads and resaves a row.
+data RowView { id: Text, values: Map<Text, Text?>, flags: Map<Text, Problem> }
+RowView is Json { writes_null = true }
+
+fn row_view(id: Str, record: Record, layout: [Column]) -> RowView {
+  var view = RowView { id, values: Map(), flags: Map() }
+  for column in layout {
+    cell = record.row.cell(column.id)
+    view.values[column.name] = cell?.text
+    if cell?.flag is some(flag) { view.flags[column.name] = flag.problem }
+  }
+
+  view
+}
+
+type Values = Map<Text, json.Tree>
+
+// This is the only place where a row's values are matched to columns by name.
+fn entries_in(layout: [Column], values: Values) -> List<Entry> {
+  var entries = List<Entry>()
+  for name, value in values {
+    column = layout.first_where(each => each.name == name)
+      else fail about_value(name, error.bad_request("isn't a column of that layout"))
+    entries.push(Entry { column, text: text_of(name, value) })
+  }
+
+  entries
+}
+
+fn text_of(name: Str, value: json.Tree) -> Text {
+  match value {
+    :null => ""
+    :text(text) => text
+    :number(number) => number.source
+    :bool(_) | :list(_) | :object(_) => {
+      fail about_value(name, error.bad_request("must be a text, a number or null"))
+    }
+  }
+}
+
+fn about_value(name: Str, failure: error.Error) -> error.Error {
+  error.with_field(failure, "values.{name}")
+}
+
+data NewRow is Json { values: Values }
+data Saved is Json { row: RowView }
+
+fn create(caller: SignedIn<Text>, request: Request, table_id: Str, new: NewRow) -> Response {
+  database.write(request, caller, (state, tx) => {
+    sheet = access.viewer_for(state, caller, table_id).sheet(state)
+    layout = sheet.design.first_columns
+    record = Record { row: Row(entries_in(layout, new.values)) }
+    id = tx.new_id()
+    state.records.insert((table_id, id), Private(table_id, record))
+    Created(Saved { row: row_view(id, record, layout) }).respond()
+  })
+}
+
+data RowList { rows: List<RowView>, next: Text? }
+RowList is Json { writes_null = true }
+
+fn list(caller: SignedIn<Text>, request: Request, table_id: Str, wanted: Wanted) -> RowList {
+  database.read(request, state => {
+    viewer = access.viewer_for(state, caller, table_id)
+    layout = viewer.sheet(state).design.first_columns
+    page = state.records.all()
+      .under(table_id)
+      .page(wanted.from, wanted.limit, ((_, id), stored) => {
+        row_view(id, viewer.open(stored), layout)
+      })
+
+    RowList { rows: page.items, next: page.next }
+  })
+}
+
+fn show(caller: SignedIn<Text>, request: Request, table_id: Str, row_id: Str) -> RowView {
+  database.read(request, state => {
+    viewer = access.viewer_for(state, caller, table_id)
+    row_view(row_id, viewer.record(state, row_id), viewer.sheet(state).design.first_columns)
+  })
+}
+
+fn delete(caller: SignedIn<Text>, request: Request, table_id: Str, row_id: Str) -> Response {
+  database.write(request, caller, (state, _) => {
+    _ = access.viewer_for(state, caller, table_id).record(state, row_id)
+    state.records.remove((table_id, row_id))
+    http.empty(204)
+  })
+}
