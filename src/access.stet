@@ -41,3 +41,12 @@ pub fn Viewer.sheet(self, state: State) -> Frozen<Sheet> {
 pub fn Viewer.record(self, state: State, row_id: Str) -> Record {
   @open(error.found(state.records.get((@table_id(), row_id))))
 }
+
+// Returns the row as it was at a revision, given what it is now.
+pub fn Viewer.earlier(self, state: State, row_id: Str, current: Record, revision: Int) -> Record {
+  error.check(1 <= revision <= current.revision, "the row has no such revision")
+  if revision == current.revision { return current }
+  stored = state.history.get((@table_id(), row_id, revision))
+    else fail error.conflict("that revision is too old to be kept", code: "revision_expired")
+  @open(stored)
+}

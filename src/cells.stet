@@ -45,3 +45,13 @@ pub fn typed(column: Column, text: Str) -> Cell? {
   if text.is_empty() { return none }
   place(column, text, Original { text, column: column.id })
 }
+
+// What a client is shown, which is "" for an empty column.
+pub fn shown(cell: read Cell?) -> Str {
+  if cell is some(it) { it.text } else { "" }
+}
+
+// Whether two cells hold the same value, however each was typed.
+pub fn are_alike(a: read Cell?, b: read Cell?) -> Bool {
+  shown(a) == shown(b) and (a?.flag is none) == (b?.flag is none)
+}

@@ -1,5 +1,6 @@
 // These tests run the real server on a simulated network, disk and clock.
 import json
+import tasks
 import server/scenarios { Reply, TestClient, anonymous, as_user, kill, start }
 
 with scenarios
@@ -129,5 +130,69 @@ test "a row with an unknown column, or a value that isn't one, is refused whole"
     expect post_row(ann, jobs, `{"who":["Al"]}`).status() == 400
     expect post_row(ann, jobs, "\{\"who\":\"{"a".repeat(4_001)}\"}").status() == 400
     expect ann.get("{jobs}/rows").int_at("rows.size") == 0
+  })
+}
+
+fn patch_row(client: TestClient, row: Str, revision: Int, values: Str) -> Reply {
+  client.patch(row, "\{\"revision\":{revision},\"values\":{values}}")
+}
+
+test "resaving a stale copy changes nothing, and editing one changes only what was edited" {
+  with_server(() => {
+    ann = sign_up("ann")
+    row = new_row(ann, new_table(ann, who_and_load), `{"who":"Al","load":"1"}`)
+    stale = ann.get(row).body
+    expect patch_row(ann, row, 1, `{"load":"2"}`).int_at("row.revision") == 2
+    fresh = ann.get(row).body
+    expect ann.patch(row, stale).json_at("row") == fresh
+    expect patch_row(ann, row, 1, `{"load":1.0}`).json_at("row") == fresh
+
+    merged = patch_row(ann, row, 1, `{"who":null,"load":"1"}`)
+    expect merged.json_at("row.values") == `{"who":null,"load":"2"}`
+    expect merged.json_at("conflicts") == "[]"
+  })
+}
+
+test "the later of two edits to a value wins, and the other can still be read" {
+  with_server(() => {
+    ann = sign_up("ann")
+    row = new_row(ann, new_table(ann, who_and_load), `{"who":"Al"}`)
+    _ = patch_row(ann, row, 1, `{"who":"Bea"}`)
+    late = patch_row(ann, row, 1, `{"who":"Cy"}`)
+    expect late.text_at("row.values.who") == "Cy"
+    expect late.json_at("conflicts") == `[{"column":"who","their_value":"Bea"}]`
+    expect ann.get("{row}?revision=2").text_at("values.who") == "Bea"
+    expect patch_row(ann, row, 0, "\{}").status() == 400
+    expect patch_row(ann, row, 4, "\{}").status() == 400
+    expect ann.patch(row, `{"id":"other","revision":3,"values":{}}`).status() == 400
+
+    expect ann.delete(row).status() == 204
+    expect patch_row(ann, row, 1, `{"who":"Di"}`).status() == 404
+  })
+}
+
+test "edits to different values at the same time are all kept" {
+  with_server(() => {
+    ann = sign_up("ann")
+    row = new_row(ann, new_table(ann, who_and_load), `{"who":"Al","load":"1"}`)
+    edits = [`{"who":"Bea","load":"1"}`, `{"who":"Al","load":"2"}`, `{"who":"Al","load":"1"}`]
+    _ = simulate(only: [], () => tasks.map_index(3, i => patch_row(ann, row, 1, edits[i]).status()))
+    expect ann.get(row).json_at("values") == `{"who":"Bea","load":"2"}`
+    expect ann.get(row).int_at("revision") == 3
+  })
+}
+
+test "an edit may be 1,000 revisions late, and no more" {
+  set_time_limit(120s)
+  with_server(() => {
+    ann = sign_up("ann")
+    row = new_row(ann, new_table(ann, who_and_load), `{"load":1}`)
+    for revision in 1..=1_001 {
+      _ = patch_row(ann, row, revision, "\{\"load\":{revision + 1}}")
+    }
+
+    expect patch_row(ann, row, 1, `{"who":"Al"}`).text_at("error") == "revision_expired"
+    expect patch_row(ann, row, 2, `{"who":"Al","load":2}`).json_at("row.values")
+      == `{"who":"Al","load":"1002"}`
   })
 }

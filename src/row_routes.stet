@@ -8,7 +8,7 @@ import ./access
 import ./cells { Problem }
 import ./columns { Column }
 import ./paging { Wanted }
-import ./rows { Entry, Row }
+import ./rows { Conflict, Entry, Row }
 import ./state { database, Record }
 
 pub fn add_routes(edit router: http.Router<Text>) {
@@ -19,15 +19,16 @@ pub fn add_routes(edit router: http.Router<Text>) {
   // A client may send back a whole row, with every column full.
   router.with(http.Options { max_body: 8 << 20, cpu: 1s }, group => {
     group.write("POST /tables/:table_id/rows", create)
+    group.write("PATCH /tables/:table_id/rows/:row_id", update)
   })
 }
 
 // Numbers are sent as text too, so that no client rounds one as it reads and resaves a row.
-data RowView { id: Text, values: Map<Text, Text?>, flags: Map<Text, Problem> }
+data RowView { id: Text, revision: Int, values: Map<Text, Text?>, flags: Map<Text, Problem> }
 RowView is Json { writes_null = true }
 
 fn row_view(id: Str, record: Record, layout: [Column]) -> RowView {
-  var view = RowView { id, values: Map(), flags: Map() }
+  var view = RowView { id, revision: record.revision, values: Map(), flags: Map() }
   for column in layout {
     cell = record.row.cell(column.id)
     view.values[column.name] = cell?.text
@@ -67,16 +68,46 @@ fn about_value(name: Str, failure: error.Error) -> error.Error {
 }
 
 data NewRow is Json { values: Values }
-data Saved is Json { row: RowView }
+data Saved is Json { row: RowView, conflicts: List<Conflict> = [] }
 
 fn create(caller: SignedIn<Text>, request: Request, table_id: Str, new: NewRow) -> Response {
   database.write(request, caller, (state, tx) => {
     sheet = access.viewer_for(state, caller, table_id).sheet(state)
     layout = sheet.design.first_columns
-    record = Record { row: Row(entries_in(layout, new.values)) }
+    var row = Row()
+    _ = row.save(Row(), entries_in(layout, new.values))
+    record = Record { revision: 1, row }
     id = tx.new_id()
     state.records.insert((table_id, id), Private(table_id, record))
     Created(Saved { row: row_view(id, record, layout) }).respond()
+  })
+}
+
+// `id` and `flags` are only here so that a row can be sent back just as it was read.
+data Edit is Json {
+  revision: Int,
+  values: Values,
+  id: Text? = none,
+  flags: Map<Text, Problem> = Map(),
+}
+
+fn update(
+  caller: SignedIn<Text>,
+  request: Request,
+  table_id: Str,
+  row_id: Str,
+  sent: Edit,
+) -> Response {
+  error.check(sent.id is none or sent.id == row_id, "the body is for another row")
+  database.write(request, caller, (state, _) => {
+    viewer = access.viewer_for(state, caller, table_id)
+    layout = viewer.sheet(state).design.first_columns
+    current = viewer.record(state, row_id)
+    seen = viewer.earlier(state, row_id, current, sent.revision)
+    var row = current.row
+    conflicts = row.save(seen.row, entries_in(layout, sent.values))
+    saved = state.revise(table_id, row_id, current, row)
+    http.json_of(200, Saved { row: row_view(row_id, saved, layout), conflicts })
   })
 }
 
@@ -97,10 +128,20 @@ fn list(caller: SignedIn<Text>, request: Request, table_id: Str, wanted: Wanted)
   })
 }
 
-fn show(caller: SignedIn<Text>, request: Request, table_id: Str, row_id: Str) -> RowView {
+data AsOf is http.Query { revision: Int? = none }
+
+fn show(
+  caller: SignedIn<Text>,
+  request: Request,
+  table_id: Str,
+  row_id: Str,
+  as_of: AsOf,
+) -> RowView {
   database.read(request, state => {
     viewer = access.viewer_for(state, caller, table_id)
-    row_view(row_id, viewer.record(state, row_id), viewer.sheet(state).design.first_columns)
+    current = viewer.record(state, row_id)
+    record = viewer.earlier(state, row_id, current, as_of.revision else current.revision)
+    row_view(row_id, record, viewer.sheet(state).design.first_columns)
   })
 }
 
@@ -108,6 +149,7 @@ fn delete(caller: SignedIn<Text>, request: Request, table_id: Str, row_id: Str) 
   database.write(request, caller, (state, _) => {
     _ = access.viewer_for(state, caller, table_id).record(state, row_id)
     state.records.remove((table_id, row_id))
+    _ = state.history.remove_range(:under((table_id, row_id)))
     http.empty(204)
   })
 }

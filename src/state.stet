@@ -9,12 +9,14 @@ import ./rows { Row }
 const max_tables_per_designer = 100
 const max_people_per_table = 1_000
 const max_rows_per_table = 100_000
+const kept_revisions = 1_000
 
 // One of the users' tables. It has another name here so as not to be taken for a table of the
 // store.
 pub data Sheet { name: Name, design: Design }
 
-pub data Record { row: Row }
+// Each edit that changes a row makes a new revision of it.
+pub data Record { revision: Int, row: Row }
 
 pub type Role = designer | contributor
 
@@ -36,18 +38,46 @@ pub type State {
 
   // By sheet and row id.
   pub records: store.Table<(Text, Text), Private<Record>> = store.Table(),
+
+  // Each row's earlier revisions, which tell what the author of a late edit was looking at. They're
+  // by sheet, row id and revision.
+  pub history: store.Table<(Text, Text, Int), Private<Record>, store.OnDisk> = store.Table(),
 }
 
 pub State is store.Tables
 
 pub const database = saved_state.Database<State>.new()
 
+// Saves `row` as the revision after `current`, unless it's no different.
+pub fn State.revise(
+  edit self,
+  sheet_id: Str,
+  row_id: Str,
+  current: Record,
+  take row: Row,
+) -> Record {
+  claim result.row == old row
+  claim if old row == current.row {
+    result.revision == current.revision and identical(self, old self)
+  }
+
+  if row == current.row { return current }
+  revised = Record { revision: current.revision + 1, row }
+  @records.put((sheet_id, row_id), Private(sheet_id, revised))
+  @history.insert((sheet_id, row_id, current.revision), Private(sheet_id, current))
+  if current.revision > kept_revisions {
+    @history.remove((sheet_id, row_id, current.revision - kept_revisions))
+  }
+
+  revised
+}
+
 pub State is saved_state.Stored {
   keeps_members = true
 
   fn rules(before: State, after: State, edit tx: Tx) {
     // A new table won't compile until it's listed here. Give it a rule, or write `name: _`.
-    State { sheets, seats, records } = after
+    State { sheets, seats, records, history } = after
 
     true_owner = sheets.all_changes(before.sheets, (id, _, sheet) => sheet?.owner == id)
     tx.guard_rule("a sheet is kept under its own id, for good", true_owner)
@@ -67,6 +97,12 @@ pub State is saved_state.Stored {
     })
 
     tx.guard_rule("only a table's people change its rows", by_its_people)
+
+    history_is_fixed = history.all_changes(before.history, ((id, _, _), was, now) => {
+      seats.has((id, tx.user_id)) and (now is none or (was is none and now?.owner == id))
+    })
+
+    tx.guard_rule("an earlier revision is never rewritten", history_is_fixed)
 
     tx.guard_rule(
       "rows are within their quota",

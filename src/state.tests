@@ -17,6 +17,7 @@ fn is_allowed(user_id: Str, make_edit: fn(edit State)) -> Bool {
   var before = State {}
   add_sheet(edit before, "t", "ann")
   before.seats.put(("t", "bo"), :contributor)
+  add_revision(edit before, 1, 1)
   var after = copy before, tx = saved_state.fake_tx(user_id, Moment.epoch())
   make_edit(edit after)
   saved_state.run_rules(before, after, edit tx)
@@ -51,7 +52,7 @@ test "tables and people are within their quotas" {
 }
 
 fn add_record(edit state: State, id: Str, owner: Str = "t") {
-  state.records.put(("t", id), Private(owner, Record { row: Row([]) }))
+  state.records.put(("t", id), Private(owner, Record { revision: 1, row: Row() }))
 }
 
 test "only a table's people change its rows" {
@@ -65,4 +66,14 @@ test "rows are within their quota" {
   extra = each(0, 1)
   expect is_allowed("bo", state => for i in 0..100_000 + extra { add_record(edit state, "{i}") })
     == (extra == 0)
+}
+
+fn add_revision(edit state: State, key: Int, revision: Int) {
+  state.history.put(("t", "r", key), Private("t", Record { revision, row: Row() }))
+}
+
+test "an earlier revision is never rewritten" {
+  expect is_allowed("bo", state => add_revision(edit state, 2, 2))
+  expect not is_allowed("bo", state => add_revision(edit state, 1, 2))
+  expect not is_allowed("cy", state => add_revision(edit state, 2, 2))
 }
