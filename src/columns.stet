@@ -62,10 +62,18 @@ pub data ColumnView {
 
 pub ColumnView is Json { kind as "type" }
 
-pub fn Column.view(self) -> ColumnView {
+fn Column.view(self) -> ColumnView {
   match @kind {
     :text => ColumnView { id: @id, name: @name, kind: :text }
     :number(unit) => ColumnView { id: @id, name: @name, kind: :number, unit }
     :choice(by_key) => ColumnView { id: @id, name: @name, kind: :choice, choices: by_key.values() }
   }
+}
+
+pub fn views(layout: [Column]) -> List<ColumnView> { layout.map(column => column.view()) }
+
+pub fn named(layout: [Column], name: Str) -> read Column? {
+  claim if result is some(column) { column.name == name and layout.has(column) }
+
+  layout.first_where(column => column.name == name)
 }

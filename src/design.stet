@@ -1,22 +1,70 @@
-// A table's columns.
+// Every layout that a table has had.
 import error
 import unicode
 import server/store
-import ./columns { Column, NewColumn }
+import ./changes { Change, Proposal }
+import ./columns { Column, ColumnId, NewColumn }
 
 const max_columns = 100
+const max_layouts = 500
 
-pub type Design { pub readonly first_columns: List<Column> }
+// Layout 1 is `first_columns`, and each change makes the next.
+pub type Design {
+  pub readonly first_columns: List<Column>,
+  pub readonly changes: List<Change> = [],
+  next_id: ColumnId,
+}
+
 pub Design is store.Row
+
+pub data Layout { number: Int, columns: List<Column> }
 
 pub fn Design.new(wanted: [NewColumn]) -> Design {
   var first_columns = List<Column>()
   for index, column in wanted { first_columns.push(column.with_id(index + 1)) }
-  check_layout(first_columns)
-  Design { first_columns }
+  check_columns(first_columns)
+  Design { first_columns, next_id: first_columns.size + 1 }
 }
 
-fn check_layout(layout: [Column]) {
+pub fn Design.current_number(self) -> Int { @changes.size + 1 }
+
+// Returns the layout with this number, or for none, the current one.
+pub fn Design.layout(self, wanted: Int?) -> Layout {
+  number = wanted else @current_number()
+  error.check(1 <= number <= @current_number(), "the table has no such layout")
+  var layout = Layout { number, columns: @first_columns }
+  for change in @changes[..number - 1] { change.apply_to(edit layout.columns) }
+  layout
+}
+
+// Makes a new layout. A proposal names its columns, so it only means what the designer intended in
+// the layout that she was looking at, which is `seen`.
+pub fn Design.change(edit self, seen: Int, proposal: Proposal) {
+  claim if fails { identical(self, old self) }
+
+  if seen != @current_number() {
+    fail error.conflict("the current layout is {@current_number()}", code: "stale_layout")
+  }
+
+  if seen >= max_layouts {
+    fail error.conflict("a table may have {max_layouts} layouts")
+  }
+
+  var layout = @layout(seen).columns
+  change = proposal.resolve(layout, @next_id)
+  change.apply_to(edit layout)
+  check_columns(layout)
+  for column in change.outputs() { @next_id = max(@next_id, column.id + 1) }
+  @changes.push(change)
+}
+
+// Whether every layout of `earlier` is still the same in this design.
+pub fn Design.continues(self, earlier: Design) -> Bool {
+  @first_columns == earlier.first_columns
+    and @changes.first_items(earlier.changes.size) == earlier.changes[..]
+}
+
+fn check_columns(layout: [Column]) {
   error.check(1 <= layout.size <= max_columns, "a table has 1 to {max_columns} columns")
   names = Set.of(layout.map(column => unicode.name_key(column.name)))
   error.check(names.size == layout.size, "two columns would have the same name")

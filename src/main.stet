@@ -19,7 +19,7 @@ import ./state { database }
 import ./table_routes
 
 // What a table holds can only be read for one of its people.
-claim never uses private_rows.read_as except [access.viewer_for]
+claim never uses private_rows.read_as except [access.viewer_for, state.State.rules]
 
 fn add_routes(edit router: http.Router<Text>) {
   accounts.add_routes(edit router)

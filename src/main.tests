@@ -91,13 +91,13 @@ test "a designer can't be demoted or removed" {
 
 const who_and_load = `{"name":"who"},{"name":"load","type":"number","unit":"lb"}`
 
-fn post_row(client: TestClient, path: Str, values: Str) -> Reply {
-  client.post("{path}/rows", "\{\"values\":{values}}")
+fn post_row(client: TestClient, path: Str, values: Str, layout: Int = 1) -> Reply {
+  client.post("{path}/rows", "\{\"layout\":{layout},\"values\":{values}}")
 }
 
 // Returns the row's path.
-fn new_row(client: TestClient, path: Str, values: Str) -> Text {
-  "{path}/rows/{post_row(client, path, values).text_at("row.id")}"
+fn new_row(client: TestClient, path: Str, values: Str, layout: Int = 1) -> Text {
+  "{path}/rows/{post_row(client, path, values, layout).text_at("row.id")}"
 }
 
 test "rows are added, listed in pages, kept through a crash and deleted" {
@@ -133,8 +133,8 @@ test "a row with an unknown column, or a value that isn't one, is refused whole"
   })
 }
 
-fn patch_row(client: TestClient, row: Str, revision: Int, values: Str) -> Reply {
-  client.patch(row, "\{\"revision\":{revision},\"values\":{values}}")
+fn patch_row(client: TestClient, row: Str, revision: Int, values: Str, layout: Int = 1) -> Reply {
+  client.patch(row, "\{\"layout\":{layout},\"revision\":{revision},\"values\":{values}}")
 }
 
 test "resaving a stale copy changes nothing, and editing one changes only what was edited" {
@@ -164,7 +164,7 @@ test "the later of two edits to a value wins, and the other can still be read" {
     expect ann.get("{row}?revision=2").text_at("values.who") == "Bea"
     expect patch_row(ann, row, 0, "\{}").status() == 400
     expect patch_row(ann, row, 4, "\{}").status() == 400
-    expect ann.patch(row, `{"id":"other","revision":3,"values":{}}`).status() == 400
+    expect ann.patch(row, `{"id":"other","layout":1,"revision":3,"values":{}}`).status() == 400
 
     expect ann.delete(row).status() == 204
     expect patch_row(ann, row, 1, `{"who":"Di"}`).status() == 404
@@ -194,5 +194,73 @@ test "an edit may be 1,000 revisions late, and no more" {
     expect patch_row(ann, row, 1, `{"who":"Al"}`).text_at("error") == "revision_expired"
     expect patch_row(ann, row, 2, `{"who":"Al","load":2}`).json_at("row.values")
       == `{"who":"Al","load":"1002"}`
+  })
+}
+
+fn post_change(client: TestClient, path: Str, layout: Int, change: Str) -> Reply {
+  client.post("{path}/changes", "\{\"layout\":{layout},\"change\":{change}}")
+}
+
+// Makes each change in turn, starting from the current layout.
+fn redesign(designer: TestClient, path: Str, wanted: [Str]) {
+  for change in wanted {
+    layout = designer.get(path).int_at("layout")
+    expect post_change(designer, path, layout, change).status() == 201
+  }
+}
+
+test "a late edit follows its column through renames, even when two swap names" {
+  with_server(() => {
+    ann = sign_up("ann")
+    jobs = new_table(ann, `{"name":"a"},{"name":"b"}`)
+    row = new_row(ann, jobs, `{"a":"1","b":"2"}`)
+    redesign(ann, jobs, [
+      `{"op":"rename","column":"a","to":"spare"}`,
+      `{"op":"rename","column":"b","to":"a"}`,
+      `{"op":"rename","column":"spare","to":"b"}`,
+    ])
+
+    expect patch_row(ann, row, 1, `{"a":"late"}`).json_at("row.values") == `{"a":"late","b":"2"}`
+    expect ann.get(row).json_at("values") == `{"b":"late","a":"2"}`
+    expect ann.get("{jobs}/rows?layout=2").json_at("rows.0.values") == `{"spare":"late","b":"2"}`
+    expect ann.get("{jobs}?layout=2").text_at("columns.0.name") == "spare"
+    expect ann.get("{jobs}/changes").text_at("changes.1.from.0.name") == "b"
+    expect ann.get("{row}?layout=5").status() == 400 and ann.get("{row}?layout=0").status() == 400
+  })
+}
+
+test "an edit to a deleted column doesn't land in a newer one with its name" {
+  with_server(() => {
+    ann = sign_up("ann")
+    jobs = new_table(ann, `{"name":"who"},{"name":"note"}`)
+    row = new_row(ann, jobs, `{"who":"Al","note":"old"}`)
+    redesign(ann, jobs, [
+      `{"op":"delete","column":"note"}`,
+      `{"op":"add","column":{"name":"note"}}`,
+    ])
+    expect ann.get(row).json_at("values") == `{"who":"Al","note":null}`
+
+    _ = patch_row(ann, row, 1, `{"note":"new"}`, layout: 3)
+    expect patch_row(ann, row, 1, `{"note":"late"}`).text_at("row.values.note") == "late"
+    expect ann.get(row).text_at("values.note") == "new"
+    expect ann.get(new_row(ann, jobs, `{"note":"late"}`)).json_at("values.note") == "null"
+    expect patch_row(ann, row, 1, `{"note":"late"}`, layout: 2).status() == 400
+  })
+}
+
+test "a change is refused if it's stale, makes no sense or isn't the designer's" {
+  with_server(() => {
+    (ann, bo) = (sign_up("ann"), sign_up("bo"))
+    jobs = new_table(ann, `{"name":"who"}`)
+    _ = add_person(ann, jobs, "bo")
+    rename = `{"op":"rename","column":"who","to":"name"}`
+    expect post_change(bo, jobs, 1, rename).status() == 403
+    expect post_change(ann, jobs, 1, `{"op":"delete","column":"who"}`).status() == 400
+    expect post_change(ann, jobs, 1, `{"op":"delete","column":"what"}`).status() == 400
+    expect post_change(ann, jobs, 1, `{"op":"add","column":{"name":"Who"}}`).status() == 400
+
+    statuses =
+      simulate(only: [], () => tasks.map_index(2, _ => post_change(ann, jobs, 1, rename).status()))
+    expect statuses.sorted() == [201, 409]
   })
 }

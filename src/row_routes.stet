@@ -6,8 +6,9 @@ import server/private_rows { Private }
 import server/verbs { Verbs }
 import ./access
 import ./cells { Problem }
-import ./columns { Column }
-import ./paging { Wanted }
+import ./columns
+import ./design { Layout }
+import ./queries { InLayout, Wanted }
 import ./rows { Conflict, Entry, Row }
 import ./state { database, Record }
 
@@ -24,12 +25,26 @@ pub fn add_routes(edit router: http.Router<Text>) {
 }
 
 // Numbers are sent as text too, so that no client rounds one as it reads and resaves a row.
-data RowView { id: Text, revision: Int, values: Map<Text, Text?>, flags: Map<Text, Problem> }
+data RowView {
+  id: Text,
+  layout: Int,
+  revision: Int,
+  values: Map<Text, Text?>,
+  flags: Map<Text, Problem>,
+}
+
 RowView is Json { writes_null = true }
 
-fn row_view(id: Str, record: Record, layout: [Column]) -> RowView {
-  var view = RowView { id, revision: record.revision, values: Map(), flags: Map() }
-  for column in layout {
+fn row_view(id: Str, record: Record, layout: Layout) -> RowView {
+  var view = RowView {
+    id,
+    layout: layout.number,
+    revision: record.revision,
+    values: Map(),
+    flags: Map(),
+  }
+
+  for column in layout.columns {
     cell = record.row.cell(column.id)
     view.values[column.name] = cell?.text
     if cell?.flag is some(flag) { view.flags[column.name] = flag.problem }
@@ -41,10 +56,10 @@ fn row_view(id: Str, record: Record, layout: [Column]) -> RowView {
 type Values = Map<Text, json.Tree>
 
 // This is the only place where a row's values are matched to columns by name.
-fn entries_in(layout: [Column], values: Values) -> List<Entry> {
+fn entries_in(layout: Layout, values: Values) -> List<Entry> {
   var entries = List<Entry>()
   for name, value in values {
-    column = layout.first_where(each => each.name == name)
+    column = columns.named(layout.columns, name)
       else fail about_value(name, error.bad_request("isn't a column of that layout"))
     entries.push(Entry { column, text: text_of(name, value) })
   }
@@ -67,13 +82,13 @@ fn about_value(name: Str, failure: error.Error) -> error.Error {
   error.with_field(failure, "values.{name}")
 }
 
-data NewRow is Json { values: Values }
+data NewRow is Json { layout: Int, values: Values }
 data Saved is Json { row: RowView, conflicts: List<Conflict> = [] }
 
 fn create(caller: SignedIn<Text>, request: Request, table_id: Str, new: NewRow) -> Response {
   database.write(request, caller, (state, tx) => {
     sheet = access.viewer_for(state, caller, table_id).sheet(state)
-    layout = sheet.design.first_columns
+    layout = sheet.design.layout(new.layout)
     var row = Row()
     _ = row.save(Row(), entries_in(layout, new.values))
     record = Record { revision: 1, row }
@@ -85,6 +100,7 @@ fn create(caller: SignedIn<Text>, request: Request, table_id: Str, new: NewRow) 
 
 // `id` and `flags` are only here so that a row can be sent back just as it was read.
 data Edit is Json {
+  layout: Int,
   revision: Int,
   values: Values,
   id: Text? = none,
@@ -101,7 +117,7 @@ fn update(
   error.check(sent.id is none or sent.id == row_id, "the body is for another row")
   database.write(request, caller, (state, _) => {
     viewer = access.viewer_for(state, caller, table_id)
-    layout = viewer.sheet(state).design.first_columns
+    layout = viewer.sheet(state).design.layout(sent.layout)
     current = viewer.record(state, row_id)
     seen = viewer.earlier(state, row_id, current, sent.revision)
     var row = current.row
@@ -114,10 +130,16 @@ fn update(
 data RowList { rows: List<RowView>, next: Text? }
 RowList is Json { writes_null = true }
 
-fn list(caller: SignedIn<Text>, request: Request, table_id: Str, wanted: Wanted) -> RowList {
+fn list(
+  caller: SignedIn<Text>,
+  request: Request,
+  table_id: Str,
+  wanted: Wanted,
+  shown: InLayout,
+) -> RowList {
   database.read(request, state => {
     viewer = access.viewer_for(state, caller, table_id)
-    layout = viewer.sheet(state).design.first_columns
+    layout = viewer.sheet(state).design.layout(shown.layout)
     page = state.records.all()
       .under(table_id)
       .page(wanted.from, wanted.limit, ((_, id), stored) => {
@@ -128,7 +150,7 @@ fn list(caller: SignedIn<Text>, request: Request, table_id: Str, wanted: Wanted)
   })
 }
 
-data AsOf is http.Query { revision: Int? = none }
+data AsOf is http.Query { layout: Int? = none, revision: Int? = none }
 
 fn show(
   caller: SignedIn<Text>,
@@ -141,7 +163,7 @@ fn show(
     viewer = access.viewer_for(state, caller, table_id)
     current = viewer.record(state, row_id)
     record = viewer.earlier(state, row_id, current, as_of.revision else current.revision)
-    row_view(row_id, record, viewer.sheet(state).design.first_columns)
+    row_view(row_id, record, viewer.sheet(state).design.layout(as_of.layout))
   })
 }
 

@@ -86,6 +86,14 @@ pub State is saved_state.Stored {
       and seats.all_changes(before.seats, ((id, _), _, _) => after.designs(tx.user_id, id))
     tx.guard_rule("only its designer changes a table's columns or people", by_designer)
 
+    layouts_stay = sheets.all_changes(before.sheets, (id, was, now) => {
+      reader = private_rows.read_as(id)
+      earlier = was?.read(reader) else return true
+      now?.read(reader) is some(later) and later.design.continues(earlier.design)
+    })
+
+    tx.guard_rule("a layout never changes once it's made", layouts_stay)
+
     same_designer = seats.all_changes(before.seats, ((id, _), was, now) => {
       was is not some(:designer) and (now is not some(:designer) or not before.sheets.has(id))
     })

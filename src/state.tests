@@ -1,6 +1,7 @@
 // These tests break each rule in `State.rules` on purpose. The routes never do, so nothing else
 // would notice if a rule were weakened or removed.
 import ./columns { NewColumn }
+import ./changes
 
 fn sheet_for(owner: Str, name: Name) -> Private<Frozen<Sheet>> {
   Private(owner, Frozen.of(Sheet { name, design: Design([NewColumn { name: "who" }]) }))
@@ -76,4 +77,14 @@ test "an earlier revision is never rewritten" {
   expect is_allowed("bo", state => add_revision(edit state, 2, 2))
   expect not is_allowed("bo", state => add_revision(edit state, 1, 2))
   expect not is_allowed("cy", state => add_revision(edit state, 2, 2))
+}
+
+test "a layout never changes once it's made" {
+  var grown = Design([NewColumn { name: "who" }])
+  grown.change(1, :add(changes.Add { column: NewColumn { name: "what" } }))
+  other = Design([NewColumn { name: "what" }])
+  with_design = Private("t", Frozen.of(Sheet { name: "jobs", design: each(grown, other) }))
+  is_grown = with_design == Private("t", Frozen.of(Sheet { name: "jobs", design: grown }))
+  expect is_allowed("ann", state => state.sheets.put("t", with_design)) == is_grown
+  expect not Design([NewColumn { name: "who" }]).continues(grown)
 }

@@ -1,26 +1,43 @@
-// The routes for tables.
+// The routes for tables and their columns.
 import json { Json }
 import server/http { Created, Reply, Request, Response, SignedIn }
 import server/private_rows { Private }
 import server/verbs { Verbs }
 import ./access { Viewer }
+import ./changes { ChangeView, Proposal }
 import ./columns { ColumnView, Name, NewColumn }
 import ./design { Design }
-import ./paging { Wanted }
+import ./queries { InLayout, Wanted }
 import ./state { database, Role, Sheet, State }
 
 pub fn add_routes(edit router: http.Router<Text>) {
   router.write("POST /tables", create)
   router.read("GET /tables", list)
   router.read("GET /tables/:table_id", show)
+  router.write("POST /tables/:table_id/changes", change_columns)
+  router.read("GET /tables/:table_id/changes", list_changes)
 }
 
-data TableView is Json { id: Text, name: Text, role: Role, columns: List<ColumnView> }
+data TableView is Json {
+  id: Text,
+  name: Text,
+  role: Role,
+  layout: Int,
+  current_layout: Int,
+  columns: List<ColumnView>,
+}
 
-fn table_view(state: State, viewer: Viewer) -> TableView {
+fn table_view(state: State, viewer: Viewer, layout_number: Int? = none) -> TableView {
   sheet = viewer.sheet(state)
-  shown = sheet.design.first_columns.map(column => column.view())
-  TableView { id: viewer.table_id(), name: sheet.name, role: viewer.role, columns: shown }
+  layout = sheet.design.layout(layout_number)
+  TableView {
+    id: viewer.table_id(),
+    name: sheet.name,
+    role: viewer.role,
+    layout: layout.number,
+    current_layout: sheet.design.current_number(),
+    columns: columns.views(layout.columns),
+  }
 }
 
 data NewTable is Json { name: Name, columns: List<NewColumn> }
@@ -50,6 +67,36 @@ fn list(caller: SignedIn<Text>, request: Request, wanted: Wanted) -> TableList {
   })
 }
 
-fn show(caller: SignedIn<Text>, request: Request, table_id: Str) -> TableView {
-  database.read(request, state => table_view(state, access.viewer_for(state, caller, table_id)))
+fn show(caller: SignedIn<Text>, request: Request, table_id: Str, wanted: InLayout) -> TableView {
+  database.read(request, state => {
+    table_view(state, access.viewer_for(state, caller, table_id), wanted.layout)
+  })
+}
+
+data NewChange is Json { layout: Int, change: Proposal }
+
+// No row is touched, so this takes no longer for a large table.
+fn change_columns(
+  caller: SignedIn<Text>,
+  request: Request,
+  table_id: Str,
+  new: NewChange,
+) -> Response {
+  database.write(request, caller, (state, _) => {
+    viewer = access.designer_for(state, caller, table_id)
+    var sheet = viewer.sheet(state)
+    sheet.edit_value(value => value.design.change(new.layout, new.change))
+    state.sheets.put(table_id, Private(table_id, sheet))
+    Created(table_view(state, viewer)).respond()
+  })
+}
+
+data ChangeList is Json { changes: List<ChangeView> }
+
+fn list_changes(caller: SignedIn<Text>, request: Request, table_id: Str) -> ChangeList {
+  database.read(request, state => {
+    sheet = access.viewer_for(state, caller, table_id).sheet(state)
+    made = sheet.design.changes[..]
+    ChangeList { changes: List.filled_by(made.size, index => made[index].view(index + 2)) }
+  })
 }

@@ -1,0 +1,65 @@
+// The changes that lead from one layout to the next, and how the designer asks for them.
+import error
+import json { Json }
+import ./columns { Column, ColumnId, ColumnView, Name, NewColumn }
+
+pub type Change = add(Column) | delete(Column) | rename(from: Column, to: Column)
+
+// The columns that a change takes out of the layout.
+pub fn Change.inputs(self) -> List<Column> {
+  match self {
+    :add(_) => []
+    :delete(column) | :rename(column, _) => [column]
+  }
+}
+
+// The columns that it puts in their place.
+pub fn Change.outputs(self) -> List<Column> {
+  match self {
+    :add(column) | :rename(_, column) => [column]
+    :delete(_) => []
+  }
+}
+
+pub fn Change.apply_to(self, edit layout: List<Column>) {
+  gone = @inputs().map(column => column.id)
+  place = layout.find_where(column => gone.has(column.id)) else layout.size
+  layout.retain(column => not gone.has(column.id))
+  for offset, column in take @outputs() { layout.insert(place + offset, column) }
+}
+
+pub type Proposal = add(Add) | delete(Delete) | rename(Rename)
+pub Proposal is Json { tag = :member("op") }
+
+pub data Add { column: NewColumn }
+pub data Delete { column: Name }
+pub data Rename { column: Name, to: Name }
+
+// Works out the change to `layout`. Any new column gets an id from `next_id` up.
+pub fn Proposal.resolve(self, layout: [Column], next_id: ColumnId) -> Change {
+  match self {
+    :add(wanted) => :add(wanted.column.with_id(next_id))
+    :delete(wanted) => :delete(find(layout, wanted.column))
+    :rename(wanted) => {
+      column = find(layout, wanted.column)
+      :rename(column, Column { ..column, name: wanted.to })
+    }
+  }
+}
+
+fn find(layout: [Column], name: Str) -> Column {
+  columns.named(layout, name) else fail error.bad_request("the layout has no column of that name")
+}
+
+// `layout` is the one that the change made.
+pub data ChangeView is Json { layout: Int, op: Text, from: List<ColumnView>, to: List<ColumnView> }
+
+pub fn Change.view(self, layout: Int) -> ChangeView {
+  op = match self {
+    :add(_) => "add"
+    :delete(_) => "delete"
+    :rename(_, _) => "rename"
+  }
+
+  ChangeView { layout, op, from: columns.views(@inputs()), to: columns.views(@outputs()) }
+}

@@ -1,7 +1,0 @@
-// How a client asks for one page of a list.
-import server/http
-
-pub type PageSize = Int where 1 <= it <= 200
-
-// `from` is the previous page's `next`.
-pub data Wanted is http.Query { from: Text = "", limit: PageSize = 50 }
