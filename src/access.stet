@@ -2,6 +2,7 @@
 import error
 import server/http
 import server/private_rows { Private, Reader }
+import ./design { Design }
 import ./state { Record, Role, Sheet, State }
 
 // One of a table's people. The reader is private, so that it can't be used for anything else.
@@ -30,7 +31,7 @@ pub fn designer_for(state: State, caller: http.SignedIn<Text>, table_id: Str) ->
 
 pub fn Viewer.table_id(self) -> Str { @reader.owner }
 
-pub fn Viewer.open<T: Copy>(self, stored: Private<T>) -> T {
+fn Viewer.open<T: Copy>(self, stored: Private<T>) -> T {
   stored.read(@reader) else panic("a row is only looked up under its own table")
 }
 
@@ -38,8 +39,15 @@ pub fn Viewer.sheet(self, state: State) -> Frozen<Sheet> {
   @open(state.sheets.get(@table_id()) else panic("every seat is at a table that exists"))
 }
 
+// Returns the row with a value for each of today's columns.
+pub fn Viewer.read(self, design: Design, stored: Private<Record>) -> Record {
+  var record = @open(stored)
+  record.row.catch_up(design.changes)
+  record
+}
+
 pub fn Viewer.record(self, state: State, row_id: Str) -> Record {
-  @open(error.found(state.records.get((@table_id(), row_id))))
+  @read(@sheet(state).design, error.found(state.records.get((@table_id(), row_id))))
 }
 
 // Returns the row as it was at a revision, given what it is now.
@@ -48,5 +56,5 @@ pub fn Viewer.earlier(self, state: State, row_id: Str, current: Record, revision
   if revision == current.revision { return current }
   stored = state.history.get((@table_id(), row_id, revision))
     else fail error.conflict("that revision is too old to be kept", code: "revision_expired")
-  @open(stored)
+  @read(@sheet(state).design, stored)
 }

@@ -3,16 +3,28 @@ import unicode
 import ./columns { Column, ColumnId, Kind }
 import ./numbers
 
-pub type Problem = not_a_number | not_a_choice
+pub type Problem = not_a_number | not_a_choice | no_equivalent
 
-// `raised_in` is the column that first couldn't take the value.
-pub data Flag { problem: Problem, raised_in: ColumnId }
+// `raised_in` is the column that first couldn't take the value. A flagged value gets another try
+// at each later change, unless it's stuck. That's for one that would be misread if it did fit.
+pub data Flag { problem: Problem, raised_in: ColumnId, is_stuck: Bool = false }
 
 // What a person typed, and where.
 pub data Original { text: Text, column: ColumnId }
 
 // `text` is what the column shows. An empty column has no Cell.
 pub data Cell { text: Text, original: Original, flag: Flag? = none }
+
+// `converted` still has what was typed for `cell`, and if it's flagged, its text wasn't touched.
+pub spec fn keeps(converted: Cell, cell: Cell) -> Bool {
+  converted.original == cell.original and (converted.flag is none or converted.text == cell.text)
+}
+
+pub fn Cell.is_stuck(self) -> Bool { @flag is some(flag) and flag.is_stuck }
+
+pub fn Cell.stuck(self, problem: Problem, column: ColumnId) -> Cell {
+  Cell { ..self, flag: Flag { problem, raised_in: column, is_stuck: true } }
+}
 
 // Returns the column's own spelling of a text, or why it can't take it.
 fn spelling(kind: Kind, text: Str) -> Spelling {

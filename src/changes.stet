@@ -2,14 +2,20 @@
 import error
 import json { Json }
 import ./columns { Column, ColumnId, ColumnView, Name, NewColumn }
+import ./conversions { Conversion }
 
-pub type Change = add(Column) | delete(Column) | rename(from: Column, to: Column)
+pub type Change =
+  | add(Column)
+  | delete(Column)
+  | rename(from: Column, to: Column)
+  | convert(Conversion)
 
 // The columns that a change takes out of the layout.
 pub fn Change.inputs(self) -> List<Column> {
   match self {
     :add(_) => []
     :delete(column) | :rename(column, _) => [column]
+    :convert(conversion) => [conversion.from]
   }
 }
 
@@ -18,6 +24,7 @@ pub fn Change.outputs(self) -> List<Column> {
   match self {
     :add(column) | :rename(_, column) => [column]
     :delete(_) => []
+    :convert(conversion) => [conversion.to]
   }
 }
 
@@ -28,12 +35,13 @@ pub fn Change.apply_to(self, edit layout: List<Column>) {
   for offset, column in take @outputs() { layout.insert(place + offset, column) }
 }
 
-pub type Proposal = add(Add) | delete(Delete) | rename(Rename)
+pub type Proposal = add(Add) | delete(Delete) | rename(Rename) | retype(Retype)
 pub Proposal is Json { tag = :member("op") }
 
 pub data Add { column: NewColumn }
 pub data Delete { column: Name }
 pub data Rename { column: Name, to: Name }
+pub data Retype { column: Name, to: NewColumn, mapping: Map<Text, Name> = Map() }
 
 // Works out the change to `layout`. Any new column gets an id from `next_id` up.
 pub fn Proposal.resolve(self, layout: [Column], next_id: ColumnId) -> Change {
@@ -43,6 +51,10 @@ pub fn Proposal.resolve(self, layout: [Column], next_id: ColumnId) -> Change {
     :rename(wanted) => {
       column = find(layout, wanted.column)
       :rename(column, Column { ..column, name: wanted.to })
+    }
+    :retype(wanted) => {
+      from = find(layout, wanted.column)
+      :convert(conversions.retyping(from, wanted.to.with_id(next_id), wanted.mapping))
     }
   }
 }
@@ -59,6 +71,7 @@ pub fn Change.view(self, layout: Int) -> ChangeView {
     :add(_) => "add"
     :delete(_) => "delete"
     :rename(_, _) => "rename"
+    :convert(_) => "retype"
   }
 
   ChangeView { layout, op, from: columns.views(@inputs()), to: columns.views(@outputs()) }

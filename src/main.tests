@@ -264,3 +264,24 @@ test "a change is refused if it's stale, makes no sense or isn't the designer's"
     expect statuses.sorted() == [201, 409]
   })
 }
+
+const rush_to_choices = `{"op":"retype","column":"rush","to":{"name":"rush","type":"choice","choices":["Low","High"]},"mapping":{"asap":"High"}}`
+
+test "free text is turned into choices, and the old layout still shows it as typed" {
+  with_server(() => {
+    ann = sign_up("ann")
+    jobs = new_table(ann, `{"name":"rush"}`)
+    (row, odd) = (new_row(ann, jobs, `{"rush":"ASAP"}`), new_row(ann, jobs, `{"rush":" soon?"}`))
+    redesign(ann, jobs, [rush_to_choices])
+    expect ann.get(row).text_at("values.rush") == "High"
+    expect ann.get("{row}?layout=1").text_at("values.rush") == "ASAP"
+    expect ann.get(odd).text_at("values.rush") == " soon?"
+    expect ann.get(odd).text_at("flags.rush") == "not_a_choice"
+
+    _ = patch_row(ann, odd, 1, `{"rush":"low"}`)
+    expect ann.get(odd).text_at("values.rush") == "Low" and ann.get(odd).json_at("flags") == "\{}"
+    _ = patch_row(ann, row, 1, `{"rush":"low"}`, layout: 2)
+    expect ann.get("{row}?layout=1").text_at("values.rush") == "Low"
+    expect ann.get("{row}?revision=1").text_at("values.rush") == "High"
+  })
+}

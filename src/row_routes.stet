@@ -89,8 +89,8 @@ fn create(caller: SignedIn<Text>, request: Request, table_id: Str, new: NewRow) 
   database.write(request, caller, (state, tx) => {
     sheet = access.viewer_for(state, caller, table_id).sheet(state)
     layout = sheet.design.layout(new.layout)
-    var row = Row()
-    _ = row.save(Row(), entries_in(layout, new.values))
+    var row = Row(sheet.design.changes)
+    _ = row.save(sheet.design.changes, Row(sheet.design.changes), entries_in(layout, new.values))
     record = Record { revision: 1, row }
     id = tx.new_id()
     state.records.insert((table_id, id), Private(table_id, record))
@@ -117,11 +117,12 @@ fn update(
   error.check(sent.id is none or sent.id == row_id, "the body is for another row")
   database.write(request, caller, (state, _) => {
     viewer = access.viewer_for(state, caller, table_id)
-    layout = viewer.sheet(state).design.layout(sent.layout)
+    sheet = viewer.sheet(state)
+    layout = sheet.design.layout(sent.layout)
     current = viewer.record(state, row_id)
     seen = viewer.earlier(state, row_id, current, sent.revision)
     var row = current.row
-    conflicts = row.save(seen.row, entries_in(layout, sent.values))
+    conflicts = row.save(sheet.design.changes, seen.row, entries_in(layout, sent.values))
     saved = state.revise(table_id, row_id, current, row)
     http.json_of(200, Saved { row: row_view(row_id, saved, layout), conflicts })
   })
@@ -139,11 +140,12 @@ fn list(
 ) -> RowList {
   database.read(request, state => {
     viewer = access.viewer_for(state, caller, table_id)
-    layout = viewer.sheet(state).design.layout(shown.layout)
+    sheet = viewer.sheet(state)
+    layout = sheet.design.layout(shown.layout)
     page = state.records.all()
       .under(table_id)
       .page(wanted.from, wanted.limit, ((_, id), stored) => {
-        row_view(id, viewer.open(stored), layout)
+        row_view(id, viewer.read(sheet.design, stored), layout)
       })
 
     RowList { rows: page.items, next: page.next }

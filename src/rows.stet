@@ -1,17 +1,28 @@
 // A row's values, and how an edit changes them.
+//
+// A row has a cell for every column that the table has ever had, so it can be shown in any layout
+// without being converted back, and each layout shows what was typed in it. An edit sets some of
+// those cells, and is then carried forward through the later changes and back through the earlier
+// ones. Nothing else is recomputed, so a rounded or lossy view never overwrites its source.
 import error
 import json { Json }
 import server/store
 import ./cells { Cell }
+import ./changes { Change }
 import ./columns { Column, ColumnId }
+import ./conversions { Conversion }
 
 const max_value_bytes = 4_000
 
-pub type Row { cells: Map<ColumnId, Cell> = Map() }
+pub type Row {
+  cells: Map<ColumnId, Cell> = Map(),
+  changes_applied: Size = 0,  // The columns that later changes made are filled in by `catch_up`.
+}
+
 pub Row is store.Row
 pub Row is Equal
 
-pub fn Row.new() -> Row { Row {} }
+pub fn Row.new(changes: [Change]) -> Row { Row { changes_applied: changes.size } }
 
 // A value that a client sent for a column. An empty text clears it.
 pub data Entry { column: Column, text: Text }
@@ -27,15 +38,28 @@ fn Row.set(edit self, column: ColumnId, take cell: Cell?) {
   if take cell is some(value) { @cells[column] = value } else { @cells.swap_remove(column) }
 }
 
+// Fills in the columns that were made since the row was last saved.
+pub fn Row.catch_up(edit self, changes: [Change]) {
+  for change in changes[@changes_applied..] {
+    match change {
+      :add(_) | :delete(_) | :rename(_, _) => {}
+      :convert(conversion) => @convert_forward(conversion)
+    }
+  }
+
+  @changes_applied = changes.size
+}
+
 // Takes the values from someone who was looking at `seen`, an earlier or equal copy of this row.
 // Only those that they changed count, so sending back a stale value doesn't undo anyone's edit.
 // Returns the columns in which they replaced a value that they hadn't seen.
-pub fn Row.save(edit self, seen: Row, entries: [Entry]) -> List<Conflict> {
+pub fn Row.save(edit self, changes: [Change], seen: Row, entries: [Entry]) -> List<Conflict> {
+  require @changes_applied == changes.size and seen.changes_applied == changes.size
   claim if entries.all(entry => entry.text == seen.shown(entry.column.id)) {
     succeeds and identical(self, old self)
   }
 
-  var conflicts = List<Conflict>()
+  var conflicts = List<Conflict>(), edited = Set<ColumnId>()
   for entry in entries {
     id = entry.column.id
     if entry.text == seen.shown(id) { continue }
@@ -47,11 +71,41 @@ pub fn Row.save(edit self, seen: Row, entries: [Entry]) -> List<Conflict> {
     }
 
     @set(id, cell)
+    edited.add(id)
   }
 
+  if not edited.is_empty() { @spread(changes, edited) }
   conflicts
 }
 
 fn check_size(text: Str) {
   error.check(text.size <= max_value_bytes, "a value may have {max_value_bytes} bytes")
+}
+
+// Carries the edited cells to the columns that came from theirs, and those that theirs came from.
+fn Row.spread(edit self, changes: [Change], edited: Set<ColumnId>) {
+  var ahead = copy edited, behind = copy edited
+  for change in changes {
+    match change {
+      :add(_) | :delete(_) | :rename(_, _) => {}
+      :convert(conversion) => if ahead.has(conversion.from.id) {
+        @convert_forward(conversion)
+        ahead.add(conversion.to.id)
+      }
+    }
+  }
+
+  for change in reverse changes {
+    match change {
+      :add(_) | :delete(_) | :rename(_, _) => {}
+      :convert(conversion) => if behind.has(conversion.to.id) {
+        @set(conversion.from.id, @cell(conversion.to.id).map(cell => conversion.back(cell)))
+        behind.add(conversion.from.id)
+      }
+    }
+  }
+}
+
+fn Row.convert_forward(edit self, conversion: Conversion) {
+  @set(conversion.to.id, @cell(conversion.from.id).map(cell => conversion.forward(cell)))
 }

@@ -53,7 +53,7 @@ test "tables and people are within their quotas" {
 }
 
 fn add_record(edit state: State, id: Str, owner: Str = "t") {
-  state.records.put(("t", id), Private(owner, Record { revision: 1, row: Row() }))
+  state.records.put(("t", id), Private(owner, Record { revision: 1, row: Row([]) }))
 }
 
 test "only a table's people change its rows" {
@@ -70,7 +70,7 @@ test "rows are within their quota" {
 }
 
 fn add_revision(edit state: State, key: Int, revision: Int) {
-  state.history.put(("t", "r", key), Private("t", Record { revision, row: Row() }))
+  state.history.put(("t", "r", key), Private("t", Record { revision, row: Row([]) }))
 }
 
 test "an earlier revision is never rewritten" {
