@@ -3,6 +3,7 @@ import error
 import json { Json }
 import ./columns { Column, ColumnId, ColumnView, Name, NewColumn }
 import ./conversions { Conversion }
+import ./numbers { Factor, Number, Scale }
 
 pub type Change =
   | add(Column)
@@ -35,13 +36,28 @@ pub fn Change.apply_to(self, edit layout: List<Column>) {
   for offset, column in take @outputs() { layout.insert(place + offset, column) }
 }
 
-pub type Proposal = add(Add) | delete(Delete) | rename(Rename) | retype(Retype)
+pub type Proposal =
+  | add(Add)
+  | delete(Delete)
+  | rename(Rename)
+  | retype(Retype)
+  | change_unit(ChangeUnit)
+
 pub Proposal is Json { tag = :member("op") }
 
 pub data Add { column: NewColumn }
 pub data Delete { column: Name }
 pub data Rename { column: Name, to: Name }
 pub data Retype { column: Name, to: NewColumn, mapping: Map<Text, Name> = Map() }
+
+pub data ChangeUnit {
+  column: Name,
+  unit: Name,
+  subtract: Number = 0,
+  multiply: Factor = 1,
+  divide: Factor = 1,
+  add: Number = 0,
+}
 
 // Works out the change to `layout`. Any new column gets an id from `next_id` up.
 pub fn Proposal.resolve(self, layout: [Column], next_id: ColumnId) -> Change {
@@ -55,6 +71,12 @@ pub fn Proposal.resolve(self, layout: [Column], next_id: ColumnId) -> Change {
     :retype(wanted) => {
       from = find(layout, wanted.column)
       :convert(conversions.retyping(from, wanted.to.with_id(next_id), wanted.mapping))
+    }
+    :change_unit(ChangeUnit { column, unit, subtract, multiply, divide, add }) => {
+      from = find(layout, column)
+      error.check(from.kind is :number(_), "only a number column has a unit")
+      to = Column { id: next_id, name: from.name, kind: :number(unit) }
+      :convert(Conversion { from, to, method: :rescale(Scale { subtract, multiply, divide, add }) })
     }
   }
 }
@@ -71,7 +93,10 @@ pub fn Change.view(self, layout: Int) -> ChangeView {
     :add(_) => "add"
     :delete(_) => "delete"
     :rename(_, _) => "rename"
-    :convert(_) => "retype"
+    :convert(conversion) => match conversion.method {
+      :retype(_) => "retype"
+      :rescale(_) => "change_unit"
+    }
   }
 
   ChangeView { layout, op, from: columns.views(@inputs()), to: columns.views(@outputs()) }

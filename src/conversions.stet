@@ -1,12 +1,13 @@
 // How a value passes from one column to the one that replaced it, and back.
 import error
 import unicode
-import ./cells { Cell, Flag }
+import ./cells { Cell }
 import ./columns { Column, Name }
+import ./numbers { Scale }
 
 pub data Conversion { from: Column, to: Column, method: Method }
 
-pub type Method = retype(mapping: Map<Text, Replacement>)
+pub type Method = retype(mapping: Map<Text, Replacement>) | rescale(Scale)
 
 // An old value, and the one that the designer wants in its place. A mapping keeps each under the
 // `unicode.name_key` of `from`.
@@ -41,6 +42,7 @@ pub fn Conversion.forward(self, cell: Cell) -> Cell {
       some(text) => Cell { text, original: cell.original }
       none => cells.place(@to, cell.text, cell.original)
     }
+    :rescale(scale) => rescale(scale, cell, @to)
   }
 }
 
@@ -51,7 +53,19 @@ pub fn Conversion.back(self, cell: Cell) -> Cell {
   if cell.is_stuck() { return cell }
   match @method {
     :retype(mapping) => retype_back(@from, mapping, cell)
+    :rescale(scale) => rescale(scale.inverse(), cell, @from)
   }
+}
+
+// A value that isn't rescaled is still in the other unit, so no later change may take it as it is.
+fn rescale(scale: Scale, cell: Cell, column: Column) -> Cell {
+  claim cells.keeps(result, cell)
+  claim result.flag is none or result.is_stuck()
+
+  if cell.flag is some(flag) { return cell.stuck(flag.problem, flag.raised_in) }
+  number = numbers.read(cell.text) else panic("a number column flags what isn't a number")
+  scaled = scale.apply(number) else return cell.stuck(:out_of_range, column.id)
+  Cell { text: numbers.write(scaled), original: cell.original }
 }
 
 fn replacement_for(mapping: Map<Text, Replacement>, text: Str) -> Text? {

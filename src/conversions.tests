@@ -54,3 +54,36 @@ test "a retype that makes no sense is refused" {
     ..,
   }
 }
+
+fn rescaling(
+  multiply: numbers.Factor,
+  divide: numbers.Factor,
+  subtract: numbers.Number = 0,
+) -> Conversion {
+  method = Method.rescale(Scale { subtract, multiply, divide, add: 0 })
+  Conversion { from: number_column(1), to: number_column(2), method }
+}
+
+test "a unit is converted both ways, to six places" {
+  to_kilograms = rescaling(0.45359237, 1)
+  expect to_kilograms.ahead("10") == "4.535924" and to_kilograms.behind("1") == "2.204623"
+  expect to_kilograms.ahead("0") == "0" and to_kilograms.ahead("-100") == "-45.359237"
+
+  to_celsius = rescaling(5, 9, subtract: 32)
+  expect to_celsius.ahead("212") == "100" and to_celsius.ahead("32") == "0"
+  expect to_celsius.behind("-40") == "-40" and to_celsius.behind("37") == "98.6"
+}
+
+test "a number that the new unit can't hold is flagged, and isn't made zero" {
+  to_grams = rescaling(1000, 1)
+  expect to_grams.ahead("999999999999") == "999999999999 (out_of_range)"
+  expect to_grams.behind("0.0001") == "0.0001 (out_of_range)"
+}
+
+test "a value that missed a change of unit stays flagged under a later type" {
+  text = each("999999999999", "about 5")
+  missed =
+    rescaling(1000, 1).forward(cells.typed(number_column(1), text) else panic("it isn't empty"))
+  as_text = retyping(number_column(2), text_column(3), Map()).forward(missed)
+  expect as_text.text == text and as_text.flag is not none
+}

@@ -285,3 +285,26 @@ test "free text is turned into choices, and the old layout still shows it as typ
     expect ann.get("{row}?revision=1").text_at("values.rush") == "High"
   })
 }
+
+const load_to_kilograms = `{"op":"change_unit","column":"load","unit":"kg","multiply":0.45359237}`
+
+test "a late edit is converted to the new unit, and resaving doesn't round anything" {
+  with_server(() => {
+    ann = sign_up("ann")
+    jobs = new_table(ann, who_and_load)
+    row = new_row(ann, jobs, `{"load":1}`)
+    expect post_change(ann, jobs, 1, load_to_kilograms.replace("load", "who")).status() == 400
+    expect post_change(ann, jobs, 1, load_to_kilograms.replace("0.45359237", "0")).status() == 400
+    redesign(ann, jobs, [`{"op":"change_unit","column":"load","unit":"oz","multiply":16}`])
+    _ = patch_row(ann, row, 1, `{"load":2.5}`)
+    expect ann.get(row).text_at("values.load") == "40"
+
+    // 0.000025 oz shows as 0.000002 lb, which would convert to 0.000032 oz.
+    _ = patch_row(ann, row, 2, `{"load":"0.000025"}`, layout: 2)
+    in_pounds = ann.get("{row}?layout=1")
+    expect in_pounds.text_at("values.load") == "0.000002"
+    expect ann.patch(row, in_pounds.body).int_at("row.revision") == 3
+    _ = patch_row(ann, row, 3, `{"who":"Al","load":"0.000002"}`)
+    expect ann.get(row).json_at("values") == `{"who":"Al","load":"0.000025"}`
+  })
+}

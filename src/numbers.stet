@@ -1,4 +1,4 @@
-// The numbers that a number column holds.
+// The numbers that a number column holds, and their units.
 import unicode
 
 pub type Number = Decimal(6)
@@ -7,3 +7,21 @@ pub type Number = Decimal(6)
 pub fn read(text: Str) -> Number? { Number.read(unicode.trim(text)) }
 
 pub fn write(number: Number) -> Text { number.text().without_trailing_zeros() }
+
+pub type Factor = Decimal(9) where it > 0
+
+// A change of unit: new = (old - subtract) * multiply / divide + add.
+pub data Scale { subtract: Number, multiply: Factor, divide: Factor, add: Number }
+
+pub fn Scale.inverse(self) -> Scale {
+  Scale { subtract: @add, multiply: @divide, divide: @multiply, add: @subtract }
+}
+
+// Rounds to the nearest Number. Returns none if the result is too large, or so small that rounding
+// would leave nothing of it.
+pub fn Scale.apply(self, number: Number) -> Number? {
+  shifted = try number.checked_sub(@subtract)
+  scaled = try shifted.mul_div(@multiply.units, @divide.units, :half_even)
+  if scaled == 0 and shifted != 0 { return none }
+  scaled.checked_add(@add)
+}
