@@ -4,12 +4,15 @@ import json { Json }
 import ./columns { Column, ColumnId, ColumnView, Name, NewColumn }
 import ./conversions { Conversion }
 import ./numbers { Factor, Number, Scale }
+import ./parts { CutAt, Parts, Separator }
 
 pub type Change =
   | add(Column)
   | delete(Column)
   | rename(from: Column, to: Column)
   | convert(Conversion)
+  | split(Parts)
+  | combine(Parts)
 
 // The columns that a change takes out of the layout.
 pub fn Change.inputs(self) -> List<Column> {
@@ -17,6 +20,8 @@ pub fn Change.inputs(self) -> List<Column> {
     :add(_) => []
     :delete(column) | :rename(column, _) => [column]
     :convert(conversion) => [conversion.from]
+    :split(parts) => [parts.whole]
+    :combine(parts) => [parts.left, parts.right]
   }
 }
 
@@ -26,6 +31,8 @@ pub fn Change.outputs(self) -> List<Column> {
     :add(column) | :rename(_, column) => [column]
     :delete(_) => []
     :convert(conversion) => [conversion.to]
+    :split(parts) => [parts.left, parts.right]
+    :combine(parts) => [parts.whole]
   }
 }
 
@@ -42,6 +49,8 @@ pub type Proposal =
   | rename(Rename)
   | retype(Retype)
   | change_unit(ChangeUnit)
+  | split(Split)
+  | combine(Combine)
 
 pub Proposal is Json { tag = :member("op") }
 
@@ -58,6 +67,11 @@ pub data ChangeUnit {
   divide: Factor = 1,
   add: Number = 0,
 }
+
+pub data Split { column: Name, into: [NewColumn; 2], separator: Separator, at: CutAt = :first }
+
+// `at` is for showing the combined text in older layouts.
+pub data Combine { columns: [Name; 2], into: Name, separator: Separator, at: CutAt = :first }
 
 // Works out the change to `layout`. Any new column gets an id from `next_id` up.
 pub fn Proposal.resolve(self, layout: [Column], next_id: ColumnId) -> Change {
@@ -78,6 +92,23 @@ pub fn Proposal.resolve(self, layout: [Column], next_id: ColumnId) -> Change {
       to = Column { id: next_id, name: from.name, kind: :number(unit) }
       :convert(Conversion { from, to, method: :rescale(Scale { subtract, multiply, divide, add }) })
     }
+    :split(Split { column, into, separator, at }) => {
+      whole = find(layout, column)
+      error.check(whole.kind is :text, "only a text column can be split")
+      (left, right) = (into[0].with_id(next_id), into[1].with_id(next_id + 1))
+      :split(Parts { whole, left, right, separator, at })
+    }
+    :combine(Combine { columns: names, into, separator, at }) => {
+      (left, right) = (find(layout, names[0]), find(layout, names[1]))
+      error.check(left.id != right.id, "a column can't be combined with itself")
+      :combine(Parts {
+        whole: Column { id: next_id, name: into, kind: :text },
+        left,
+        right,
+        separator,
+        at,
+      })
+    }
   }
 }
 
@@ -97,6 +128,8 @@ pub fn Change.view(self, layout: Int) -> ChangeView {
       :retype(_) => "retype"
       :rescale(_) => "change_unit"
     }
+    :split(_) => "split"
+    :combine(_) => "combine"
   }
 
   ChangeView { layout, op, from: columns.views(@inputs()), to: columns.views(@outputs()) }

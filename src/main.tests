@@ -308,3 +308,67 @@ test "a late edit is converted to the new unit, and resaving doesn't round anyth
     expect ann.get(row).json_at("values") == `{"who":"Al","load":"0.000025"}`
   })
 }
+
+const split_who =
+  `{"op":"split","column":"who","separator":" ","into":[{"name":"first"},{"name":"last"}]}`
+
+test "a split column can be edited whole or in parts" {
+  with_server(() => {
+    ann = sign_up("ann")
+    jobs = new_table(ann, who_and_load)
+    row = new_row(ann, jobs, `{"who":"Al  Roe"}`)
+    expect post_change(ann, jobs, 1, split_who.replace("who", "load")).status() == 400
+    redesign(ann, jobs, [split_who])
+    expect ann.get(row).json_at("values") == `{"first":"Al","last":"Roe","load":null}`
+    expect ann.get("{row}?layout=1").text_at("values.who") == "Al  Roe"
+
+    _ = patch_row(ann, row, 1, `{"who":"Cher"}`)
+    expect ann.get(row).json_at("values") == `{"first":"Cher","last":null,"load":null}`
+    expect ann.get(row).json_at("flags") == `{"first":"no_separator"}`
+    _ = patch_row(ann, row, 2, `{"who":"Cher Bono"}`)
+    expect ann.get(row).json_at("flags") == "\{}"
+    _ = patch_row(ann, row, 3, `{"first":"Sonny"}`, layout: 2)
+    expect ann.get("{row}?layout=1").text_at("values.who") == "Sonny Bono"
+  })
+}
+
+test "combined columns can be edited whole or in parts" {
+  with_server(() => {
+    ann = sign_up("ann")
+    jobs = new_table(ann, who_and_load)
+    row = new_row(ann, jobs, `{"who":"Al","load":5}`)
+    combine = `{"op":"combine","columns":["load","who"],"into":"job","separator":" for "}`
+    expect post_change(ann, jobs, 1, combine.replace("who", "load")).status() == 400
+    redesign(ann, jobs, [combine])
+    expect ann.get(row).json_at("values") == `{"job":"5 for Al"}`
+
+    _ = patch_row(ann, row, 1, `{"job":"6 for Bea"}`, layout: 2)
+    expect patch_row(ann, row, 1, `{"who":"Al","load":7}`).text_at("row.values.who") == "Bea"
+    expect ann.get(row).json_at("values") == `{"job":"7 for Bea"}`
+
+    // The old layout can't show this properly, and resaving what it does show is harmless.
+    _ = patch_row(ann, row, 3, `{"job":"unassigned"}`, layout: 2)
+    old_view = ann.get("{row}?layout=1")
+    expect old_view.json_at("flags") == `{"load":"no_separator"}`
+    expect ann.patch(row, old_view.body).json_at("row") == old_view.body
+  })
+}
+
+test "editing one part of a whole leaves the other's exact value alone" {
+  with_server(() => {
+    ann = sign_up("ann")
+    jobs = new_table(ann, `{"name":"cargo"}`)
+    redesign(ann, jobs, [
+      `{"op":"split","column":"cargo","separator":" ","into":[{"name":"mass","type":"number"},{"name":"what"}]}`,
+      `{"op":"change_unit","column":"mass","unit":"g","multiply":1000}`,
+    ])
+
+    // In kilograms, the first is rounded and the second is too small to show.
+    (grams, shown) = each(("1.2344", "0.001234"), ("0.0001", "0.0001"))
+    row = new_row(ann, jobs, "\{\"mass\":{grams},\"what\":\"salt\"}", layout: 3)
+    expect ann.get("{row}?layout=1").text_at("values.cargo") == "{shown} salt"
+    _ = patch_row(ann, row, 1, "\{\"cargo\":\"{shown} sugar\"}")
+    expect ann.get(row).text_at("values.mass") == grams
+      and ann.get(row).text_at("values.what") == "sugar"
+  })
+}

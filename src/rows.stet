@@ -11,6 +11,7 @@ import ./cells { Cell }
 import ./changes { Change }
 import ./columns { Column, ColumnId }
 import ./conversions { Conversion }
+import ./parts { Halves, Parts }
 
 const max_value_bytes = 4_000
 
@@ -44,6 +45,8 @@ pub fn Row.catch_up(edit self, changes: [Change]) {
     match change {
       :add(_) | :delete(_) | :rename(_, _) => {}
       :convert(conversion) => @convert_forward(conversion)
+      :split(parts) => _ = @set_parts(parts, @split_whole(parts))
+      :combine(parts) => @join_parts(parts)
     }
   }
 
@@ -92,6 +95,13 @@ fn Row.spread(edit self, changes: [Change], edited: Set<ColumnId>) {
         @convert_forward(conversion)
         ahead.add(conversion.to.id)
       }
+      :split(parts) => if ahead.has(parts.whole.id) {
+        ahead.extend(@set_parts(parts, @split_whole(parts)))
+      }
+      :combine(parts) => if ahead.has(parts.left.id) or ahead.has(parts.right.id) {
+        @join_parts(parts)
+        ahead.add(parts.whole.id)
+      }
     }
   }
 
@@ -102,6 +112,13 @@ fn Row.spread(edit self, changes: [Change], edited: Set<ColumnId>) {
         @set(conversion.from.id, @cell(conversion.to.id).map(cell => conversion.back(cell)))
         behind.add(conversion.from.id)
       }
+      :split(parts) => if behind.has(parts.left.id) or behind.has(parts.right.id) {
+        @join_parts(parts)
+        behind.add(parts.whole.id)
+      }
+      :combine(parts) => if behind.has(parts.whole.id) {
+        behind.extend(@set_parts(parts, @split_whole(parts)))
+      }
     }
   }
 }
@@ -109,3 +126,27 @@ fn Row.spread(edit self, changes: [Change], edited: Set<ColumnId>) {
 fn Row.convert_forward(edit self, conversion: Conversion) {
   @set(conversion.to.id, @cell(conversion.from.id).map(cell => conversion.forward(cell)))
 }
+
+fn Row.halves(self, parts: Parts) -> Halves {
+  Halves { left: @cell(parts.left.id), right: @cell(parts.right.id) }
+}
+
+fn Row.split_whole(self, parts: Parts) -> Halves { parts.split(@cell(parts.whole.id)) }
+
+// Returns the columns that changed.
+fn Row.set_parts(edit self, parts: Parts, halves: Halves) -> List<ColumnId> {
+  var changed = List<ColumnId>()
+  if not parts.is_untouched(@cell(parts.left.id), halves.left) {
+    @set(parts.left.id, halves.left)
+    changed.push(parts.left.id)
+  }
+
+  if not parts.is_untouched(@cell(parts.right.id), halves.right) {
+    @set(parts.right.id, halves.right)
+    changed.push(parts.right.id)
+  }
+
+  changed
+}
+
+fn Row.join_parts(edit self, parts: Parts) { @set(parts.whole.id, parts.join(@halves(parts))) }

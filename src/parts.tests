@@ -1,0 +1,52 @@
+import ./columns { KindName, NewColumn }
+
+fn parts(separator: Separator, at: CutAt = :first, left_kind: KindName = :text) -> Parts {
+  Parts {
+    whole: NewColumn { name: "whole" }.with_id(1),
+    left: NewColumn { name: "left", kind: left_kind }.with_id(2),
+    right: NewColumn { name: "right" }.with_id(3),
+    separator,
+    at,
+  }
+}
+
+fn describe(cell: Cell?) -> Text {
+  if cell?.flag is none { cells.shown(cell) } else { "{cells.shown(cell)}!" }
+}
+
+fn Halves.describe(self) -> Text { "{describe(@left)}|{describe(@right)}" }
+
+fn Parts.halves(self, text: Str) -> Halves { @split(cells.typed(@whole, text)) }
+
+test "a text is cut at its first or last separator, and its parts are trimmed" {
+  expect parts(" ").halves(" Mary  Ann Smith ").describe() == "Mary|Ann Smith"
+  expect parts(" ", :last).halves("Mary Ann Smith").describe() == "Mary Ann|Smith"
+  expect parts("→").halves("Oslo → Bergen").describe() == "Oslo|Bergen"
+  expect parts(" ").halves("").describe() == "|"
+}
+
+test "a text without two parts is kept whole and flagged, until it's joined again" {
+  text = each(" Cher ", "Smith,", ", Ann", ",", " ")
+  comma = parts(",", each(CutAt.all))
+  expect comma.halves(text).describe() == "{text}!|"
+  expect describe(comma.join(comma.halves(text))) == text
+}
+
+test "joining an unsplit text with some other column leaves it flagged" {
+  other = Parts { ..parts(" "), right: NewColumn { name: "title" }.with_id(4) }
+  halves = Halves { left: parts(" ").halves("Smith").left, right: cells.typed(other.right, "Dr") }
+  expect describe(other.join(halves)) == "Smith Dr!"
+}
+
+test "a part has to fit its column" {
+  counted = parts(" ", left_kind: :number)
+  expect counted.halves("012 boxes").describe() == "12|boxes"
+  expect counted.halves("some boxes").describe() == "some!|boxes"
+  expect counted.join(counted.halves("012 boxes"))?.original.text == "012 boxes"
+}
+
+test "one part alone is joined without a separator" {
+  comma = parts(",")
+  expect describe(comma.join(Halves { right: cells.typed(comma.right, "Ann") })) == "Ann"
+  expect comma.join(Halves {}) is none
+}
