@@ -372,3 +372,15 @@ test "editing one part of a whole leaves the other's exact value alone" {
       and ann.get(row).text_at("values.what") == "sugar"
   })
 }
+
+test "a late edit of a whole name keeps someone else's edit of its other part" {
+  with_server(() => {
+    ann = sign_up("ann")
+    jobs = new_table(ann, who_and_load)
+    row = new_row(ann, jobs, `{"who":"Al Roe"}`)
+    redesign(ann, jobs, [split_who])
+    _ = patch_row(ann, row, 1, `{"last":"Doe"}`, layout: 2)
+    expect patch_row(ann, row, 1, `{"who":"Alf Roe"}`).text_at("row.values.who") == "Alf Doe"
+    expect ann.get(row).json_at("values") == `{"first":"Alf","last":"Doe","load":null}`
+  })
+}

@@ -14,8 +14,9 @@ pub data Parts { whole: Column, left: Column, right: Column, separator: Separato
 
 pub data Halves { left: Cell? = none, right: Cell? = none }
 
-// A text that can't be cut in two goes in the left column as it is, and is flagged.
-pub fn Parts.split(self, whole: read Cell?) -> Halves {
+// A text that can't be cut in two goes in the left column as it is, and is flagged. `known` is
+// the parts of the text that this one replaces.
+pub fn Parts.split(self, whole: read Cell?, known: Halves) -> Halves {
   claim match whole {
     none => result.left is none and result.right is none
     some(cell) => result.left is some(left)
@@ -24,12 +25,29 @@ pub fn Parts.split(self, whole: read Cell?) -> Halves {
 
   cell = whole else return Halves {}
   if cell.is_stuck() { return Halves { left: cell } }
-  (left, right) = @cut(unicode.trim(cell.text))
+  (left, right) = @cut(unicode.trim(cell.text), known)
     else return Halves { left: cell.stuck(:no_separator, @right.id) }
   Halves { left: @place(@left, left), right: @place(@right, right) }
 }
 
-fn Parts.cut(self, text: Str) -> (Text, Text)? {
+// Someone may have put "Mary Ann" and "Smith" in their columns by hand. So if the usual cut would
+// change both known parts, and another keeps one of them, this takes the other.
+fn Parts.cut(self, text: Str, known: Halves) -> (Text, Text)? {
+  usual = try @usual_cut(text)
+  (left, right) = (cells.shown(known.left), cells.shown(known.right))
+  if left.is_empty() or right.is_empty() or usual.0 == left or usual.1 == right { return usual }
+  if text.strip_prefix("{left}{@separator}") is some(rest) {
+    return both_trimmed(left, rest) else usual
+  }
+
+  if text.strip_suffix("{@separator}{right}") is some(rest) {
+    return both_trimmed(rest, right) else usual
+  }
+
+  usual
+}
+
+fn Parts.usual_cut(self, text: Str) -> (Text, Text)? {
   (left, right) = match @at {
     :first => text.cut_text(@separator)
     :last => text.cut_last_text(@separator)
@@ -80,4 +98,22 @@ pub fn Parts.is_untouched(self, held: read Cell?, new: read Cell?) -> Bool {
   cells.shown(new) == cells.shown(held)
     and @is_unsplit(new) == @is_unsplit(held)
     and (new?.flag is none or held?.flag is not none)
+}
+
+// Merges a late edit of the whole with someone else's edit of one part. Its author saw the parts as
+// `seen`, and they're now `held`. Returns none unless the two of them changed different parts.
+pub fn Parts.merge(self, whole: read Cell?, seen: Halves, held: Halves) -> Halves? {
+  edited = @split(whole, seen)
+  others_changed_left = not @is_untouched(seen.left, held.left)
+  others_changed_right = not @is_untouched(seen.right, held.right)
+  if others_changed_left == others_changed_right { return none }
+  if others_changed_left and @is_untouched(seen.left, edited.left) {
+    return Halves { left: held.left, right: edited.right }
+  }
+
+  if others_changed_right and @is_untouched(seen.right, edited.right) {
+    return Halves { left: edited.left, right: held.right }
+  }
+
+  none
 }

@@ -16,7 +16,13 @@ fn describe(cell: Cell?) -> Text {
 
 fn Halves.describe(self) -> Text { "{describe(@left)}|{describe(@right)}" }
 
-fn Parts.halves(self, text: Str) -> Halves { @split(cells.typed(@whole, text)) }
+fn Parts.halves(self, text: Str, known: Halves = Halves {}) -> Halves {
+  @split(cells.typed(@whole, text), known)
+}
+
+fn Parts.by_hand(self, left: Str, right: Str) -> Halves {
+  Halves { left: cells.typed(@left, left), right: cells.typed(@right, right) }
+}
 
 test "a text is cut at its first or last separator, and its parts are trimmed" {
   expect parts(" ").halves(" Mary  Ann Smith ").describe() == "Mary|Ann Smith"
@@ -49,4 +55,26 @@ test "one part alone is joined without a separator" {
   comma = parts(",")
   expect describe(comma.join(Halves { right: cells.typed(comma.right, "Ann") })) == "Ann"
   expect comma.join(Halves {}) is none
+}
+
+test "an edit of the whole keeps a boundary that was set by hand" {
+  space = parts(" ")
+  known = space.by_hand("Mary Ann", "Smith")
+  expect space.halves("Mary Ann Smyth", known).describe() == "Mary Ann|Smyth"
+  expect space.halves("Mary Anne Smith", known).describe() == "Mary Anne|Smith"
+  expect space.halves("Jo van Dam", known).describe() == "Jo|van Dam"
+}
+
+test "edits merge only if they changed different parts" {
+  space = parts(" ")
+  (text, held, merged) = each(
+    ("Al Ann Roe", ("Mary", "Doe"), "Al|Doe"),
+    ("Mary Ann Rowe", ("May", "Ann Roe"), "May|Ann Rowe"),
+    ("Mary Ann Rowe", ("Mary", "Doe"), "none"),
+    ("Mary Ann Rowe", ("Mary Ann", "Roe"), "none"),  // A merge would repeat "Ann".
+  )
+
+  seen = space.halves("Mary Ann Roe")
+  result = space.merge(cells.typed(space.whole, text), seen, space.by_hand(held.0, held.1))
+  expect (result.map(halves => halves.describe()) else "none") == merged
 }

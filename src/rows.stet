@@ -77,7 +77,7 @@ pub fn Row.save(edit self, changes: [Change], seen: Row, entries: [Entry]) -> Li
     edited.add(id)
   }
 
-  if not edited.is_empty() { @spread(changes, edited) }
+  if not edited.is_empty() { @spread(changes, seen, edited) }
   conflicts
 }
 
@@ -86,7 +86,7 @@ fn check_size(text: Str) {
 }
 
 // Carries the edited cells to the columns that came from theirs, and those that theirs came from.
-fn Row.spread(edit self, changes: [Change], edited: Set<ColumnId>) {
+fn Row.spread(edit self, changes: [Change], seen: Row, edited: Set<ColumnId>) {
   var ahead = copy edited, behind = copy edited
   for change in changes {
     match change {
@@ -96,7 +96,11 @@ fn Row.spread(edit self, changes: [Change], edited: Set<ColumnId>) {
         ahead.add(conversion.to.id)
       }
       :split(parts) => if ahead.has(parts.whole.id) {
-        ahead.extend(@set_parts(parts, @split_whole(parts)))
+        merged = parts.merge(@cell(parts.whole.id), seen.halves(parts), @halves(parts))
+
+        // After a merge, the whole has to be joined again to show both edits.
+        if merged is not none { behind.add(parts.left.id) }
+        ahead.extend(@set_parts(parts, merged else @split_whole(parts)))
       }
       :combine(parts) => if ahead.has(parts.left.id) or ahead.has(parts.right.id) {
         @join_parts(parts)
@@ -131,7 +135,9 @@ fn Row.halves(self, parts: Parts) -> Halves {
   Halves { left: @cell(parts.left.id), right: @cell(parts.right.id) }
 }
 
-fn Row.split_whole(self, parts: Parts) -> Halves { parts.split(@cell(parts.whole.id)) }
+fn Row.split_whole(self, parts: Parts) -> Halves {
+  parts.split(@cell(parts.whole.id), @halves(parts))
+}
 
 // Returns the columns that changed.
 fn Row.set_parts(edit self, parts: Parts, halves: Halves) -> List<ColumnId> {
