@@ -3,7 +3,13 @@ import unicode
 import ./columns { Column, ColumnId, Kind }
 import ./numbers
 
-pub type Problem = not_a_number | not_a_choice | no_equivalent | out_of_range | no_separator
+pub type Problem =
+  | not_a_number
+  | not_a_choice
+  | no_equivalent
+  | out_of_range
+  | no_separator
+  | column_deleted
 
 // `raised_in` is the column that the value first failed to reach. A flagged value gets another try
 // at each later change, unless it's stuck. That's for one that would be misread if it did fit.

@@ -14,6 +14,7 @@ import server/saved_state_disk
 import ./access
 import ./accounts
 import ./people_routes
+import ./repair_routes
 import ./row_routes
 import ./state { database }
 import ./table_routes
@@ -26,6 +27,7 @@ fn add_routes(edit router: http.Router<Text>) {
   table_routes.add_routes(edit router)
   people_routes.add_routes(edit router)
   row_routes.add_routes(edit router)
+  repair_routes.add_routes(edit router)
   router.health("/healthz", () => true)
 }
 

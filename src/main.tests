@@ -384,3 +384,48 @@ test "a late edit of a whole name keeps someone else's edit of its other part" {
     expect ann.get(row).json_at("values") == `{"first":"Alf","last":"Doe","load":null}`
   })
 }
+
+const load_to_number =
+  `{"op":"retype","column":"load","to":{"name":"load","type":"number","unit":"lb"}}`
+
+test "the repair list shows each value that won't convert beside what was typed" {
+  with_server(() => {
+    ann = sign_up("ann")
+    jobs = new_table(ann, `{"name":"load"}`)
+    for load in [`"10"`, `" about 5 "`, `" 100.0"`] { _ = new_row(ann, jobs, "\{\"load\":{load}}") }
+    expect ann.get("{jobs}/repairs").body == `{"repairs":[],"next":null}`
+    redesign(ann, jobs, [load_to_number, load_to_kilograms])
+    listed = ann.get("{jobs}/repairs")
+    expect listed.int_at("repairs.size") == 1
+      and listed.text_at("repairs.0.original") == " about 5 "
+    expect listed.json_at("repairs.0.column") == `{"id":3,"name":"load","unit":"kg"}`
+
+    redesign(ann, jobs, [
+      `{"op":"retype","column":"load","to":{"name":"size","type":"choice","choices":["S"]},"mapping":{"4.535924":"S"}}`,
+    ])
+
+    first = ann.get("{jobs}/repairs?limit=1")
+    expect first.int_at("repairs.size") == 1
+      and first.text_at("repairs.0.problem") == "not_a_number"
+    second = ann.get("{jobs}/repairs?limit=1&from={first.text_at("next")}")
+    expect second.text_at("repairs.0.value") == "45.359237"
+    expect second.text_at("repairs.0.original") == " 100.0" and second.json_at("next") == "null"
+    expect second.json_at("repairs.0.typed_in") == `{"id":1,"name":"load"}`
+  })
+}
+
+test "a late edit to a deleted column is on the repair list, and the values before it aren't" {
+  with_server(() => {
+    ann = sign_up("ann")
+    jobs = new_table(ann, who_and_load)
+    row = new_row(ann, jobs, `{"who":"Al","load":"heavy"}`)
+    redesign(ann, jobs, [load_to_kilograms, `{"op":"delete","column":"load"}`])
+    expect patch_row(ann, row, 1, `{"who":"Bea","load":"heavy"}`).json_at("repairs") == "[]"
+
+    late = patch_row(ann, row, 2, `{"load":"100"}`)
+    expect late.text_at("repairs.0.problem") == "column_deleted"
+    expect late.text_at("repairs.0.original") == "100"
+    expect ann.get("{jobs}/repairs").json_at("repairs") == late.json_at("repairs")
+    expect patch_row(ann, row, 3, `{"load":null}`).json_at("repairs") == "[]"
+  })
+}

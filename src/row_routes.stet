@@ -7,8 +7,9 @@ import server/verbs { Verbs }
 import ./access
 import ./cells { Problem }
 import ./columns
-import ./design { Layout }
+import ./design { Design, Layout }
 import ./queries { InLayout, Wanted }
+import ./repairs { Finder, Repair }
 import ./rows { Conflict, Entry, Row }
 import ./state { database, Record }
 
@@ -83,7 +84,22 @@ fn about_value(name: Str, failure: error.Error) -> error.Error {
 }
 
 data NewRow is Json { layout: Int, values: Values }
-data Saved is Json { row: RowView, conflicts: List<Conflict> = [] }
+data Saved is Json { row: RowView, conflicts: List<Conflict>, repairs: List<Repair> }
+
+// The row is shown in the editor's layout. Its repairs tell them what didn't reach today's.
+fn saved_view(
+  design: Design,
+  layout: Layout,
+  id: Str,
+  record: Record,
+  conflicts: [Conflict] = [],
+) -> Saved {
+  Saved {
+    row: row_view(id, record, layout),
+    conflicts,
+    repairs: Finder(design).repairs(id, record.row),
+  }
+}
 
 fn create(caller: SignedIn<Text>, request: Request, table_id: Str, new: NewRow) -> Response {
   database.write(request, caller, (state, tx) => {
@@ -94,7 +110,7 @@ fn create(caller: SignedIn<Text>, request: Request, table_id: Str, new: NewRow) 
     record = Record { revision: 1, row }
     id = tx.new_id()
     state.records.insert((table_id, id), Private(table_id, record))
-    Created(Saved { row: row_view(id, record, layout) }).respond()
+    Created(saved_view(sheet.design, layout, id, record)).respond()
   })
 }
 
@@ -124,7 +140,7 @@ fn update(
     var row = current.row
     conflicts = row.save(sheet.design.changes, seen.row, entries_in(layout, sent.values))
     saved = state.revise(table_id, row_id, current, row)
-    http.json_of(200, Saved { row: row_view(row_id, saved, layout), conflicts })
+    http.json_of(200, saved_view(sheet.design, layout, row_id, saved, conflicts))
   })
 }
 

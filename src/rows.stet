@@ -17,6 +17,7 @@ const max_value_bytes = 4_000
 
 pub type Row {
   cells: Map<ColumnId, Cell> = Map(),
+  pub readonly stranded: List<ColumnId> = [],  // Deleted columns that a late edit gave a value.
   changes_applied: Size = 0,  // The columns that later changes made are filled in by `catch_up`.
 }
 
@@ -90,7 +91,11 @@ fn Row.spread(edit self, changes: [Change], seen: Row, edited: Set<ColumnId>) {
   var ahead = copy edited, behind = copy edited
   for change in changes {
     match change {
-      :add(_) | :delete(_) | :rename(_, _) => {}
+      :add(_) | :rename(_, _) => {}
+      :delete(column) => if ahead.has(column.id) {
+        @stranded.retain(id => id != column.id)
+        if @cells.has(column.id) { @stranded.push(column.id) }
+      }
       :convert(conversion) => if ahead.has(conversion.from.id) {
         @convert_forward(conversion)
         ahead.add(conversion.to.id)

@@ -1,0 +1,63 @@
+// What a repair list shows.
+import json { Json }
+import ./cells { Cell, Problem }
+import ./columns { Column, ColumnId }
+import ./design { Design }
+import ./rows { Row }
+
+pub data ColumnLabel { id: ColumnId, name: Text, unit: Text? }
+
+// `value` is what didn't convert. It differs from `original` if an earlier change did convert it.
+pub data Repair is Json {
+  row: Text,
+  column: ColumnLabel,
+  problem: Problem,
+  value: Text,
+  original: Text,
+  typed_in: ColumnLabel,
+}
+
+// Finds the repairs in one table's rows. `labels` has every column that the table has had.
+pub type Finder { current: List<ColumnId>, labels: Map<ColumnId, ColumnLabel> }
+
+pub fn Finder.new(design: Design) -> Finder {
+  ever = design.first_columns + design.changes.flat_map(change => change.outputs())
+  Finder {
+    current: design.layout(none).columns.map(column => column.id),
+    labels: Map.of(ever, column => (column.id, label(column))),
+  }
+}
+
+fn label(column: Column) -> ColumnLabel {
+  unit = if column.kind is :number(name) { name } else { none }
+  ColumnLabel { id: column.id, name: column.name, unit }
+}
+
+// How many cells a row of the table may have.
+pub fn Finder.row_width(self) -> Size { @labels.size }
+
+// A row's flagged values in today's columns, and then its late edits to deleted ones.
+pub fn Finder.repairs(self, row_id: Str, row: Row) -> List<Repair> {
+  flagged = @current.filter_map(id => {
+    cell = try row.cell(id)
+    @repair(row_id, id, try cell.flag?.problem, cell)
+  })
+
+  stranded = row.stranded.map(id => {
+    cell = row.cell(id) else panic("only a value can be stranded")
+    @repair(row_id, id, :column_deleted, cell)
+  })
+
+  flagged + stranded
+}
+
+fn Finder.repair(self, row_id: Str, id: ColumnId, problem: Problem, cell: Cell) -> Repair {
+  Repair {
+    row: row_id,
+    column: @labels[id],
+    problem,
+    value: cell.text,
+    original: cell.original.text,
+    typed_in: @labels[cell.original.column],
+  }
+}
