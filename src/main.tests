@@ -429,3 +429,53 @@ test "a late edit to a deleted column is on the repair list, and the values befo
     expect patch_row(ann, row, 3, `{"load":null}`).json_at("repairs") == "[]"
   })
 }
+
+test "a flagged value can be fixed or accepted, unless it or its column has changed" {
+  with_server(() => {
+    ann = sign_up("ann")
+    jobs = new_table(ann, who_and_load)
+    row = new_row(ann, jobs, `{"who":"Cher","load":"ten"}`)
+    redesign(ann, jobs, [split_who, load_to_kilograms])
+    for stale in [`{"column":2,"was":"ten","value":10}`, `{"column":5,"was":"two","value":2}`] {
+      expect ann.post("{row}/fix", stale).text_at("error") == "stale_repair"
+    }
+
+    expect ann.post("{row}/fix", `{"column":5,"was":"ten","value":4.5359237}`)
+        .int_at("repairs.size")
+      == 2
+    expect ann.post("{row}/fix", `{"column":5,"was":"4.5359237","value":4.535924}`)
+        .int_at("repairs.size")
+      == 1
+    accept = `{"column":3,"was":"Cher","value":"Cher"}`
+    expect ann.post("{row}/fix", accept).json_at("repairs") == "[]"
+    expect ann.post("{row}/fix", accept).status() == 409
+    expect ann.get("{row}?layout=1").json_at("values") == `{"who":"Cher","load":"10.000001"}`
+  })
+}
+
+test "a late edit to a deleted column can be dismissed, and is still in its layout" {
+  with_server(() => {
+    ann = sign_up("ann")
+    jobs = new_table(ann, who_and_load)
+    redesign(ann, jobs, [`{"op":"delete","column":"who"}`])
+    row = new_row(ann, jobs, `{"who":"Al"}`)
+    expect ann.post("{row}/fix", `{"column":1,"was":"Al","value":"Bea"}`).status() == 409
+    expect ann.post("{row}/dismiss", `{"column":1,"was":"Bea"}`).status() == 409
+    expect ann.post("{row}/dismiss", `{"column":1,"was":"Al"}`).json_at("repairs") == "[]"
+    expect patch_row(ann, row, 1, `{"who":"Al","load":1}`).json_at("repairs") == "[]"
+    expect ann.get("{row}?layout=1").text_at("values.who") == "Al"
+  })
+}
+
+test "a combined value that's over the size limit can be resaved and edited" {
+  with_server(() => {
+    ann = sign_up("ann")
+    jobs = new_table(ann, `{"name":"a"},{"name":"b"}`)
+    long = "x".repeat(4_000)
+    row = new_row(ann, jobs, json.object().put("a", long).put("b", long).finish())
+    redesign(ann, jobs, [`{"op":"combine","columns":["a","b"],"into":"c","separator":"-"}`])
+    expect ann.patch(row, ann.get(row).body).int_at("row.revision") == 1
+    edited = json.object().put("c", "{long}-short").finish()
+    expect patch_row(ann, row, 1, edited, layout: 2).int_at("row.revision") == 2
+  })
+}

@@ -1,10 +1,13 @@
 // The routes for the repair list.
 import json { Json }
-import server/http { Request, SignedIn }
+import server/http { Request, Response, SignedIn }
 import server/verbs { Verbs }
 import ./access
+import ./columns { ColumnId }
 import ./queries { Wanted }
 import ./repairs { Finder, Repair }
+import ./row_routes
+import ./rows { Entry }
 import ./state { database }
 
 // Rows are converted as they're read, so the list is found by going through them. A page ends after
@@ -13,6 +16,10 @@ const cells_per_page = 500_000
 
 pub fn add_routes(edit router: http.Router<Text>) {
   router.read("GET /tables/:table_id/repairs", list)
+  router.with(row_routes.whole_rows, group => {
+    group.write("POST /tables/:table_id/rows/:row_id/fix", fix)
+    group.write("POST /tables/:table_id/rows/:row_id/dismiss", dismiss)
+  })
 }
 
 data RepairList { repairs: List<Repair> = [], next: Text? = none }
@@ -36,5 +43,48 @@ fn list(caller: SignedIn<Text>, request: Request, table_id: Str, wanted: Wanted)
     }
 
     RepairList { repairs: found }
+  })
+}
+
+// `column` and `was` come from the list. They show if the column or the value has changed since.
+data Fix is Json { column: ColumnId, was: Text, value: json.Tree }
+
+fn fix(
+  caller: SignedIn<Text>,
+  request: Request,
+  table_id: Str,
+  row_id: Str,
+  sent: Fix,
+) -> Response {
+  text = row_routes.text_of("value", sent.value)
+  database.write(request, caller, (state, _) => {
+    viewer = access.viewer_for(state, caller, table_id)
+    (sheet, current) = (viewer.sheet(state), viewer.record(state, row_id))
+    layout = sheet.design.layout(none)
+    column =
+      layout.columns.first_where(each => each.id == sent.column) else fail rows.stale_repair()
+    var row = current.row
+    row.fix(sheet.design.changes, Entry { column, text }, sent.was)
+    saved = state.revise(table_id, row_id, current, row)
+    http.json_of(200, row_routes.saved_view(sheet.design, layout, row_id, saved))
+  })
+}
+
+data Dismissal is Json { column: ColumnId, was: Text }
+
+fn dismiss(
+  caller: SignedIn<Text>,
+  request: Request,
+  table_id: Str,
+  row_id: Str,
+  sent: Dismissal,
+) -> Response {
+  database.write(request, caller, (state, _) => {
+    viewer = access.viewer_for(state, caller, table_id)
+    (sheet, current) = (viewer.sheet(state), viewer.record(state, row_id))
+    var row = current.row
+    row.dismiss(sent.column, sent.was)
+    saved = state.revise(table_id, row_id, current, row)
+    http.json_of(200, row_routes.saved_view(sheet.design, sheet.design.layout(none), row_id, saved))
   })
 }

@@ -13,20 +13,22 @@ import ./repairs { Finder, Repair }
 import ./rows { Conflict, Entry, Row }
 import ./state { database, Record }
 
+// A client may send back a whole row, with every column full.
+pub const whole_rows = http.Options { max_body: 8 << 20, cpu: 1s }
+
 pub fn add_routes(edit router: http.Router<Text>) {
   router.read("GET /tables/:table_id/rows", list)
   router.read("GET /tables/:table_id/rows/:row_id", show)
   router.write("DELETE /tables/:table_id/rows/:row_id", delete)
 
-  // A client may send back a whole row, with every column full.
-  router.with(http.Options { max_body: 8 << 20, cpu: 1s }, group => {
+  router.with(whole_rows, group => {
     group.write("POST /tables/:table_id/rows", create)
     group.write("PATCH /tables/:table_id/rows/:row_id", update)
   })
 }
 
 // Numbers are sent as text too, so that no client rounds one as it reads and resaves a row.
-data RowView {
+pub data RowView {
   id: Text,
   layout: Int,
   revision: Int,
@@ -60,34 +62,31 @@ type Values = Map<Text, json.Tree>
 fn entries_in(layout: Layout, values: Values) -> List<Entry> {
   var entries = List<Entry>()
   for name, value in values {
+    field = "values.{name}"
     column = columns.named(layout.columns, name)
-      else fail about_value(name, error.bad_request("isn't a column of that layout"))
-    entries.push(Entry { column, text: text_of(name, value) })
+      else fail error.with_field(error.bad_request("isn't a column of that layout"), field)
+    entries.push(Entry { column, text: text_of(field, value) })
   }
 
   entries
 }
 
-fn text_of(name: Str, value: json.Tree) -> Text {
+pub fn text_of(field: Str, value: json.Tree) -> Text {
   match value {
     :null => ""
     :text(text) => text
     :number(number) => number.source
     :bool(_) | :list(_) | :object(_) => {
-      fail about_value(name, error.bad_request("must be a text, a number or null"))
+      fail error.with_field(error.bad_request("must be a text, a number or null"), field)
     }
   }
 }
 
-fn about_value(name: Str, failure: error.Error) -> error.Error {
-  error.with_field(failure, "values.{name}")
-}
-
 data NewRow is Json { layout: Int, values: Values }
-data Saved is Json { row: RowView, conflicts: List<Conflict>, repairs: List<Repair> }
+pub data Saved is Json { row: RowView, conflicts: List<Conflict>, repairs: List<Repair> }
 
 // The row is shown in the editor's layout. Its repairs tell them what didn't reach today's.
-fn saved_view(
+pub fn saved_view(
   design: Design,
   layout: Layout,
   id: Str,

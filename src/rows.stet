@@ -67,7 +67,7 @@ pub fn Row.save(edit self, changes: [Change], seen: Row, entries: [Entry]) -> Li
   for entry in entries {
     id = entry.column.id
     if entry.text == seen.shown(id) { continue }
-    check_size(entry.text)
+    check_size(entry.text, seen.shown(id))
     cell = cells.typed(entry.column, entry.text)
     if cells.are_alike(cell, seen.cell(id)) or cells.are_alike(cell, @cell(id)) { continue }
     if @shown(id) != seen.shown(id) {
@@ -82,8 +82,34 @@ pub fn Row.save(edit self, changes: [Change], seen: Row, entries: [Entry]) -> Li
   conflicts
 }
 
-fn check_size(text: Str) {
-  error.check(text.size <= max_value_bytes, "a value may have {max_value_bytes} bytes")
+// Replaces a flagged value. Unlike `save`, this can accept the very text that was flagged.
+pub fn Row.fix(edit self, changes: [Change], entry: Entry, was: Str) {
+  require @changes_applied == changes.size
+
+  id = entry.column.id
+  if @cell(id)?.flag is none or @shown(id) != was { fail stale_repair() }
+  check_size(entry.text, was)
+  seen = copy self
+  @set(id, cells.typed(entry.column, entry.text))
+  @spread(changes, seen, Set.of([id]))
+}
+
+// Takes a late edit to a deleted column off the repair list. Older layouts still show it.
+pub fn Row.dismiss(edit self, column: ColumnId, was: Str) {
+  if not @stranded.has(column) or @shown(column) != was { fail stale_repair() }
+  @stranded.retain(id => id != column)
+}
+
+pub fn stale_repair() -> error.Error {
+  error.conflict("that isn't on the repair list any more", code: "stale_repair")
+}
+
+// A combined value may already be over the limit, and can still be edited.
+fn check_size(text: Str, replaced: Str) {
+  error.check(
+    text.size <= max(max_value_bytes, replaced.size),
+    "a value may have {max_value_bytes} bytes",
+  )
 }
 
 // Carries the edited cells to the columns that came from theirs, and those that theirs came from.
