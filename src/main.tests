@@ -1,6 +1,8 @@
 // These tests run the real server on a simulated network, disk and clock.
 import json
 import tasks
+import server/access_test { Customer }
+import server/request_search
 import server/scenarios { Reply, TestClient, anonymous, as_user, kill, start }
 
 with scenarios
@@ -478,4 +480,85 @@ test "a combined value that's over the size limit can be resaved and edited" {
     edited = json.object().put("c", "{long}-short").finish()
     expect patch_row(ann, row, 1, edited, layout: 2).int_at("row.revision") == 2
   })
+}
+
+// Three people act at once: one splits a column, one edits late and one adds a row late.
+fn act(client: TestClient, jobs: Str, row: Str, part: Int) -> Reply {
+  keyed = client.with_header("idempotency-key", "key-{part}")
+  match part {
+    0 => post_change(keyed, jobs, 1, split_who)
+    1 => patch_row(keyed, row, 1, `{"who":"Bea Doe"}`)
+    else => post_row(keyed, jobs, `{"who":"Cher"}`)
+  }
+}
+
+// This runs many times, with a crash, a power loss or a failing disk at each write in turn.
+test "whatever fails, what's acknowledged is kept and a retry doesn't repeat it" {
+  set_time_limit(5m)
+  with_server(() => {
+    ann = sign_up("ann")
+    jobs = new_table(ann, who_and_load)
+    row = new_row(ann, jobs, `{"who":"Al Roe"}`)
+    replies = simulate(() => tasks.map_index(3, part => act(ann, jobs, row, part)))
+    if replies[0].end is :status(201) { expect ann.get(jobs).int_at("layout") == 2 }
+    if replies[1].end is :status(200) { expect ann.get(row).contains("Doe") }
+    if replies[2].end is :status(201) { expect ann.get("{jobs}/rows").contains("Cher") }
+
+    expect tasks.map_index(3, part => act(ann, jobs, row, part).status()) == [201, 200, 201]
+    listed = ann.get("{jobs}/rows")
+    expect listed.int_at("rows.size") == 2 and listed.int_at("rows.0.revision") == 2
+    expect listed.json_at("rows.0.values") == `{"first":"Bea","last":"Doe","load":null}`
+    expect ann.get("{row}?revision=1").text_at("values.last") == "Roe"
+    expect ann.get("{jobs}/repairs").text_at("repairs.0.original") == "Cher"
+  })
+}
+
+// One team, with a table that has been through each route. The next two tests find the routes by
+// themselves.
+fn set_up_team(name: Str) -> Customer {
+  (designer, contributor, leaver) = (sign_up(name), sign_up("{name}2"), sign_up("{name}3"))
+  jobs = new_table(
+    designer,
+    who_and_load + `,{"name":"note"},{"name":"rush","type":"choice","choices":["asap"]}`,
+  )
+  _ = add_person(designer, jobs, contributor.name)
+  leaver_id = add_person(designer, jobs, leaver.name).text_at("id")
+  redesign(designer, jobs, [
+    split_who,
+    load_to_kilograms,
+    `{"op":"delete","column":"note"}`,
+    rush_to_choices,
+    `{"op":"add","column":{"name":"fee","type":"number","unit":"EUR"}}`,
+    `{"op":"rename","column":"fee","to":"price"}`,
+    `{"op":"combine","columns":["price","rush"],"into":"terms","separator":"/"}`,
+  ])
+
+  values =
+    json.object().put("who", "{name}-alone").put("load", "heavy").put("note", "late").finish()
+  row = new_row(contributor, jobs, values)
+  _ = new_row(contributor, jobs, values)
+  _ = patch_row(contributor, row, 1, `{"who":"Al Roe","rush":"asap"}`)
+  _ = contributor.post("{row}/fix", `{"column":7,"was":"heavy","value":"5"}`)
+  _ = contributor.post("{row}/dismiss", `{"column":3,"was":"late"}`)
+  Customer {
+    people: [designer, contributor],
+    refused: [
+      (contributor, "POST DELETE /tables/:table_id/changes"),
+      (contributor, "POST DELETE /tables/:table_id/people/*"),
+    ],
+    leavers: [(leaver, designer.new_request("DELETE", "{jobs}/people/{leaver_id}", ""))],
+  }
+}
+
+test "each route keeps teams apart" {
+  set_time_limit(5m)
+
+  // A designer may add any member by name, including one who is in another team too.
+  access_test.run(with_server, set_up_team, [
+    :shared_input("POST /tables/:table_id/people", "name"),
+  ])
+}
+
+test "no sequence of requests breaks a rule or gets a 500" (seed: request_search.Seed) {
+  request_search.run(with_server, seed, set_up_team)
 }
