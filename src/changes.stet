@@ -36,6 +36,28 @@ pub fn Change.outputs(self) -> List<Column> {
   }
 }
 
+// Whether the change passes no values between a column in `group` and one outside it.
+pub spec fn Change.stays_within(self, group: Set<ColumnId>) -> Bool {
+  match self {
+    :add(_) | :delete(_) | :rename(_, _) => true
+    :convert(conversion) => group.has(conversion.from.id) == group.has(conversion.to.id)
+    :split(parts) | :combine(parts) => group.has(parts.left.id) == group.has(parts.whole.id)
+      and group.has(parts.right.id) == group.has(parts.whole.id)
+  }
+}
+
+// Whether each column that the change makes has an id from `low` up to `high`. A rename makes none.
+pub spec fn Change.makes_ids_in(self, low: Int, high: Int) -> Bool {
+  match self {
+    :delete(_) => true
+    :rename(from, to) => to.id == from.id
+    :add(column) => low <= column.id < high
+    :convert(conversion) => low <= conversion.to.id < high
+    :split(parts) => low <= parts.left.id < parts.right.id < high
+    :combine(parts) => low <= parts.whole.id < high
+  }
+}
+
 pub fn Change.apply_to(self, edit layout: List<Column>) {
   gone = @inputs().map(column => column.id)
   place = layout.find_where(column => gone.has(column.id)) else layout.size

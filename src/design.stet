@@ -12,8 +12,12 @@ const max_layouts = 500
 pub type Design {
   pub readonly first_columns: List<Column>,
   pub readonly changes: List<Change> = [],
-  next_id: ColumnId,
+  pub readonly next_id: ColumnId,
 }
+  // No column has had `next_id`, or any id above it.
+  claim every column in @first_columns { column.id < @next_id }
+  claim every change in @changes { change.makes_ids_in(1, @next_id) }
+  claim @next_id >= 1
 
 pub Design is store.Row
 
@@ -41,6 +45,14 @@ pub fn Design.layout(self, wanted: Int?) -> Layout {
 // the layout that she was looking at, which is `seen`.
 pub fn Design.change(edit self, seen: Int, proposal: Proposal) {
   claim if fails { identical(self, old self) }
+
+  // Earlier layouts stay as they are, and a new column never gets the id of a deleted one.
+  claim if succeeds {
+    identical(@first_columns, old @first_columns)
+      and @changes.size == (old @changes).size + 1
+      and identical(@changes[..@changes.size - 1], (old @changes)[..])
+      and @changes[@changes.size - 1].makes_ids_in(old @next_id, @next_id)
+  }
 
   if seen != @current_number() {
     fail error.conflict("the current layout is {@current_number()}", code: "stale_layout")

@@ -46,7 +46,11 @@ pub fn Row.catch_up(edit self, changes: [Change]) {
     match change {
       :add(_) | :delete(_) | :rename(_, _) => {}
       :convert(conversion) => @convert_forward(conversion)
-      :split(parts) => _ = @set_parts(parts, @split_whole(parts))
+      :split(parts) => {
+        halves = @split_whole(parts)
+        @set(parts.left.id, halves.left)
+        @set(parts.right.id, halves.right)
+      }
       :combine(parts) => @join_parts(parts)
     }
   }
@@ -63,8 +67,21 @@ pub fn Row.save(edit self, changes: [Change], seen: Row, entries: [Entry]) -> Li
     succeeds and identical(self, old self)
   }
 
+  // An edit stays among the columns that are linked to its own. Deleting a column and adding one
+  // makes no link, whatever their names.
+  claim every group: Set<ColumnId> {
+    if is_closed(changes, group) and edits_only(entries, seen, group) {
+      @differs_only_in(old self, group)
+    }
+  }
+
   var conflicts = List<Conflict>(), edited = Set<ColumnId>()
   for entry in entries {
+    invariant @differs_only_in(old self, edited)
+    invariant every group: Set<ColumnId> {
+      if edits_only(entries, seen, group) { covers(group, edited) }
+    }
+
     id = entry.column.id
     if entry.text == seen.shown(id) { continue }
     check_size(entry.text, seen.shown(id))
@@ -80,6 +97,24 @@ pub fn Row.save(edit self, changes: [Change], seen: Row, entries: [Entry]) -> Li
 
   if not edited.is_empty() { @spread(changes, seen, edited) }
   conflicts
+}
+
+spec fn edits_only(entries: [Entry], seen: Row, group: Set<ColumnId>) -> Bool {
+  every entry in entries {
+    entry.text == seen.shown(entry.column.id) or group.has(entry.column.id)
+  }
+}
+
+spec fn is_closed(changes: [Change], group: Set<ColumnId>) -> Bool {
+  every change in changes { change.stays_within(group) }
+}
+
+spec fn covers(group: Set<ColumnId>, ids: Set<ColumnId>) -> Bool {
+  every id: ColumnId { not ids.has(id) or group.has(id) }
+}
+
+spec fn Row.differs_only_in(self, earlier: Row, group: Set<ColumnId>) -> Bool {
+  every id: ColumnId { group.has(id) or @cells.get(id) == earlier.cells.get(id) }
 }
 
 // Replaces a flagged value. Unlike `save`, this can accept the very text that was flagged.
@@ -114,46 +149,89 @@ fn check_size(text: Str, replaced: Str) {
 
 // Carries the edited cells to the columns that came from theirs, and those that theirs came from.
 fn Row.spread(edit self, changes: [Change], seen: Row, edited: Set<ColumnId>) {
+  claim every group: Set<ColumnId> {
+    if is_closed(changes, group) and covers(group, edited) { @differs_only_in(old self, group) }
+  }
+
   var ahead = copy edited, behind = copy edited
   for change in changes {
-    match change {
-      :add(_) | :rename(_, _) => {}
-      :delete(column) => if ahead.has(column.id) {
-        @stranded.retain(id => id != column.id)
-        if @cells.has(column.id) { @stranded.push(column.id) }
-      }
-      :convert(conversion) => if ahead.has(conversion.from.id) {
-        @convert_forward(conversion)
-        ahead.add(conversion.to.id)
-      }
-      :split(parts) => if ahead.has(parts.whole.id) {
-        merged = parts.merge(@cell(parts.whole.id), seen.halves(parts), @halves(parts))
-
-        // After a merge, the whole has to be joined again to show both edits.
-        if merged is not none { behind.add(parts.left.id) }
-        ahead.extend(@set_parts(parts, merged else @split_whole(parts)))
-      }
-      :combine(parts) => if ahead.has(parts.left.id) or ahead.has(parts.right.id) {
-        @join_parts(parts)
-        ahead.add(parts.whole.id)
+    invariant every group: Set<ColumnId> {
+      if is_closed(changes, group) and covers(group, edited) {
+        @differs_only_in(old self, group) and covers(group, ahead) and covers(group, behind)
       }
     }
+
+    @step_forward(change, seen, edit ahead, edit behind)
   }
 
   for change in reverse changes {
-    match change {
-      :add(_) | :delete(_) | :rename(_, _) => {}
-      :convert(conversion) => if behind.has(conversion.to.id) {
-        @set(conversion.from.id, @cell(conversion.to.id).map(cell => conversion.back(cell)))
-        behind.add(conversion.from.id)
+    invariant every group: Set<ColumnId> {
+      if is_closed(changes, group) and covers(group, edited) {
+        @differs_only_in(old self, group) and covers(group, behind)
       }
-      :split(parts) => if behind.has(parts.left.id) or behind.has(parts.right.id) {
-        @join_parts(parts)
-        behind.add(parts.whole.id)
-      }
-      :combine(parts) => if behind.has(parts.whole.id) {
-        behind.extend(@set_parts(parts, @split_whole(parts)))
-      }
+    }
+
+    @step_back(change, edit behind)
+  }
+}
+
+// `ahead` and `behind` are the columns whose new values have to be carried forward and back.
+fn Row.step_forward(
+  edit self,
+  change: Change,
+  seen: Row,
+  edit ahead: Set<ColumnId>,
+  edit behind: Set<ColumnId>,
+) {
+  claim every group: Set<ColumnId> {
+    if change.stays_within(group) and covers(group, old ahead) and covers(group, old behind) {
+      @differs_only_in(old self, group) and covers(group, ahead) and covers(group, behind)
+    }
+  }
+
+  match change {
+    :add(_) | :rename(_, _) => {}
+    :delete(column) => if ahead.has(column.id) {
+      @stranded.retain(id => id != column.id)
+      if @cells.has(column.id) { @stranded.push(column.id) }
+    }
+    :convert(conversion) => if ahead.has(conversion.from.id) {
+      @convert_forward(conversion)
+      ahead.add(conversion.to.id)
+    }
+    :split(parts) => if ahead.has(parts.whole.id) {
+      merged = parts.merge(@cell(parts.whole.id), seen.halves(parts), @halves(parts))
+
+      // After a merge, the whole has to be joined again to show both edits.
+      if merged is not none { behind.add(parts.left.id) }
+      @set_parts(parts, merged else @split_whole(parts), edit ahead)
+    }
+    :combine(parts) => if ahead.has(parts.left.id) or ahead.has(parts.right.id) {
+      @join_parts(parts)
+      ahead.add(parts.whole.id)
+    }
+  }
+}
+
+fn Row.step_back(edit self, change: Change, edit behind: Set<ColumnId>) {
+  claim every group: Set<ColumnId> {
+    if change.stays_within(group) and covers(group, old behind) {
+      @differs_only_in(old self, group) and covers(group, behind)
+    }
+  }
+
+  match change {
+    :add(_) | :delete(_) | :rename(_, _) => {}
+    :convert(conversion) => if behind.has(conversion.to.id) {
+      @set(conversion.from.id, @cell(conversion.to.id).map(cell => conversion.back(cell)))
+      behind.add(conversion.from.id)
+    }
+    :split(parts) => if behind.has(parts.left.id) or behind.has(parts.right.id) {
+      @join_parts(parts)
+      behind.add(parts.whole.id)
+    }
+    :combine(parts) => if behind.has(parts.whole.id) {
+      @set_parts(parts, @split_whole(parts), edit behind)
     }
   }
 }
@@ -170,20 +248,17 @@ fn Row.split_whole(self, parts: Parts) -> Halves {
   parts.split(@cell(parts.whole.id), @halves(parts))
 }
 
-// Returns the columns that changed.
-fn Row.set_parts(edit self, parts: Parts, halves: Halves) -> List<ColumnId> {
-  var changed = List<ColumnId>()
+// Adds the columns that this changes to `changed`.
+fn Row.set_parts(edit self, parts: Parts, halves: Halves, edit changed: Set<ColumnId>) {
   if not parts.is_untouched(@cell(parts.left.id), halves.left) {
     @set(parts.left.id, halves.left)
-    changed.push(parts.left.id)
+    changed.add(parts.left.id)
   }
 
   if not parts.is_untouched(@cell(parts.right.id), halves.right) {
     @set(parts.right.id, halves.right)
-    changed.push(parts.right.id)
+    changed.add(parts.right.id)
   }
-
-  changed
 }
 
 fn Row.join_parts(edit self, parts: Parts) { @set(parts.whole.id, parts.join(@halves(parts))) }
