@@ -1,0 +1,68 @@
+// Runs the built server on the widest table with the longest history, with every value full, and
+// kills it along the way. It's run in an empty folder, with the program's path in PROGRAM and its
+// address in URL.
+import exec
+import json { Json }
+import settings
+import web
+
+const column_count = 100
+const layout_count = 500
+const value_size = 4_000
+
+data Column is Json { name: Text }
+data NewTable is Json { name: Text, columns: List<Column> }
+data Retype is Json { op: Text, column: Text, to: Column }
+data NewChange is Json { layout: Int, change: Retype }
+data NewRow is Json { layout: Int, values: Map<Text, Text> }
+data Row is Json { id: Text, layout: Int, revision: Int, values: Map<Text, Text> }
+data Saved is Json { row: Row }
+
+fn start() -> exec.Child {
+  program = settings.program("PROGRAM") else panic("PROGRAM isn't set")
+  options = exec.Start { output: :pipe, error: :inherit, overrides: exec.any_environment() }
+  :started(server) = exec.start(program, options) else panic("the server didn't start")
+  if Exec.stream(server, :output)?.next() is none { panic("the server didn't start") }
+  server
+}
+
+fn text_at(response: web.Response, name: Str) -> Text { json.parse(response.body).at(name).text() }
+
+fn post(api: web.Client, path: Url, body: Text) -> web.Response { api.post(path, :json(body)) }
+
+fn save(api: web.Client, table_id: Str, row: Row) -> Row {
+  request = web.Request { method: "PATCH", body: :json(json.encode(row)) }
+  json.decode<Saved>(api.request("/tables/{table_id}/rows/{row.id}", request).body).row
+}
+
+fn filled(columns: [Column], letter: Str) -> Map<Text, Text> {
+  Map.of(columns, column => (column.name, letter.repeat(value_size)))
+}
+
+fn main() {
+  url = settings.url("URL") else panic("URL isn't set")
+  var api = web.Client { site: web.site(url) }, server = start()
+  joined = post(api, "/join", `{"name":"ann","password":"a long password"}`)
+  api.auth = web.bearer_from_secret(text_at(joined, "token"), url)
+
+  columns = List.filled_by(column_count, i => Column { name: "c{i}" })
+  id = text_at(post(api, "/tables", json.encode(NewTable { name: "wide", columns })), "id")
+  new_row = NewRow { layout: 1, values: filled(columns, "a") }
+  first = api.post_json<Saved>("/tables/{id}/rows", json.encode(new_row)).row
+  for layout in 1..layout_count {
+    column = columns[layout % column_count]
+    change = NewChange { layout, change: Retype { op: "retype", column: column.name, to: column } }
+    _ = post(api, "/tables/{id}/changes", json.encode(change))
+  }
+
+  late = filled(columns, "b")
+  _ = save(api, id, Row { ..first, values: late })
+  _ = exec.stop(server, :kill, 0s)
+  server = start()
+
+  if save(api, id, first).revision != 2 { panic("resaving an old copy changed the row") }
+  current = api.get_json<Row>("/tables/{id}/rows/{first.id}")
+  if current.layout != layout_count or current.values != late { panic("the late edit is lost") }
+  for route in ["rows", "repairs", "changes"] { _ = api.get("/tables/{id}/{route}") }
+  if exec.stop(server, :term, 10s) is not :exited(0) { panic("the server didn't stop cleanly") }
+}
