@@ -2,7 +2,7 @@
 import error
 import server/http
 import server/private_rows { Private, Reader }
-import ./design { Design }
+import ./changes { Change }
 import ./state { Record, Role, Sheet, State }
 
 // One of a table's people. The reader is private, so that it can't be used for anything else.
@@ -31,7 +31,7 @@ pub fn designer_for(state: State, caller: http.SignedIn<Text>, table_id: Str) ->
 
 pub fn Viewer.table_id(self) -> Str { @reader.owner }
 
-fn Viewer.open<T: Copy>(self, stored: Private<T>) -> T {
+fn Viewer.open<T: Copy>(self, stored: Private<T>) -> read T {
   stored.read(@reader) else panic("a row is only looked up under its own table")
 }
 
@@ -39,22 +39,27 @@ pub fn Viewer.sheet(self, state: State) -> Frozen<Sheet> {
   @open(state.sheets.get(@table_id()) else panic("every seat is at a table that exists"))
 }
 
-// Returns the row with a value for each of today's columns.
-pub fn Viewer.read(self, design: Design, stored: Private<Record>) -> Record {
-  var record = @open(stored)
-  record.row.catch_up(design.changes)
+// Returns the row with its values for the columns that `changes` made.
+pub fn Viewer.read(self, stored: Private<Record>, changes: [Change]) -> Record {
+  var record: Record = copy @open(stored)
+  record.row.catch_up(changes)
   record
 }
 
-pub fn Viewer.record(self, state: State, row_id: Str) -> Record {
-  @read(@sheet(state).design, error.found(state.records.get((@table_id(), row_id))))
-}
-
-// Returns the row as it was at a revision, given what it is now.
-pub fn Viewer.earlier(self, state: State, row_id: Str, current: Record, revision: Int) -> Record {
-  error.check(1 <= revision <= current.revision, "the row has no such revision")
-  if revision == current.revision { return current }
-  stored = state.history.get((@table_id(), row_id, revision))
+// The same for a row's current revision, or for an earlier one.
+pub fn Viewer.record(
+  self,
+  state: State,
+  row_id: Str,
+  changes: [Change],
+  revision: Int? = none,
+) -> Record {
+  current = error.found(state.records.get((@table_id(), row_id)))
+  wanted = revision else return @read(current, changes)
+  latest = @open(current).revision
+  error.check(1 <= wanted <= latest, "the row has no such revision")
+  if wanted == latest { return @read(current, changes) }
+  earlier = state.history.get((@table_id(), row_id, wanted))
     else fail error.conflict("that revision is too old to be kept", code: "revision_expired")
-  @read(@sheet(state).design, stored)
+  @read(earlier, changes)
 }

@@ -41,6 +41,8 @@ pub fn Design.layout(self, wanted: Int?) -> Layout {
   layout
 }
 
+pub fn Design.changes_before(self, layout: Layout) -> [Change] { @changes[..layout.number - 1] }
+
 // Makes a new layout. A proposal names its columns, so it only means what the designer intended in
 // the layout that she was looking at, which is `seen`.
 pub fn Design.change(edit self, seen: Int, proposal: Proposal) {

@@ -38,7 +38,7 @@ fn list(caller: SignedIn<Text>, request: Request, table_id: Str, wanted: Wanted)
       }
 
       last_id = stored.key().1
-      found.append(finder.repairs(last_id, viewer.read(sheet.design, stored.value()).row))
+      found.append(finder.repairs(last_id, viewer.read(stored.value(), sheet.design.changes).row))
       cells_read += finder.row_width()
     }
 
@@ -59,7 +59,8 @@ fn fix(
   text = row_routes.text_of("value", sent.value)
   database.write(request, caller, (state, _) => {
     viewer = access.viewer_for(state, caller, table_id)
-    (sheet, current) = (viewer.sheet(state), viewer.record(state, row_id))
+    sheet = viewer.sheet(state)
+    current = viewer.record(state, row_id, sheet.design.changes)
     layout = sheet.design.layout(none)
     column =
       layout.columns.first_where(each => each.id == sent.column) else fail rows.stale_repair()
@@ -81,7 +82,8 @@ fn dismiss(
 ) -> Response {
   database.write(request, caller, (state, _) => {
     viewer = access.viewer_for(state, caller, table_id)
-    (sheet, current) = (viewer.sheet(state), viewer.record(state, row_id))
+    sheet = viewer.sheet(state)
+    current = viewer.record(state, row_id, sheet.design.changes)
     var row = current.row
     row.dismiss(sent.column, sent.was)
     saved = state.revise(table_id, row_id, current, row)

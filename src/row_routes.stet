@@ -134,8 +134,8 @@ fn update(
     viewer = access.viewer_for(state, caller, table_id)
     sheet = viewer.sheet(state)
     layout = sheet.design.layout(sent.layout)
-    current = viewer.record(state, row_id)
-    seen = viewer.earlier(state, row_id, current, sent.revision)
+    current = viewer.record(state, row_id, sheet.design.changes)
+    seen = viewer.record(state, row_id, sheet.design.changes, sent.revision)
     var row = current.row
     conflicts = row.save(sheet.design.changes, seen.row, entries_in(layout, sent.values))
     saved = state.revise(table_id, row_id, current, row)
@@ -160,7 +160,7 @@ fn list(
     page = state.records.all()
       .under(table_id)
       .page(wanted.from, wanted.limit, ((_, id), stored) => {
-        row_view(id, viewer.read(sheet.design, stored), layout)
+        row_view(id, viewer.read(stored, sheet.design.changes_before(layout)), layout)
       })
 
     RowList { rows: page.items, next: page.next }
@@ -178,15 +178,16 @@ fn show(
 ) -> RowView {
   database.read(request, state => {
     viewer = access.viewer_for(state, caller, table_id)
-    current = viewer.record(state, row_id)
-    record = viewer.earlier(state, row_id, current, as_of.revision else current.revision)
-    row_view(row_id, record, viewer.sheet(state).design.layout(as_of.layout))
+    sheet = viewer.sheet(state)
+    layout = sheet.design.layout(as_of.layout)
+    record = viewer.record(state, row_id, sheet.design.changes_before(layout), as_of.revision)
+    row_view(row_id, record, layout)
   })
 }
 
 fn delete(caller: SignedIn<Text>, request: Request, table_id: Str, row_id: Str) -> Response {
   database.write(request, caller, (state, _) => {
-    _ = access.viewer_for(state, caller, table_id).record(state, row_id)
+    _ = access.viewer_for(state, caller, table_id).record(state, row_id, changes: [])
     state.records.remove((table_id, row_id))
     _ = state.history.remove_range(:under((table_id, row_id)))
     http.empty(204)

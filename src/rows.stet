@@ -40,8 +40,10 @@ fn Row.set(edit self, column: ColumnId, take cell: Cell?) {
   if take cell is some(value) { @cells[column] = value } else { @cells.swap_remove(column) }
 }
 
-// Fills in the columns that were made since the row was last saved.
+// Fills in the columns that were made since the row was last saved. `changes` may stop short of
+// the current layout.
 pub fn Row.catch_up(edit self, changes: [Change]) {
+  if changes.size <= @changes_applied { return }
   for change in changes[@changes_applied..] {
     match change {
       :add(_) | :delete(_) | :rename(_, _) => {}
