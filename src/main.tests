@@ -513,6 +513,17 @@ test "whatever fails, what's acknowledged is kept and a retry doesn't repeat it"
   })
 }
 
+test "a retry after days offline doesn't add a row twice" {
+  with_server(() => {
+    ann = sign_up("ann")
+    jobs = new_table(ann, who_and_load)
+    keyed = ann.with_header("idempotency-key", "key")
+    first = new_row(keyed, jobs, `{"who":"Al"}`)
+    scenarios.wait(24h * 13)
+    expect new_row(keyed, jobs, `{"who":"Al"}`) == first
+  })
+}
+
 // One team, with a table that has been through each route. The next two tests find the routes by
 // themselves.
 fn set_up_team(name: Str) -> Customer {
