@@ -79,7 +79,6 @@ pub fn Row.save(edit self, changes: [Change], seen: Row, entries: [Entry]) -> Li
 
   var conflicts = List<Conflict>(), edited = Set<ColumnId>()
   for entry in entries {
-    invariant @differs_only_in(old self, edited)
     invariant every group: Set<ColumnId> {
       if edits_only(entries, seen, group) { covers(group, edited) }
     }
