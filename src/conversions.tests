@@ -87,3 +87,9 @@ test "a value that missed a change of unit stays flagged under a later type" {
   as_text = retyping(number_column(2), text_column(3), Map()).forward(missed)
   expect as_text.text == text and as_text.flag is not none
 }
+
+test "the largest and smallest numbers survive a change of unit, or are flagged" {
+  text = each("9223372036854.775807", "-9223372036854.775807", "-9223372036854.775808")
+  expect rescaling(1, 1).ahead(text) == text
+  expect rescaling(2, 1).ahead(text) == "{text} (out_of_range)"
+}

@@ -34,7 +34,11 @@ pub Conflict is Json { writes_null = true }
 
 pub fn Row.cell(self, column: ColumnId) -> read Cell? { @cells.get(column) }
 
-pub fn Row.shown(self, column: ColumnId) -> Str { cells.shown(@cells.get(column)) }
+pub fn Row.shown(self, column: ColumnId) -> Str {
+  claim if @cells.get(column) is some(cell) { result == cell.text } else { result.is_empty() }
+
+  cells.shown(@cells.get(column))
+}
 
 fn Row.set(edit self, column: ColumnId, take cell: Cell?) {
   if take cell is some(value) { @cells[column] = value } else { @cells.swap_remove(column) }
@@ -62,7 +66,7 @@ pub fn Row.catch_up(edit self, changes: [Change]) {
 
 // Takes the values from someone who was looking at `seen`, an earlier or equal copy of this row.
 // Only those that they changed count, so sending back a stale value doesn't undo anyone's edit.
-// Returns the columns in which they replaced a value that they hadn't seen.
+// Returns the columns in which they edited a value that someone else had changed since.
 pub fn Row.save(edit self, changes: [Change], seen: Row, entries: [Entry]) -> List<Conflict> {
   require @changes_applied == changes.size and seen.changes_applied == changes.size
   claim if entries.all(entry => entry.text == seen.shown(entry.column.id)) {
