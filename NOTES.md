@@ -21,3 +21,24 @@
    designer changes the columns.
 6. An edit that was acknowledged is not lost.
 7. Only a table's people see or change it, and only its designer changes its columns.
+
+## Other rules
+- An empty text is the same as null, and a column that an edit leaves out stays as it is.
+- A write that names a column that isn't in its layout is refused whole.
+- A value that doesn't fit its column is accepted and flagged, even in the current layout.
+- Choices and mappings ignore case and surrounding spaces. Numbers are shown in one spelling, so
+  " 07.50" is "7.5", and one with a comma or more than six places is flagged.
+- A change of unit rounds half to even. A number that would be too large, or would round to nothing,
+  is flagged. One number column can't be retyped as another, since that would skip the conversion.
+- A value that isn't a number or a choice gets another try at each retype, and a combination takes
+  it as text. One that missed a change of unit or a split stays flagged until a person deals with it,
+  or the same two columns are combined again.
+- A text that can't be split goes in the first new column. The parts of one that can are trimmed, and
+  each part is its own `original` from then on.
+- An edit of a whole text keeps a boundary between its parts that was set by hand, where it can. If
+  someone else has changed only the other part, both edits are kept.
+- If several old values map to one new one, an older layout shows the new one flagged, and doesn't guess.
+- The repair list has today's flags and late edits to deleted columns. A flag that's only in an older
+  layout isn't on it, and nor is one in a column that has since been deleted.
+- Any of a table's people may delete a row. A late edit to it gets 404, and doesn't bring it back.
+- Tables and accounts can't be deleted.

@@ -1,3 +1,122 @@
 # Table with changing columns
 
-An HTTP service for shared tables that accepts rows written under old column layouts.
+An HTTP service for shared tables whose columns keep changing. A designer renames, retypes, splits
+and combines columns, and changes their units. Each change makes a new numbered *layout*, and every
+older layout stays readable and writable, so contributors can send in what they edited offline.
+Values that won't convert are kept, flagged and put on a repair list.
+
+    stet run        # serves it at http://127.0.0.1:8080
+
+`HOST` and `PORT` say where it listens, `HOSTS` lists the names that it answers to, and `DATA` is the
+folder for its data (data/ by default).
+
+## Try it
+
+```sh
+field() { python3 -c "import json, sys; print(json.load(sys.stdin)$1)"; }
+TOKEN=$(curl -s 127.0.0.1:8080/join --json '{"name": "ann", "password": "a long password"}' | field '["token"]')
+api() { path=$1; shift; curl -s "127.0.0.1:8080$path" -H "Authorization: Bearer $TOKEN" "$@"; echo; }
+
+TABLE=/tables/$(api /tables --json '{"name": "Deliveries", "columns":
+  [{"name": "driver"}, {"name": "load", "type": "number", "unit": "lb"}]}' | field '["id"]')
+ROW=$TABLE/rows/$(api $TABLE/rows --json '{"layout": 1, "values": {"driver": "Al Roe", "load": 10}}' | field '["row"]["id"]')
+
+# The designer splits the name and moves to kilograms.
+api $TABLE/changes --json '{"layout": 1, "change":
+  {"op": "split", "column": "driver", "separator": " ", "into": [{"name": "first"}, {"name": "last"}]}}'
+api $TABLE/changes --json '{"layout": 2, "change":
+  {"op": "change_unit", "column": "load", "unit": "kg", "multiply": 0.45359237}}'
+
+# An edit arrives that was made under layout 1.
+api $ROW -X PATCH --json '{"layout": 1, "revision": 1, "values": {"driver": "Cher", "load": 100}}'
+api $ROW               # first is "Cher" and is flagged, and load is "45.359237"
+api "$ROW?layout=1"    # driver is "Cher", and load is "100"
+api $TABLE/repairs     # "Cher" has no separator
+api $ROW/fix --json '{"column": 3, "was": "Cher", "value": "Cher"}'
+```
+
+## Routes
+
+`POST /join` and `POST /login` take `{name, password}` and return a bearer token, which `POST /logout`
+ends. Below, T is `/tables/:id` and R is `T/rows/:id`. Only a table's designer may use those marked *.
+
+| Route | Body or query | What it does |
+|-|-|-|
+| `POST /tables` | `{name, columns}` | Creates a table, with you as its designer |
+| `GET /tables` | | Lists your tables |
+| `GET T` | `?layout=` | Shows a layout's columns |
+| `POST T/changes` * | `{layout, change}` | Makes a new layout. `layout` has to be the current one |
+| `GET T/changes` | | Lists the changes so far |
+| `GET T/people` | | Lists the designer and the contributors |
+| `POST T/people` * | `{name}` | Adds a member as a contributor |
+| `DELETE T/people/:id` * | | Removes one |
+| `POST T/rows` | `{layout, values}` | Adds a row |
+| `GET T/rows` | `?layout=` | Lists the rows |
+| `GET R` | `?layout=&revision=` | Shows `{id, layout, revision, values, flags}` |
+| `PATCH R` | `{layout, revision, values}` | Edits a row. The body may be just what `GET` returned |
+| `DELETE R` | | Deletes a row and its earlier revisions |
+| `GET T/repairs` | | Lists `{row, column, problem, value, original, typed_in}` |
+| `POST R/fix` | `{column, was, value}` | Replaces or accepts a flagged value |
+| `POST R/dismiss` | `{column, was}` | Takes a late edit to a deleted column off the list |
+
+- **Values** are sent as texts, numbers or null, and always come back as texts or null.
+- **An edit** gives the layout and revision that its author was looking at, and only the values that
+  differ from those count. A write to a row returns `{row, conflicts, repairs}`. `conflicts` has the
+  values that you edited and someone else had changed too. Make your next edit to the returned `row`.
+- **In a repair,** `column` is the id from the list and `was` is the listed `value`. If either has
+  changed since, it gets 409 `stale_repair`. The problems are `not_a_number`, `not_a_choice`,
+  `no_separator`, `out_of_range` and `column_deleted`, and in older layouts also `no_equivalent`.
+- **Lists** of tables, rows and repairs take `?limit=` (up to 200) and `?from=`, which is the last
+  page's `next`. A page may be short or even empty, so go on until `next` is null.
+- **To retry a write safely,** send an `idempotency-key` header. Keys are remembered for 14 days.
+
+## Columns and changes
+
+A column is `{"name": "note"}`, `{"name": "load", "type": "number", "unit": "lb"}` or
+`{"name": "rush", "type": "choice", "choices": ["Low", "High"]}`.
+
+| `op` | Other fields | Notes |
+|-|-|-|
+| `add` | `column`: a column | |
+| `delete` | `column`: a name | |
+| `rename` | `column`, `to`: names | |
+| `retype` | `column`, `to`: a column, `mapping` | The optional mapping replaces values, as in `{"asap": "High"}`. This also changes a column's choices |
+| `change_unit` | `column`, `unit`, `subtract`, `multiply`, `divide`, `add` | The last four are optional: new = (old − subtract) × multiply ÷ divide + add |
+| `split` | `column`, `into`: two columns, `separator`, `at` | Cuts a text column at the `"first"` separator (the default) or the `"last"` |
+| `combine` | `columns`: two names, `into`: a name, `separator`, `at` | Makes a text column. `at` says how older layouts cut it |
+
+## Limits
+
+A member may design 100 tables. A table may have 1,000 people, 100,000 rows, 500 layouts and 100
+columns at once. A column may have 200 choices, a name 100 bytes and a value 4,000. Numbers have six
+decimal places and go up to about 9 × 10¹², and a unit's factors have nine places. A row keeps its
+1,000 previous revisions, and an edit from an older one gets 409 `revision_expired`.
+
+A row keeps its value for every column that it has had, and one edit can write 64 MB. That runs out
+if dozens of full columns are combined into one. Such a row gets 413 or 507, and can still be read in
+the layouts from before that.
+
+## What's proved, and what's tested
+
+The numbers are those of the rules in NOTES.md.
+
+**Proved**
+- Typing a value, retyping its column or changing its unit never alters what was typed, and leaves a
+  flagged value's text as it was. A text that can't be split is kept whole and flagged (1).
+- A new column never gets the id of an earlier one, and saving a row changes only the columns that
+  retypes, unit changes, splits and combinations link to the edited ones (2).
+- Saving the values that a revision showed leaves the row as it is, and an unchanged row isn't
+  stored again or given a new revision (3).
+- A column change only adds to the list of changes, and one that's refused does nothing (5).
+- A table's rows and columns can only be opened for one of its people, or by the store's rules (7).
+
+**Checked on every write:** that layouts and earlier revisions are never rewritten, that only a
+table's people change its rows, and that only its designer changes its columns and people (5, 7).
+
+**Only tested**
+- That conversions give the right values, that the right ones are flagged, that a split or a
+  combination keeps its parts' original text, and that flagged values reach the repair list (1).
+- That the routes look names up in the layout, and values in the revision, that the client gave (2, 3).
+- That a late edit arrives, and merges with other people's (4), and that older layouts' values stay
+  as they were (5). Rules 2 to 5 are also tried on generated histories of changes and edits.
+- That acknowledged writes survive simulated crashes and disk faults (6).
