@@ -2,6 +2,7 @@
 import error
 import server/http
 import server/private_rows { Private, Reader }
+import server/saved_state { Tx }
 import ./changes { Change }
 import ./state { Record, Role, Sheet, State }
 
@@ -9,19 +10,37 @@ import ./state { Record, Role, Sheet, State }
 pub check Viewer { reader: Reader, pub readonly role: Role }
 
 // Anyone else gets 404, as if the table didn't exist.
+fn admit(state: State, member_id: Str, table_id: Str) -> Viewer {
+  claim succeeds == (state.seats.row((table_id, member_id)) is not none)
+  claim if succeeds {
+    result.reader.owner == table_id and state.seats.row((table_id, member_id)) == some(result.role)
+  }
+
+  role = error.found(state.seats.get((table_id, member_id)))
+  Viewer { reader: private_rows.read_as(table_id), role }
+}
+
 pub fn viewer_for(state: State, caller: http.SignedIn<Text>, table_id: Str) -> Viewer {
   claim if succeeds {
     result.reader.owner == table_id and state.seats.row((table_id, caller.id)) == some(result.role)
   }
 
-  role = error.found(state.seats.get((table_id, caller.id)))
-  Viewer { reader: private_rows.read_as(table_id), role }
+  admit(state, caller.id, table_id)
 }
 
-pub fn designer_for(state: State, caller: http.SignedIn<Text>, table_id: Str) -> Viewer {
-  claim if succeeds { state.seats.row((table_id, caller.id)) is some(:designer) }
+// The same inside a change. The proofs of the store's rules need it to be about `tx.user_id`.
+pub fn editor_for(state: State, tx: Tx, table_id: Str) -> Viewer {
+  claim if succeeds {
+    result.reader.owner == table_id and state.seats.row((table_id, tx.user_id)) == some(result.role)
+  }
 
-  viewer = viewer_for(state, caller, table_id)
+  admit(state, tx.user_id, table_id)
+}
+
+pub fn designer_for(state: State, tx: Tx, table_id: Str) -> Viewer {
+  claim succeeds == (state.seats.row((table_id, tx.user_id)) is some(:designer))
+
+  viewer = editor_for(state, tx, table_id)
   if viewer.role is not :designer {
     fail error.forbidden("only the table's designer may do that")
   }

@@ -47,6 +47,7 @@ pub fn Design.changes_before(self, layout: Layout) -> [Change] { @changes[..layo
 // the layout that she was looking at, which is `seen`.
 pub fn Design.change(edit self, seen: Int, proposal: Proposal) {
   claim if fails { identical(self, old self) }
+  claim @continues(old self)
 
   // Earlier layouts stay as they are, and a new column never gets the id of a deleted one.
   claim if succeeds {

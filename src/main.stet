@@ -20,7 +20,11 @@ import ./state { database }
 import ./table_routes
 
 // What a table holds can only be read for one of its people.
-claim never uses private_rows.read_as except [access.viewer_for, state.State.rules]
+claim never uses private_rows.read_as except [
+  access.viewer_for,
+  access.editor_for,
+  state.State.rules,
+]
 
 fn add_routes(edit router: http.Router<Text>) {
   accounts.add_routes(edit router)

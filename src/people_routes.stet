@@ -32,7 +32,7 @@ data NewPerson is Json { name: Text }
 
 fn add(caller: SignedIn<Text>, request: Request, table_id: Str, new: NewPerson) -> Response {
   database.write(request, caller, (state, tx) => {
-    _ = access.designer_for(state, caller, table_id)
+    _ = access.designer_for(state, tx, table_id)
     member = tx.members.by_name(new.name) else fail error.not_found("nobody has that name")
     role = state.seats.get((table_id, member.id)) else Role.contributor
     state.seats.put((table_id, member.id), role)
@@ -42,7 +42,7 @@ fn add(caller: SignedIn<Text>, request: Request, table_id: Str, new: NewPerson) 
 
 fn remove(caller: SignedIn<Text>, request: Request, table_id: Str, member_id: Str) -> Response {
   database.write(request, caller, (state, tx) => {
-    _ = access.designer_for(state, caller, table_id)
+    _ = access.designer_for(state, tx, table_id)
     role = error.found(state.seats.get((table_id, member_id)))
     if role is :designer { fail error.conflict("a table can't lose its designer") }
     state.seats.remove((table_id, member_id))

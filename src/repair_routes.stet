@@ -57,8 +57,8 @@ fn fix(
   sent: Fix,
 ) -> Response {
   text = row_routes.text_of("value", sent.value)
-  database.write(request, caller, (state, _) => {
-    viewer = access.viewer_for(state, caller, table_id)
+  database.write(request, caller, (state, tx) => {
+    viewer = access.editor_for(state, tx, table_id)
     sheet = viewer.sheet(state)
     current = viewer.record(state, row_id, sheet.design.changes)
     layout = sheet.design.layout(none)
@@ -80,8 +80,8 @@ fn dismiss(
   row_id: Str,
   sent: Dismissal,
 ) -> Response {
-  database.write(request, caller, (state, _) => {
-    viewer = access.viewer_for(state, caller, table_id)
+  database.write(request, caller, (state, tx) => {
+    viewer = access.editor_for(state, tx, table_id)
     sheet = viewer.sheet(state)
     current = viewer.record(state, row_id, sheet.design.changes)
     var row = current.row

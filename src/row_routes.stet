@@ -102,7 +102,7 @@ pub fn saved_view(
 
 fn create(caller: SignedIn<Text>, request: Request, table_id: Str, new: NewRow) -> Response {
   database.write(request, caller, (state, tx) => {
-    sheet = access.viewer_for(state, caller, table_id).sheet(state)
+    sheet = access.editor_for(state, tx, table_id).sheet(state)
     layout = sheet.design.layout(new.layout)
     var row = Row(sheet.design.changes)
     _ = row.save(sheet.design.changes, Row(sheet.design.changes), entries_in(layout, new.values))
@@ -130,8 +130,8 @@ fn update(
   sent: Edit,
 ) -> Response {
   error.check(sent.id is none or sent.id == row_id, "the body is for another row")
-  database.write(request, caller, (state, _) => {
-    viewer = access.viewer_for(state, caller, table_id)
+  database.write(request, caller, (state, tx) => {
+    viewer = access.editor_for(state, tx, table_id)
     sheet = viewer.sheet(state)
     layout = sheet.design.layout(sent.layout)
     current = viewer.record(state, row_id, sheet.design.changes)
@@ -186,8 +186,8 @@ fn show(
 }
 
 fn delete(caller: SignedIn<Text>, request: Request, table_id: Str, row_id: Str) -> Response {
-  database.write(request, caller, (state, _) => {
-    _ = access.viewer_for(state, caller, table_id).record(state, row_id, changes: [])
+  database.write(request, caller, (state, tx) => {
+    _ = access.editor_for(state, tx, table_id).record(state, row_id, changes: [])
     state.records.remove((table_id, row_id))
     _ = state.history.remove_range(:under((table_id, row_id)))
     http.empty(204)

@@ -80,11 +80,14 @@ pub State is saved_state.Stored {
     State { sheets, seats, records, history } = after
 
     true_owner = sheets.all_changes(before.sheets, (id, _, sheet) => sheet?.owner == id)
-    tx.guard_rule("a sheet is kept under its own id, for good", true_owner)
+    kept_true_owner = tx.keeps_rule("a sheet is kept under its own id, for good", true_owner)
+    proved require kept_true_owner
 
     by_designer = sheets.all_changes(before.sheets, (id, _, _) => after.designs(tx.user_id, id))
       and seats.all_changes(before.seats, ((id, _), _, _) => after.designs(tx.user_id, id))
-    tx.guard_rule("only its designer changes a table's columns or people", by_designer)
+    kept_by_designer =
+      tx.keeps_rule("only its designer changes a table's columns or people", by_designer)
+    proved require kept_by_designer
 
     layouts_stay = sheets.all_changes(before.sheets, (id, was, now) => {
       reader = private_rows.read_as(id)
@@ -92,25 +95,30 @@ pub State is saved_state.Stored {
       now?.read(reader) is some(later) and later.design.continues(earlier.design)
     })
 
-    tx.guard_rule("a layout never changes once it's made", layouts_stay)
+    kept_layouts_stay = tx.keeps_rule("a layout never changes once it's made", layouts_stay)
+    proved require kept_layouts_stay
 
     same_designer = seats.all_changes(before.seats, ((id, _), was, now) => {
       was is not some(:designer) and (now is not some(:designer) or not before.sheets.has(id))
     })
 
-    tx.guard_rule("a table keeps its first designer", same_designer)
+    kept_same_designer = tx.keeps_rule("a table keeps its first designer", same_designer)
+    proved require kept_same_designer
 
     by_its_people = records.all_changes(before.records, ((id, _), _, record) => {
       seats.has((id, tx.user_id)) and (record is none or record?.owner == id)
     })
 
-    tx.guard_rule("only a table's people change its rows", by_its_people)
+    kept_by_its_people = tx.keeps_rule("only a table's people change its rows", by_its_people)
+    proved require kept_by_its_people
 
     history_is_fixed = history.all_changes(before.history, ((id, _, _), was, now) => {
       seats.has((id, tx.user_id)) and (now is none or (was is none and now?.owner == id))
     })
 
-    tx.guard_rule("an earlier revision is never rewritten", history_is_fixed)
+    kept_history_is_fixed =
+      tx.keeps_rule("an earlier revision is never rewritten", history_is_fixed)
+    proved require kept_history_is_fixed
 
     tx.guard_rule(
       "rows are within their quota",

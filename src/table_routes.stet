@@ -48,7 +48,7 @@ fn create(caller: SignedIn<Text>, request: Request, new: NewTable) -> Response {
     id = tx.new_id()
     state.sheets.insert(id, Private(id, sheet))
     state.seats.insert((id, tx.user_id), :designer)
-    Created(table_view(state, access.viewer_for(state, caller, id))).respond()
+    Created(table_view(state, access.editor_for(state, tx, id))).respond()
   })
 }
 
@@ -82,8 +82,8 @@ fn change_columns(
   table_id: Str,
   new: NewChange,
 ) -> Response {
-  database.write(request, caller, (state, _) => {
-    viewer = access.designer_for(state, caller, table_id)
+  database.write(request, caller, (state, tx) => {
+    viewer = access.designer_for(state, tx, table_id)
     var sheet = viewer.sheet(state)
     sheet.edit_value(value => value.design.change(new.layout, new.change))
     state.sheets.put(table_id, Private(table_id, sheet))
