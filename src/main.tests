@@ -4,6 +4,7 @@ import tasks
 import server/access_test { Customer }
 import server/request_search
 import server/scenarios { Reply, TestClient, anonymous, as_user, kill, start }
+import server/two_worlds
 
 with scenarios
 
@@ -524,8 +525,72 @@ test "a retry after days offline doesn't add a row twice" {
   })
 }
 
+test "each kind of change is refused to everyone but the designer" {
+  with_server(() => {
+    (ann, bo, cy, di) = (sign_up("ann"), sign_up("bo"), sign_up("cy"), sign_up("di"))
+    jobs = new_table(ann, who_and_load + `,{"name":"rush"}`)
+    _ = add_person(ann, jobs, "bo")
+    _ = ann.delete("{jobs}/people/{add_person(ann, jobs, "cy").text_at("id")}")
+    _ = new_table(di, who_and_load)
+    for done, change in [
+      `{"op":"add","column":{"name":"fee","type":"number","unit":"EUR"}}`,
+      `{"op":"rename","column":"fee","to":"price"}`,
+      `{"op":"delete","column":"price"}`,
+      rush_to_choices,
+      load_to_kilograms,
+      split_who,
+      `{"op":"combine","columns":["first","last"],"into":"who","separator":" "}`,
+    ] {
+      callers = [bo, cy, di, anonymous(), ann]
+      statuses = callers.map(caller => post_change(caller, jobs, done + 1, change).status())
+      expect statuses == [403, 404, 404, 401, 201]
+    }
+  })
+}
+
+test "a retry doesn't show a row to someone who has been removed since" {
+  with_server(() => {
+    (ann, bo) = (sign_up("ann"), sign_up("bo").with_header("idempotency-key", "key"))
+    jobs = new_table(ann, who_and_load)
+    bo_id = add_person(ann, jobs, "bo").text_at("id")
+    row = new_row(ann, jobs, `{"who":"Al Roe"}`)
+    expect patch_row(bo, row, 1, `{"load":1}`).contains("Al Roe")
+    _ = ann.delete("{jobs}/people/{bo_id}")
+    expect not patch_row(bo, row, 1, `{"load":1}`).contains("Al Roe")
+  })
+}
+
+// Bo designs a table that Ann contributes to, and Cy used to contribute to hers.
+test "nothing that an outsider is sent depends on what a table holds" {
+  set_time_limit(5m)
+  two_worlds.run(with_server, worlds => {
+    (ann, bo, cy) = (sign_up("ann"), sign_up("bo"), sign_up("cy"))
+    (jobs, bos_jobs) = (new_table(ann, who_and_load), new_table(bo, who_and_load))
+    _ = add_person(bo, bos_jobs, "ann")
+    cy_id = add_person(ann, jobs, "cy").text_at("id")
+    row = new_row(cy, jobs, `{"who":"Al Roe"}`)
+    _ = ann.delete("{jobs}/people/{cy_id}")
+    _ = worlds.secretly(owner: ann, outsiders: [bo, cy, anonymous()], () => {
+      redesign(ann, jobs, [split_who])
+      _ = patch_row(ann, row, 1, `{"who":"Cher"}`)
+      _ = new_table(ann, `{"name":"plan"}`)
+      post_row(ann, jobs, `{"load":"heavy"}`)
+    })
+
+    for outsider in [bo, cy, anonymous()] {
+      _ = post_change(outsider, jobs, 1, split_who)
+      _ = patch_row(outsider, row, 2, `{"who":"Cher"}`)
+      _ = outsider.post("{row}/fix", `{"column":3,"was":"Cher","value":"Cher"}`)
+      _ = outsider.post("{row}/dismiss", `{"column":3,"was":"Cher"}`)
+    }
+
+    _ = post_row(bo, bos_jobs, `{"load":"light"}`)
+  })
+}
+
 // One team, with a table that has been through each route. The next two tests find the routes by
-// themselves.
+// themselves. For them to repeat a change, the columns that it names have to be there at the end,
+// and it has to come after the contributor's last request.
 fn set_up_team(name: Str) -> Customer {
   (designer, contributor, leaver) = (sign_up(name), sign_up("{name}2"), sign_up("{name}3"))
   jobs = new_table(
@@ -534,23 +599,27 @@ fn set_up_team(name: Str) -> Customer {
   )
   _ = add_person(designer, jobs, contributor.name)
   leaver_id = add_person(designer, jobs, leaver.name).text_at("id")
-  redesign(designer, jobs, [
-    split_who,
-    load_to_kilograms,
-    `{"op":"delete","column":"note"}`,
-    rush_to_choices,
-    `{"op":"add","column":{"name":"fee","type":"number","unit":"EUR"}}`,
-    `{"op":"rename","column":"fee","to":"price"}`,
-    `{"op":"combine","columns":["price","rush"],"into":"terms","separator":"/"}`,
-  ])
-
   values =
     json.object().put("who", "{name}-alone").put("load", "heavy").put("note", "late").finish()
   row = new_row(contributor, jobs, values)
-  _ = new_row(contributor, jobs, values)
-  _ = patch_row(contributor, row, 1, `{"who":"Al Roe","rush":"asap"}`)
-  _ = contributor.post("{row}/fix", `{"column":7,"was":"heavy","value":"5"}`)
-  _ = contributor.post("{row}/dismiss", `{"column":3,"was":"late"}`)
+  _ = patch_row(contributor, row, 1, `{"rush":"asap"}`)
+  redesign(designer, jobs, [
+    `{"op":"split","column":"who","separator":" ","into":[{"name":"who"},{"name":"last"}]}`,
+    load_to_kilograms,
+    `{"op":"delete","column":"note"}`,
+    `{"op":"add","column":{"name":"note"}}`,
+    rush_to_choices,
+    `{"op":"add","column":{"name":"fee","type":"number","unit":"EUR"}}`,
+    `{"op":"combine","columns":["fee","last"],"into":"terms","separator":"/"}`,
+    `{"op":"combine","columns":["note","terms"],"into":"note","separator":"/"}`,
+    `{"op":"add","column":{"name":"terms"}}`,
+    `{"op":"rename","column":"who","to":"who"}`,
+  ])
+
+  _ = new_row(designer, jobs, values)
+  _ = patch_row(designer, row, 1, `{"who":"Al Roe","note":"later"}`)
+  expect designer.post("{row}/fix", `{"column":7,"was":"heavy","value":"5"}`).status() == 200
+  expect designer.post("{row}/dismiss", `{"column":3,"was":"later"}`).status() == 200
   Customer {
     people: [designer, contributor],
     refused: [
@@ -564,9 +633,11 @@ fn set_up_team(name: Str) -> Customer {
 test "each route keeps teams apart" {
   set_time_limit(5m)
 
-  // A designer may add any member by name, including one who is in another team too.
+  // A designer may add any member by name, including one who is in another team too. And she may
+  // give a column any name, including one that another team uses.
   access_test.run(with_server, set_up_team, [
     :shared_input("POST /tables/:table_id/people", "name"),
+    :shared_input("POST /tables/:table_id/changes", "name"),
   ])
 }
 
