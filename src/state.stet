@@ -120,6 +120,26 @@ pub State is saved_state.Stored {
       tx.keeps_rule("an earlier revision is never rewritten", history_is_fixed)
     proved require kept_history_is_fixed
 
+    // Otherwise a late edit would be compared with something other than what its author saw.
+    revisions_follow = records.all_changes(before.records, ((id, row_id), was, now) => {
+      later = revision_of(now) else return true
+      earlier = revision_of(was) else return later == 1
+      later - 1 == earlier and revision_of(history.get((id, row_id, earlier))) == earlier
+    })
+
+    kept_revisions_follow =
+      tx.keeps_rule("an edit makes the next revision, and keeps the last", revisions_follow)
+    proved require kept_revisions_follow
+
+    history_lasts = history.all_changes(before.history, ((id, row_id, revision), _, now) => {
+      latest = revision_of(records.get((id, row_id))) else return now is none
+      now is not none or i128(latest) - revision > kept_revisions
+    })
+
+    kept_history_lasts =
+      tx.keeps_rule("a revision is kept until it expires or its row is deleted", history_lasts)
+    proved require kept_history_lasts
+
     tx.guard_rule(
       "rows are within their quota",
       records.all_changes(
@@ -144,4 +164,9 @@ pub State is saved_state.Stored {
 
 fn State.designs(self, member_id: Str, sheet_id: Str) -> Bool {
   @seats.get((sheet_id, member_id)) is some(:designer)
+}
+
+fn revision_of(stored: read Private<Record>?) -> Int? {
+  record = try stored
+  record.read(private_rows.read_as(record.owner))?.revision
 }

@@ -18,6 +18,7 @@ fn is_allowed(user_id: Str, make_edit: fn(edit State)) -> Bool {
   var before = State {}
   add_sheet(edit before, "t", "ann")
   before.seats.put(("t", "bo"), :contributor)
+  add_record(edit before, "r", revision: 2)
   add_revision(edit before, 1, 1)
   var after = copy before, tx = saved_state.fake_tx(user_id, Moment.epoch())
   make_edit(edit after)
@@ -52,20 +53,20 @@ test "tables and people are within their quotas" {
   ) == (extra == 0)
 }
 
-fn add_record(edit state: State, id: Str, owner: Str = "t") {
-  state.records.put(("t", id), Private(owner, Record { revision: 1, row: Row([]) }))
+fn add_record(edit state: State, id: Str, owner: Str = "t", revision: Int = 1) {
+  state.records.put(("t", id), Private(owner, Record { revision, row: Row([]) }))
 }
 
 test "only a table's people change its rows" {
   user = each("ann", "bo", "cy")
-  expect is_allowed(user, state => add_record(edit state, "r")) == (user != "cy")
-  expect not is_allowed(user, state => add_record(edit state, "r", owner: "u"))
+  expect is_allowed(user, state => add_record(edit state, "s")) == (user != "cy")
+  expect not is_allowed(user, state => add_record(edit state, "s", owner: "u"))
 }
 
 test "rows are within their quota" {
   set_time_limit(120s)
   extra = each(0, 1)
-  expect is_allowed("bo", state => for i in 0..100_000 + extra { add_record(edit state, "{i}") })
+  expect is_allowed("bo", state => for i in 0..99_999 + extra { add_record(edit state, "{i}") })
     == (extra == 0)
 }
 
@@ -77,6 +78,27 @@ test "an earlier revision is never rewritten" {
   expect is_allowed("bo", state => add_revision(edit state, 2, 2))
   expect not is_allowed("bo", state => add_revision(edit state, 1, 2))
   expect not is_allowed("cy", state => add_revision(edit state, 2, 2))
+}
+
+test "an edit makes the next revision, and keeps the last" {
+  (revision, kept) = (each(1, 3, 4), each(1, 2))
+  is_next = revision == 3 and kept == 2
+  expect is_next == is_allowed("bo", state => {
+    add_record(edit state, "r", revision: revision)
+    add_revision(edit state, 2, kept)
+  })
+
+  expect not is_allowed("bo", state => add_record(edit state, "r", revision: 3))
+  expect not is_allowed("bo", state => add_record(edit state, "s", revision: 2))
+}
+
+// A scene in main.tests goes through enough revisions for one to expire.
+test "a revision is kept until it expires or its row is deleted" {
+  expect not is_allowed("bo", state => state.history.remove(("t", "r", 1)))
+  expect is_allowed("bo", state => {
+    state.records.remove(("t", "r"))
+    state.history.remove(("t", "r", 1))
+  })
 }
 
 test "a layout never changes once it's made" {
