@@ -1,45 +1,10 @@
-// These tests make up a table's life, with column changes and late edits in any order, and check
-// the rules in NOTES.md at each step. There are few names and values, so that they often meet.
+// These tests make up a table's life, with column changes, late edits and repairs in any order, and
+// check the rules in NOTES.md at each step.
 import random { Rng }
-import ./changes { Add, ChangeUnit, Combine, Delete, Proposal, Rename, Retype, Split }
-import ./columns { Name, NewColumn }
+import ./columns { NewColumn }
 import ./design { Design }
-
-const names: List<Text> = ["a", "b", "c", "d"]
-
-const texts: List<Text> = [
-  "", "1", " 07.50", "0.000001", "999999999999", "low", "High", "Al Roe", "Mary Ann Roe", "2 low",
-  " ", "é, 3",
-]
-
-fn pick<T: Copy>(edit rng: Rng, items: [T]) -> T { items[rng.below(items.size)] }
-
-fn any_column(edit rng: Rng) -> NewColumn {
-  name = pick(edit rng, names)
-  match rng.below(4) {
-    0 => NewColumn { name, kind: :number }
-    1 => NewColumn { name, kind: :choice, choices: ["Low", "High", "1"] }
-    else => NewColumn { name }
-  }
-}
-
-fn any_proposal(edit rng: Rng, layout: [Column]) -> Proposal {
-  (column, other) = (pick(edit rng, layout).name, pick(edit rng, layout).name)
-  (new, second) = (any_column(edit rng), any_column(edit rng))
-  separator = if rng.below(4) == 0 { "," } else { " " }
-  at = pick(edit rng, parts.CutAt.all)
-  match rng.below(10) {
-    0 => :add(Add { column: new })
-    1 => :delete(Delete { column })
-    2 => :rename(Rename { column, to: new.name })
-    3 => :retype(Retype { column, to: new })
-    4 => :retype(Retype { column, to: new, mapping: Map<Text, Name>.of_pairs([("low", "1")]) })
-    5 => :change_unit(ChangeUnit { column, unit: "u", multiply: 1000 })
-    6 => :change_unit(ChangeUnit { column, unit: "v", divide: 3, add: 32 })
-    7 => :combine(Combine { columns: [column, other], into: new.name, separator, at })
-    else => :split(Split { column, into: [new, second], separator, at })
-  }
-}
+import ./repairs { Finder }
+import ./samples { any_proposal, pick, texts }
 
 fn new_design() -> Design {
   Design([NewColumn { name: "a" }, NewColumn { name: "b", kind: :number }])
@@ -59,24 +24,65 @@ fn Row.as_read(self, layout: [Column]) -> List<Entry> {
   layout.map(column => Entry { column, text: @shown(column.id) })
 }
 
-// A row before and after one value is edited by someone who saw `seen`.
-data Step { design: Design, seen: Row, before: Row, entry: Entry, after: Row }
+type Action = save | fix | dismiss
+
+// A row before and after someone who saw `seen` edits, fixes or dismisses one value.
+data Step {
+  design: Design,
+  action: Action,
+  seen: Row,
+  before: Row,
+  entry: Entry,
+  after: Row,
+  conflicts: List<Conflict> = [],
+}
+
+// The whole row is sent back, with one value changed.
+fn any_edit(edit rng: Rng, design: Design, revisions: [Row]) -> Step {
+  before = revisions[revisions.size - 1]
+  seen = if rng.below(2) == 0 { copy before } else { pick(edit rng, revisions) }
+  var entries = seen.as_read(any_layout(edit rng, design)), after = copy before
+  at = rng.below(entries.size)
+  entries[at].text = pick(edit rng, texts)
+  conflicts = after.save(design.changes, seen, entries)
+  Step { design, action: :save, seen, before, entry: entries[at], after, conflicts }
+}
+
+fn Design.deleted(self) -> List<Column> {
+  @changes.filter_map(change => if change is :delete(column) { column } else { none })
+}
+
+// Deals with something on the repair list, and returns none if it's empty.
+fn any_repair(edit rng: Rng, design: Design, before: Row) -> Step? {
+  listed = Finder(design).repairs("row", before)
+  if listed.is_empty() { return none }
+  repair = pick(edit rng, listed)
+  columns = design.layout(none).columns + design.deleted()
+  column = columns.first_where(each => each.id == repair.column.id) else panic("it was listed")
+  var entry = Entry { column, text: repair.value }, after = copy before
+  if repair.problem is :column_deleted {
+    after.dismiss(column.id, repair.value)
+    return Step { design, action: :dismiss, seen: before, before, entry, after }
+  }
+
+  if rng.below(3) > 0 { entry.text = pick(edit rng, texts) }
+  after.fix(design.changes, entry, repair.value)
+  Step { design, action: :fix, seen: before, before, entry, after }
+}
 
 fn live(seed: u64, check: fn(Step)) {
   var rng = random.new(seed), design = new_design(), revisions: List<Row> = [Row([])]
   for _ in 0..60 {
     try_a_change(edit rng, edit design)
     for edit revision in revisions { revision.catch_up(design.changes) }
-    before = copy revisions[revisions.size - 1]
-    seen = if rng.below(2) == 0 { copy before } else { pick(edit rng, revisions) }
+    edited = any_edit(edit rng, design, revisions)
+    check(edited)
+    revisions.push(edited.after)
 
-    // The whole row is sent back, with one value changed.
-    var entries = seen.as_read(any_layout(edit rng, design)), after = copy before
-    at = rng.below(entries.size)
-    entries[at].text = pick(edit rng, texts)
-    _ = after.save(design.changes, seen, entries)
-    check(Step { design, seen, before, entry: entries[at], after })
-    revisions.push(after)
+    if rng.below(4) == 0 and any_repair(edit rng, design, edited.after) is some(repaired) {
+      check(repaired)
+      revisions.push(repaired.after)
+    }
   }
 }
 
@@ -119,7 +125,7 @@ test "an edit changes none of today's columns but those made from its own" (seed
 test "an edit is kept as typed, and reaches one of today's columns or the repair list" (seed: u64) {
   live(seed, step => {
     id = step.entry.column.id
-    if step.seen == step.before and step.after != step.before {
+    if step.action is not :dismiss and step.seen == step.before and step.after != step.before {
       expect (step.after.cell(id)?.original.text else "") == step.entry.text
       heirs = step.design.heirs(id)
       today = step.design.layout(none).columns.filter(column => heirs.has(column.id))
@@ -189,4 +195,47 @@ fn Row.agrees_across(self, change: Change) -> Bool {
 
 test "no layout is left showing a value that an edit replaced" (seed: u64) {
   live(seed, step => for change in step.design.changes { expect step.after.agrees_across(change) })
+}
+
+test "the repair list has each flag and each late edit to a deleted column, once" (seed: u64) {
+  var late = Set<ColumnId>()
+  live(seed, step => {
+    deleted = step.design.deleted()
+    for column in deleted {
+      if step.after.cell(column.id) != step.before.cell(column.id) { late.add(column.id) }
+    }
+
+    if step.action is :dismiss { late.swap_remove(step.entry.column.id) }
+
+    var wanted = List<(ColumnId, Text, cells.Problem, Text, Text)>()
+    for column in step.design.layout(none).columns + deleted {
+      cell = step.after.cell(column.id) else continue
+      problem: cells.Problem = if not deleted.has(column) {
+        cell.flag?.problem else continue
+      } else if late.has(column.id) {
+        :column_deleted
+      } else {
+        continue
+      }
+
+      wanted.push((column.id, column.name, problem, cell.text, cell.original.text))
+    }
+
+    listed = Finder(step.design)
+      .repairs("row", step.after)
+      .map(each => (each.column.id, each.column.name, each.problem, each.value, each.original))
+    expect listed.sorted_by(each => each.0) == wanted.sorted_by(each => each.0)
+  })
+}
+
+test "a fix counts as newly typed, and a dismissal changes no value" (seed: u64) {
+  live(seed, step => match step.action {
+    :save => {}
+    :fix => {
+      expect step.after.cell(step.entry.column.id)
+        == cells.typed(step.entry.column, step.entry.text)
+      expect step.after.stranded == step.before.stranded
+    }
+    :dismiss => { expect step.after.cells == step.before.cells }
+  })
 }
