@@ -388,6 +388,24 @@ test "a late edit of a whole name keeps someone else's edit of its other part" {
   })
 }
 
+test "a late edit of a middle name keeps others' edits on both sides of it" {
+  with_server(() => {
+    ann = sign_up("ann")
+    jobs = new_table(ann, `{"name":"who"}`)
+    row = new_row(ann, jobs, `{"who":"Al Jo Roe"}`)
+    redesign(ann, jobs, [
+      split_who,
+      `{"op":"split","column":"last","separator":" ","into":[{"name":"middle"},{"name":"last"}]}`,
+    ])
+
+    _ = patch_row(ann, row, 1, `{"first":"Alf","last":"Doe"}`, layout: 3)
+    late = patch_row(ann, row, 1, `{"who":"Al Joe Roe"}`)
+    expect late.text_at("row.values.who") == "Alf Joe Doe"
+    expect late.json_at("conflicts") == `[{"column":"who","their_value":"Alf Jo Doe"}]`
+    expect ann.get(row).json_at("values") == `{"first":"Alf","middle":"Joe","last":"Doe"}`
+  })
+}
+
 const load_to_number =
   `{"op":"retype","column":"load","to":{"name":"load","type":"number","unit":"lb"}}`
 

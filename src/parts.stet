@@ -100,20 +100,30 @@ pub fn Parts.is_untouched(self, held: read Cell?, new: read Cell?) -> Bool {
     and (new?.flag is none or held?.flag is not none)
 }
 
-// Merges a late edit of the whole with someone else's edit of one part. Its author saw the parts as
-// `seen`, and they're now `held`. Returns none unless the two of them changed different parts.
+// Merges a late edit of the whole with other people's edits of its parts. Its author saw the parts
+// as `seen`, and they're now `held`. Returns none unless they changed a part that the edit didn't.
 pub fn Parts.merge(self, whole: read Cell?, seen: Halves, held: Halves) -> Halves? {
-  edited = @split(whole, seen)
   others_changed_left = not @is_untouched(seen.left, held.left)
   others_changed_right = not @is_untouched(seen.right, held.right)
-  if others_changed_left == others_changed_right { return none }
-  if others_changed_left and @is_untouched(seen.left, edited.left) {
-    return Halves { left: held.left, right: edited.right }
-  }
+  if others_changed_left and others_changed_right and @was_cut_anew(seen, held) { return none }
 
-  if others_changed_right and @is_untouched(seen.right, edited.right) {
-    return Halves { left: edited.left, right: held.right }
+  edited = @split(whole, seen)
+  keeps_left = others_changed_left and @is_untouched(seen.left, edited.left)
+  keeps_right = others_changed_right and @is_untouched(seen.right, edited.right)
+  if not keeps_left and not keeps_right { return none }
+  Halves {
+    left: if keeps_left { held.left } else { edited.left },
+    right: if keeps_right { held.right } else { edited.right },
   }
+}
 
-  none
+// Whether text seems to have gone from one part to the other, which a merge would repeat or drop.
+fn Parts.was_cut_anew(self, seen: Halves, held: Halves) -> Bool {
+  left_gain = @piece_count(held.left) - @piece_count(seen.left)
+  right_gain = @piece_count(held.right) - @piece_count(seen.right)
+  @is_unsplit(seen.left) or left_gain.sign() * right_gain.sign() < 0
+}
+
+fn Parts.piece_count(self, part: read Cell?) -> Int {
+  if part is some(cell) { cell.text.count(@separator) + 1 } else { 0 }
 }

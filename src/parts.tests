@@ -65,16 +65,27 @@ test "an edit of the whole keeps a boundary that was set by hand" {
   expect space.halves("Jo van Dam", known).describe() == "Jo|van Dam"
 }
 
-test "edits merge only if they changed different parts" {
+test "a merge keeps a part that only others changed, unless they moved the boundary" {
   space = parts(" ")
   (text, held, merged) = each(
     ("Al Ann Roe", ("Mary", "Doe"), "Al|Doe"),
     ("Mary Ann Rowe", ("May", "Ann Roe"), "May|Ann Rowe"),
     ("Mary Ann Rowe", ("Mary", "Doe"), "none"),
+    ("Al Ann Roe", ("May", "Doe"), "Al|Doe"),
+    ("Mary Ann Rowe", ("May", "Ann Doe"), "May|Ann Rowe"),
+    ("Al Ann Rowe", ("May", "Ann Doe"), "none"),
     ("Mary Ann Rowe", ("Mary Ann", "Roe"), "none"),  // A merge would repeat "Ann".
+    ("May Ann Roe", ("Mary Ann", "Doe"), "none"),    // It would drop "Ann".
+    ("Mary Ann Rowe", ("Mary Ann Roe", ""), "none"),
   )
 
   seen = space.halves("Mary Ann Roe")
   result = space.merge(cells.typed(space.whole, text), seen, space.by_hand(held.0, held.1))
   expect (result.map(halves => halves.describe()) else "none") == merged
+}
+
+test "an edit of a text that couldn't be split isn't merged with its repair" {
+  space = parts(" ")
+  edited = cells.typed(space.whole, "AlfRoe")
+  expect space.merge(edited, space.halves("AlRoe"), space.by_hand("Al", "Roe")) is none
 }
