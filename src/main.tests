@@ -312,6 +312,18 @@ test "a late edit is converted to the new unit, and resaving doesn't round anyth
   })
 }
 
+test "an overwritten value is reported even if rounding hides that it had changed" {
+  with_server(() => {
+    ann = sign_up("ann")
+    jobs = new_table(ann, who_and_load)
+    row = new_row(ann, jobs, `{"load":1}`)
+    redesign(ann, jobs, [`{"op":"change_unit","column":"load","unit":"oz","multiply":16}`])
+    _ = patch_row(ann, row, 1, `{"load":"16.000001"}`, layout: 2)
+    expect patch_row(ann, row, 1, `{"load":2}`).json_at("conflicts")
+      == `[{"column":"load","their_value":"1"}]`
+  })
+}
+
 const split_who =
   `{"op":"split","column":"who","separator":" ","into":[{"name":"first"},{"name":"last"}]}`
 

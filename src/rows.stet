@@ -92,7 +92,9 @@ pub fn Row.save(edit self, changes: [Change], seen: Row, entries: [Entry]) -> Li
     check_size(entry.text, seen.shown(id))
     cell = cells.typed(entry.column, entry.text)
     if cells.are_alike(cell, seen.cell(id)) or cells.are_alike(cell, @cell(id)) { continue }
-    if @shown(id) != seen.shown(id) {
+
+    // What's shown would hide an edit that this layout rounds away.
+    if @shown(id) != seen.shown(id) or @cell(id)?.original.text != seen.cell(id)?.original.text {
       conflicts.push(Conflict { column: entry.column.name, their_value: @cell(id)?.text })
     }
 

@@ -239,3 +239,32 @@ test "a fix counts as newly typed, and a dismissal changes no value" (seed: u64)
     :dismiss => { expect step.after.cells == step.before.cells }
   })
 }
+
+// The column, and those that hold the same value under another type or unit.
+fn Design.versions(self, column: ColumnId) -> Set<ColumnId> {
+  var found = Set.of([column])
+  for change in @changes.reversed() + @changes {
+    :convert(conversion) = change else continue
+    ids = [conversion.from.id, conversion.to.id]
+    if ids.any(id => found.has(id)) { found.extend(ids) }
+  }
+
+  found
+}
+
+test "an edit reports a value that it overwrites, whichever layout showed it" (seed: u64) {
+  live(seed, step => {
+    column = step.entry.column
+    is_overwritten = step.design.versions(column.id).any(id => {
+      (seen, held) = (step.seen.cell(id), step.before.cell(id))
+
+      // Someone may have typed the same text again, which another layout spells differently.
+      is_retyped = id != column.id and seen?.original.text == held?.original.text
+      seen?.text != held?.text and not is_retyped and held != step.after.cell(id)
+    })
+
+    theirs = Conflict { column: column.name, their_value: step.before.cell(column.id)?.text }
+    if is_overwritten { expect step.conflicts == [theirs] }
+    if step.seen.cell(column.id) == step.before.cell(column.id) { expect step.conflicts.is_empty() }
+  })
+}
