@@ -121,25 +121,11 @@ fn differing(a: [Text], b: [Text]) -> List<Int> {
   List.filled_by(word_count, word => word).filter(word => a[word] != b[word])
 }
 
-// What becomes of someone else's new word, when a late edit sends the old one.
-type Fate = kept | overwritten | either
-
-// `mine` and `theirs` are the words that the editor and others changed.
-fn Table.fate(self, word: Int, layout: Int, mine: [Int], theirs: [Int]) -> Fate {
-  if @layouts[layout].any(shape => shape.holds(word) and not shape.holds_any(mine)) { return :kept }
-
-  // It's in a value that was edited, so it's only kept if a later split sets it apart. That can't
-  // be told of a part that a combination has mixed with other new words.
-  var fate = Fate.overwritten, was_combined = false
-  for step in @steps[layout..] {
-    made = step.to.first_where(shape => shape.holds(word)) else continue
-    if step.proposal is :combine(_) { was_combined = true }
-    if step.proposal is not :split(_) or made.holds_any(mine) { continue }
-    if not was_combined or theirs.count(each => made.holds(each)) == 1 { return :kept }
-    fate = :either
-  }
-
-  fate
+// Whether a word is in a column that has none of the `edited` ones. That may be one in the editor's
+// layout, or a part that a later split made.
+fn Table.sets_apart(self, word: Int, layout: Int, edited: [Int]) -> Bool {
+  parts = @steps[layout..].filter(step => step.proposal is :split(_)).flat_map(step => step.to)
+  (@layouts[layout] + parts).any(shape => shape.holds(word) and not shape.holds_any(edited))
 }
 
 // Changes up to three words, in any layout of any revision.
@@ -156,13 +142,7 @@ fn Table.edit_late(edit self, edit rng: Rng) {
     == contested.map(shape => Conflict { column: shape.name, their_value: shape.shows(now.words) })
 
   words = List.filled_by(word_count, word => {
-    is_kept = not mine.has(word) and match @fate(word, layout, mine, theirs) {
-      :kept => true
-      :overwritten => false
-      :either => @design.first_columns.any(column => row.shown(column.id).contains(now.words[word]))
-    }
-
-    if is_kept { copy now.words[word] } else { copy sent[word] }
+    if @sets_apart(word, layout, mine) { copy now.words[word] } else { copy sent[word] }
   })
 
   for each in 0..@layouts.size {

@@ -400,21 +400,48 @@ test "a late edit of a whole name keeps someone else's edit of its other part" {
   })
 }
 
+const split_last =
+  `{"op":"split","column":"last","separator":" ","into":[{"name":"middle"},{"name":"last"}]}`
+
 test "a late edit of a middle name keeps others' edits on both sides of it" {
   with_server(() => {
     ann = sign_up("ann")
     jobs = new_table(ann, `{"name":"who"}`)
     row = new_row(ann, jobs, `{"who":"Al Jo Roe"}`)
-    redesign(ann, jobs, [
-      split_who,
-      `{"op":"split","column":"last","separator":" ","into":[{"name":"middle"},{"name":"last"}]}`,
-    ])
-
+    redesign(ann, jobs, [split_who, split_last])
     _ = patch_row(ann, row, 1, `{"first":"Alf","last":"Doe"}`, layout: 3)
     late = patch_row(ann, row, 1, `{"who":"Al Joe Roe"}`)
     expect late.text_at("row.values.who") == "Alf Joe Doe"
     expect late.json_at("conflicts") == `[{"column":"who","their_value":"Alf Jo Doe"}]`
     expect ann.get(row).json_at("values") == `{"first":"Alf","middle":"Joe","last":"Doe"}`
+  })
+}
+
+test "a late edit of a name that others have cut anew loses none of its words" {
+  with_server(() => {
+    ann = sign_up("ann")
+    jobs = new_table(ann, `{"name":"who"}`)
+    row = new_row(ann, jobs, `{"who":"Mary Ann van Dam"}`)
+    redesign(ann, jobs, [split_who, split_last])
+    _ = patch_row(ann, row, 1, `{"first":"Mary Ann","middle":"de","last":"Dam"}`, layout: 3)
+    late = patch_row(ann, row, 1, `{"who":"May Ann van Dam"}`)
+    expect late.text_at("conflicts.0.their_value") == "Mary Ann de Dam"
+    expect ann.get(row).json_at("values") == `{"first":"May","middle":"Ann van","last":"Dam"}`
+  })
+}
+
+test "a late edit isn't lost when others' edits make its whole look unchanged" {
+  with_server(() => {
+    ann = sign_up("ann")
+    jobs = new_table(ann, `{"name":"a"},{"name":"b"}`)
+    row = new_row(ann, jobs, `{"b":"Cher"}`)
+    redesign(ann, jobs, [
+      `{"op":"combine","columns":["a","b"],"into":"who","separator":" "}`,
+      split_who,
+    ])
+    _ = patch_row(ann, row, 1, `{"a":"Al","b":null}`)
+    expect patch_row(ann, row, 1, `{"a":"Cher"}`).json_at("row.values") == `{"a":"Cher","b":null}`
+    expect ann.get(row).text_at("values.first") == "Cher"
   })
 }
 

@@ -103,13 +103,11 @@ pub fn Parts.is_untouched(self, held: read Cell?, new: read Cell?) -> Bool {
 // Merges a late edit of the whole with other people's edits of its parts. Its author saw the parts
 // as `seen`, and they're now `held`. Returns none unless they changed a part that the edit didn't.
 pub fn Parts.merge(self, whole: read Cell?, seen: Halves, held: Halves) -> Halves? {
-  others_changed_left = not @is_untouched(seen.left, held.left)
-  others_changed_right = not @is_untouched(seen.right, held.right)
-  if others_changed_left and others_changed_right and @was_cut_anew(seen, held) { return none }
-
+  if @was_cut_anew(seen, held) { return none }
   edited = @split(whole, seen)
-  keeps_left = others_changed_left and @is_untouched(seen.left, edited.left)
-  keeps_right = others_changed_right and @is_untouched(seen.right, edited.right)
+  keeps_left = @is_untouched(seen.left, edited.left) and not @is_untouched(seen.left, held.left)
+  keeps_right =
+    @is_untouched(seen.right, edited.right) and not @is_untouched(seen.right, held.right)
   if not keeps_left and not keeps_right { return none }
   Halves {
     left: if keeps_left { held.left } else { edited.left },
@@ -118,10 +116,12 @@ pub fn Parts.merge(self, whole: read Cell?, seen: Halves, held: Halves) -> Halve
 }
 
 // Whether text seems to have gone from one part to the other, which a merge would repeat or drop.
-fn Parts.was_cut_anew(self, seen: Halves, held: Halves) -> Bool {
+pub fn Parts.was_cut_anew(self, seen: Halves, held: Halves) -> Bool {
+  if @is_untouched(seen.left, held.left) or @is_untouched(seen.right, held.right) { return false }
   left_gain = @piece_count(held.left) - @piece_count(seen.left)
   right_gain = @piece_count(held.right) - @piece_count(seen.right)
-  @is_unsplit(seen.left) or left_gain.sign() * right_gain.sign() < 0
+  was_whole = seen.right is none and seen.left is some(left) and left.is_stuck()
+  was_whole or left_gain.sign() * right_gain.sign() < 0
 }
 
 fn Parts.piece_count(self, part: read Cell?) -> Int {

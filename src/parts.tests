@@ -88,4 +88,12 @@ test "an edit of a text that couldn't be split isn't merged with its repair" {
   space = parts(" ")
   edited = cells.typed(space.whole, "AlfRoe")
   expect space.merge(edited, space.halves("AlRoe"), space.by_hand("Al", "Roe")) is none
+
+  // Nor is one that was stuck before it got here, and so went in the left column whole.
+  stuck = edited.map(cell => cell.stuck(:out_of_range, 1))
+  seen = Halves {
+    left: cells.typed(space.whole, "AlRoe").map(cell => cell.stuck(:out_of_range, 1)),
+  }
+
+  expect space.merge(stuck, seen, space.by_hand("Al", "Roe")) is none
 }

@@ -7,6 +7,7 @@
 import error
 import json { Json }
 import server/store
+import ./baseline { Baseline }
 import ./cells { Cell }
 import ./changes { Change }
 import ./columns { Column, ColumnId }
@@ -102,7 +103,8 @@ pub fn Row.save(edit self, changes: [Change], seen: Row, entries: [Entry]) -> Li
     edited.add(id)
   }
 
-  if not edited.is_empty() { @spread(changes, seen, edited) }
+  baseline = if conflicts.is_empty() { none } else { Baseline(seen) }
+  if not edited.is_empty() { @spread(changes, baseline, edited) }
   conflicts
 }
 
@@ -131,9 +133,8 @@ pub fn Row.fix(edit self, changes: [Change], entry: Entry, was: Str) {
   id = entry.column.id
   if @cell(id)?.flag is none or @shown(id) != was { fail stale_repair() }
   check_size(entry.text, was)
-  seen = copy self
   @set(id, cells.typed(entry.column, entry.text))
-  @spread(changes, seen, Set.of([id]))
+  @spread(changes, none, Set.of([id]))
 }
 
 // Takes a late edit to a deleted column off the repair list. Older layouts still show it.
@@ -155,7 +156,8 @@ fn check_size(text: Str, replaced: Str) {
 }
 
 // Carries the edited cells to the columns that came from theirs, and those that theirs came from.
-fn Row.spread(edit self, changes: [Change], seen: Row, edited: Set<ColumnId>) {
+// There's only a baseline, and so only a merge, if someone else has changed one of those cells too.
+fn Row.spread(edit self, changes: [Change], take baseline: Baseline?, edited: Set<ColumnId>) {
   claim every group: Set<ColumnId> {
     if is_closed(changes, group) and covers(group, edited) { @differs_only_in(old self, group) }
   }
@@ -168,7 +170,8 @@ fn Row.spread(edit self, changes: [Change], seen: Row, edited: Set<ColumnId>) {
       }
     }
 
-    @step_forward(change, seen, edit ahead, edit behind)
+    if edit baseline is some(it) { it.follow(change, self, ahead) }
+    @step_forward(change, baseline, edit ahead, edit behind)
   }
 
   for change in reverse changes {
@@ -186,7 +189,7 @@ fn Row.spread(edit self, changes: [Change], seen: Row, edited: Set<ColumnId>) {
 fn Row.step_forward(
   edit self,
   change: Change,
-  seen: Row,
+  baseline: Baseline?,
   edit ahead: Set<ColumnId>,
   edit behind: Set<ColumnId>,
 ) {
@@ -207,7 +210,7 @@ fn Row.step_forward(
       ahead.add(conversion.to.id)
     }
     :split(parts) => if ahead.has(parts.whole.id) {
-      merged = parts.merge(@cell(parts.whole.id), seen.halves(parts), @halves(parts))
+      merged = baseline?.merge(parts, self)
 
       // After a merge, the whole has to be joined again to show both edits.
       if merged is not none { behind.add(parts.left.id) }
@@ -247,7 +250,7 @@ fn Row.convert_forward(edit self, conversion: Conversion) {
   @set(conversion.to.id, @cell(conversion.from.id).map(cell => conversion.forward(cell)))
 }
 
-fn Row.halves(self, parts: Parts) -> Halves {
+pub fn Row.halves(self, parts: Parts) -> Halves {
   Halves { left: @cell(parts.left.id), right: @cell(parts.right.id) }
 }
 

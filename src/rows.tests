@@ -140,6 +140,25 @@ test "an edit is kept as typed, and reaches one of today's columns or the repair
   })
 }
 
+test "a late edit is kept as typed, unless it's merged with others' work on a part" (seed: u64) {
+  live(seed, step => {
+    column = step.entry.column
+    cell = cells.typed(column, step.entry.text)
+    is_edit = step.entry.text != step.seen.shown(column.id)
+      and [step.seen, step.before].all(row => not cells.are_alike(cell, row.cell(column.id)))
+    heirs = step.design.heirs(column.id)
+    may_merge = step.design.changes.any(change => {
+      change is :split(cut)
+        and heirs.has(cut.whole.id)
+        and step.seen.halves(cut) != step.before.halves(cut)
+    })
+
+    if step.action is :save and is_edit {
+      expect step.after.cell(column.id) == cell or (may_merge and not step.conflicts.is_empty())
+    }
+  })
+}
+
 test "a value in a number or choice column is flagged unless it's really one" (seed: u64) {
   live(
     seed,
