@@ -2,13 +2,13 @@
 import json { Json }
 import server/http { Request, Response, SignedIn }
 import server/verbs { Verbs }
-import ./access
+import ./access { Viewer }
 import ./columns { ColumnId }
 import ./queries { Wanted }
 import ./repairs { Finder, Repair }
 import ./row_routes
 import ./rows { Entry }
-import ./state { database }
+import ./state { database, State }
 
 // Rows are converted as they're read, so the list is found by going through them. A page ends after
 // about this many cells, even if it's still empty.
@@ -25,25 +25,28 @@ pub fn add_routes(edit router: http.Router<Text>) {
 data RepairList { repairs: List<Repair> = [], next: Text? = none }
 RepairList is Json { writes_null = true }
 
-// A row's repairs are all on one page, so a page may go a little over its limit.
 fn list(caller: SignedIn<Text>, request: Request, table_id: Str, wanted: Wanted) -> RepairList {
   database.read(request, state => {
-    viewer = access.viewer_for(state, caller, table_id)
-    sheet = viewer.sheet(state)
-    finder = Finder(sheet.design)
-    var found = List<Repair>(), cells_read = 0, last_id = ""
-    for stored in state.records.all().under(table_id).after((table_id, wanted.from)) {
-      if found.size >= wanted.limit or cells_read >= cells_per_page {
-        return RepairList { repairs: found, next: last_id }
-      }
+    page(state, access.viewer_for(state, caller, table_id), wanted, cells_per_page)
+  })
+}
 
-      last_id = stored.key().1
-      found.append(finder.repairs(last_id, viewer.read(stored.value(), sheet.design.changes).row))
-      cells_read += finder.row_width()
+// A row's repairs are all on one page, so a page may go a little over its limit.
+fn page(state: State, viewer: Viewer, wanted: Wanted, max_cells: Int) -> RepairList {
+  (table_id, sheet) = (viewer.table_id(), viewer.sheet(state))
+  finder = Finder(sheet.design)
+  var found = List<Repair>(), cells_read = 0, last_id = ""
+  for stored in state.records.all().under(table_id).after((table_id, wanted.from)) {
+    if found.size >= wanted.limit or cells_read >= max_cells {
+      return RepairList { repairs: found, next: last_id }
     }
 
-    RepairList { repairs: found }
-  })
+    last_id = stored.key().1
+    found.append(finder.repairs(last_id, viewer.read(stored.value(), sheet.design.changes).row))
+    cells_read += finder.row_width()
+  }
+
+  RepairList { repairs: found }
 }
 
 // `column` and `was` come from the list. They show if the column or the value has changed since.
