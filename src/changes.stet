@@ -58,7 +58,69 @@ pub spec fn Change.makes_ids_in(self, low: Int, high: Int) -> Bool {
   }
 }
 
+// Whether the change makes a column with this id, or does away with one. A rename does neither.
+pub spec fn Change.makes(self, id: ColumnId) -> Bool {
+  match self {
+    :delete(_) | :rename(_, _) => false
+    :add(column) => id == column.id
+    :convert(conversion) => id == conversion.to.id
+    :split(parts) => id == parts.left.id or id == parts.right.id
+    :combine(parts) => id == parts.whole.id
+  }
+}
+
+pub spec fn Change.retires(self, id: ColumnId) -> Bool {
+  match self {
+    :add(_) | :rename(_, _) => false
+    :delete(column) => id == column.id
+    :convert(conversion) => id == conversion.from.id
+    :split(parts) => id == parts.whole.id
+    :combine(parts) => id == parts.left.id or id == parts.right.id
+  }
+}
+
+// Whether a column can be in the layout that the first `done` changes lead to.
+pub spec fn is_live(changes: [Change], done: Int, id: ColumnId) -> Bool {
+  every at, change in changes {
+    if at < done { not change.retires(id) } else { not change.makes(id) }
+  }
+}
+
+// Whether each change takes columns of the layout before it, and gives those of the one after it.
+// So a column is made once, before it's used, and is retired at most once.
+pub spec fn are_in_order(changes: [Change]) -> Bool {
+  every at, change in changes {
+    match change {
+      :add(column) => is_live(changes, at + 1, column.id)
+      :delete(column) | :rename(column, _) => is_live(changes, at, column.id)
+      :convert(conversion) =>
+        is_live(changes, at, conversion.from.id) and is_live(changes, at + 1, conversion.to.id)
+      :split(parts) => is_live(changes, at, parts.whole.id)
+        and is_live(changes, at + 1, parts.left.id)
+        and is_live(changes, at + 1, parts.right.id)
+        and parts.left.id != parts.right.id
+      :combine(parts) => is_live(changes, at, parts.left.id)
+        and is_live(changes, at, parts.right.id)
+        and is_live(changes, at + 1, parts.whole.id)
+    }
+  }
+}
+
+pub spec fn Change.takes_ids_below(self, high: Int) -> Bool {
+  match self {
+    :add(_) => true
+    :delete(column) | :rename(column, _) => column.id < high
+    :convert(conversion) => conversion.from.id < high
+    :split(parts) => parts.whole.id < high
+    :combine(parts) => parts.left.id < high and parts.right.id < high
+  }
+}
+
 pub fn Change.apply_to(self, edit layout: List<Column>) {
+  claim every column in layout {
+    @outputs().has(column) or ((old layout).has(column) and not @retires(column.id))
+  }
+
   gone = @inputs().map(column => column.id)
   place = layout.find_where(column => gone.has(column.id)) else layout.size
   layout.retain(column => not gone.has(column.id))

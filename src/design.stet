@@ -17,7 +17,12 @@ pub type Design {
   // No column has had `next_id`, or any id above it.
   claim every column in @first_columns { column.id < @next_id }
   claim every change in @changes { change.makes_ids_in(1, @next_id) }
+  claim every change in @changes { change.takes_ids_below(@next_id) }
   claim @next_id >= 1
+  // allow(slow-guard): there are at most 500 changes, and only the store reads a Design.
+  claim changes.are_in_order(@changes)
+  // allow(slow-guard): the same, and there are at most 100 first columns.
+  claim every column in @first_columns { changes.is_live(@changes, 0, column.id) }
 
 pub Design is store.Row
 
@@ -34,10 +39,25 @@ pub fn Design.current_number(self) -> Int { @changes.size + 1 }
 
 // Returns the layout with this number, or for none, the current one.
 pub fn Design.layout(self, wanted: Int?) -> Layout {
+  claim succeeds == (1 <= (wanted else 1) <= @changes.size + 1)
+  claim if succeeds { result.number == (wanted else @changes.size + 1) }
+  claim if succeeds {
+    every column in result.columns {
+      column.id < @next_id and changes.is_live(@changes, result.number - 1, column.id)
+    }
+  }
+
   number = wanted else @current_number()
   error.check(1 <= number <= @current_number(), "the table has no such layout")
   var layout = Layout { number, columns: @first_columns }
-  for change in @changes[..number - 1] { change.apply_to(edit layout.columns) }
+  for done, change in @changes[..number - 1] {
+    invariant every column in layout.columns {
+      column.id < @next_id and changes.is_live(@changes, done, column.id)
+    }
+
+    change.apply_to(edit layout.columns)
+  }
+
   layout
 }
 
