@@ -15,6 +15,7 @@ import ./access
 import ./accounts
 import ./people_routes
 import ./repair_routes
+import ./resaving
 import ./row_routes
 import ./state { database }
 import ./table_routes

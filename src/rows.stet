@@ -9,7 +9,7 @@ import json { Json }
 import server/store
 import ./baseline { Baseline }
 import ./cells { Cell }
-import ./changes { Change }
+import ./changes { are_in_order, Change, is_live }
 import ./columns { Column, ColumnId }
 import ./conversions { Conversion }
 import ./parts { Halves, Parts }
@@ -19,7 +19,7 @@ const max_value_bytes = 4_000
 pub type Row {
   cells: Map<ColumnId, Cell> = Map(),
   pub readonly stranded: List<ColumnId> = [],  // Deleted columns that a late edit gave a value.
-  changes_applied: Size = 0,  // The columns that later changes made are filled in by `catch_up`.
+  pub readonly changes_applied: Size = 0,  // `catch_up` fills in the columns that later ones made.
 }
 
 pub Row is store.Row
@@ -48,21 +48,66 @@ fn Row.set(edit self, column: ColumnId, take cell: Cell?) {
 // Fills in the columns that were made since the row was last saved. `changes` may stop short of
 // the current layout.
 pub fn Row.catch_up(edit self, changes: [Change]) {
+  claim @changes_applied == max(old @changes_applied, changes.size)
+  claim @stranded == old @stranded
+
+  // It alters no value that the row had, and each new column gets what its change makes of them.
+  claim @only_gained(old self, changes, changes.size)
+  claim if are_in_order(changes) { @follows(changes, old @changes_applied, changes.size) }
+
   if changes.size <= @changes_applied { return }
-  for change in changes[@changes_applied..] {
-    match change {
-      :add(_) | :delete(_) | :rename(_, _) => {}
-      :convert(conversion) => @convert_forward(conversion)
-      :split(parts) => {
-        halves = @split_whole(parts)
-        @set(parts.left.id, halves.left)
-        @set(parts.right.id, halves.right)
-      }
-      :combine(parts) => @join_parts(parts)
-    }
+  for done in @changes_applied..changes.size {
+    invariant @only_gained(old self, changes, done)
+    invariant if are_in_order(changes) { @follows(changes, old @changes_applied, done) }
+
+    @fill_in(changes[done])
   }
 
   @changes_applied = changes.size
+}
+
+fn Row.fill_in(edit self, change: Change) {
+  claim every id: ColumnId { change.makes(id) or @cells.get(id) == (old @cells).get(id) }
+  claim @stranded == old @stranded and @changes_applied == old @changes_applied
+
+  match change {
+    :add(column) => @set(column.id, none)
+    :delete(_) | :rename(_, _) => {}
+    :convert(conversion) => @convert_forward(conversion)
+    :split(parts) => {
+      halves = parts.split(@cell(parts.whole.id), Halves {})
+      @set(parts.left.id, halves.left)
+      @set(parts.right.id, halves.right)
+    }
+    :combine(parts) => @join_parts(parts)
+  }
+}
+
+// Whether it differs from `earlier` only in columns that `changes[..done]` made since that was
+// saved.
+pub spec fn Row.only_gained(self, earlier: Row, changes: [Change], done: Int) -> Bool {
+  every id: ColumnId {
+    @cells.get(id) == earlier.cells.get(id)
+      or any at, change in changes { earlier.changes_applied <= at < done and change.makes(id) }
+  }
+}
+
+// Whether the columns that `changes[from..to]` made hold just what they converted.
+pub spec fn Row.follows(self, changes: [Change], from: Int, to: Int) -> Bool {
+  every at, change in changes { not from <= at < to or @follows_from(change) }
+}
+
+pub spec fn Row.follows_from(self, change: Change) -> Bool {
+  match change {
+    :add(column) => @cell(column.id) is none
+    :delete(_) | :rename(_, _) => true
+    :convert(conversion) => match @cell(conversion.from.id) {
+      none => @cell(conversion.to.id) is none
+      some(cell) => @cell(conversion.to.id) == some(conversion.forward(cell))
+    }
+    :split(parts) => @halves(parts) == parts.split(@cell(parts.whole.id), Halves {})
+    :combine(parts) => @cell(parts.whole.id) == parts.join(@halves(parts))
+  }
 }
 
 // Takes the values from someone who was looking at `seen`, an earlier or equal copy of this row.
