@@ -79,6 +79,14 @@ pub spec fn Change.retires(self, id: ColumnId) -> Bool {
   }
 }
 
+pub spec fn Change.makes_any(self, ids: Set<ColumnId>) -> Bool {
+  any id: ColumnId { ids.has(id) and @makes(id) }
+}
+
+pub spec fn Change.retires_any(self, ids: Set<ColumnId>) -> Bool {
+  any id: ColumnId { ids.has(id) and @retires(id) }
+}
+
 // Whether a column can be in the layout that the first `done` changes lead to.
 pub spec fn is_live(changes: [Change], done: Int, id: ColumnId) -> Bool {
   every at, change in changes {

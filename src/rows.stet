@@ -127,10 +127,64 @@ pub fn Row.save(edit self, changes: [Change], seen: Row, entries: [Entry]) -> Li
     }
   }
 
+  // However late it is, only a value that's too long gets it refused.
+  claim succeeds == entries.all(entry => {
+    entry.text.size <= max(max_value_bytes, seen.shown(entry.column.id).size)
+  })
+
+  // Unless there's a conflict, the editor's layout has just what they typed, beside what it had.
+  claim every done: Int {
+    if succeeds and result.is_empty() and are_of_layout(entries, changes, done) {
+      (every entry in entries { @took(entry, seen, old self) }) and every id: ColumnId {
+        if is_live(changes, done, id) and not names(entries, id) {
+          @cell(id) == (old self).cell(id)
+        }
+      }
+    }
+  }
+
+  // So nobody finds a flag on anything but the very text that they sent.
+  claim every done: Int {
+    if succeeds and identical(seen, old self) and are_of_layout(entries, changes, done) {
+      every entry in entries {
+        @cell(entry.column.id)?.flag is none or @shown(entry.column.id) == entry.text
+      }
+    }
+  }
+
+  // If it replaces a value that someone else has changed, it says what theirs was.
+  claim if succeeds and are_distinct(entries) {
+    every entry in entries { (old self).is_reported(entry, seen, result) }
+  }
+
+  claim if succeeds and are_distinct(entries) and (old self).is_as_seen(entries, seen) {
+    result.is_empty()
+  }
+
   var conflicts = List<Conflict>(), edited = Set<ColumnId>()
-  for entry in entries {
+  for at, entry in entries {
     invariant every group: Set<ColumnId> {
       if edits_only(entries, seen, group) { covers(group, edited) }
+    }
+
+    invariant every i in 0..at {
+      entries[i].text.size <= max(max_value_bytes, seen.shown(entries[i].column.id).size)
+    }
+
+    invariant every id: ColumnId {
+      names(entries[..at], id) or (not edited.has(id) and @cell(id) == (old self).cell(id))
+    }
+
+    invariant if are_distinct(entries) {
+      every i in 0..at { @took(entries[i], seen, old self) }
+    }
+
+    invariant if are_distinct(entries) {
+      every i in 0..at { (old self).is_reported(entries[i], seen, conflicts) }
+    }
+
+    invariant if are_distinct(entries) and (old self).is_as_seen(entries, seen) {
+      conflicts.is_empty()
     }
 
     id = entry.column.id
@@ -151,6 +205,77 @@ pub fn Row.save(edit self, changes: [Change], seen: Row, entries: [Entry]) -> Li
   baseline = if conflicts.is_empty() { none } else { Baseline(seen) }
   if not edited.is_empty() { @spread(changes, baseline, edited) }
   conflicts
+}
+
+spec fn names(entries: [Entry], id: ColumnId) -> Bool {
+  any entry in entries { entry.column.id == id }
+}
+
+spec fn are_distinct(entries: [Entry]) -> Bool {
+  every i in 0..entries.size {
+    every j in 0..i { entries[i].column.id != entries[j].column.id }
+  }
+}
+
+// Whether they're for different columns of the layout that the first `done` changes lead to.
+spec fn are_of_layout(entries: [Entry], changes: [Change], done: Int) -> Bool {
+  are_in_order(changes)
+    and are_distinct(entries)
+    and every entry in entries { is_live(changes, done, entry.column.id) }
+}
+
+// Whether the value is neither the one that its sender saw nor the one that the row has.
+spec fn Row.is_changed_by(self, entry: Entry, seen: Row) -> Bool {
+  cell = cells.typed(entry.column, entry.text)
+  entry.text != seen.shown(entry.column.id)
+    and not cells.are_alike(cell, seen.cell(entry.column.id))
+    and not cells.are_alike(cell, @cell(entry.column.id))
+}
+
+spec fn Row.took(self, entry: Entry, seen: Row, earlier: Row) -> Bool {
+  if earlier.is_changed_by(entry, seen) {
+    @cell(entry.column.id) == cells.typed(entry.column, entry.text)
+  } else {
+    @cell(entry.column.id) == earlier.cell(entry.column.id)
+  }
+}
+
+spec fn Row.is_reported(self, entry: Entry, seen: Row, conflicts: [Conflict]) -> Bool {
+  id = entry.column.id
+  if @is_changed_by(entry, seen) and @shown(id) != seen.shown(id) {
+    any each in conflicts {
+      each.column == entry.column.name and each.their_value == @cell(id)?.text
+    }
+  }
+}
+
+spec fn Row.is_as_seen(self, entries: [Entry], seen: Row) -> Bool {
+  every entry in entries {
+    id = entry.column.id
+    entry.text == seen.shown(id) or @cell(id) == seen.cell(id)
+  }
+}
+
+spec fn are_live(ids: Set<ColumnId>, changes: [Change], done: Int) -> Bool {
+  are_in_order(changes) and every id: ColumnId { not ids.has(id) or is_live(changes, done, id) }
+}
+
+spec fn Row.has_layout_of(self, earlier: Row, changes: [Change], done: Int) -> Bool {
+  every id: ColumnId {
+    not is_live(changes, done, id) or @cell(id) == earlier.cell(id)
+  }
+}
+
+spec fn none_retired_before(ids: Set<ColumnId>, changes: [Change], done: Int) -> Bool {
+  every id: ColumnId {
+    every at, change in changes { not (ids.has(id) and at < done and change.retires(id)) }
+  }
+}
+
+spec fn none_made_after(ids: Set<ColumnId>, changes: [Change], done: Int) -> Bool {
+  every id: ColumnId {
+    every at, change in changes { not (ids.has(id) and at >= done and change.makes(id)) }
+  }
 }
 
 spec fn edits_only(entries: [Entry], seen: Row, group: Set<ColumnId>) -> Bool {
@@ -174,6 +299,14 @@ spec fn Row.differs_only_in(self, earlier: Row, group: Set<ColumnId>) -> Bool {
 // Replaces a flagged value. Unlike `save`, this can accept the very text that was flagged.
 pub fn Row.fix(edit self, changes: [Change], entry: Entry, was: Str) {
   require @changes_applied == changes.size
+  claim if fails { identical(self, old self) }
+  claim if succeeds and are_in_order(changes) and is_live(changes, changes.size, entry.column.id) {
+    @cell(entry.column.id) == cells.typed(entry.column, entry.text) and every other: ColumnId {
+      if other != entry.column.id and is_live(changes, changes.size, other) {
+        @cell(other) == (old self).cell(other)
+      }
+    }
+  }
 
   id = entry.column.id
   if @cell(id)?.flag is none or @shown(id) != was { fail stale_repair() }
@@ -207,8 +340,22 @@ fn Row.spread(edit self, changes: [Change], take baseline: Baseline?, edited: Se
     if is_closed(changes, group) and covers(group, edited) { @differs_only_in(old self, group) }
   }
 
+  // Only a merge comes back to the layout that the edit was made in.
+  claim every done: Int {
+    if (old baseline) is none and are_live(edited, changes, done) {
+      @has_layout_of(old self, changes, done)
+    }
+  }
+
   var ahead = copy edited, behind = copy edited
   for change in changes {
+    invariant if (old baseline) is none { baseline is none and covers(edited, behind) }
+    invariant every done: Int {
+      if are_live(edited, changes, done) {
+        @has_layout_of(old self, changes, done) and none_retired_before(ahead, changes, done)
+      }
+    }
+
     invariant every group: Set<ColumnId> {
       if is_closed(changes, group) and covers(group, edited) {
         @differs_only_in(old self, group) and covers(group, ahead) and covers(group, behind)
@@ -220,6 +367,12 @@ fn Row.spread(edit self, changes: [Change], take baseline: Baseline?, edited: Se
   }
 
   for change in reverse changes {
+    invariant every done: Int {
+      if (old baseline) is none and are_live(edited, changes, done) {
+        @has_layout_of(old self, changes, done) and none_made_after(behind, changes, done)
+      }
+    }
+
     invariant every group: Set<ColumnId> {
       if is_closed(changes, group) and covers(group, edited) {
         @differs_only_in(old self, group) and covers(group, behind)
@@ -242,6 +395,12 @@ fn Row.step_forward(
     if change.stays_within(group) and covers(group, old ahead) and covers(group, old behind) {
       @differs_only_in(old self, group) and covers(group, ahead) and covers(group, behind)
     }
+  }
+
+  claim if baseline is none { identical(behind, old behind) }
+  claim every id: ColumnId {
+    (change.makes(id) and change.retires_any(old ahead))
+      or (@cell(id) == (old self).cell(id) and ahead.has(id) == (old ahead).has(id))
   }
 
   match change {
@@ -273,6 +432,11 @@ fn Row.step_back(edit self, change: Change, edit behind: Set<ColumnId>) {
     if change.stays_within(group) and covers(group, old behind) {
       @differs_only_in(old self, group) and covers(group, behind)
     }
+  }
+
+  claim every id: ColumnId {
+    (change.retires(id) and change.makes_any(old behind))
+      or (@cell(id) == (old self).cell(id) and behind.has(id) == (old behind).has(id))
   }
 
   match change {
