@@ -1,6 +1,6 @@
 // Proves that a read and a save agree on what a row holds, though they bring it up to date by
 // different steps. Nothing calls this code.
-import ./changes { are_in_order, Change, is_live }
+import ./changes { are_in_order, Change }
 import ./columns { ColumnId }
 import ./design { Design }
 import ./rows { Entry, Row }
