@@ -19,8 +19,11 @@ pub data Repair is Json {
 
 // Finds the repairs in one table's rows. `labels` has every column that the table has had.
 pub type Finder { current: List<ColumnId>, labels: Map<ColumnId, ColumnLabel> }
+  claim every id, each in @labels { each.id == id }
 
 pub fn Finder.new(design: Design) -> Finder {
+  claim succeeds and result.current == design.layout(none).columns.map(column => column.id)
+
   ever = design.first_columns + design.changes.flat_map(change => change.outputs())
   Finder {
     current: design.layout(none).columns.map(column => column.id),
@@ -38,6 +41,21 @@ pub fn Finder.row_width(self) -> Size { @labels.size }
 
 // A row's flagged values in today's columns, and then its late edits to deleted ones.
 pub fn Finder.repairs(self, row_id: Str, row: Row) -> List<Repair> {
+  // Nothing that needs a repair is left out.
+  claim every id in @current {
+    if row.cell(id) is some(cell) and cell.flag is some(flag) {
+      any each in result { each.is_for(row_id, id, flag.problem, cell) }
+    }
+  }
+
+  claim every id in row.stranded {
+    row.cell(id) is some(cell)
+      and any each in result { each.is_for(row_id, id, :column_deleted, cell) }
+  }
+
+  // And there are no more than those.
+  claim result.size == @current.count(id => row.cell(id)?.flag is not none) + row.stranded.size
+
   flagged = @current.filter_map(id => {
     cell = try row.cell(id)
     @repair(row_id, id, try cell.flag?.problem, cell)
@@ -60,4 +78,12 @@ fn Finder.repair(self, row_id: Str, id: ColumnId, problem: Problem, cell: Cell) 
     original: cell.original.text,
     typed_in: @labels[cell.original.column],
   }
+}
+
+spec fn Repair.is_for(self, row_id: Str, column: ColumnId, problem: Problem, cell: Cell) -> Bool {
+  @row == row_id
+    and @column.id == column
+    and @problem == problem
+    and @value == cell.text
+    and @original == cell.original.text
 }

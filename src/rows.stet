@@ -185,6 +185,10 @@ pub fn Row.save(edit self, changes: [Change], seen: Row, entries: [Entry]) -> Li
 // Replaces a flagged value. Unlike `save`, this can accept the very text that was flagged.
 pub fn Row.fix(edit self, changes: [Change], entry: Entry, was: Str) {
   require @changes_applied == changes.size
+  claim succeeds
+    == ((old self).cell(entry.column.id)?.flag is not none
+      and (old self).shown(entry.column.id) == was
+      and entry.text.size <= max(max_value_bytes, was.size))
   claim if fails { identical(self, old self) }
   claim if succeeds and are_in_order(changes) and is_live(changes, changes.size, entry.column.id) {
     @cell(entry.column.id) == cells.typed(entry.column, entry.text) and every other: ColumnId {
@@ -203,6 +207,12 @@ pub fn Row.fix(edit self, changes: [Change], entry: Entry, was: Str) {
 
 // Takes a late edit to a deleted column off the repair list. Older layouts still show it.
 pub fn Row.dismiss(edit self, column: ColumnId, was: Str) {
+  claim succeeds == ((old @stranded).has(column) and (old self).shown(column) == was)
+  claim identical(self, Row { ..old self, stranded: @stranded })
+  claim every id: ColumnId {
+    @stranded.has(id) == ((old @stranded).has(id) and (fails or id != column))
+  }
+
   if not @stranded.has(column) or @shown(column) != was { fail stale_repair() }
   @stranded.retain(id => id != column)
 }
