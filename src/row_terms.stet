@@ -28,6 +28,85 @@ pub spec fn Row.follows_from(self, change: Change) -> Bool {
   }
 }
 
+// Whether each of `changes[from..to]` has passed on the values that differ from `earlier`.
+spec fn Row.passes_on(self, earlier: Row, changes: [Change], from: Int, to: Int) -> Bool {
+  every at, change in changes { not from <= at < to or @passes_through(earlier, change) }
+}
+
+spec fn Row.passes_through(self, earlier: Row, change: Change) -> Bool {
+  match change {
+    :add(_) | :rename(_, _) => true
+    :delete(column) => @cell(column.id) == earlier.cell(column.id)
+      or @stranded.has(column.id) == (@cell(column.id) is not none)
+    :convert(conversion) =>
+      @cell(conversion.from.id) == earlier.cell(conversion.from.id) or @follows_from(change)
+    :combine(parts) => @halves(parts) == earlier.halves(parts) or @follows_from(change)
+    :split(parts) => if @cell(parts.whole.id) != earlier.cell(parts.whole.id) {
+      held = earlier.halves(parts)
+      cut = parts.split(@cell(parts.whole.id), held)
+      takes_part(parts, @cell(parts.left.id), held.left, cut.left)
+        and takes_part(parts, @cell(parts.right.id), held.right, cut.right)
+    }
+  }
+}
+
+spec fn takes_part(parts: Parts, cell: read Cell?, held: read Cell?, cut: read Cell?) -> Bool {
+  if parts.is_untouched(held, cut) { cell == held } else { cell == cut }
+}
+
+// Whether an edit has been passed on from its own layout to the one that `changes[..to]` lead to.
+// `start` is the row with just the `edited` columns set.
+spec fn Row.has_carried(
+  self,
+  start: Row,
+  edited: Set<ColumnId>,
+  changes: [Change],
+  to: Int,
+) -> Bool {
+  every done: Int {
+    every earlier: Row {
+      if are_live(edited, changes, done) and start.differs_only_in(earlier, edited) {
+        @passes_on(earlier, changes, done, to)
+      }
+    }
+  }
+}
+
+// Whether an edit has reached no column that `changes[at..]` make after its own layout.
+spec fn has_come_to(
+  reached: Set<ColumnId>,
+  edited: Set<ColumnId>,
+  changes: [Change],
+  at: Int,
+) -> Bool {
+  every done: Int {
+    if are_live(edited, changes, done) { none_made_after(reached, changes, max(at, done)) }
+  }
+}
+
+// Whether it differs from `earlier` only in columns that `changes[..done]` retired.
+spec fn Row.differs_only_before(self, earlier: Row, changes: [Change], done: Int) -> Bool {
+  every id: ColumnId {
+    @cell(id) == earlier.cell(id) or any at, change in changes { at < done and change.retires(id) }
+  }
+}
+
+// Whether a change has passed on whatever `before` had in the `reached` columns.
+spec fn Row.has_stepped(self, before: Row, reached: Set<ColumnId>, change: Change) -> Bool {
+  every earlier: Row {
+    if before.differs_only_in(earlier, reached) and is_fresh(change, reached) {
+      @passes_through(earlier, change)
+    }
+  }
+}
+
+// Whether the columns that a change makes differ from each other, its inputs and those in `ids`.
+spec fn is_fresh(change: Change, ids: Set<ColumnId>) -> Bool {
+  (if change is :split(parts) { parts.left.id != parts.right.id }) and every id: ColumnId {
+    not change.makes(id) or not (change.retires(id) or ids.has(id))
+  }
+}
+
 spec fn names(entries: [Entry], id: ColumnId) -> Bool {
   any entry in entries { entry.column.id == id }
 }

@@ -4,7 +4,7 @@
 // without being converted back, and each layout shows what was typed in it. An edit sets some of
 // those cells, and is then carried forward through the later changes and back through the earlier
 // ones. Nothing else is recomputed, so a rounded or lossy view never overwrites its source.
-part row_terms
+part row_lemmas, row_terms
 
 import error
 import json { Json }
@@ -118,7 +118,14 @@ pub fn Row.save(edit self, changes: [Change], seen: Row, entries: [Entry]) -> Li
     }
   }
 
-  // So nobody finds a flag on anything but the very text that they sent.
+  // And each later change converts it in turn, up to today's columns or the repair list.
+  claim every done: Int {
+    if succeeds and result.is_empty() and are_of_layout(entries, changes, done) {
+      @passes_on(old self, changes, done, changes.size)
+    }
+  }
+
+  // Nobody finds a flag on anything but the very text that they sent.
   claim every done: Int {
     if succeeds and identical(seen, old self) and are_of_layout(entries, changes, done) {
       every entry in entries {
@@ -142,6 +149,7 @@ pub fn Row.save(edit self, changes: [Change], seen: Row, entries: [Entry]) -> Li
       if edits_only(entries, seen, group) { covers(group, edited) }
     }
 
+    invariant @differs_only_in(old self, edited)
     invariant every i in 0..at {
       entries[i].text.size <= max(max_value_bytes, seen.shown(entries[i].column.id).size)
     }
@@ -243,15 +251,46 @@ fn Row.spread(edit self, changes: [Change], take baseline: Baseline?, edited: Se
     }
   }
 
+  claim if (old baseline) is none { @has_carried(old self, edited, changes, changes.size) }
+
+  behind = @carry_forward(changes, baseline, edited)
+  spec carried = self
+  @carry_back(changes, behind)
+  proof going_back_spares_later_changes(carried, self, changes)
+}
+
+// Returns the columns whose new values have to be carried back.
+fn Row.carry_forward(
+  edit self,
+  changes: [Change],
+  take baseline: Baseline?,
+  edited: Set<ColumnId>,
+) -> Set<ColumnId> {
+  claim every group: Set<ColumnId> {
+    if is_closed(changes, group) and covers(group, edited) {
+      @differs_only_in(old self, group) and covers(group, result)
+    }
+  }
+
+  claim if (old baseline) is none { covers(edited, result) }
+  claim every done: Int {
+    if are_live(edited, changes, done) { @has_layout_of(old self, changes, done) }
+  }
+
+  claim if (old baseline) is none { @has_carried(old self, edited, changes, changes.size) }
+
   var ahead = copy edited, behind = copy edited
-  for change in changes {
+  for at, change in changes {
     invariant if (old baseline) is none { baseline is none and covers(edited, behind) }
+    invariant covers(ahead, edited) and @differs_only_in(old self, ahead)
     invariant every done: Int {
       if are_live(edited, changes, done) {
         @has_layout_of(old self, changes, done) and none_retired_before(ahead, changes, done)
       }
     }
 
+    invariant has_come_to(ahead, edited, changes, at)
+    invariant if (old baseline) is none { @has_carried(old self, edited, changes, at) }
     invariant every group: Set<ColumnId> {
       if is_closed(changes, group) and covers(group, edited) {
         @differs_only_in(old self, group) and covers(group, ahead) and covers(group, behind)
@@ -259,18 +298,35 @@ fn Row.spread(edit self, changes: [Change], take baseline: Baseline?, edited: Se
     }
 
     if edit baseline is some(it) { it.follow(change, self, ahead) }
+    spec before = self
+    spec reached = ahead
     @step_forward(change, baseline, edit ahead, edit behind)
+    proof one_more_carried(old self, before, self, edited, reached, changes, at)
+  }
+
+  behind
+}
+
+fn Row.carry_back(edit self, changes: [Change], take behind: Set<ColumnId>) {
+  claim every group: Set<ColumnId> {
+    if is_closed(changes, group) and covers(group, old behind) { @differs_only_in(old self, group) }
+  }
+
+  claim @stranded == old @stranded
+  claim every done: Int {
+    if are_live(old behind, changes, done) { @differs_only_before(old self, changes, done) }
   }
 
   for change in reverse changes {
+    invariant @stranded == old @stranded
     invariant every done: Int {
-      if (old baseline) is none and are_live(edited, changes, done) {
-        @has_layout_of(old self, changes, done) and none_made_after(behind, changes, done)
+      if are_live(old behind, changes, done) {
+        @differs_only_before(old self, changes, done) and none_made_after(behind, changes, done)
       }
     }
 
     invariant every group: Set<ColumnId> {
-      if is_closed(changes, group) and covers(group, edited) {
+      if is_closed(changes, group) and covers(group, old behind) {
         @differs_only_in(old self, group) and covers(group, behind)
       }
     }
@@ -298,6 +354,12 @@ fn Row.step_forward(
     (change.makes(id) and change.retires_any(old ahead))
       or (@cell(id) == (old self).cell(id) and ahead.has(id) == (old ahead).has(id))
   }
+
+  claim every id: ColumnId {
+    change.retires(id) or @stranded.has(id) == (old @stranded).has(id)
+  }
+
+  claim if baseline is none { @has_stepped(old self, old ahead, change) }
 
   match change {
     :add(_) | :rename(_, _) => {}
@@ -334,6 +396,8 @@ fn Row.step_back(edit self, change: Change, edit behind: Set<ColumnId>) {
     (change.retires(id) and change.makes_any(old behind))
       or (@cell(id) == (old self).cell(id) and behind.has(id) == (old behind).has(id))
   }
+
+  claim @stranded == old @stranded
 
   match change {
     :add(_) | :delete(_) | :rename(_, _) => {}
