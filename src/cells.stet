@@ -26,6 +26,14 @@ pub spec fn keeps(converted: Cell, cell: Cell) -> Bool {
   converted.original == cell.original and (converted.flag is none or converted.text == cell.text)
 }
 
+pub spec fn fits(kind: Kind, text: Str) -> Bool {
+  match kind {
+    :text => true
+    :number(_) => numbers.read(text) is not none
+    :choice(by_key) => by_key.has(unicode.name_key(text))
+  }
+}
+
 pub fn Cell.is_stuck(self) -> Bool { @flag is some(flag) and flag.is_stuck }
 
 pub fn Cell.stuck(self, problem: Problem, column: ColumnId) -> Cell {
@@ -47,6 +55,8 @@ type Spelling = fits(Text) | misfit(Problem)
 pub fn place(column: Column, text: Str, take original: Original) -> Cell {
   claim result.original == original
   claim result.flag is none or result.text == text
+  claim (result.flag is none) == fits(column.kind, text)
+  claim if column.kind is :text { result.text == text }
 
   match spelling(column.kind, text) {
     :fits(spelled) => Cell { text: spelled, original }
@@ -71,5 +81,9 @@ pub fn shown(cell: read Cell?) -> Str {
 
 // Whether two cells hold the same value, however each was typed.
 pub fn are_alike(a: read Cell?, b: read Cell?) -> Bool {
+  // A save skips a value that's alike, so this is what keeps it from skipping an edit.
+  claim if result { (a?.text else "") == (b?.text else "") }
+  claim if a == b { result }
+
   shown(a) == shown(b) and (a?.flag is none) == (b?.flag is none)
 }

@@ -35,6 +35,7 @@ pub fn retyping(from: Column, to: Column, wanted: Map<Text, Name>) -> Conversion
 // Returns what a value of the old column is in the new one.
 pub fn Conversion.forward(self, cell: Cell) -> Cell {
   claim cells.keeps(result, cell)
+  claim (result.flag is none) == @can_convert(cell)
 
   if cell.is_stuck() { return cell }
   match @method {
@@ -43,6 +44,15 @@ pub fn Conversion.forward(self, cell: Cell) -> Cell {
       none => cells.place(@to, cell.text, cell.original)
     }
     :rescale(scale) => rescale(scale, cell, @to)
+  }
+}
+
+spec fn Conversion.can_convert(self, cell: Cell) -> Bool {
+  not cell.is_stuck() and match @method {
+    :retype(mapping) => mapping.has(unicode.name_key(cell.text)) or cells.fits(@to.kind, cell.text)
+    :rescale(scale) => cell.flag is none
+      and numbers.read(cell.text) is some(number)
+      and scale.apply(number) is not none
   }
 }
 

@@ -69,6 +69,17 @@ fn Parts.place(self, column: Column, part: Str) -> Cell {
 pub fn Parts.join(self, halves: Halves) -> Cell? {
   claim (result is none) == (halves.left is none and halves.right is none)
 
+  // Neither part's text is altered or left out, and nor is what was typed for it.
+  claim if result is some(whole) {
+    match (halves.left, halves.right) {
+      (some(a), some(b)) => @is_joined(whole.text, a.text, b.text)
+        and @is_joined(whole.original.text, a.original.text, b.original.text)
+      (some(only), none) | (none, some(only)) =>
+        whole.text == only.text and whole.original == only.original
+      (none, none) => false
+    }
+  }
+
   left = halves.left.map(cell => @loosened(cell))
   right = halves.right.map(cell => @loosened(cell))
   (some(first), some(second)) = (left, right) else return left else right
@@ -83,6 +94,10 @@ pub fn Parts.join(self, halves: Halves) -> Cell? {
   }
 }
 
+spec fn Parts.is_joined(self, whole: Str, left: Str, right: Str) -> Bool {
+  whole.bytes == left.bytes + @separator.bytes + right.bytes
+}
+
 fn Parts.loosened(self, cell: Cell) -> Cell {
   if cell.is_stuck() and not @is_unsplit(cell) { cell } else { Cell { ..cell, flag: none } }
 }
@@ -95,6 +110,11 @@ fn Parts.is_unsplit(self, cell: read Cell?) -> Bool {
 // Whether an edit of the whole left a part as it was. If so, the part keeps its cell, along with
 // its flag and the more exact values that later columns may have.
 pub fn Parts.is_untouched(self, held: read Cell?, new: read Cell?) -> Bool {
+  // Otherwise a save would drop an edit of the part, or its flag.
+  claim if result { (new?.text else "") == (held?.text else "") }
+  claim if new?.flag is not none and held?.flag is none { not result }
+  claim if new == held { result }
+
   cells.shown(new) == cells.shown(held)
     and @is_unsplit(new) == @is_unsplit(held)
     and (new?.flag is none or held?.flag is not none)
