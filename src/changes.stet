@@ -129,6 +129,10 @@ pub fn Change.apply_to(self, edit layout: List<Column>) {
     @outputs().has(column) or ((old layout).has(column) and not @retires(column.id))
   }
 
+  claim if self is :rename(from, to) {
+    every column in layout { column.id != from.id or column == to }
+  }
+
   gone = @inputs().map(column => column.id)
   place = layout.find_where(column => gone.has(column.id)) else layout.size
   layout.retain(column => not gone.has(column.id))

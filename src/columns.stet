@@ -72,7 +72,14 @@ fn Column.view(self) -> ColumnView {
 
 pub fn views(layout: [Column]) -> List<ColumnView> { layout.map(column => column.view()) }
 
+pub spec fn have_one_name_each(layout: [Column]) -> Bool {
+  every a in layout {
+    every b in layout { a.id != b.id or a.name == b.name }
+  }
+}
+
 pub fn named(layout: [Column], name: Str) -> read Column? {
+  claim (result is not none) == layout.any(column => column.name == name)
   claim if result is some(column) { column.name == name and layout.has(column) }
 
   layout.first_where(column => column.name == name)

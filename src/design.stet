@@ -14,6 +14,7 @@ pub type Design {
   pub readonly changes: List<Change> = [],
   pub readonly next_id: ColumnId,
 }
+  claim every at, column in @first_columns { column.id == at + 1 }
   // No column has had `next_id`, or any id above it.
   claim every column in @first_columns { column.id < @next_id }
   claim every change in @changes { change.makes_ids_in(1, @next_id) }
@@ -47,10 +48,13 @@ pub fn Design.layout(self, wanted: Int?) -> Layout {
     }
   }
 
+  claim if succeeds { columns.have_one_name_each(result.columns) }
+
   number = wanted else @current_number()
   error.check(1 <= number <= @current_number(), "the table has no such layout")
   var layout = Layout { number, columns: @first_columns }
   for done, change in @changes[..number - 1] {
+    invariant columns.have_one_name_each(layout.columns)
     invariant every column in layout.columns {
       column.id < @next_id and changes.is_live(@changes, done, column.id)
     }

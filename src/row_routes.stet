@@ -60,6 +60,13 @@ type Values = Map<Text, json.Tree>
 
 // This is the only place where a row's values are matched to columns by name.
 fn entries_in(layout: Layout, values: Values) -> List<Entry> {
+  claim if succeeds {
+    result.map(entry => entry.column.name) == values.keys() and every entry in result {
+      layout.columns.has(entry.column)
+        and if values.get(entry.column.name) is some(:text(text)) { entry.text == text }
+    }
+  }
+
   var entries = List<Entry>()
   for name, value in values {
     field = "values.{name}"
@@ -101,6 +108,10 @@ pub fn saved_view(
 }
 
 fn create(caller: SignedIn<Text>, request: Request, table_id: Str, new: NewRow) -> Response {
+  claim before Row.save(_, changes, _, entries) {
+    rows.are_of_layout(entries, changes, new.layout - 1)
+  }
+
   database.write(request, caller, (state, tx) => {
     sheet = access.editor_for(state, tx, table_id).sheet(state)
     layout = sheet.design.layout(new.layout)
@@ -129,6 +140,12 @@ fn update(
   row_id: Str,
   sent: Edit,
 ) -> Response {
+  // The claims of `Row.save` are about values for one layout, and it's the one that the client
+  // gave.
+  claim before Row.save(_, changes, _, entries) {
+    rows.are_of_layout(entries, changes, sent.layout - 1)
+  }
+
   error.check(sent.id is none or sent.id == row_id, "the body is for another row")
   database.write(request, caller, (state, tx) => {
     viewer = access.editor_for(state, tx, table_id)

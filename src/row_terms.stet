@@ -118,7 +118,7 @@ spec fn are_distinct(entries: [Entry]) -> Bool {
 }
 
 // Whether they're for different columns of the layout that the first `done` changes lead to.
-spec fn are_of_layout(entries: [Entry], changes: [Change], done: Int) -> Bool {
+pub spec fn are_of_layout(entries: [Entry], changes: [Change], done: Int) -> Bool {
   are_in_order(changes)
     and are_distinct(entries)
     and every entry in entries { is_live(changes, done, entry.column.id) }

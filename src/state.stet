@@ -61,6 +61,10 @@ pub fn State.revise(
     result.revision == current.revision and identical(self, old self)
   }
 
+  claim if old row != current.row {
+    @records.row((sheet_id, row_id)) == some(Private(sheet_id, result))
+  }
+
   if row == current.row { return current }
   revised = Record { revision: current.revision + 1, row }
   @records.put((sheet_id, row_id), Private(sheet_id, revised))
