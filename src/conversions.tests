@@ -74,6 +74,12 @@ test "a unit is converted both ways, to six places" {
   expect to_celsius.behind("-40") == "-40" and to_celsius.behind("37") == "98.6"
 }
 
+test "a tie is rounded to even" {
+  halved =
+    ["0.000003", "0.000005", "-0.000005", "0.000001"].map(text => rescaling(1, 2).ahead(text))
+  expect halved == ["0.000002", "0.000002", "-0.000002", "0.000001 (out_of_range)"]
+}
+
 test "a number that the new unit can't hold is flagged, and isn't made zero" {
   to_grams = rescaling(1000, 1)
   expect to_grams.ahead("999999999999") == "999999999999 (out_of_range)"

@@ -319,6 +319,25 @@ test "a late edit is converted to the new unit, and resaving doesn't round anyth
   })
 }
 
+test "every revision resaves harmlessly through every layout" {
+  with_server(() => {
+    ann = sign_up("ann")
+    jobs = new_table(ann, who_and_load)
+    row = new_row(ann, jobs, `{"who":"Al Roe"}`)
+    for step in 1..6 {
+      redesign(ann, jobs, [if step == 3 { split_who } else { load_to_kilograms }])
+      _ = patch_row(ann, row, step, "\{\"load\":{step}}", layout: step)
+    }
+
+    for layout in 1..=6 {
+      for revision in 1..=6 {
+        old_copy = ann.get("{row}?layout={layout}&revision={revision}").body
+        expect ann.patch(row, old_copy).int_at("row.revision") == 6
+      }
+    }
+  })
+}
+
 test "an overwritten value is reported even if rounding hides that it had changed" {
   with_server(() => {
     ann = sign_up("ann")

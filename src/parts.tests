@@ -44,6 +44,21 @@ test "joining an unsplit text with some other column leaves it flagged" {
   expect describe(other.join(halves)) == "Smith Dr!"
 }
 
+test "a part that missed a change of unit leaves the whole flagged, on either side" {
+  space = parts(" ")
+  fine = space.by_hand("5", "7")
+  (left, right) = (fine.left?.stuck(:out_of_range, 9), fine.right?.stuck(:out_of_range, 9))
+  (halves, typed_in) = each((Halves { ..fine, left }, 2), (Halves { ..fine, right }, 3))
+  expect describe(space.join(halves)) == "5 7!"
+  expect space.join(halves)?.original.column == typed_in
+}
+
+test "a part is its own original, and was typed in the whole's column" {
+  halves = parts(" ", left_kind: :number).halves(" some  boxes")
+  expect halves.left?.original == Original { text: "some", column: 1 }
+  expect halves.right?.original == Original { text: "boxes", column: 1 }
+}
+
 test "a part has to fit its column" {
   counted = parts(" ", left_kind: :number)
   expect counted.halves("012 boxes").describe() == "12|boxes"

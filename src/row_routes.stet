@@ -205,8 +205,7 @@ fn show(
 fn delete(caller: SignedIn<Text>, request: Request, table_id: Str, row_id: Str) -> Response {
   database.write(request, caller, (state, tx) => {
     _ = access.editor_for(state, tx, table_id).record(state, row_id, changes: [])
-    state.records.remove((table_id, row_id))
-    _ = state.history.remove_range(:under((table_id, row_id)))
+    state.delete_row(table_id, row_id)
     http.empty(204)
   })
 }

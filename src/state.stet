@@ -76,6 +76,11 @@ pub fn State.revise(
   revised
 }
 
+pub fn State.delete_row(edit self, sheet_id: Str, row_id: Str) {
+  @records.remove((sheet_id, row_id))
+  _ = @history.remove_range(:under((sheet_id, row_id)))
+}
+
 pub State is saved_state.Stored {
   keeps_members = true
 

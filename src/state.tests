@@ -101,6 +101,16 @@ test "a revision is kept until it expires or its row is deleted" {
   })
 }
 
+// No reply would show that they had been left behind.
+test "a deleted row takes its earlier revisions with it, and no others" {
+  var state = State {}
+  add_record(edit state, "r", revision: 3)
+  for revision in 1..3 { add_revision(edit state, revision, revision) }
+  state.history.put(("t", "rr", 1), Private("t", Record { revision: 1, row: Row([]) }))
+  state.delete_row("t", "r")
+  expect state.history.count_under("t") == 1 and state.history.has(("t", "rr", 1))
+}
+
 test "a layout never changes once it's made" {
   var grown = Design([NewColumn { name: "who" }])
   grown.change(1, :add(changes.Add { column: NewColumn { name: "what" } }))
