@@ -54,7 +54,7 @@ pub fn Design.layout(self, wanted: Int?) -> Layout {
   error.check(1 <= number <= @current_number(), "the table has no such layout")
   var layout = Layout { number, columns: @first_columns }
   for done, change in @changes[..number - 1] {
-    invariant columns.have_one_name_each(layout.columns)
+    // So far, these are the columns of layout `done + 1`.
     invariant every column in layout.columns {
       column.id < @next_id and changes.is_live(@changes, done, column.id)
     }

@@ -8,14 +8,6 @@ spec fn agree_around(a: Row, b: Row, change: Change) -> Bool {
   }
 }
 
-proof fn still_passes(a: Row, b: Row, change: Change) {
-  claim if agree_around(a, b, change) {
-    every earlier: Row {
-      if a.passes_through(earlier, change) { b.passes_through(earlier, change) }
-    }
-  }
-}
-
 proof fn columns_are_live(changes: [Change], at: Int) {
   require are_in_order(changes), 0 <= at < changes.size
   claim every id: ColumnId {
@@ -51,17 +43,12 @@ proof fn one_more_carried(
   }
 
   if are_in_order(changes) {
-    columns_are_live(changes, at)
-    prove every i in 0..at { agree_around(before, after, changes[i]) } by {
-      columns_are_live(changes, i)
-    }
+    prove every i in 0..at { agree_around(before, after, changes[i]) }
 
     prove every i in 0..at {
       every earlier: Row {
         if before.passes_through(earlier, changes[i]) { after.passes_through(earlier, changes[i]) }
       }
-    } by {
-      still_passes(before, after, changes[i])
     }
 
     prove every done: Int {
@@ -97,8 +84,6 @@ proof fn going_back_spares_later_changes(a: Row, b: Row, changes: [Change]) {
           b.passes_through(earlier, changes[i])
         }
       }
-    } by {
-      still_passes(a, b, changes[i])
     }
   }
 }

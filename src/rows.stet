@@ -185,6 +185,11 @@ pub fn Row.save(edit self, changes: [Change], seen: Row, entries: [Entry]) -> Li
     edited.add(id)
   }
 
+  // The edited columns are in the entries' layout, which is what the claims of `spread` ask for.
+  prove every done: Int {
+    if are_of_layout(entries, changes, done) { are_live(edited, changes, done) }
+  }
+
   baseline = if conflicts.is_empty() { none } else { Baseline(seen) }
   if not edited.is_empty() { @spread(changes, baseline, edited) }
   conflicts
@@ -318,7 +323,6 @@ fn Row.carry_back(edit self, changes: [Change], take behind: Set<ColumnId>) {
   }
 
   for change in reverse changes {
-    invariant @stranded == old @stranded
     invariant every done: Int {
       if are_live(old behind, changes, done) {
         @differs_only_before(old self, changes, done) and none_made_after(behind, changes, done)
