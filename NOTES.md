@@ -35,8 +35,12 @@
   or the same two columns are combined again.
 - A text that can't be split goes in the first new column. The parts of one that can are trimmed, and
   each part is its own `original` from then on.
-- An edit of a whole text keeps a boundary between its parts that was set by hand, where it can. If
-  someone else has changed only the other part, both edits are kept.
+- An edit of a whole text keeps a boundary between its parts that was set by hand, where it can.
+- A late edit of a text that has since been split keeps other people's edits of the parts that it left
+  alone, and reports a conflict. But if they seem to have moved the boundary, as when one part gained
+  a word and the other lost one, or they split a flagged text by hand, it replaces both parts.
+- An edit also gets a conflict if its layout rounds away the other person's change, so `their_value`
+  may be the very value that its author saw.
 - If several old values map to one new one, an older layout shows the new one flagged, and doesn't guess.
 - The repair list has today's flags and late edits to deleted columns. A flag that's only in an older
   layout isn't on it, and nor is one in a column that has since been deleted.

@@ -101,22 +101,49 @@ the layouts from before that.
 The numbers are those of the rules in NOTES.md.
 
 **Proved**
-- Typing a value, retyping its column or changing its unit never alters what was typed, and leaves a
-  flagged value's text as it was. A text that can't be split is kept whole and flagged (1).
-- A new column never gets the id of an earlier one, and saving a row changes only the columns that
-  retypes, unit changes, splits and combinations link to the edited ones (2).
-- Saving the values that a revision showed leaves the row as it is, and an unchanged row isn't
-  stored again or given a new revision (3).
-- A column change only adds to the list of changes, and one that's refused does nothing (5).
-- A table's rows and columns can only be opened for one of its people, or by the store's rules (7).
+- Typing a value, retyping its column or changing its unit never alters what was typed. The value is
+  flagged just when it can't be converted, and then its text stays as it was. A text that isn't split
+  is kept whole and flagged, and a combination keeps both parts' texts (1).
+- A row's repairs are its flags in today's columns and its late edits to deleted ones, each with its
+  original text, and there are no more than those. A fix is kept as typed, a dismissal changes no
+  value, and the row refuses neither unless it's stale or too long (1).
+- A write's names are looked up in the layout that the client gave. A new column never gets the id of
+  an earlier one, and a save changes only the columns that retypes, unit changes, splits and
+  combinations link to the edited ones (2).
+- A read in any layout and a later save agree on a revision's values, so saving them leaves the row
+  as it is. An unchanged row isn't stored again or given a new revision (3).
+- A row takes an edit however late it is, unless a value is too long. If there's no conflict, the
+  editor's layout has what they typed, and its other values stay. Each later change then converts
+  what the edit changed, up to today's columns, or up to a deletion, which marks it for repair (1, 4).
+- If someone else has changed what the editor's layout shows for an edited value, theirs is among the
+  conflicts. There's no conflict if nobody has touched the edited values (4).
+- A column change only adds to the list of changes, and one that's refused does nothing. Bringing a
+  row up to date only fills in the new columns, each with what its change converts (1, 5).
+- No route rewrites a layout or an earlier revision. Each edit makes the next revision and keeps the
+  last, until that expires or its row is deleted (5, 6).
+- No route lets anyone but a table's people change its rows, or anyone but its first designer change
+  its columns or people. Its rows and columns can only be opened for one of its people, or by the
+  store's rules (7).
 
-**Checked on every write:** that layouts and earlier revisions are never rewritten, that only a
-table's people change its rows, and that only its designer changes its columns and people (5, 7).
+The proofs are about calls that return, so they don't rule out a panic, which fails its request. They
+trust the library's store. They take as given how a number is read and rescaled, and how choices are
+matched.
+
+**Checked at run time:** the limits on tables, people and rows, at each write.
 
 **Only tested**
-- That conversions give the right values, that the right ones are flagged, that a split or a
-  combination keeps its parts' original text, and that flagged values reach the repair list (1).
-- That the routes look names up in the layout, and values in the revision, that the client gave (2, 3).
-- That a late edit arrives, and merges with other people's (4), and that older layouts' values stay
-  as they were (5). Rules 2 to 5 are also tried on generated histories of changes and edits.
+- That numbers are read and rescaled rightly, that mappings give the right values, that a text is cut
+  in the right place, and which combinations are flagged (1).
+- That the repair list's pages have each repair once (1).
+- That a new row starts empty, that the routes fetch the revision that the client gave, and that
+  their replies show what the row holds (2, 3).
+- What an edit with a conflict leaves in the columns that are linked to its own, including how it
+  merges with other people's work on the parts of a split. Also that a conflict is reported when the
+  editor's layout rounds the other person's change away (4).
+- What an edit shows in layouts older than its own, and which of those values are flagged (1, 4).
 - That acknowledged writes survive simulated crashes and disk faults (6).
+- That no reply to an outsider depends on what a table holds (7).
+
+Rules 1 to 5 are tried on generated histories of changes, late edits, fixes and dismissals, both on a
+row and through the server. Merges are compared with a model that knows who wrote each word. Its
+edits never move a word across a split, so only examples say what the merge should be when one does.
