@@ -112,9 +112,10 @@ The numbers are those of the rules in NOTES.md.
   combinations link to the edited ones (2).
 - A read in any layout and a later save agree on a revision's values, so saving them leaves the row
   as it is. An unchanged row isn't stored again or given a new revision (3).
-- A row takes an edit however late it is, unless a value is too long. If there's no conflict, the
-  editor's layout has what they typed, and its other values stay. Each later change then converts
-  what the edit changed, up to today's columns, or up to a deletion, which marks it for repair (1, 4).
+- Once an edit's revision and columns are found, the row takes it unless a value is too long. If
+  there's no conflict, the editor's layout has the values that they changed as they typed them, and
+  its other values stay. Each later change then converts what the edit changed, up to today's
+  columns, or up to a deletion, which marks it for repair (1, 4).
 - If someone else has changed what the editor's layout shows for an edited value, theirs is among the
   conflicts. There's no conflict if nobody has touched the edited values (4).
 - A column change only adds to the list of changes, and one that's refused does nothing. Bringing a
