@@ -87,3 +87,23 @@ proof fn going_back_spares_later_changes(a: Row, b: Row, changes: [Change]) {
     }
   }
 }
+
+// `start` is `earlier` with the `edited` columns set, and `end` is that after they've been spread.
+proof fn edit_is_passed_on(
+  earlier: Row,
+  start: Row,
+  end: Row,
+  edited: Set<ColumnId>,
+  changes: [Change],
+) {
+  require start.differs_only_in(earlier, edited)
+  claim if end.has_carried(start, edited, changes, changes.size) {
+    every done: Int {
+      if are_live(edited, changes, done) { end.passes_on(earlier, changes, done, changes.size) }
+    }
+  }
+
+  claim if edited.is_empty() {
+    every done: Int { start.passes_on(earlier, changes, done, changes.size) }
+  }
+}

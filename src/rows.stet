@@ -191,7 +191,11 @@ pub fn Row.save(edit self, changes: [Change], seen: Row, entries: [Entry]) -> Li
   }
 
   baseline = if conflicts.is_empty() { none } else { Baseline(seen) }
+  spec start = self
   if not edited.is_empty() { @spread(changes, baseline, edited) }
+
+  // Without this, only the longer search finds the proof.
+  proof edit_is_passed_on(old self, start, self, edited, changes)
   conflicts
 }
 
