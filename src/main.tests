@@ -426,6 +426,18 @@ test "a late edit of a whole name keeps someone else's edit of its other part" {
   })
 }
 
+test "a late edit of a whole name leaves alone a part that was typed with a stray space" {
+  with_server(() => {
+    ann = sign_up("ann")
+    jobs = new_table(ann, `{"name":"who"}`)
+    redesign(ann, jobs, [split_who])
+    row = new_row(ann, jobs, `{"first":"Al ","last":"Roe"}`, layout: 2)
+    _ = patch_row(ann, row, 1, `{"first":"Bob"}`, layout: 2)
+    _ = patch_row(ann, row, 1, `{"who":"Al  Rowe"}`)
+    expect ann.get(row).json_at("values") == `{"first":"Bob","last":"Rowe"}`
+  })
+}
+
 const split_last =
   `{"op":"split","column":"last","separator":" ","into":[{"name":"middle"},{"name":"last"}]}`
 
