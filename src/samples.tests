@@ -14,7 +14,7 @@ pub const texts: List<Text> = [
 
 pub fn pick<T: Copy>(edit rng: Rng, items: [T]) -> T { items[rng.below(items.size)] }
 
-fn any_column(edit rng: Rng) -> NewColumn {
+pub fn any_column(edit rng: Rng) -> NewColumn {
   name = pick(edit rng, names)
   match rng.below(4) {
     0 => NewColumn { name, kind: :number }

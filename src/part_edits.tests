@@ -1,0 +1,75 @@
+// Rules 1 and 4, for untidy values: whichever layout one part of a text is edited in, the other
+// part stays just as it was. late_edits.tests has longer histories, but its words are all tidy.
+import random { Rng }
+import ./changes { Combine, Split }
+import ./columns { Column, NewColumn }
+import ./design { Design }
+import ./parts { CutAt, Parts }
+import ./rows { Entry, Row }
+import ./samples { pick, texts }
+
+// A table with one split or combination, and the part that's going to be edited.
+type Table { design: Design, parts: Parts, edits_left: Bool }
+
+fn any_table(edit rng: Rng) -> Table {
+  left = NewColumn { ..samples.any_column(edit rng), name: "left" }
+  right = NewColumn { ..samples.any_column(edit rng), name: "right" }
+  separators: List<Text> = [" ", ",", " - "]
+  (separator, at) = (pick(edit rng, separators), pick(edit rng, CutAt.all))
+  is_split = rng.below(2) == 0
+  var design = if is_split { Design([NewColumn { name: "whole" }]) } else { Design([left, right]) }
+  if is_split {
+    design.change(1, :split(Split { column: "whole", into: [left, right], separator, at }))
+  } else {
+    design.change(1, :combine(Combine { columns: ["left", "right"], into: "whole", separator, at }))
+  }
+
+  match design.changes[0] {
+    :split(made) | :combine(made) => Table { design, parts: made, edits_left: rng.below(2) == 0 }
+    else => panic("it's one of those")
+  }
+}
+
+fn Table.edited(self) -> Column {
+  if @edits_left { @parts.left } else { @parts.right }
+}
+
+fn Table.other(self) -> Column {
+  if @edits_left { @parts.right } else { @parts.left }
+}
+
+fn Table.whole_of(self, edited: Str, other: Str) -> Text {
+  separator = @parts.separator
+  if @edits_left { "{edited}{separator}{other}" } else { "{other}{separator}{edited}" }
+}
+
+// Returns `row` after an edit by someone who saw `seen`.
+fn Table.saved(self, take row: Row, seen: Row, column: Column, text: Str) -> Row {
+  _ = row.save(@design.changes, seen, [Entry { column, text }])
+  row
+}
+
+fn any_untidy_text(edit rng: Rng) -> Text {
+  spaces: List<Text> = ["", "", " ", "\t"]
+  pick(edit rng, spaces) + pick(edit rng, texts[1..]) + pick(edit rng, spaces)
+}
+
+test "an edit of one part in the whole keeps the other, and others' edits of it" (seed: u64) {
+  var rng = random.new(seed)
+  table = any_table(edit rng)
+  (whole, edited, other) = (table.parts.whole, table.edited(), table.other())
+  var seen = Row(table.design.changes)
+  seen = table.saved(seen, seen, other, any_untidy_text(edit rng))
+  seen = table.saved(seen, seen, edited, any_untidy_text(edit rng))
+
+  // Only a split is merged. A combination's whole is one of today's values, so the last edit wins.
+  var held = copy seen
+  if table.design.changes[0] is :split(_) and rng.below(2) == 0 {
+    held = table.saved(held, seen, other, "theirs")
+  }
+
+  mine = if rng.below(2) == 0 { "mine" } else { "my{table.parts.separator}own" }
+  after = table.saved(held, seen, whole, table.whole_of(mine, seen.shown(other.id)))
+  expect after.cell(other.id) == held.cell(other.id)
+  expect after.shown(edited.id) == mine
+}
