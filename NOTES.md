@@ -35,7 +35,8 @@
   or the same two columns are combined again.
 - A text that can't be split goes in the first new column. The parts of one that can are trimmed, and
   each part is its own `original` from then on.
-- An edit of a whole text keeps a boundary between its parts that was set by hand, where it can.
+- An edit of a whole text keeps a boundary between its parts that was set by hand, where it can. A
+  part that it leaves alone keeps any spaces that were typed around it.
 - A late edit of a text that has since been split keeps other people's edits of the parts that it left
   alone, and reports a conflict. But if they seem to have moved the boundary, as when one part gained
   a word and the other lost one, or they split a flagged text by hand, it replaces both parts.

@@ -25,26 +25,31 @@ pub fn Parts.split(self, whole: read Cell?, known: Halves) -> Halves {
 
   cell = whole else return Halves {}
   if cell.is_stuck() { return Halves { left: cell } }
-  (left, right) = @cut(unicode.trim(cell.text), known)
+  (left, right) = @cut(cell.text, known)
     else return Halves { left: cell.stuck(:no_separator, @right.id) }
   Halves { left: @place(@left, left), right: @place(@right, right) }
 }
 
-// Someone may have put "Mary Ann" and "Smith" in their columns by hand. So if the usual cut would
-// change both known parts, and another keeps one of them, this takes the other.
+// Someone may have put "Mary Ann" and "Smith " in their columns by hand. So this takes the cut that
+// keeps the most known parts just as they are, spaces and all, and the usual one in a tie.
 fn Parts.cut(self, text: Str, known: Halves) -> (Text, Text)? {
-  usual = try @usual_cut(text)
   (left, right) = (cells.shown(known.left), cells.shown(known.right))
-  if left.is_empty() or right.is_empty() or usual.0 == left or usual.1 == right { return usual }
-  if text.strip_prefix("{left}{@separator}") is some(rest) {
-    return both_trimmed(left, rest) else usual
+  trimmed = unicode.trim(text)
+  var cuts = List<(Text, Text)>()
+  if @usual_cut(trimmed) is some(usual) { cuts.push(usual) }
+  if left.is_empty() or right.is_empty() { return cuts.pop() }
+  for whole in [text, trimmed] {
+    if whole.strip_prefix("{left}{@separator}") is some(rest) {
+      cuts.push((left, unicode.trim(rest)))
+    }
+
+    if whole.strip_suffix("{@separator}{right}") is some(rest) {
+      cuts.push((unicode.trim(rest), right))
+    }
   }
 
-  if text.strip_suffix("{@separator}{right}") is some(rest) {
-    return both_trimmed(rest, right) else usual
-  }
-
-  usual
+  cuts.retain(cut => not cut.0.is_empty() and not cut.1.is_empty())
+  cuts.max_by(cut => [cut.0 == left, cut.1 == right].count(is_kept => is_kept))
 }
 
 fn Parts.usual_cut(self, text: Str) -> (Text, Text)? {
@@ -53,11 +58,7 @@ fn Parts.usual_cut(self, text: Str) -> (Text, Text)? {
     :last => text.cut_last_text(@separator)
   }
 
-  both_trimmed(left, try right)
-}
-
-fn both_trimmed(left: Str, right: Str) -> (Text, Text)? {
-  pair: (Text, Text) = (unicode.trim(left), unicode.trim(right))
+  pair: (Text, Text) = (unicode.trim(left), unicode.trim(try right))
   if pair.0.is_empty() or pair.1.is_empty() { none } else { pair }
 }
 
