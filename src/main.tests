@@ -438,6 +438,18 @@ test "a late edit of a whole name leaves alone a part that was typed with a stra
   })
 }
 
+test "a last name that's added to the whole takes no word from the first" {
+  with_server(() => {
+    ann = sign_up("ann")
+    jobs = new_table(ann, `{"name":"who"}`)
+    redesign(ann, jobs, [split_who])
+    row = new_row(ann, jobs, `{"first":"Mary Ann"}`, layout: 2)
+    _ = patch_row(ann, row, 1, `{"first":"Marianne"}`, layout: 2)
+    _ = patch_row(ann, row, 1, `{"who":"Mary Ann Smith"}`)
+    expect ann.get(row).json_at("values") == `{"first":"Marianne","last":"Smith"}`
+  })
+}
+
 const split_last =
   `{"op":"split","column":"last","separator":" ","into":[{"name":"middle"},{"name":"last"}]}`
 
