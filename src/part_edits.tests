@@ -60,7 +60,9 @@ test "an edit of one part in the whole keeps the other, and others' edits of it"
   (whole, edited, other) = (table.parts.whole, table.edited(), table.other())
   var seen = Row(table.design.changes)
   seen = table.saved(seen, seen, other, any_untidy_text(edit rng))
-  seen = table.saved(seen, seen, edited, any_untidy_text(edit rng))
+  if rng.below(3) > 0 {
+    seen = table.saved(seen, seen, edited, any_untidy_text(edit rng))
+  }
 
   // Only a split is merged. A combination's whole is one of today's values, so the last edit wins.
   var held = copy seen
