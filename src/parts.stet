@@ -14,6 +14,9 @@ pub data Parts { whole: Column, left: Column, right: Column, separator: Separato
 
 pub data Halves { left: Cell? = none, right: Cell? = none }
 
+// Whether the left column has a whole text, because it couldn't be split.
+fn Halves.is_uncut(self) -> Bool { @right is none and @left is some(left) and left.is_stuck() }
+
 // A text that can't be cut in two goes in the left column as it is, and is flagged. `known` is
 // the parts of the text that this one replaces.
 pub fn Parts.split(self, whole: read Cell?, known: Halves) -> Halves {
@@ -37,7 +40,7 @@ fn Parts.cut(self, text: Str, known: Halves) -> (Text, Text)? {
   trimmed = unicode.trim(text)
   var cuts = List<(Text, Text)>()
   if @usual_cut(trimmed) is some(usual) { cuts.push(usual) }
-  if left.is_empty() or right.is_empty() { return cuts.pop() }
+  if known.is_uncut() { return cuts.pop() }
   for whole in [text, trimmed] {
     if whole.strip_prefix("{left}{@separator}") is some(rest) {
       cuts.push((left, unicode.trim(rest)))
@@ -141,8 +144,7 @@ pub fn Parts.was_cut_anew(self, seen: Halves, held: Halves) -> Bool {
   if @is_untouched(seen.left, held.left) or @is_untouched(seen.right, held.right) { return false }
   left_gain = @piece_count(held.left) - @piece_count(seen.left)
   right_gain = @piece_count(held.right) - @piece_count(seen.right)
-  was_whole = seen.right is none and seen.left is some(left) and left.is_stuck()
-  was_whole or left_gain.sign() * right_gain.sign() < 0
+  seen.is_uncut() or left_gain.sign() * right_gain.sign() < 0
 }
 
 fn Parts.piece_count(self, part: read Cell?) -> Int {
