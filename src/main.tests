@@ -395,6 +395,19 @@ test "combined columns can be edited whole or in parts" {
   })
 }
 
+test "an edit of one combined column doesn't respell the rest of today's text" {
+  with_server(() => {
+    ann = sign_up("ann")
+    jobs = new_table(ann, `{"name":"hour","type":"number"},{"name":"minute","type":"number"}`)
+    redesign(ann, jobs, [
+      `{"op":"combine","columns":["hour","minute"],"into":"due","separator":":"}`,
+    ])
+    row = new_row(ann, jobs, `{"due":"9:05"}`, layout: 2)
+    _ = patch_row(ann, row, 1, `{"hour":10}`)
+    expect ann.get(row).text_at("values.due") == "10:05"
+  })
+}
+
 test "editing one part of a whole leaves the other's exact value alone" {
   with_server(() => {
     ann = sign_up("ann")
