@@ -75,3 +75,23 @@ test "an edit of one part in the whole keeps the other, and others' edits of it"
   expect after.cell(other.id) == held.cell(other.id)
   expect after.shown(edited.id) == mine
 }
+
+test "an edit in one part's column keeps how the other was spelled in the whole" (seed: u64) {
+  var rng = random.new(seed)
+  table = any_table(edit rng)
+  words: List<Text> = ["1", "01", "1.0", "+1e0", "low", "LOW", "Low", "x"]
+  var row = Row(table.design.changes), word = ""
+
+  // The second may be just another spelling of the first. Today's text has to keep that too, but a
+  // split's parts are today's values, and a new spelling doesn't count as an edit of them.
+  times = if table.design.changes[0] is :combine(_) { 2 } else { 1 }
+  for _ in 0..times {
+    word = pick(edit rng, words)
+    row = table.saved(row, row, table.parts.whole, table.whole_of("1", word))
+  }
+
+  row = table.saved(row, row, table.edited(), "mine")
+  expect row.shown(table.parts.whole.id) == table.whole_of("mine", word)
+  row = table.saved(row, row, table.edited(), "")
+  expect row.shown(table.parts.whole.id) == word
+}
