@@ -37,6 +37,8 @@
   each part is its own `original` from then on.
 - An edit of a whole text keeps a boundary between its parts that was set by hand, where it can. A
   part that it leaves alone keeps any spaces that were typed around it.
+- An edit of one part joins the whole anew. The other part is spelled as it was typed there, so "9:05"
+  becomes "10:05", but any spaces that were trimmed from it don't come back.
 - A late edit of a text that has since been split keeps other people's edits of the parts that it left
   alone, and reports a conflict. But if they seem to have moved the boundary, as when one part gained
   a word and the other lost one, or they split a flagged text by hand, it replaces both parts.

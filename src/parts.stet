@@ -73,19 +73,19 @@ fn Parts.place(self, column: Column, part: Str) -> Cell {
 pub fn Parts.join(self, halves: Halves) -> Cell? {
   claim (result is none) == (halves.left is none and halves.right is none)
 
-  // Neither part's text is altered or left out, and nor is what was typed for it.
+  // Neither part is altered or left out, and nor is what was typed for it.
   claim if result is some(whole) {
     match (halves.left, halves.right) {
-      (some(a), some(b)) => @is_joined(whole.text, a.text, b.text)
+      (some(a), some(b)) => @is_joined(whole.text, @spelling(@left, a), @spelling(@right, b))
         and @is_joined(whole.original.text, a.original.text, b.original.text)
-      (some(only), none) | (none, some(only)) =>
-        whole.text == only.text and whole.original == only.original
+      (some(a), none) => whole.text == @spelling(@left, a) and whole.original == a.original
+      (none, some(b)) => whole.text == @spelling(@right, b) and whole.original == b.original
       (none, none) => false
     }
   }
 
-  left = halves.left.map(cell => @loosened(cell))
-  right = halves.right.map(cell => @loosened(cell))
+  left = halves.left.map(cell => @loosened(@left, cell))
+  right = halves.right.map(cell => @loosened(@right, cell))
   (some(first), some(second)) = (left, right) else return left else right
   flagged = if first.flag is not none { first } else { second }
   Cell {
@@ -102,8 +102,25 @@ spec fn Parts.is_joined(self, whole: Str, left: Str, right: Str) -> Bool {
   whole.bytes == left.bytes + @separator.bytes + right.bytes
 }
 
-fn Parts.loosened(self, cell: Cell) -> Cell {
-  if cell.is_stuck() and not @is_unsplit(cell) { cell } else { Cell { ..cell, flag: none } }
+// A part as it is in the whole.
+fn Parts.loosened(self, column: Column, part: Cell) -> Cell {
+  flag = if part.is_stuck() and not @is_unsplit(part) { part.flag } else { none }
+  Cell { text: @spelling(column, part), original: part.original, flag }
+}
+
+// How the whole spells a part. If someone typed "9:05" there, that's "05", though a number column
+// shows 5.
+fn Parts.spelling(self, column: Column, part: Cell) -> Text {
+  claim result == part.text or (part.original.column == @whole.id and result == part.original.text)
+
+  is_from_whole =
+    part.original.column == @whole.id and @place(column, part.original.text).text == part.text
+  if is_from_whole { part.original.text } else { part.text }
+}
+
+// Whether an edit of the whole spells a part in another way, even if its value is the same.
+pub fn Parts.is_respelled(self, column: Column, held: read Cell?, new: read Cell?) -> Bool {
+  held is some(a) and new is some(b) and @spelling(column, a) != @spelling(column, b)
 }
 
 // Whether this is a whole text that had nothing to give the right column.

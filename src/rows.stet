@@ -418,7 +418,10 @@ fn Row.step_back(edit self, change: Change, edit behind: Set<ColumnId>) {
       behind.add(parts.whole.id)
     }
     :combine(parts) => if behind.has(parts.whole.id) {
-      @set_parts(parts, @split_whole(parts), edit behind)
+      halves = @split_whole(parts)
+      @set_parts(parts, halves, edit behind)
+      @respell(parts, parts.left, halves.left, edit behind)
+      @respell(parts, parts.right, halves.right, edit behind)
     }
   }
 }
@@ -445,6 +448,14 @@ fn Row.set_parts(edit self, parts: Parts, halves: Halves, edit changed: Set<Colu
   if not parts.is_untouched(@cell(parts.right.id), halves.right) {
     @set(parts.right.id, halves.right)
     changed.add(parts.right.id)
+  }
+}
+
+// A combined text is joined anew when one part is edited, so the other has to have its spelling.
+fn Row.respell(edit self, parts: Parts, column: Column, part: Cell?, edit changed: Set<ColumnId>) {
+  if parts.is_respelled(column, @cell(column.id), part) {
+    @set(column.id, part)
+    changed.add(column.id)
   }
 }
 
