@@ -12,7 +12,7 @@ const value_size = 4_000
 
 data Column is Json { name: Text }
 data NewTable is Json { name: Text, columns: List<Column> }
-data Retype is Json { op: Text, column: Text, to: Column }
+data Retype is Json { op: Text, column: Text, to: Column, mapping: Map<Text, Text> = Map() }
 data NewChange is Json { layout: Int, change: Retype }
 data NewRow is Json { layout: Int, values: Map<Text, Text> }
 data Row is Json { id: Text, layout: Int, revision: Int, values: Map<Text, Text> }
@@ -39,6 +39,25 @@ fn filled(columns: [Column], letter: Str) -> Map<Text, Text> {
   Map.of(columns, column => (column.name, letter.repeat(value_size)))
 }
 
+fn new_table(api: web.Client, columns: [Column]) -> Text {
+  text_at(post(api, "/tables", json.encode(NewTable { name: "large", columns })), "id")
+}
+
+// Each of these rows is small, but is converted 499 times whenever it's read.
+fn list_rows_that_are_far_behind(api: web.Client) {
+  column = Column { name: "note" }
+  id = new_table(api, [column])
+  new_row = NewRow { layout: 1, values: Map.of_pairs([("note", "É".repeat(value_size / 2))]) }
+  for _ in 0..1_000 { _ = post(api, "/tables/{id}/rows", json.encode(new_row)) }
+  change = Retype { op: "retype", column: "note", to: column, mapping: Map.of_pairs([("a", "b")]) }
+  for layout in 1..layout_count {
+    _ = post(api, "/tables/{id}/changes", json.encode(NewChange { layout, change: copy change }))
+  }
+
+  _ = api.get("/tables/{id}/repairs?limit=1")
+  _ = api.get("/tables/{id}/rows?limit=200")
+}
+
 fn main() {
   url = settings.url("URL") else panic("URL isn't set")
   var api = web.Client { site: web.site(url) }, server = start()
@@ -46,7 +65,7 @@ fn main() {
   api.auth = web.bearer_from_secret(text_at(joined, "token"), url)
 
   columns = List.filled_by(column_count, i => Column { name: "c{i}" })
-  id = text_at(post(api, "/tables", json.encode(NewTable { name: "wide", columns })), "id")
+  id = new_table(api, columns)
   new_row = NewRow { layout: 1, values: filled(columns, "a") }
   first = api.post_json<Saved>("/tables/{id}/rows", json.encode(new_row)).row
   for layout in 1..layout_count {
@@ -64,5 +83,6 @@ fn main() {
   current = api.get_json<Row>("/tables/{id}/rows/{first.id}")
   if current.layout != layout_count or current.values != late { panic("the late edit is lost") }
   for route in ["rows", "repairs", "changes"] { _ = api.get("/tables/{id}/{route}") }
+  list_rows_that_are_far_behind(api)
   if exec.stop(server, :term, 10s) is not :exited(0) { panic("the server didn't stop cleanly") }
 }
