@@ -7,17 +7,18 @@ import ./rows { Row }
 import ./state { Record, Sheet }
 
 type Flags = Int where 0 <= it <= 3
+type ValueSize = Int where 0 <= it <= 4_000
 type Rows = List<Flags> where it.size <= 12
 
 // Adds a table of three number columns, with as many flags in each row as `flags` says.
-fn add_table(edit state: State, id: Str, flags: [Flags]) {
+fn add_table(edit state: State, id: Str, flags: [Flags], value_size: Size = 0) {
   design = Design(List.filled_by(3, at => NewColumn { name: "c{at}", kind: :number }))
   state.sheets.put(id, Private(id, Frozen.of(Sheet { name: "jobs", design })))
   state.seats.put((id, "ann"), :designer)
   for number, count in flags {
     var row = Row([])
     entries = design.first_columns[..count].map(column => {
-      Entry { column, text: "{id}/{number}/{column.name}" }
+      Entry { column, text: "{id}/{number}/{column.name}".pad_end(value_size) }
     })
 
     _ = row.save([], Row([]), entries)
@@ -48,5 +49,17 @@ test "the pages have each flagged value once, wherever they end" (flags: Rows) {
 
       expect listed == flagged
     }
+  }
+}
+
+test "a page goes through a bounded amount of text" (flags: Rows, value_size: ValueSize) {
+  var state = State {}
+  add_table(edit state, "t", flags, value_size)
+  viewer = access.editor_for(state, saved_state.fake_tx("ann", Moment.epoch()), "t")
+  for max_cells in [1, 30, 300] {
+    found = page(state, viewer, Wanted { limit: 200 }, max_cells)
+
+    // Only its last row may take it over.
+    expect found.repairs.sum(repair => repair.value.size) <= 32 * max_cells + 3 * value_size
   }
 }
