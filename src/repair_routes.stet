@@ -11,8 +11,10 @@ import ./rows { Entry }
 import ./state { database, State }
 
 // Rows are converted as they're read, so the list is found by going through them. A page ends after
-// about this many cells, even if it's still empty.
+// about this many cells, even if it's still empty. A long text takes longer, so it counts as
+// several.
 const cells_per_page = 500_000
+const bytes_per_cell = 32
 
 pub fn add_routes(edit router: http.Router<Text>) {
   router.read("GET /tables/:table_id/repairs", list)
@@ -42,8 +44,9 @@ fn page(state: State, viewer: Viewer, wanted: Wanted, max_cells: Int) -> RepairL
     }
 
     last_id = stored.key().1
-    found.append(finder.repairs(last_id, viewer.read(stored.value(), sheet.design.changes).row))
-    cells_read += finder.row_width()
+    row = viewer.read(stored.value(), sheet.design.changes).row
+    found.append(finder.repairs(last_id, row))
+    cells_read += finder.row_width() + row.text_size() / bytes_per_cell
   }
 
   RepairList { repairs: found }

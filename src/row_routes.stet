@@ -160,6 +160,9 @@ fn update(
   })
 }
 
+// A page ends once its rows take this much in all their layouts, since it has to convert them all.
+const page_bytes = 16 << 20
+
 data RowList { rows: List<RowView>, next: Text? }
 RowList is Json { writes_null = true }
 
@@ -174,13 +177,14 @@ fn list(
     viewer = access.viewer_for(state, caller, table_id)
     sheet = viewer.sheet(state)
     layout = sheet.design.layout(shown.layout)
-    page = state.records.all()
-      .under(table_id)
-      .page(wanted.from, wanted.limit, ((_, id), stored) => {
-        row_view(id, viewer.read(stored, sheet.design.changes_before(layout)), layout)
-      })
+    page = state.records.all().under(table_id).page(
+      wanted.from,
+      wanted.limit,
+      ((_, id), stored) => (copy id, viewer.read(stored, sheet.design.changes_before(layout))),
+      max_bytes: page_bytes,
+    )
 
-    RowList { rows: page.items, next: page.next }
+    RowList { rows: page.items.map(((id, record)) => row_view(id, record, layout)), next: page.next }
   })
 }
 

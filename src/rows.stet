@@ -43,6 +43,13 @@ pub fn Row.shown(self, column: ColumnId) -> Str {
   cells.shown(@cells.get(column))
 }
 
+// The bytes of text that it has in all layouts together.
+pub fn Row.text_size(self) -> Int {
+  var total = 0
+  for _, cell in @cells { total += cell.text.size + cell.original.text.size }
+  total
+}
+
 fn Row.set(edit self, column: ColumnId, take cell: Cell?) {
   if take cell is some(value) { @cells[column] = value } else { @cells.swap_remove(column) }
 }
