@@ -58,6 +58,20 @@ fn list_rows_that_are_far_behind(api: web.Client) {
   _ = api.get("/tables/{id}/rows?limit=200")
 }
 
+// A row of the widest table takes 5 MB, and so does each of its revisions.
+fn delete_after_many_edits(api: web.Client, table_id: Str, row: Row) {
+  for revision in row.revision..300 {
+    _ = save(api, table_id, Row {
+      id: copy row.id,
+      layout: 1,
+      revision,
+      values: Map.of_pairs([("c0", "{revision}")]),
+    })
+  }
+
+  _ = api.request("/tables/{table_id}/rows/{row.id}", web.Request { method: "DELETE" })
+}
+
 fn main() {
   url = settings.url("URL") else panic("URL isn't set")
   var api = web.Client { site: web.site(url) }, server = start()
@@ -83,6 +97,7 @@ fn main() {
   current = api.get_json<Row>("/tables/{id}/rows/{first.id}")
   if current.layout != layout_count or current.values != late { panic("the late edit is lost") }
   for route in ["rows", "repairs", "changes"] { _ = api.get("/tables/{id}/{route}") }
+  delete_after_many_edits(api, id, current)
   list_rows_that_are_far_behind(api)
   if exec.stop(server, :term, 10s) is not :exited(0) { panic("the server didn't stop cleanly") }
 }
