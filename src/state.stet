@@ -149,6 +149,12 @@ pub State is saved_state.Stored {
       tx.keeps_rule("a revision is kept until it expires or its row is deleted", history_lasts)
     proved require kept_history_lasts
 
+    // A revision may take 64 MB, and other writers wait while it's read.
+    tx.guard_rule(
+      "a change removes at most one revision",
+      history.total_change(before.history, _ => 1) >= -1,
+    )
+
     tx.guard_rule(
       "rows are within their quota",
       records.all_changes(

@@ -101,6 +101,17 @@ test "a revision is kept until it expires or its row is deleted" {
   })
 }
 
+test "a change removes at most one revision" {
+  var before = State {}
+  add_sheet(edit before, "t", "ann")
+  for revision in 1..3 { add_revision(edit before, revision, revision) }
+  var after = copy before, tx = saved_state.fake_tx("ann", Moment.epoch())
+  count = each(1, 2)
+  for revision in 1..=count { after.history.remove(("t", "r", revision)) }
+  saved_state.run_rules(before, after, edit tx)
+  expect (tx.broken_rule is none) == (count == 1)
+}
+
 // No reply would show that they had been left behind.
 test "a deleted row takes its earlier revisions with it, and no others" {
   var state = State {}
