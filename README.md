@@ -54,7 +54,7 @@ ends. Below, T is `/tables/:id` and R is `T/rows/:id`. Only a table's designer m
 | `GET T/rows` | `?layout=` | Lists the rows |
 | `GET R` | `?layout=&revision=` | Shows `{id, layout, revision, values, flags}` |
 | `PATCH R` | `{layout, revision, values}` | Edits a row. The body may be just what `GET` returned |
-| `DELETE R` | | Deletes a row and its earlier revisions |
+| `DELETE R` | | Deletes a row. Its earlier revisions are erased in the background |
 | `GET T/repairs` | | Lists `{row, column, problem, value, original, typed_in}` |
 | `POST R/fix` | `{column, was, value}` | Replaces or accepts a flagged value |
 | `POST R/dismiss` | `{column, was}` | Takes a late edit to a deleted column off the list |
@@ -130,7 +130,8 @@ The proofs are about calls that return, so they don't rule out a panic, which fa
 trust the library's store. They take as given how a number is read and rescaled, and how choices are
 matched.
 
-**Checked at run time:** the limits on tables, people and rows, at each write.
+**Checked at run time:** the limits on tables, people and rows, and that a change removes at most one
+revision, at each write.
 
 **Only tested**
 - That numbers are read and rescaled rightly, that mappings give the right values, that a text is cut
@@ -143,6 +144,7 @@ matched.
   editor's layout rounds the other person's change away (4).
 - What an edit shows in layouts older than its own, and which of those values are flagged (1, 4).
 - That acknowledged writes survive simulated crashes and disk faults (6).
+- That a deleted row's revisions are erased.
 - That no reply to an outsider depends on what a table holds (7).
 
 Rules 1 to 5 are tried on generated histories of changes, late edits, fixes and dismissals, both on a

@@ -5,6 +5,7 @@ import tasks
 import server/access_test { Customer }
 import server/request_search
 import server/scenarios { Reply, TestClient, anonymous, as_user, kill, start }
+import server/scenarios_disk
 import server/two_worlds
 import ./columns { NewColumn }
 import ./design { Design }
@@ -178,6 +179,26 @@ test "the later of two edits to a value wins, and the other can still be read" {
 
     expect ann.delete(row).status() == 204
     expect patch_row(ann, row, 1, `{"who":"Di"}`).status() == 404
+  })
+}
+
+test "a deleted row's revisions are erased, even after a crash, and no others are" {
+  with_server(() => {
+    ann = sign_up("ann")
+    jobs = new_table(ann, who_and_load)
+    (gone, kept) = (new_row(ann, jobs, `{"who":"Al"}`), new_row(ann, jobs, `{"who":"Bea"}`))
+    for revision in 1..=5 {
+      for row in [gone, kept] { _ = patch_row(ann, row, revision, "\{\"load\":{revision}}") }
+    }
+
+    expect ann.delete(gone).status() == 204
+    kill()
+    start([])
+    expect ann.get("{gone}?revision=5").status() == 404
+    scenarios.wait(1m)
+    expect scenarios_disk.disk_store_rows("history").size == 5
+    expect scenarios_disk.disk_store_rows("deletions").is_empty()
+    for revision in 1..=5 { expect ann.get("{kept}?revision={revision}").contains("Bea") }
   })
 }
 

@@ -2,6 +2,7 @@
 import error
 import json { Json }
 import server/http { Created, Reply, Request, Response, SignedIn }
+import server/jobs
 import server/private_rows { Private }
 import server/verbs { Verbs }
 import ./access
@@ -20,6 +21,7 @@ pub fn add_routes(edit router: http.Router<Text>) {
   router.read("GET /tables/:table_id/rows", list)
   router.read("GET /tables/:table_id/rows/:row_id", show)
   router.write("DELETE /tables/:table_id/rows/:row_id", delete)
+  router.background(() => erase_deleted_rows())
 
   router.with(whole_rows, group => {
     group.write("POST /tables/:table_id/rows", create)
@@ -209,7 +211,13 @@ fn show(
 fn delete(caller: SignedIn<Text>, request: Request, table_id: Str, row_id: Str) -> Response {
   database.write(request, caller, (state, tx) => {
     _ = access.editor_for(state, tx, table_id).record(state, row_id, changes: [])
-    state.delete_row(table_id, row_id)
+    state.delete_row(table_id, row_id, tx.now)
     http.empty(204)
+  })
+}
+
+fn erase_deleted_rows() {
+  jobs.when_due(database, state => state.deletions.times(it => it.due), (state, tx, key) => {
+    state.erase_revision(key.0, key.1, tx.now)
   })
 }

@@ -29,6 +29,12 @@ SeatIndexes is store.Indexes<(Text, Text), Role> {
   }
 }
 
+pub data DeletionIndexes { due: store.Due }
+
+DeletionIndexes is store.Indexes<(Text, Text), Moment> {
+  fn add_keys(edit self, _key: (Text, Text), due: Moment) { @due.add(due) }
+}
+
 // The owner of each `Private` row is its sheet's id, so it can only be read through access.stet.
 pub type State {
   pub sheets: store.Table<Text, Private<Frozen<Sheet>>> = store.Table(),
@@ -42,6 +48,10 @@ pub type State {
   // Each row's earlier revisions, which tell what the author of a late edit was looking at. They're
   // by sheet, row id and revision.
   pub history: store.Table<(Text, Text, Int), Private<Record>, store.OnDisk> = store.Table(),
+
+  // The deleted rows that may still have revisions, and when to erase the next. By sheet and row
+  // id.
+  pub deletions: store.Table<(Text, Text), Moment, store.InMemory, DeletionIndexes> = store.Table(),
 }
 
 pub State is store.Tables
@@ -76,9 +86,20 @@ pub fn State.revise(
   revised
 }
 
-pub fn State.delete_row(edit self, sheet_id: Str, row_id: Str) {
+// Its revisions may be too large for one change, so they're left for `erase_revision`.
+pub fn State.delete_row(edit self, sheet_id: Str, row_id: Str, now: Moment) {
   @records.remove((sheet_id, row_id))
-  _ = @history.remove_range(:under((sheet_id, row_id)))
+  @deletions.put((sheet_id, row_id), now)
+}
+
+// Erases one revision of a deleted row, and schedules the next.
+pub fn State.erase_revision(edit self, sheet_id: Str, row_id: Str, now: Moment) {
+  if @records.has((sheet_id, row_id)) { panic("a deleted row never comes back") }
+  if @history.remove_range(:under((sheet_id, row_id)), limit: 1).is_empty() {
+    @deletions.remove((sheet_id, row_id))
+  } else {
+    @deletions.put((sheet_id, row_id), now + 1ms)
+  }
 }
 
 pub State is saved_state.Stored {
@@ -86,7 +107,7 @@ pub State is saved_state.Stored {
 
   fn rules(before: State, after: State, edit tx: Tx) {
     // A new table won't compile until it's listed here. Give it a rule, or write `name: _`.
-    State { sheets, seats, records, history } = after
+    State { sheets, seats, records, history, deletions: _ } = after
 
     true_owner = sheets.all_changes(before.sheets, (id, _, sheet) => sheet?.owner == id)
     kept_true_owner = tx.keeps_rule("a sheet is kept under its own id, for good", true_owner)
@@ -121,7 +142,9 @@ pub State is saved_state.Stored {
     kept_by_its_people = tx.keeps_rule("only a table's people change its rows", by_its_people)
     proved require kept_by_its_people
 
-    history_is_fixed = history.all_changes(before.history, ((id, _, _), was, now) => {
+    // A deleted row's revisions are erased in the background, where there's no caller.
+    history_is_fixed = history.all_changes(before.history, ((id, row_id, _), was, now) => {
+      if now is none and not records.has((id, row_id)) { return true }
       seats.has((id, tx.user_id)) and (now is none or (was is none and now?.owner == id))
     })
 

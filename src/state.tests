@@ -94,7 +94,7 @@ test "an edit makes the next revision, and keeps the last" {
 
 // A scene in main.tests goes through enough revisions for one to expire.
 test "a revision is kept until it expires or its row is deleted" {
-  expect not is_allowed("bo", state => state.history.remove(("t", "r", 1)))
+  expect not is_allowed(each("bo", "cy"), state => state.history.remove(("t", "r", 1)))
   expect is_allowed("bo", state => {
     state.records.remove(("t", "r"))
     state.history.remove(("t", "r", 1))
@@ -118,7 +118,8 @@ test "a deleted row takes its earlier revisions with it, and no others" {
   add_record(edit state, "r", revision: 3)
   for revision in 1..3 { add_revision(edit state, revision, revision) }
   state.history.put(("t", "rr", 1), Private("t", Record { revision: 1, row: Row([]) }))
-  state.delete_row("t", "r")
+  state.delete_row("t", "r", Moment.epoch())
+  while state.deletions.has(("t", "r")) { state.erase_revision("t", "r", Moment.epoch()) }
   expect state.history.count_under("t") == 1 and state.history.has(("t", "rr", 1))
 }
 
