@@ -61,6 +61,21 @@ test "columns that make no sense are refused" {
   })
 }
 
+test "a table can be created with as many columns and choices as the limits allow" {
+  set_time_limit(120s)
+  with_server(() => {
+    choices = List.filled_by(200, i => columns.Name(i.zero_pad(100)))
+    widest = List.filled_by(100, i => NewColumn {
+      name: i.zero_pad(100),
+      kind: :choice,
+      choices: copy choices,
+    })
+
+    expect post_table(sign_up("ann"), widest.map(column => json.encode(column)).join(",")).status()
+      == 201
+  })
+}
+
 // Returns the table's path.
 fn new_table(designer: TestClient, columns: Str) -> Text {
   "/tables/{post_table(designer, columns).text_at("id")}"
