@@ -11,7 +11,11 @@ import ./queries { InLayout, Wanted }
 import ./state { database, Role, Sheet, State }
 
 pub fn add_routes(edit router: http.Router<Text>) {
-  router.write("POST /tables", create)
+  // Every column may have a full list of choices.
+  router.with(http.Options { max_body: 8 << 20, cpu: 1s }, group => {
+    group.write("POST /tables", create)
+  })
+
   router.read("GET /tables", list)
   router.read("GET /tables/:table_id", show)
   router.write("POST /tables/:table_id/changes", change_columns)
