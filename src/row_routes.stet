@@ -179,14 +179,19 @@ fn list(
     viewer = access.viewer_for(state, caller, table_id)
     sheet = viewer.sheet(state)
     layout = sheet.design.layout(shown.layout)
-    page = state.records.all().under(table_id).page(
-      wanted.from,
-      wanted.limit,
-      ((_, id), stored) => (copy id, viewer.read(stored, sheet.design.changes_before(layout))),
-      max_bytes: page_bytes,
-    )
+    page = state.records.all()
+      .under(table_id)
+      .page(
+        wanted.from,
+        wanted.limit,
+        ((_, id), stored) => (copy id, viewer.read(stored, sheet.design.changes_before(layout))),
+        max_bytes: page_bytes,
+      )
 
-    RowList { rows: page.items.map(((id, record)) => row_view(id, record, layout)), next: page.next }
+    RowList {
+      rows: page.items.map(((id, record)) => row_view(id, record, layout)),
+      next: page.next,
+    }
   })
 }
 
@@ -217,7 +222,9 @@ fn delete(caller: SignedIn<Text>, request: Request, table_id: Str, row_id: Str) 
 }
 
 fn erase_deleted_rows() {
-  jobs.when_due(database, state => state.deletions.times(it => it.due), (state, tx, key) => {
-    state.erase_revision(key.0, key.1, tx.now)
-  })
+  jobs.when_due(
+    database,
+    state => state.deletions.times(it => it.due),
+    (state, tx, key) => { state.erase_revision(key.0, key.1, tx.now) },
+  )
 }
