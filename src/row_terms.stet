@@ -193,5 +193,8 @@ spec fn covers(group: Set<ColumnId>, ids: Set<ColumnId>) -> Bool {
 }
 
 spec fn Row.differs_only_in(self, earlier: Row, group: Set<ColumnId>) -> Bool {
-  every id: ColumnId { group.has(id) or @cells.get(id) == earlier.cells.get(id) }
+  every id: ColumnId {
+    group.has(id)
+      or (@cells.get(id) == earlier.cells.get(id) and @stranded.has(id) == earlier.stranded.has(id))
+  }
 }

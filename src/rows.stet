@@ -102,7 +102,7 @@ pub fn Row.save(edit self, changes: [Change], seen: Row, entries: [Entry]) -> Li
   }
 
   // An edit stays among the columns that are linked to its own. Deleting a column and adding one
-  // makes no link, whatever their names.
+  // makes no link, whatever their names. It strands no other column, and dismisses none.
   claim every group: Set<ColumnId> {
     if is_closed(changes, group) and edits_only(entries, seen, group) {
       @differs_only_in(old self, group)
@@ -371,7 +371,7 @@ fn Row.step_forward(
   }
 
   claim every id: ColumnId {
-    change.retires(id) or @stranded.has(id) == (old @stranded).has(id)
+    (change.retires(id) and (old ahead).has(id)) or @stranded.has(id) == (old @stranded).has(id)
   }
 
   claim if baseline is none { @has_stepped(old self, old ahead, change) }
