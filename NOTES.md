@@ -10,6 +10,12 @@
 - **Where does a late edit to a deleted column go?** The spec only says where it must not go. It is
   kept in the deleted column, where older layouts show it, and is put on the repair list. So deleting
   a column hides its values from newer layouts, and does not erase them.
+- **How much may one member store?** The quotas count tables and rows, and not bytes, so anyone who
+  signs up can fill the server's memory (README.md, Limits). The alternative is sign-up by invitation,
+  or a quota in bytes, which would refuse some late edits and column changes.
+- **Should a doubtful merge go on the repair list?** Now only the late editor is told, by a conflict.
+  If others swapped a split's parts, their edit can lose a word. So it can if a combined text couldn't
+  be cut, as when "Smith" became "Smyth", since the older layout then has it all in its first column.
 
 ## Rules that must always hold
 1. A value that can't be converted is kept exactly as I typed it, flagged, and put on the repair list.
@@ -43,7 +49,8 @@
   alone, and reports a conflict. But if they seem to have moved the boundary, as when one part gained
   a word and the other lost one, or they split a flagged text by hand, it replaces both parts.
 - An edit also gets a conflict if its layout rounds away the other person's change, so `their_value`
-  may be the very value that its author saw.
+  may be the very value that its author saw. It gets none if the rounding came after a combination,
+  or if they only moved a split's boundary.
 - If several old values map to one new one, an older layout shows the new one flagged, and doesn't guess.
 - The repair list has today's flags and late edits to deleted columns. A flag that's only in an older
   layout isn't on it, and nor is one in a column that has since been deleted.

@@ -90,11 +90,20 @@ A column is `{"name": "note"}`, `{"name": "load", "type": "number", "unit": "lb"
 A member may design 100 tables. A table may have 1,000 people, 100,000 rows, 500 layouts and 100
 columns at once. A column may have 200 choices, a name 100 bytes and a value 4,000. Numbers have six
 decimal places and go up to about 9 × 10¹², and a unit's factors have nine places. A row keeps its
-1,000 previous revisions, and an edit from an older one gets 409 `revision_expired`.
+1,000 previous revisions, and an edit from an older one gets 409 `revision_expired`. A new table
+or a row may be sent in 8 MB, and a change, with its mapping, in 64 KB.
+
+A combination can make a longer value, and an edit may be as long as the value that it replaces. So
+editing a whole and its parts in turn can make a value grow further.
 
 A row keeps its value for every column that it has had, and one edit can write 64 MB. That runs out
 if dozens of full columns are combined into one. Such a row gets 413 or 507, and can still be read in
-the layouts from before that.
+the layouts from before that. One that gets 507 also fails its page of the rows and of the repair
+list, until it's deleted.
+
+Nothing limits bytes, and rows and designs are kept in memory. After 499 retypes, one full value takes
+over 4 MB, and 499 renames of a full choice column took about 250 MB. So let only people whom you trust
+reach the server.
 
 ## What's proved, and what's tested
 
@@ -103,13 +112,14 @@ The numbers are those of the rules in NOTES.md.
 **Proved**
 - Typing a value, retyping its column or changing its unit never alters what was typed. The value is
   flagged just when it can't be converted, and then its text stays as it was. A text that isn't split
-  is kept whole and flagged, and a combination keeps both parts' texts (1).
+  is kept whole and flagged, and a combination has each part's text, or what was typed for that part
+  in the whole (1).
 - A row's repairs are its flags in today's columns and its late edits to deleted ones, each with its
   original text, and there are no more than those. A fix is kept as typed, a dismissal changes no
   value, and the row refuses neither unless it's stale or too long (1).
 - A write's names are looked up in the layout that the client gave. A new column never gets the id of
   an earlier one, and a save changes only the columns that retypes, unit changes, splits and
-  combinations link to the edited ones (2).
+  combinations link to the edited ones. Late edits to other deleted columns stay on the list (1, 2).
 - A read in any layout and a later save agree on a revision's values, so saving them leaves the row
   as it is. An unchanged row isn't stored again or given a new revision (3).
 - Once an edit's revision and columns are found, the row takes it unless a value is too long. If
@@ -136,7 +146,9 @@ revision, at each write.
 **Only tested**
 - That numbers are read and rescaled rightly, that mappings give the right values, that a text is cut
   in the right place, and which combinations are flagged (1).
-- That the repair list's pages have each repair once (1).
+- That an edit of one part of a text keeps the other's boundary, spaces and spelling (1, 4).
+- That the repair list's pages have each repair once, and that a fix takes no late edit off it (1).
+- That a layout has all the columns that it should, and that a change is the one that was asked for.
 - That a new row starts empty, that the routes fetch the revision that the client gave, and that
   their replies show what the row holds (2, 3).
 - What an edit with a conflict leaves in the columns that are linked to its own, including how it
