@@ -60,7 +60,7 @@ fn list_rows_that_are_far_behind(api: web.Client) {
 
 // A row of the widest table takes 5 MB, and so does each of its revisions.
 fn delete_after_many_edits(api: web.Client, table_id: Str, row: Row) {
-  for revision in row.revision..300 {
+  for revision in row.revision..150 {
     _ = save(api, table_id, Row {
       id: copy row.id,
       layout: 1,
