@@ -1,18 +1,6 @@
 # Notes
 
 ## Open questions
-- **Who may do what?** The spec names a designer and contributors, and says no more. Whoever creates
-  a table is its designer for good. She alone changes the columns and chooses the contributors.
-  Anyone who can reach the server may sign up, but sees no table until they are added to one.
-- **Who wins when two people change the same value?** The edit that arrives last, since the spec
-  wants late edits accepted. Its reply shows the other person's value, which stays in the row's
-  earlier revision.
-- **Where does a late edit to a deleted column go?** The spec only says where it must not go. It is
-  kept in the deleted column, where older layouts show it, and is put on the repair list. So deleting
-  a column hides its values from newer layouts, and does not erase them.
-- **How much may one member store?** The quotas count tables and rows, and not bytes, so anyone who
-  signs up can fill the server's memory (README.md, Limits). The alternative is sign-up by invitation,
-  or a quota in bytes, which would refuse some late edits and column changes.
 - **Should a doubtful merge go on the repair list?** Now only the late editor is told, by a conflict.
   If others swapped a split's parts, their edit can lose a word. So it can if a combined text couldn't
   be cut, as when "Smith" became "Smyth", since the older layout then has it all in its first column.
@@ -27,8 +15,16 @@
    designer changes the columns.
 6. An edit that was acknowledged is not lost.
 7. Only a table's people see or change it, and only its designer changes its columns.
+8. While a join code is set, nobody gets an account without it.
 
 ## Other rules
+- Whoever creates a table is its only designer, for good. She alone chooses the contributors, and a
+  new member sees no table until they are added to one.
+- When two people change the same value, the edit that arrives last wins. The other value stays in
+  the row's earlier revision.
+- A late edit to a deleted column stays in that column, where older layouts show it, and is put on the
+  repair list. So deleting a column hides its values from newer layouts, and does not erase them.
+- There's no quota in bytes, since that would refuse late edits. The join code keeps strangers out.
 - An empty text is the same as null, and a column that an edit leaves out stays as it is.
 - A write that names a column that isn't in its layout is refused whole.
 - A value that doesn't fit its column is accepted and flagged, even in the current layout.
