@@ -636,6 +636,120 @@ test "a combined value that's over the size limit can be resaved and edited" {
   })
 }
 
+const combine_name = `{"op":"combine","columns":["first","last"],"into":"name","separator":" "}`
+
+// The repair list, as each entry's column, problem and value.
+fn repair_lines(client: TestClient, path: Str) -> List<Text> {
+  json.decode<RepairPage>(client.get("{path}/repairs").body).repairs
+    .map(each => "{each.column.name} {each.problem.name} {each.value}")
+}
+
+test "a value that a late edit replaces across a combination is listed until it's dismissed" {
+  with_server(() => {
+    ann = sign_up("ann")
+    jobs = new_table(ann, `{"name":"first"},{"name":"last"}`)
+    row = new_row(ann, jobs, `{"last":"Smith"}`)
+    redesign(ann, jobs, [combine_name])
+    _ = patch_row(ann, row, 1, `{"name":"Smyth"}`, layout: 2)
+    late = patch_row(ann, row, 1, `{"first":"Al"}`)
+    expect ann.get(row).text_at("values.name") == "Al" and ann.get(row).json_at("flags") == "\{}"
+    expect repair_lines(ann, jobs) == ["name check_merge Smyth"]
+    expect late.text_at("repairs.0.original") == "Smyth"
+    expect late.json_at("repairs.0.column") == `{"id":3,"name":"name"}`
+    expect late.json_at("repairs.0.typed_in") == `{"id":3,"name":"name"}`
+
+    _ = patch_row(ann, row, 3, `{"name":"Al Smyth"}`, layout: 2)
+    expect ann.patch(row, ann.get(row).body).int_at("row.revision") == 4
+    redesign(ann, jobs, [`{"op":"retype","column":"name","to":{"name":"name"}}`])
+    kill()
+    start([])
+    expect ann.get("{jobs}/repairs").json_at("repairs") == late.json_at("repairs")
+
+    dismissal = `{"column":3,"was":"Smyth"}`
+    expect ann.post("{row}/dismiss", dismissal).json_at("row.values") == `{"name":"Al Smyth"}`
+    expect repair_lines(ann, jobs).is_empty()
+    again = ann.post("{row}/dismiss", dismissal)
+    expect again.status() == 409 and again.text_at("error") == "stale_repair"
+  })
+}
+
+// Adds a row with this `who` and splits that column. Then it sets `mine` in today's layout, and
+// sends `late` from the first layout and revision. Returns the table, the row and the last reply.
+fn merge_across_split(ann: TestClient, who: Str, mine: Str, late: Str) -> (Text, Text, Reply) {
+  jobs = new_table(ann, `{"name":"who"},{"name":"note"}`)
+  row = new_row(ann, jobs, json.object().put("who", who).put("note", "x").finish())
+  redesign(ann, jobs, [split_who])
+  expect patch_row(ann, row, 1, mine, layout: 2).status() == 200
+  reply = patch_row(ann, row, 1, late)
+  (jobs, row, reply)
+}
+
+const al_and_roe = `{"first":"Al","last":"Roe"}`
+
+test "a part that a late edit replaces is listed, and gives a fix nothing to act on" {
+  with_server(() => {
+    ann = sign_up("ann")
+    (jobs, row, _) = merge_across_split(ann, "Roe Al", al_and_roe, `{"who":"Rowe Al"}`)
+    expect ann.get(row).json_at("values") == `{"first":"Rowe","last":"Roe","note":"x"}`
+    fixed = ann.post("{row}/fix", `{"column":3,"was":"Al","value":"Al"}`)
+    expect fixed.status() == 409 and fixed.text_at("error") == "stale_repair"
+    expect repair_lines(ann, jobs) == ["first check_merge Al"]
+
+    expect ann.delete(row).status() == 204
+    expect repair_lines(ann, jobs).is_empty()
+  })
+}
+
+test "both parts are listed if a late edit undoes a boundary, though there's no conflict" {
+  with_server(() => {
+    ann = sign_up("ann")
+    moved = `{"first":"Mary Ann","last":"Smith"}`
+    (jobs, row, late) =
+      merge_across_split(ann, "Mary Ann Smith", moved, `{"who":"Marie Anne Smyth"}`)
+    expect ann.get(row).json_at("values") == `{"first":"Marie","last":"Anne Smyth","note":"x"}`
+    expect late.json_at("conflicts") == "[]"
+    expect repair_lines(ann, jobs) == ["first check_merge Mary Ann", "last check_merge Smith"]
+  })
+}
+
+test "a replaced value is listed after the row's flags, and outlasts their fix" {
+  with_server(() => {
+    ann = sign_up("ann")
+    (jobs, row, _) = merge_across_split(ann, "", al_and_roe, `{"who":"Cher"}`)
+    expect repair_lines(ann, jobs) == ["first no_separator Cher", "first check_merge Al"]
+    expect ann.post("{row}/fix", `{"column":3,"was":"Cher","value":"Cher"}`).status() == 200
+    expect repair_lines(ann, jobs) == ["first check_merge Al"]
+  })
+}
+
+test "a replaced value is listed even if its change was rounded away after a combination" {
+  with_server(() => {
+    ann = sign_up("ann")
+    jobs = new_table(ann, `{"name":"a"},{"name":"b"}`)
+    row = new_row(ann, jobs, `{"a":"1","b":"5"}`)
+    redesign(ann, jobs, [
+      `{"op":"combine","columns":["a","b"],"into":"w","separator":"."}`,
+      `{"op":"retype","column":"w","to":{"name":"w","type":"number","unit":"t"}}`,
+      `{"op":"change_unit","column":"w","unit":"g","multiply":1000000}`,
+    ])
+
+    _ = patch_row(ann, row, 1, `{"w":1500000.4}`, layout: 4)
+    _ = patch_row(ann, row, 1, `{"a":"2"}`)
+    expect ann.get(row).text_at("values.w") == "2500000"
+    expect repair_lines(ann, jobs) == ["w check_merge 1500000.4"]
+  })
+}
+
+test "a value isn't listed if it stays, or came through no split or combination" {
+  with_server(() => {
+    ann = sign_up("ann")
+    (mine, late) = (`{"last":"Rowe","note":"y"}`, `{"who":"Alan Roe","note":"z"}`)
+    (jobs, row, _) = merge_across_split(ann, "Al Roe", mine, late)
+    expect ann.get(row).json_at("values") == `{"first":"Alan","last":"Rowe","note":"z"}`
+    expect repair_lines(ann, jobs).is_empty()
+  })
+}
+
 // A table that goes through a generated history. `design` is only for making up requests. `copies`
 // has the rows as they were read or saved, and `stranded` each one's late edits to deleted columns.
 type Life {
