@@ -6,6 +6,7 @@ import ./changes { Combine, Proposal, Rename, Retype, Split }
 import ./columns { Column, NewColumn }
 import ./design { Design }
 import ./parts { CutAt }
+import ./repairs { Finder }
 import ./rows { Conflict, Entry, Row }
 import ./samples { pick }
 
@@ -128,6 +129,13 @@ fn Table.sets_apart(self, word: Int, layout: Int, edited: [Int]) -> Bool {
   (@layouts[layout] + parts).any(shape => shape.holds(word) and not shape.holds_any(edited))
 }
 
+// Whether a word has been through a split or a combination since that layout.
+fn Table.has_regrouped(self, word: Int, layout: Int) -> Bool {
+  @steps[layout..].any(step => {
+    step.from.size != step.to.size and step.from.any(shape => shape.holds(word))
+  })
+}
+
 // Changes up to three words, in any layout of any revision.
 fn Table.edit_late(edit self, edit rng: Rng) {
   (layout, now) = (rng.below(@layouts.size), copy @revisions[@revisions.size - 1])
@@ -147,6 +155,14 @@ fn Table.edit_late(edit self, edit rng: Rng) {
 
   for each in 0..@layouts.size {
     for entry in @entries(each, words) { expect row.shown(entry.column.id) == entry.text }
+  }
+
+  // A merge never takes away someone else's word without the team hearing of it.
+  listed = Finder(@design).repairs("row", row)
+  for word in theirs.filter(
+    each => words[each] != now.words[each] and @has_regrouped(each, layout)
+  ) {
+    expect listed.any(repair => repair.value.contains(now.words[word]))
   }
 
   @revisions.push(Revision { row, words })

@@ -35,17 +35,19 @@ data Step {
   entry: Entry,
   after: Row,
   conflicts: List<Conflict> = [],
+  layout: List<Column> = [],  // The one that a save was made in.
 }
 
 // The whole row is sent back, with one value changed.
 fn any_edit(edit rng: Rng, design: Design, revisions: [Row]) -> Step {
   before = revisions[revisions.size - 1]
   seen = if rng.below(2) == 0 { copy before } else { pick(edit rng, revisions) }
-  var entries = seen.as_read(any_layout(edit rng, design)), after = copy before
+  layout = any_layout(edit rng, design)
+  var entries = seen.as_read(layout), after = copy before
   at = rng.below(entries.size)
   entries[at].text = pick(edit rng, texts)
   conflicts = after.save(design.changes, seen, entries)
-  Step { design, action: :save, seen, before, entry: entries[at], after, conflicts }
+  Step { design, action: :save, seen, before, entry: entries[at], after, conflicts, layout }
 }
 
 fn Design.deleted(self) -> List<Column> {
@@ -285,5 +287,46 @@ test "an edit reports a value that it overwrites, whichever layout showed it" (s
     theirs = Conflict { column: column.name, their_value: step.before.cell(column.id)?.text }
     if is_overwritten { expect step.conflicts == [theirs] }
     if step.seen.cell(column.id) == step.before.cell(column.id) { expect step.conflicts.is_empty() }
+  })
+}
+
+// The columns that come from a layout's by way of a split or a combination.
+fn Design.regrouped(self, layout: [Column]) -> Set<ColumnId> {
+  var reached = Set.of(layout.map(column => column.id)), found = Set<ColumnId>()
+  for change in @changes {
+    (from, to) = (change.inputs().map(each => each.id), change.outputs().map(each => each.id))
+    if not from.any(id => reached.has(id)) { continue }
+    reached.extend(to)
+    if change is :split(_) | :combine(_) or from.any(id => found.has(id)) { found.extend(to) }
+  }
+
+  found
+}
+
+// A plain model of the merges that are waiting to be checked, each with its column.
+fn Step.update_waiting(self, edit waiting: List<(ColumnId, Cell)>) {
+  if @action is :dismiss {
+    waiting.retain(((id, cell)) => id != @entry.column.id or cell.text != @entry.text)
+  }
+
+  covered = @design.regrouped(@layout)
+  for column in @design.layout(none).columns.filter(each => covered.has(each.id)) {
+    mine = @before.cell(column.id) else continue
+    if mine.text == @after.shown(column.id) or mine.text == @seen.shown(column.id) { continue }
+    in_column = waiting.filter(each => each.0 == column.id)
+    if in_column.any(each => each.1.text == mine.text) { continue }
+    if in_column.size == 10 { waiting.retain(each => each != in_column[0]) }
+    waiting.push((column.id, mine))
+  }
+}
+
+test "a newer value that's replaced across a split or a combination stays listed" (seed: u64) {
+  var waiting = List<(ColumnId, Cell)>()
+  live(seed, step => {
+    step.update_waiting(edit waiting)
+    listed = Finder(step.design).repairs("row", step.after)
+    merges = listed.last_items(listed.count(each => each.problem.name == "check_merge"))
+    expect merges.map(each => (each.column.id, each.value, each.original, each.typed_in.id))
+      == waiting.map(((id, cell)) => (id, cell.text, cell.original.text, cell.original.column))
   })
 }
