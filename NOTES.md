@@ -1,14 +1,16 @@
 # Notes
 
 ## Open questions
-- **Should a doubtful merge go on the repair list?** Now only the late editor is told, by a conflict.
-  If others swapped a split's parts, their edit can lose a word. So it can if a combined text couldn't
-  be cut, as when "Smith" became "Smyth", since the older layout then has it all in its first column.
+- **Should a `check_merge` entry follow its column through later changes?** The ticket only says that
+  they leave it there. It keeps the column that it was listed under, with any new name, since its
+  value is in that column's type and unit. A retype, a change of unit, a split or a combination makes
+  new columns, which get ten entries of their own.
 
 ## Rules that must always hold
 1. A value that can't be converted is kept exactly as I typed it, flagged, and put on the repair list.
 2. My edit to a deleted column never lands in a newer column with the same name.
-3. Reading a row and saving it again changes nothing, however old my layout or my copy is.
+3. Reading a row and saving it again changes nothing, however old my layout or my copy is. It adds
+   nothing to the repair list and removes nothing, and a dismissal changes no value.
 4. My late edit is accepted, and reaches today's columns without undoing what others did to the rest
    of the row.
 5. A layout that I'm working in never changes under me, and nor do the values that it shows when the
@@ -16,6 +18,8 @@
 6. An edit that was acknowledged is not lost.
 7. Only a table's people see or change it, and only its designer changes its columns.
 8. While a join code is set, nobody gets an account without it.
+9. If a late edit replaces my newer value across a split or a combination, my value goes on the repair
+   list exactly as it was shown.
 
 ## Other rules
 - Whoever creates a table is its only designer, for good. She alone chooses the contributors, and a
@@ -46,9 +50,11 @@
   a word and the other lost one, or they split a flagged text by hand, it replaces both parts.
 - An edit also gets a conflict if its layout rounds away the other person's change, so `their_value`
   may be the very value that its author saw. It gets none if the rounding came after a combination,
-  or if they only moved a split's boundary.
+  or if they only moved a split's boundary. Their value is then just listed as `check_merge`.
 - If several old values map to one new one, an older layout shows the new one flagged, and doesn't guess.
-- The repair list has today's flags and late edits to deleted columns. A flag that's only in an older
-  layout isn't on it, and nor is one in a column that has since been deleted.
+- The repair list has today's flags, late edits to deleted columns and `check_merge` entries. A flag
+  that's only in an older layout isn't on it, and nor is one in a column that has since been deleted.
+- If a late edit to a deleted column and a `check_merge` have the same column and value, one dismissal
+  takes off both.
 - Any of a table's people may delete a row. A late edit to it gets 404, and doesn't bring it back.
 - Tables and accounts can't be deleted.

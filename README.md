@@ -57,7 +57,7 @@ ends. Below, T is `/tables/:id` and R is `T/rows/:id`. Only a table's designer m
 | `DELETE R` | | Deletes a row. Its earlier revisions are erased in the background |
 | `GET T/repairs` | | Lists `{row, column, problem, value, original, typed_in}` |
 | `POST R/fix` | `{column, was, value}` | Replaces or accepts a flagged value |
-| `POST R/dismiss` | `{column, was}` | Takes a late edit to a deleted column off the list |
+| `POST R/dismiss` | `{column, was}` | Takes a `check_merge`, or a late edit to a deleted column, off the list |
 
 - **Values** are sent as texts, numbers or null, and always come back as texts or null.
 - **An edit** gives the layout and revision that its author was looking at, and only the values that
@@ -65,7 +65,8 @@ ends. Below, T is `/tables/:id` and R is `T/rows/:id`. Only a table's designer m
   values that you edited and someone else had changed too. Make your next edit to the returned `row`.
 - **In a repair,** `column` is the id from the list and `was` is the listed `value`. If either has
   changed since, it gets 409 `stale_repair`. The problems are `not_a_number`, `not_a_choice`,
-  `no_separator`, `out_of_range` and `column_deleted`, and in older layouts also `no_equivalent`.
+  `no_separator`, `out_of_range`, `column_deleted` and `check_merge`, and in older layouts also
+  `no_equivalent`.
 - **Lists** of tables, rows and repairs take `?limit=` (up to 200) and `?from=`, which is the last
   page's `next`. A page may be short or even empty, so go on until `next` is null.
 - **To retry a write safely,** send an `idempotency-key` header. Keys are remembered for 14 days.
@@ -84,6 +85,19 @@ A column is `{"name": "note"}`, `{"name": "load", "type": "number", "unit": "lb"
 | `change_unit` | `column`, `unit`, `subtract`, `multiply`, `divide`, `add` | The last four are optional: new = (old − subtract) × multiply ÷ divide + add |
 | `split` | `column`, `into`: two columns, `separator`, `at` | Cuts a text column at the `"first"` separator (the default) or the `"last"` |
 | `combine` | `columns`: two names, `into`: a name, `separator`, `at` | Makes a text column. `at` says how older layouts cut it |
+
+## Checking a merge
+
+Merging a late edit across a split or a combination is a guess, and can lose words. So if an edit
+reaches one of today's columns that way, and replaces a value that had changed since the edit's
+revision, that value goes on the repair list as `check_merge`. It's listed even if the merge looks
+right, but not if it's empty or is already waiting for that column. These entries follow the row's
+other repairs, oldest first, and the edit's reply has them too.
+
+To deal with one, compare its `value` with the row, and put back anything that was lost by an ordinary
+edit. Then send the listed column's id and value to `POST R/dismiss`. An entry isn't a flag, so `fix`
+doesn't act on it. It stays through edits, fixes and column changes, under the column that it was
+listed with. **A row keeps only the latest ten for each column,** so an eleventh pushes out the oldest.
 
 ## Limits
 

@@ -10,6 +10,7 @@ pub type Problem =
   | out_of_range
   | no_separator
   | column_deleted
+  | check_merge
 
 // `raised_in` is the column that the value first failed to reach. A flagged value gets another try
 // at each later change, unless it's stuck. That's for one that would be misread if it did fit.

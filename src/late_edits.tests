@@ -96,7 +96,7 @@ fn Table.new() -> Table {
   design = Design(shapes.map(shape => NewColumn { name: shape.name }))
   var table = Table { design, layouts: [shapes] }, row = Row([])
   words = List.filled_by(word_count, word => "first{word}")
-  _ = row.save([], Row([]), table.entries(0, words))
+  _ = row.save(table.design, Row([]), table.entries(0, words))
   table.revisions.push(Revision { row, words })
   table
 }
@@ -143,7 +143,7 @@ fn Table.edit_late(edit self, edit rng: Rng) {
   var sent = copy seen.words, row = copy now.row
   for i in 0..1 + rng.below(3) { sent[rng.below(word_count)] = "new{@revisions.size}.{i}" }
   (mine, theirs) = (differing(sent, seen.words), differing(now.words, seen.words))
-  conflicts = row.save(@design.changes, seen.row, @entries(layout, sent))
+  conflicts = row.save(@design, seen.row, @entries(layout, sent))
 
   contested = @layouts[layout].filter(shape => shape.holds_any(mine) and shape.holds_any(theirs))
   expect conflicts

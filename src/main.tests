@@ -750,14 +750,64 @@ test "a value isn't listed if it stays, or came through no split or combination"
   })
 }
 
+test "a row keeps each column's latest ten replaced values, each listed once" {
+  with_server(() => {
+    ann = sign_up("ann")
+    (jobs, row, _) = merge_across_split(ann, "A B", al_and_roe, `{"who":"v0 Doe"}`)
+    for first in ["v1", "v0", "v1"] { _ = patch_row(ann, row, 1, "\{\"who\":\"{first} Doe\"}") }
+    expect repair_lines(ann, jobs) == [
+      "first check_merge Al",
+      "last check_merge Roe",
+      "first check_merge v0",
+      "first check_merge v1",
+    ]
+
+    for n in 2..=11 { _ = patch_row(ann, row, 1, "\{\"who\":\"v{n} Doe\"}") }
+    latest = List.filled_by(10, n => "first check_merge v{n + 1}")
+    expect repair_lines(ann, jobs) == ["last check_merge Roe"] + latest
+    expect ann.post("{row}/dismiss", `{"column":3,"was":"Roe"}`).status() == 409
+    expect ann.post("{row}/dismiss", `{"column":4,"was":"Roe"}`).status() == 200
+    expect repair_lines(ann, jobs) == latest
+  })
+}
+
+test "of late edits that arrive together, each one that loses is listed" {
+  with_server(() => {
+    ann = sign_up("ann")
+    (jobs, row, _) = merge_across_split(ann, "A Roe", al_and_roe, `{"who":"Bo Roe"}`)
+    statuses = simulate(only: [], () => tasks.map_index(3, i => match i {
+      0 => patch_row(ann, row, 1, `{"who":"Cy Roe"}`).status()
+      1 => patch_row(ann, row, 1, `{"who":"Di Roe"}`).status()
+      else => ann.post("{row}/dismiss", `{"column":3,"was":"Al"}`).status()
+    }))
+
+    expect statuses == [200, 200, 200]
+    loser = if ann.get(row).text_at("values.first") == "Cy" { "Di" } else { "Cy" }
+    expect repair_lines(ann, jobs) == ["first check_merge Bo", "first check_merge {loser}"]
+  })
+}
+
+test "in a deleted column, a dismissal takes off just what's listed with its value" {
+  with_server(() => {
+    ann = sign_up("ann")
+    (jobs, row, _) = merge_across_split(ann, "A Roe", al_and_roe, `{"who":"Bo Roe"}`)
+    _ = patch_row(ann, row, 1, `{"who":"Cy Roe"}`)
+    redesign(ann, jobs, [`{"op":"delete","column":"first"}`])
+    _ = patch_row(ann, row, 1, `{"who":"Al Roe"}`)
+    _ = ann.post("{row}/dismiss", `{"column":3,"was":"Bo"}`)
+    expect repair_lines(ann, jobs) == ["first column_deleted Al", "first check_merge Al"]
+    expect ann.post("{row}/dismiss", `{"column":3,"was":"Al"}`).json_at("repairs") == "[]"
+  })
+}
+
 // A table that goes through a generated history. `design` is only for making up requests. `copies`
-// has the rows as they were read or saved, and `stranded` each one's late edits to deleted columns.
+// has the rows as they were read or saved, and `waiting` each one's repairs that aren't flags.
 type Life {
   ann: TestClient,
   path: Text,
   design: Design,
   copies: List<RowView> = [],
-  stranded: Map<Text, List<Repair>> = Map(),
+  waiting: Map<Text, List<Repair>> = Map(),
 }
 
 data RepairPage is Json { repairs: List<Repair>, next: Text? }
@@ -778,7 +828,8 @@ fn Life.repairs(self, limit: Int) -> List<Repair> {
 
 fn Life.note(edit self, reply: Reply) {
   saved = json.decode<Saved>(reply.body)
-  @stranded[saved.row.id] = saved.repairs.filter(repair => repair.problem is :column_deleted)
+  @waiting[saved.row.id] =
+    saved.repairs.filter(repair => repair.problem is :column_deleted | :check_merge)
   @copies.push(saved.row)
 }
 
@@ -808,21 +859,24 @@ fn Life.repair(edit self, edit rng: Rng) {
   repair = pick(edit rng, listed)
   row = "{@path}/rows/{repair.row}"
   body = json.object().put("column", repair.column.id).put("was", repair.value)
-  if repair.problem is :column_deleted {
+  if repair.problem is :column_deleted | :check_merge {
     @note(@ann.post("{row}/dismiss", body.finish()))
-    expect not @stranded[repair.row].has(repair)
+    expect not @waiting[repair.row].has(repair)
   } else {
     @note(@ann.post("{row}/fix", body.put("value", pick(edit rng, texts)).finish()))
   }
 }
 
-// Rule 1. The list has the flags that the rows show, and what each row's last save left stranded.
+// Rule 1. The list has the flags that the rows show, and what each row's last save left waiting.
 fn Life.check_repairs(self, limit: Int) {
+  // A column may have been renamed since that save.
+  ever = @design.first_columns + @design.changes.flat_map(change => change.outputs())
+  names = Map.of(ever, column => (column.id, column.name))
   var wanted = List<(Text, Text, cells.Problem, Text?)>()
   for row in @rows(@design.current_number()) {
     for name, problem in row.flags { wanted.push((row.id, name, problem, row.values[name])) }
-    for late in @stranded[row.id] {
-      wanted.push((row.id, late.column.name, late.problem, late.value))
+    for late in @waiting[row.id] {
+      wanted.push((row.id, names[late.column.id], late.problem, late.value))
     }
   }
 

@@ -45,7 +45,7 @@ fn Table.whole_of(self, edited: Str, other: Str) -> Text {
 
 // Returns `row` after an edit by someone who saw `seen`.
 fn Table.saved(self, take row: Row, seen: Row, column: Column, text: Str) -> Row {
-  _ = row.save(@design.changes, seen, [Entry { column, text }])
+  _ = row.save(@design, seen, [Entry { column, text }])
   row
 }
 

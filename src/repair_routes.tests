@@ -21,7 +21,7 @@ fn add_table(edit state: State, id: Str, flags: [Flags], value_size: Size = 0) {
       Entry { column, text: "{id}/{number}/{column.name}".pad_end(value_size) }
     })
 
-    _ = row.save([], Row([]), entries)
+    _ = row.save(design, Row([]), entries)
     state.records.put((id, number.zero_pad(2)), Private(id, Record { revision: 1, row }))
   }
 }

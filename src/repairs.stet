@@ -7,7 +7,8 @@ import ./rows { Row }
 
 pub data ColumnLabel { id: ColumnId, name: Text, unit: Text? }
 
-// `value` is what didn't convert. It differs from `original` if an earlier change did convert it.
+// `value` is what didn't convert, or what a merge replaced. It differs from `original` if an
+// earlier change did convert it.
 pub data Repair is Json {
   row: Text,
   column: ColumnLabel,
@@ -39,7 +40,7 @@ fn label(column: Column) -> ColumnLabel {
 // How many cells a row of the table may have.
 pub fn Finder.row_width(self) -> Size { @labels.size }
 
-// A row's flagged values in today's columns, and then its late edits to deleted ones.
+// A row's flagged values in today's columns, its late edits to deleted ones, and its merge checks.
 pub fn Finder.repairs(self, row_id: Str, row: Row) -> List<Repair> {
   // Nothing that needs a repair is left out.
   claim every id in @current {
@@ -53,8 +54,18 @@ pub fn Finder.repairs(self, row_id: Str, row: Row) -> List<Repair> {
       and any each in result { each.is_for(row_id, id, :column_deleted, cell) }
   }
 
+  // The merge checks come last, in their own order.
+  claim every at, each in row.merge_checks {
+    result[result.size - row.merge_checks.size + at].is_for(
+      row_id, each.column, :check_merge, each.cell,
+    )
+  }
+
   // And there are no more than those.
-  claim result.size == @current.count(id => row.cell(id)?.flag is not none) + row.stranded.size
+  claim result.size
+    == @current.count(id => row.cell(id)?.flag is not none)
+      + row.stranded.size
+      + row.merge_checks.size
 
   flagged = @current.filter_map(id => {
     cell = try row.cell(id)
@@ -66,7 +77,8 @@ pub fn Finder.repairs(self, row_id: Str, row: Row) -> List<Repair> {
     @repair(row_id, id, :column_deleted, cell)
   })
 
-  flagged + stranded
+  merges = row.merge_checks.map(each => @repair(row_id, each.column, :check_merge, each.cell))
+  flagged + stranded + merges
 }
 
 fn Finder.repair(self, row_id: Str, id: ColumnId, problem: Problem, cell: Cell) -> Repair {

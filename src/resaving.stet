@@ -38,7 +38,7 @@ pub fn resaving_changes_nothing(
 
   before = copy current
   entries = layout.columns.map(column => Entry { column, text: shown.shown(column.id) })
-  _ = current.save(design.changes, seen, entries) catch _ { return proof_only(false) }
+  _ = current.save(design, seen, entries) catch _ { return proof_only(false) }
   proof_only(
     identical(current, before)
       and every column in layout.columns { shown.cell(column.id) == seen.cell(column.id) },

@@ -110,15 +110,15 @@ pub fn saved_view(
 }
 
 fn create(caller: SignedIn<Text>, request: Request, table_id: Str, new: NewRow) -> Response {
-  claim before Row.save(_, changes, _, entries) {
-    rows.are_of_layout(entries, changes, new.layout - 1)
+  claim before Row.save(_, design, _, entries) {
+    rows.are_of_layout(entries, design.changes, new.layout - 1)
   }
 
   database.write(request, caller, (state, tx) => {
     sheet = access.editor_for(state, tx, table_id).sheet(state)
     layout = sheet.design.layout(new.layout)
     var row = Row(sheet.design.changes)
-    _ = row.save(sheet.design.changes, Row(sheet.design.changes), entries_in(layout, new.values))
+    _ = row.save(sheet.design, Row(sheet.design.changes), entries_in(layout, new.values))
     record = Record { revision: 1, row }
     id = tx.new_id()
     state.records.insert((table_id, id), Private(table_id, record))
@@ -144,8 +144,8 @@ fn update(
 ) -> Response {
   // The claims of `Row.save` are about values for one layout, and it's the one that the client
   // gave.
-  claim before Row.save(_, changes, _, entries) {
-    rows.are_of_layout(entries, changes, sent.layout - 1)
+  claim before Row.save(_, design, _, entries) {
+    rows.are_of_layout(entries, design.changes, sent.layout - 1)
   }
 
   error.check(sent.id is none or sent.id == row_id, "the body is for another row")
@@ -156,7 +156,7 @@ fn update(
     current = viewer.record(state, row_id, sheet.design.changes)
     seen = viewer.record(state, row_id, sheet.design.changes, sent.revision)
     var row = current.row
-    conflicts = row.save(sheet.design.changes, seen.row, entries_in(layout, sent.values))
+    conflicts = row.save(sheet.design, seen.row, entries_in(layout, sent.values))
     saved = state.revise(table_id, row_id, current, row)
     http.json_of(200, saved_view(sheet.design, layout, row_id, saved, conflicts))
   })

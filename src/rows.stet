@@ -14,6 +14,8 @@ import ./cells { Cell }
 import ./changes { are_in_order, Change, is_live }
 import ./columns { Column, ColumnId }
 import ./conversions { Conversion }
+import ./design { Design }
+import ./merge_checks { MergeCheck }
 import ./parts { Halves, Parts }
 
 const max_value_bytes = 4_000
@@ -22,6 +24,7 @@ pub type Row {
   cells: Map<ColumnId, Cell> = Map(),
   pub readonly stranded: List<ColumnId> = [],  // Deleted columns that a late edit gave a value.
   pub readonly changes_applied: Size = 0,  // `catch_up` fills in the columns that later ones made.
+  pub readonly merge_checks: List<MergeCheck> = [],
 }
 
 pub Row is store.Row
@@ -43,11 +46,11 @@ pub fn Row.shown(self, column: ColumnId) -> Str {
   cells.shown(@cells.get(column))
 }
 
-// The bytes of text that it has in all layouts together.
+// The bytes of text that it has in all layouts together, and in its merge checks.
 pub fn Row.text_size(self) -> Int {
   var total = 0
   for _, cell in @cells { total += cell.text.size + cell.original.text.size }
-  total
+  total + @merge_checks.sum(each => each.cell.text.size + each.cell.original.text.size)
 }
 
 fn Row.set(edit self, column: ColumnId, take cell: Cell?) {
@@ -95,8 +98,8 @@ fn Row.fill_in(edit self, change: Change) {
 // Takes the values from someone who was looking at `seen`, an earlier or equal copy of this row.
 // Only those that they changed count, so sending back a stale value doesn't undo anyone's edit.
 // Returns the columns in which they edited a value that someone else had changed since.
-pub fn Row.save(edit self, changes: [Change], seen: Row, entries: [Entry]) -> List<Conflict> {
-  require @changes_applied == changes.size and seen.changes_applied == changes.size
+pub fn Row.save(edit self, design: Design, seen: Row, entries: [Entry]) -> List<Conflict> {
+  require @changes_applied == design.changes.size and seen.changes_applied == design.changes.size
   claim if entries.all(entry => entry.text == seen.shown(entry.column.id)) {
     succeeds and identical(self, old self)
   }
@@ -104,7 +107,7 @@ pub fn Row.save(edit self, changes: [Change], seen: Row, entries: [Entry]) -> Li
   // An edit stays among the columns that are linked to its own. Deleting a column and adding one
   // makes no link, whatever their names. It strands no other column, and dismisses none.
   claim every group: Set<ColumnId> {
-    if is_closed(changes, group) and edits_only(entries, seen, group) {
+    if is_closed(design.changes, group) and edits_only(entries, seen, group) {
       @differs_only_in(old self, group)
     }
   }
@@ -116,9 +119,9 @@ pub fn Row.save(edit self, changes: [Change], seen: Row, entries: [Entry]) -> Li
 
   // Unless there's a conflict, the editor's layout has just what they typed, beside what it had.
   claim every done: Int {
-    if succeeds and result.is_empty() and are_of_layout(entries, changes, done) {
+    if succeeds and result.is_empty() and are_of_layout(entries, design.changes, done) {
       (every entry in entries { @took(entry, seen, old self) }) and every id: ColumnId {
-        if is_live(changes, done, id) and not names(entries, id) {
+        if is_live(design.changes, done, id) and not names(entries, id) {
           @cell(id) == (old self).cell(id)
         }
       }
@@ -127,14 +130,14 @@ pub fn Row.save(edit self, changes: [Change], seen: Row, entries: [Entry]) -> Li
 
   // And each later change converts it in turn, up to today's columns or the repair list.
   claim every done: Int {
-    if succeeds and result.is_empty() and are_of_layout(entries, changes, done) {
-      @passes_on(old self, changes, done, changes.size)
+    if succeeds and result.is_empty() and are_of_layout(entries, design.changes, done) {
+      @passes_on(old self, design.changes, done, design.changes.size)
     }
   }
 
   // Nobody finds a flag on anything but the very text that they sent.
   claim every done: Int {
-    if succeeds and identical(seen, old self) and are_of_layout(entries, changes, done) {
+    if succeeds and identical(seen, old self) and are_of_layout(entries, design.changes, done) {
       every entry in entries {
         @cell(entry.column.id)?.flag is none or @shown(entry.column.id) == entry.text
       }
@@ -150,6 +153,7 @@ pub fn Row.save(edit self, changes: [Change], seen: Row, entries: [Entry]) -> Li
     result.is_empty()
   }
 
+  newer = @newer_values(design, seen, entries)
   var conflicts = List<Conflict>(), edited = Set<ColumnId>()
   for at, entry in entries {
     invariant every group: Set<ColumnId> {
@@ -194,16 +198,49 @@ pub fn Row.save(edit self, changes: [Change], seen: Row, entries: [Entry]) -> Li
 
   // The edited columns are in the entries' layout, which is what the claims of `spread` ask for.
   prove every done: Int {
-    if are_of_layout(entries, changes, done) { are_live(edited, changes, done) }
+    if are_of_layout(entries, design.changes, done) { are_live(edited, design.changes, done) }
   }
 
   baseline = if conflicts.is_empty() { none } else { Baseline(seen) }
   spec start = self
-  if not edited.is_empty() { @spread(changes, baseline, edited) }
+  if not edited.is_empty() { @spread(design.changes, baseline, edited) }
 
   // Without this, only the longer search finds the proof.
-  proof edit_is_passed_on(old self, start, self, edited, changes)
+  proof edit_is_passed_on(old self, start, self, edited, design.changes)
+  @list_replaced(newer)
   conflicts
+}
+
+// Today's values that have changed since `seen`, in column order. It leaves out the entries' own
+// columns and their conversions, so an edit only reaches these by a split or a combination.
+fn Row.newer_values(self, design: Design, seen: Row, entries: [Entry]) -> List<MergeCheck> {
+  // Most edits aren't late, and needn't work out today's layout.
+  if @cells == seen.cells { return [] }
+  direct = direct_columns(design.changes, entries)
+  design.layout(none).columns.filter_map(column => {
+    cell = try @cell(column.id)
+    if direct.has(column.id) or cell.text == seen.shown(column.id) { return none }
+    MergeCheck { column: column.id, cell }
+  })
+}
+
+// The entries' columns, and those that retypes and changes of unit alone have made of them.
+fn direct_columns(changes: [Change], entries: [Entry]) -> Set<ColumnId> {
+  var found = Set.of(entries.map(entry => entry.column.id))
+  for change in changes {
+    if change is :convert(conversion) and found.has(conversion.from.id) {
+      found.add(conversion.to.id)
+    }
+  }
+
+  found
+}
+
+// Adds a merge check for each of these values that the row no longer shows.
+fn Row.list_replaced(edit self, newer: [MergeCheck]) {
+  for each in newer {
+    if @shown(each.column) != each.cell.text { merge_checks.add(edit @merge_checks, each) }
+  }
 }
 
 // Replaces a flagged value. Unlike `save`, this can accept the very text that was flagged.
@@ -229,16 +266,27 @@ pub fn Row.fix(edit self, changes: [Change], entry: Entry, was: Str) {
   @spread(changes, none, Set.of([id]))
 }
 
-// Takes a late edit to a deleted column off the repair list. Older layouts still show it.
+// Takes a merge check or a late edit to a deleted column off the repair list, or both if they have
+// the same column and value. Older layouts still show the late edit.
 pub fn Row.dismiss(edit self, column: ColumnId, was: Str) {
-  claim succeeds == ((old @stranded).has(column) and (old self).shown(column) == was)
-  claim identical(self, Row { ..old self, stranded: @stranded })
+  claim succeeds
+    == (((old @stranded).has(column) and (old self).shown(column) == was)
+      or (old @merge_checks).any(each => each.column == column and each.cell.text == was))
+  claim identical(self, Row { ..old self, stranded: @stranded, merge_checks: @merge_checks })
   claim every id: ColumnId {
-    @stranded.has(id) == ((old @stranded).has(id) and (fails or id != column))
+    @stranded.has(id) == ((old @stranded).has(id) and (id != column or @shown(id) != was))
   }
 
-  if not @stranded.has(column) or @shown(column) != was { fail stale_repair() }
-  @stranded.retain(id => id != column)
+  claim @merge_checks
+    == (old @merge_checks).filter(each => each.column != column or each.cell.text != was)
+
+  is_stranded = @stranded.has(column) and @shown(column) == was
+  if not is_stranded and not @merge_checks.any(each => each.is_for(column, was)) {
+    fail stale_repair()
+  }
+
+  if is_stranded { @stranded.retain(id => id != column) }
+  @merge_checks.retain(each => not each.is_for(column, was))
 }
 
 pub fn stale_repair() -> error.Error {

@@ -46,7 +46,7 @@ fn any_edit(edit rng: Rng, design: Design, revisions: [Row]) -> Step {
   var entries = seen.as_read(layout), after = copy before
   at = rng.below(entries.size)
   entries[at].text = pick(edit rng, texts)
-  conflicts = after.save(design.changes, seen, entries)
+  conflicts = after.save(design, seen, entries)
   Step { design, action: :save, seen, before, entry: entries[at], after, conflicts, layout }
 }
 
@@ -54,15 +54,19 @@ fn Design.deleted(self) -> List<Column> {
   @changes.filter_map(change => if change is :delete(column) { column } else { none })
 }
 
-// Deals with something on the repair list, and returns none if it's empty.
+// Deals with one kind of thing on the repair list, and returns none if it has none. Merge checks
+// are drawn apart, since they would crowd out the rest.
 fn any_repair(edit rng: Rng, design: Design, before: Row) -> Step? {
-  listed = Finder(design).repairs("row", before)
+  wants_merge = rng.below(2) == 0
+  listed = Finder(design)
+    .repairs("row", before)
+    .filter(each => (each.problem is :check_merge) == wants_merge)
   if listed.is_empty() { return none }
   repair = pick(edit rng, listed)
-  columns = design.layout(none).columns + design.deleted()
-  column = columns.first_where(each => each.id == repair.column.id) else panic("it was listed")
+  columns = design.first_columns + design.changes.flat_map(change => change.outputs())
+  column = columns.last_where(each => each.id == repair.column.id) else panic("it was listed")
   var entry = Entry { column, text: repair.value }, after = copy before
-  if repair.problem is :column_deleted {
+  if repair.problem is :column_deleted | :check_merge {
     after.dismiss(column.id, repair.value)
     return Step { design, action: :dismiss, seen: before, before, entry, after }
   }
@@ -81,7 +85,7 @@ fn live(seed: u64, check: fn(Step)) {
     check(edited)
     revisions.push(edited.after)
 
-    if rng.below(4) == 0 and any_repair(edit rng, design, edited.after) is some(repaired) {
+    if rng.below(2) == 0 and any_repair(edit rng, design, edited.after) is some(repaired) {
       check(repaired)
       revisions.push(repaired.after)
     }
@@ -105,11 +109,8 @@ test "resaving any revision through any layout changes nothing" (seed: u64) {
     seed,
     step => for number in 1..=step.design.current_number() {
       var row = copy step.after
-      conflicts = row.save(
-        step.design.changes,
-        step.seen,
-        step.seen.as_read(step.design.layout(number).columns),
-      )
+      conflicts =
+        row.save(step.design, step.seen, step.seen.as_read(step.design.layout(number).columns))
       expect row == step.after and conflicts.is_empty()
     },
   )
@@ -185,13 +186,13 @@ test "a row that arrives late ends up as it would have if it had come in time" (
   for _ in 0..rng.below(20) { try_a_change(edit rng, edit design) }
   entries = design.layout(none).columns.map(column => Entry { column, text: pick(edit rng, texts) })
   var in_time = Row(design.changes)
-  _ = in_time.save(design.changes, Row(design.changes), entries)
+  _ = in_time.save(design, Row(design.changes), entries)
   as_typed = copy in_time
 
   for _ in 0..rng.below(40) { try_a_change(edit rng, edit design) }
   in_time.catch_up(design.changes)
   var late = Row(design.changes)
-  _ = late.save(design.changes, Row(design.changes), entries)
+  _ = late.save(design, Row(design.changes), entries)
   expect late.cells == in_time.cells
 
   // The changes left the earlier layouts' values alone.
@@ -218,15 +219,27 @@ test "no layout is left showing a value that an edit replaced" (seed: u64) {
   live(seed, step => for change in step.design.changes { expect step.after.agrees_across(change) })
 }
 
+// Whether a step wrote a column. A conversion or a combination passes an edit on even if it happens
+// to give the cell that was already there, and a split only passes on the parts that changed.
+fn Step.wrote(self, column: ColumnId) -> Bool {
+  @after.cell(column) != @before.cell(column) or @design.changes.any(change => {
+    change is :convert(_) | :combine(_)
+      and change.outputs()[0].id == column
+      and change.inputs().any(each => @wrote(each.id))
+  })
+}
+
 test "the repair list has each flag and each late edit to a deleted column, once" (seed: u64) {
   var late = Set<ColumnId>()
   live(seed, step => {
     deleted = step.design.deleted()
     for column in deleted {
-      if step.after.cell(column.id) != step.before.cell(column.id) { late.add(column.id) }
+      if step.wrote(column.id) { late.add(column.id) }
     }
 
-    if step.action is :dismiss { late.swap_remove(step.entry.column.id) }
+    if step.action is :dismiss and step.entry.text == step.before.shown(step.entry.column.id) {
+      late.swap_remove(step.entry.column.id)
+    }
 
     var wanted = List<(ColumnId, Text, cells.Problem, Text, Text)>()
     for column in step.design.layout(none).columns + deleted {
@@ -244,6 +257,7 @@ test "the repair list has each flag and each late edit to a deleted column, once
 
     listed = Finder(step.design)
       .repairs("row", step.after)
+      .filter(each => each.problem is not :check_merge)
       .map(each => (each.column.id, each.column.name, each.problem, each.value, each.original))
     expect listed.sorted_by(each => each.0) == wanted.sorted_by(each => each.0)
   })
@@ -325,7 +339,7 @@ test "a newer value that's replaced across a split or a combination stays listed
   live(seed, step => {
     step.update_waiting(edit waiting)
     listed = Finder(step.design).repairs("row", step.after)
-    merges = listed.last_items(listed.count(each => each.problem.name == "check_merge"))
+    merges = listed.last_items(listed.count(each => each.problem is :check_merge))
     expect merges.map(each => (each.column.id, each.value, each.original, each.typed_in.id))
       == waiting.map(((id, cell)) => (id, cell.text, cell.original.text, cell.original.column))
   })
