@@ -128,9 +128,10 @@ The numbers are those of the rules in NOTES.md.
   flagged just when it can't be converted, and then its text stays as it was. A text that isn't split
   is kept whole and flagged, and a combination has each part's text, or what was typed for that part
   in the whole (1).
-- A row's repairs are its flags in today's columns and its late edits to deleted ones, each with its
-  original text, and there are no more than those. A fix is kept as typed, a dismissal changes no
-  value, and the row refuses neither unless it's stale or too long (1).
+- A row's repairs are its flags in today's columns, its late edits to deleted ones and, last, its
+  `check_merge` entries, each with its original text, and there are no more than those. A fix is kept
+  as typed, a dismissal changes no value and takes off just what it names, and the row refuses neither
+  unless it's stale or too long (1, 3, 9).
 - A write's names are looked up in the layout that the client gave. A new column never gets the id of
   an earlier one, and a save changes only the columns that retypes, unit changes, splits and
   combinations link to the edited ones. Late edits to other deleted columns stay on the list (1, 2).
@@ -142,6 +143,10 @@ The numbers are those of the rules in NOTES.md.
   columns, or up to a deletion, which marks it for repair (1, 4).
 - If someone else has changed what the editor's layout shows for an edited value, theirs is among the
   conflicts. There's no conflict if nobody has touched the edited values (4).
+- If a save replaces one of today's values that had changed since its revision, that value is listed
+  as it was shown, unless its column is one that the edit names, or comes from one by retypes and unit
+  changes alone. A save lists only newer values that it replaced, and drops an entry only if it
+  replaced one in that column, which is left with at least ten (9).
 - A column change only adds to the list of changes, and one that's refused does nothing. Bringing a
   row up to date only fills in the new columns, each with what its change converts (1, 5).
 - No route rewrites a layout or an earlier revision. Each edit makes the next revision and keeps the
@@ -168,11 +173,15 @@ revision, at each write.
 - What an edit with a conflict leaves in the columns that are linked to its own, including how it
   merges with other people's work on the parts of a split. Also that a conflict is reported when the
   editor's layout rounds the other person's change away (4).
+- That a column which came through no split or combination gets no `check_merge`. Also those entries'
+  order, that none is repeated, that a column keeps just its latest ten, and that they outlast fixes,
+  column changes and restarts (9).
 - What an edit shows in layouts older than its own, and which of those values are flagged (1, 4).
 - That acknowledged writes survive simulated crashes and disk faults (6).
 - That a deleted row's revisions are erased.
 - That no reply to an outsider depends on what a table holds (7).
 
 Rules 1 to 5 are tried on generated histories of changes, late edits, fixes and dismissals, both on a
-row and through the server. Merges are compared with a model that knows who wrote each word. Its
+row and through the server, and so is rule 9 on a row.
+Merges are compared with a model that knows who wrote each word. Its
 edits never move a word across a split, so only examples say what the merge should be when one does.

@@ -198,3 +198,20 @@ spec fn Row.differs_only_in(self, earlier: Row, group: Set<ColumnId>) -> Bool {
       or (@cells.get(id) == earlier.cells.get(id) and @stranded.has(id) == earlier.stranded.has(id))
   }
 }
+
+// Whether `group` has the entries' columns, and whatever a conversion makes of one that it has.
+spec fn has_direct_columns(group: Set<ColumnId>, changes: [Change], entries: [Entry]) -> Bool {
+  (every entry in entries { group.has(entry.column.id) }) and every change in changes {
+    if change is :convert(conversion) and group.has(conversion.from.id) {
+      group.has(conversion.to.id)
+    }
+  }
+}
+
+spec fn Row.has_newer(self, seen: Row, id: ColumnId) -> Bool {
+  @cell(id) is not none and @shown(id) != seen.shown(id)
+}
+
+spec fn Row.has_replaced_newer(self, earlier: Row, seen: Row, id: ColumnId) -> Bool {
+  earlier.has_newer(seen, id) and @shown(id) != earlier.shown(id)
+}

@@ -15,7 +15,7 @@ import ./changes { are_in_order, Change, is_live }
 import ./columns { Column, ColumnId }
 import ./conversions { Conversion }
 import ./design { Design }
-import ./merge_checks { MergeCheck }
+import ./merge_checks { is_full, is_waiting, MergeCheck }
 import ./parts { Halves, Parts }
 
 const max_value_bytes = 4_000
@@ -153,6 +153,30 @@ pub fn Row.save(edit self, design: Design, seen: Row, entries: [Entry]) -> List<
     result.is_empty()
   }
 
+  // A newer value that it replaces in today's layout is listed as it was shown, unless the column
+  // is one of the entries' own or a mere conversion of one.
+  claim every group: Set<ColumnId> {
+    if succeeds and has_direct_columns(group, design.changes, entries) {
+      every column in design.layout(none).columns {
+        if not group.has(column.id) and @has_replaced_newer(old self, seen, column.id) {
+          is_waiting(@merge_checks, column.id, (old self).shown(column.id))
+        }
+      }
+    }
+  }
+
+  // It lists only newer values that it replaced, and drops one only from a column that has ten.
+  claim every each in @merge_checks {
+    (old @merge_checks).has(each)
+      or (@has_replaced_newer(old self, seen, each.column)
+        and (old self).cell(each.column) == some(each.cell))
+  }
+
+  claim every each in old @merge_checks {
+    @merge_checks.has(each)
+      or (@has_replaced_newer(old self, seen, each.column) and is_full(@merge_checks, each.column))
+  }
+
   newer = @newer_values(design, seen, entries)
   var conflicts = List<Conflict>(), edited = Set<ColumnId>()
   for at, entry in entries {
@@ -214,6 +238,20 @@ pub fn Row.save(edit self, design: Design, seen: Row, entries: [Entry]) -> List<
 // Today's values that have changed since `seen`, in column order. It leaves out the entries' own
 // columns and their conversions, so an edit only reaches these by a split or a combination.
 fn Row.newer_values(self, design: Design, seen: Row, entries: [Entry]) -> List<MergeCheck> {
+  claim succeeds and every each in result {
+    @cell(each.column) == some(each.cell) and each.cell.text != seen.shown(each.column)
+  }
+
+  claim every group: Set<ColumnId> {
+    if succeeds and has_direct_columns(group, design.changes, entries) {
+      every column in design.layout(none).columns {
+        if not group.has(column.id) and @has_newer(seen, column.id) {
+          is_waiting(result, column.id, @shown(column.id))
+        }
+      }
+    }
+  }
+
   // Most edits aren't late, and needn't work out today's layout.
   if @cells == seen.cells { return [] }
   direct = direct_columns(design.changes, entries)
@@ -226,6 +264,10 @@ fn Row.newer_values(self, design: Design, seen: Row, entries: [Entry]) -> List<M
 
 // The entries' columns, and those that retypes and changes of unit alone have made of them.
 fn direct_columns(changes: [Change], entries: [Entry]) -> Set<ColumnId> {
+  claim every group: Set<ColumnId> {
+    if has_direct_columns(group, changes, entries) { covers(group, result) }
+  }
+
   var found = Set.of(entries.map(entry => entry.column.id))
   for change in changes {
     if change is :convert(conversion) and found.has(conversion.from.id) {
@@ -238,6 +280,30 @@ fn direct_columns(changes: [Change], entries: [Entry]) -> Set<ColumnId> {
 
 // Adds a merge check for each of these values that the row no longer shows.
 fn Row.list_replaced(edit self, newer: [MergeCheck]) {
+  proved require every a in newer {
+    every b in newer { a.column != b.column or a.cell == b.cell }
+  }
+
+  claim identical(self, Row { ..old self, merge_checks: @merge_checks })
+  claim if (every each in newer { @shown(each.column) == each.cell.text }) {
+    identical(self, old self)
+  }
+
+  claim every each in newer {
+    @shown(each.column) == each.cell.text or is_waiting(@merge_checks, each.column, each.cell.text)
+  }
+
+  claim every each in @merge_checks {
+    (old @merge_checks).has(each) or (newer.has(each) and @shown(each.column) != each.cell.text)
+  }
+
+  claim every each in old @merge_checks {
+    @merge_checks.has(each)
+      or (is_full(@merge_checks, each.column) and any new in newer {
+        new.column == each.column and @shown(new.column) != new.cell.text
+      })
+  }
+
   for each in newer {
     if @shown(each.column) != each.cell.text { merge_checks.add(edit @merge_checks, each) }
   }
