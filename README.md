@@ -10,6 +10,11 @@ Values that won't convert are kept, flagged and put on a repair list.
 `HOST` and `PORT` say where it listens, `HOSTS` lists the names that it answers to, and `DATA` is the
 folder for its data (data/ by default).
 
+Set `JOIN_CODE` to close sign-up, and give the code to those whom you invite. `POST /join` then gets 403
+unless its `join-code` header has exactly that code. Logging in never needs it. The server won't start
+with a code of under 16 bytes, and no header can carry one that has a space at either end. If it's
+unset or empty, anyone may sign up.
+
 ## Try it
 
 ```sh
@@ -116,8 +121,12 @@ the layouts from before that. One that gets 507 also fails its page of the rows 
 list, until it's deleted.
 
 Nothing limits bytes, and rows and designs are kept in memory. After 499 retypes, one full value takes
-over 4 MB, and 499 renames of a full choice column took about 250 MB. So let only people whom you trust
-reach the server.
+over 4 MB, and 499 renames of a full choice column took about 250 MB. So set `JOIN_CODE` if strangers
+can reach the server.
+
+A flagged part can pull its neighbour into its column. If "heavy" missed a change of unit and is
+combined with "salt", the combined text is flagged too, and so it isn't cut. A later split then has
+both words in its first column, and after an edit there, so do the layouts from before the combination.
 
 ## What's proved, and what's tested
 
@@ -154,6 +163,8 @@ The numbers are those of the rules in NOTES.md.
 - No route lets anyone but a table's people change its rows, or anyone but its first designer change
   its columns or people. Its rows and columns can only be opened for one of its people, or by the
   store's rules (7).
+- `POST /join` makes no account until the join code's check has passed, and while there's a code, only
+  its exact bytes match (8).
 
 The proofs are about calls that return, so they don't rule out a panic, which fails its request. They
 trust the library's store. They take as given how a number is read and rescaled, and how choices are
@@ -180,6 +191,8 @@ revision, at each write.
 - That acknowledged writes survive simulated crashes and disk faults (6).
 - That a deleted row's revisions are erased.
 - That no reply to an outsider depends on what a table holds (7).
+- That the join code is read from its setting and its header, that a short one stops the server, and
+  that no reply or log shows it (8).
 
 Rules 1 to 5 are tried on generated histories of changes, late edits, fixes and dismissals, both on a
 row and through the server, and so is rule 9 on a row.

@@ -1,10 +1,49 @@
 // Who may do what. Handlers look inside rows only through these functions.
 import error
+import settings
+import sha256
 import server/http
 import server/private_rows { Private, Reader }
 import server/saved_state { Tx }
 import ./changes { Change }
 import ./state { Record, Role, Sheet, State }
+
+const min_code_bytes = 16
+
+// Who may sign up. Anyone may if there's no code.
+pub type Invitation { code: settings.Secret? }
+
+pub fn read_invitation() -> Invitation {
+  code = settings.secret("JOIN_CODE")
+  if code is some(it) and it.expose().exact_bytes().size < min_code_bytes {
+    fail settings.invalid(
+      "JOIN_CODE",
+      "needs at least {min_code_bytes} bytes, or it could be guessed",
+    )
+  }
+
+  Invitation { code }
+}
+
+fn Invitation.admits(self, sent: [u8]) -> Bool {
+  claim result == match @code {
+    none => true
+    some(code) => sent == code.expose().exact_bytes()[..]
+  }
+
+  code = @code else return true
+  sha256.constant_time_eq(code.expose().exact_bytes(), sent)
+}
+
+pub fn check_invited(request: http.Request) {
+  claim if succeeds { Invitation.admits returned true }
+
+  // Reading a header fails if it's sent twice, which is no better than leaving it out.
+  sent = request.header_bytes("join-code") catch error.Error { status: 400, .. } { none }
+  if not settings.Given<Invitation>.get().admits(sent else []) {
+    fail error.forbidden("signing up needs the right join-code header")
+  }
+}
 
 // One of a table's people. The reader is private, so that it can't be used for anything else.
 pub check Viewer { reader: Reader, pub readonly role: Role }

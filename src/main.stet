@@ -27,6 +27,15 @@ claim never uses private_rows.read_as except [
   state.State.rules,
 ]
 
+// Nobody gets an account until their request's join code has been checked.
+claim before members.sign_up_by_name(request, _) inside accounts.join {
+  access.check_invited(request) returned _
+}
+
+claim never uses members.add_account except [members.sign_up_by_name]
+claim never uses members.sign_up except [members.sign_up_by_name]
+claim never uses members.sign_up_and_log_in except [members.sign_up_by_name]
+
 fn add_routes(edit router: http.Router<Text>) {
   accounts.add_routes(edit router)
   table_routes.add_routes(edit router)
@@ -51,7 +60,9 @@ fn main() {
 
   // Check the settings first, since opening the data may upgrade it, and that can't be undone.
   http_config.validate(host)
-  with saved_state.Store = saved_state_disk.open(database, store_options) {
+  invitation = access.read_invitation()
+  with settings.Given = settings.give(invitation),
+      saved_state.Store = saved_state_disk.open(database, store_options) {
     cores.each(config.core_count(port), _ => {
       http.serve(
         host,

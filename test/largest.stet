@@ -14,9 +14,13 @@ data Column is Json { name: Text }
 data NewTable is Json { name: Text, columns: List<Column> }
 data Retype is Json { op: Text, column: Text, to: Column, mapping: Map<Text, Text> = Map() }
 data NewChange is Json { layout: Int, change: Retype }
+data Split is Json { op: Text, column: Text, separator: Text, into: List<Column> }
+data NewSplit is Json { layout: Int, change: Split }
 data NewRow is Json { layout: Int, values: Map<Text, Text> }
 data Row is Json { id: Text, layout: Int, revision: Int, values: Map<Text, Text> }
 data Saved is Json { row: Row }
+data Label is Json { id: Int }
+data Repair is Json { column: Label, value: Text }
 
 fn start() -> exec.Child {
   program = settings.program("PROGRAM") else panic("PROGRAM isn't set")
@@ -41,6 +45,14 @@ fn filled(columns: [Column], letter: Str) -> Map<Text, Text> {
 
 fn new_table(api: web.Client, columns: [Column]) -> Text {
   text_at(post(api, "/tables", json.encode(NewTable { name: "large", columns })), "id")
+}
+
+fn retype_until_full(api: web.Client, table_id: Str, columns: [Column], current_layout: Int) {
+  for layout in current_layout..layout_count {
+    column = columns[layout % column_count]
+    change = NewChange { layout, change: Retype { op: "retype", column: column.name, to: column } }
+    _ = post(api, "/tables/{table_id}/changes", json.encode(change))
+  }
 }
 
 // Each of these rows is small, but is converted 499 times whenever it's read.
@@ -72,6 +84,42 @@ fn delete_after_many_edits(api: web.Client, table_id: Str, row: Row) {
   _ = api.request("/tables/{table_id}/rows/{row.id}", web.Request { method: "DELETE" })
 }
 
+// Every column is half of a split, and late edits replace its full value eleven times.
+fn fill_a_row_with_merge_checks(api: web.Client, parts: [Column]) {
+  wholes = List.filled_by(column_count / 2, i => Column { name: "w{i}" })
+  id = new_table(api, wholes)
+  row = api.post_json<Saved>("/tables/{id}/rows", json.encode(NewRow {
+    layout: 1,
+    values: filled(wholes, "a"),
+  })).row
+
+  for at, whole in wholes {
+    change = Split {
+      op: "split",
+      column: whole.name,
+      separator: " ",
+      into: parts[2 * at..2 * at + 2],
+    }
+
+    _ = post(api, "/tables/{id}/changes", json.encode(NewSplit { layout: at + 1, change }))
+  }
+
+  retype_until_full(api, id, parts, wholes.size + 1)
+  late = Row { ..row, values: Map.of(wholes, whole => (whole.name, Text("x y"))) }
+  for letter in "b c d e f g h i j k l".words() {
+    _ = save(api, id, Row { ..row, layout: layout_count, values: filled(parts, letter) })
+    _ = save(api, id, late)
+  }
+
+  listed = json.parse(api.get("/tables/{id}/repairs").body).at("repairs").decode<List<Repair>>()
+  if listed.size != 10 * column_count or listed[0].value != "c".repeat(value_size) {
+    panic("the list doesn't have each column's latest ten")
+  }
+
+  dismissal = json.object().put("column", listed[0].column.id).put("was", listed[0].value)
+  _ = post(api, "/tables/{id}/rows/{row.id}/dismiss", dismissal.finish())
+}
+
 fn main() {
   url = settings.url("URL") else panic("URL isn't set")
   var api = web.Client { site: web.site(url) }, server = start()
@@ -82,11 +130,7 @@ fn main() {
   id = new_table(api, columns)
   new_row = NewRow { layout: 1, values: filled(columns, "a") }
   first = api.post_json<Saved>("/tables/{id}/rows", json.encode(new_row)).row
-  for layout in 1..layout_count {
-    column = columns[layout % column_count]
-    change = NewChange { layout, change: Retype { op: "retype", column: column.name, to: column } }
-    _ = post(api, "/tables/{id}/changes", json.encode(change))
-  }
+  retype_until_full(api, id, columns, 1)
 
   late = filled(columns, "b")
   _ = save(api, id, Row { ..first, values: late })
@@ -99,5 +143,6 @@ fn main() {
   for route in ["rows", "repairs", "changes"] { _ = api.get("/tables/{id}/{route}") }
   delete_after_many_edits(api, id, current)
   list_rows_that_are_far_behind(api)
+  fill_a_row_with_merge_checks(api, columns)
   if exec.stop(server, :term, 10s) is not :exited(0) { panic("the server didn't stop cleanly") }
 }
