@@ -118,7 +118,8 @@ editing a whole and its parts in turn can make a value grow further.
 A row keeps its value for every column that it has had, and one edit can write 64 MB. That runs out
 if dozens of full columns are combined into one. Such a row gets 413 or 507, and can still be read in
 the layouts from before that. One that gets 507 also fails its page of the rows and of the repair
-list, until it's deleted.
+list, until it's deleted. A row's `check_merge` entries count too: with about 3,900 full ones waiting,
+a late edit or a dismissal gets 413.
 
 Nothing limits bytes, and rows and designs are kept in memory. After 499 retypes, one full value takes
 over 4 MB, and 499 renames of a full choice column took about 250 MB. So set `JOIN_CODE` if strangers
