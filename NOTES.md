@@ -1,10 +1,10 @@
 # Notes
 
 ## Open questions
-- **Should a `check_merge` entry follow its column through later changes?** The ticket only says that
-  they leave it there. It keeps the column that it was listed under, with any new name, since its
-  value is in that column's type and unit. A retype, a change of unit, a split or a combination makes
-  new columns, which get ten entries of their own.
+- **Should a bulk dismissal refuse a column that the table never had?** The ticket names no refusal for
+  it, so it matches nothing, as in the list's filter. So does an unknown `typed_in`.
+- **Is a null `was` or `typed_in` in a bulk dismissal the same as leaving it out?** It gets 400, since
+  a client's slip would otherwise dismiss a whole column's entries.
 
 ## Rules that must always hold
 1. A value that can't be converted is kept exactly as I typed it, flagged, and put on the repair list.
@@ -16,10 +16,14 @@
 5. A layout that I'm working in never changes under me, and nor do the values that it shows when the
    designer changes the columns.
 6. An edit that was acknowledged is not lost.
-7. Only a table's people see or change it, and only its designer changes its columns.
+7. Only a table's people see or change it, and only its designer changes its columns or repairs in bulk.
 8. While a join code is set, nobody gets an account without it.
 9. If a late edit replaces my newer value across a split or a combination, my value goes on the repair
    list exactly as it was shown.
+10. A bulk repair touches only entries that match it at that moment. It never overwrites a value that
+    someone has since corrected, or any other of today's values.
+11. A bulk fix leaves each row exactly as the same single fix would, in every layout.
+12. A refused request changes nothing.
 
 ## Other rules
 - Whoever creates a table is its only designer, for good. She alone chooses the contributors, and a
@@ -54,7 +58,10 @@
 - If several old values map to one new one, an older layout shows the new one flagged, and doesn't guess.
 - The repair list has today's flags, late edits to deleted columns and `check_merge` entries. A flag
   that's only in an older layout isn't on it, and nor is one in a column that has since been deleted.
-- If a late edit to a deleted column and a `check_merge` have the same column and value, one dismissal
-  takes off both.
+- If a late edit to a deleted column and a `check_merge` have the same column and value, a single
+  dismissal takes off both. A bulk one takes off only the problem that it names.
+- A bulk fix that's wrong in several ways gets 400 for its problem, then 409 for its column, then 400
+  for its `value_in` or its value. It's refused even if no entry matches.
+- An entry that arrives while I'm repairing its group may be left for the next run.
 - Any of a table's people may delete a row. A late edit to it gets 404, and doesn't bring it back.
 - Tables and accounts can't be deleted.
