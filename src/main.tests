@@ -841,6 +841,44 @@ test "in a deleted column, a dismissal takes off just what's listed with its val
   })
 }
 
+const rush_to_low_or_high =
+  `{"op":"retype","column":"rush","to":{"name":"rush","type":"choice","choices":["Low","High"]}}`
+
+// Ann's table, to which Bo contributes, and the paths of its four rows. Its load went from pounds
+// (column 2) to kilograms (4), and its rush from text (3) to choices (5).
+data Deliveries { ann: TestClient, bo: TestClient, path: Text, a: Text, b: Text, c: Text, d: Text }
+
+fn deliveries() -> Deliveries {
+  (ann, bo) = (sign_up("ann"), sign_up("bo"))
+  path = new_table(ann, who_and_load.replace("who", "driver") + `,{"name":"rush"}`)
+  _ = add_person(ann, path, "bo")
+  misfits = `{"load":"1,200","rush":"asap"}`
+  (a, b) = (new_row(ann, path, misfits), new_row(ann, path, misfits))
+  c = new_row(ann, path, `{"load":"10","rush":"ASAP"}`)
+  redesign(ann, path, [load_to_kilograms, rush_to_low_or_high])
+  d = new_row(ann, path, misfits, layout: 3)
+  Deliveries { ann, bo, path, a, b, c, d }
+}
+
+test "the repair list can be narrowed to a column, a problem or both" {
+  with_server(() => {
+    Deliveries { ann, path, a, b, d, .. } = deliveries()
+    loads = json.decode<RepairPage>(ann.get("{path}/repairs?problem=not_a_number").body).repairs
+    expect loads.map(each => Text("{path}/rows/{each.row}")) == [a, b, d]
+    expect loads.all(each => each.column.id == 4)
+    for query in ["column=5&problem=not_a_number", "column=2", "column=99"] {
+      expect ann.get("{path}/repairs?{query}").body == `{"repairs":[],"next":null}`
+    }
+
+    expect ann.get("{path}/repairs?problem=typo").status() == 400
+
+    // Only the entries that match count toward a page's limit.
+    first = ann.get("{path}/repairs?column=5&limit=3")
+    second = ann.get("{path}/repairs?column=5&from={first.text_at("next")}")
+    expect first.int_at("repairs.size") == 3 and second.int_at("repairs.size") == 1
+  })
+}
+
 // A table that goes through a generated history. `design` is only for making up requests. `copies`
 // has the rows as they were read or saved, and `waiting` each one's repairs that aren't flags.
 type Life {

@@ -3,11 +3,13 @@ import json { Json }
 import server/http { Request, Response, SignedIn }
 import server/verbs { Verbs }
 import ./access { Viewer }
+import ./cells { Problem }
 import ./columns { ColumnId }
 import ./queries { Wanted }
 import ./repairs { Finder, Repair }
 import ./row_routes
 import ./rows { Entry }
+import ./selections { Selection }
 import ./state { database, State }
 
 // Rows are converted as they're read, so the list is found by going through them. A page ends after
@@ -24,17 +26,39 @@ pub fn add_routes(edit router: http.Router<Text>) {
   })
 }
 
+data Filter is http.Query { column: ColumnId? = none, problem: Problem? = none }
+
+fn Filter.selection(self) -> Selection { Selection { column: @column, problem: @problem } }
+
 data RepairList { repairs: List<Repair> = [], next: Text? = none }
 RepairList is Json { writes_null = true }
 
-fn list(caller: SignedIn<Text>, request: Request, table_id: Str, wanted: Wanted) -> RepairList {
+fn list(
+  caller: SignedIn<Text>,
+  request: Request,
+  table_id: Str,
+  wanted: Wanted,
+  filter: Filter,
+) -> RepairList {
   database.read(request, state => {
-    page(state, access.viewer_for(state, caller, table_id), wanted, cells_per_page)
+    page(
+      state,
+      access.viewer_for(state, caller, table_id),
+      filter.selection(),
+      wanted,
+      cells_per_page,
+    )
   })
 }
 
 // A row's repairs are all on one page, so a page may go a little over its limit.
-fn page(state: State, viewer: Viewer, wanted: Wanted, max_cells: Int) -> RepairList {
+fn page(
+  state: State,
+  viewer: Viewer,
+  selection: Selection,
+  wanted: Wanted,
+  max_cells: Int,
+) -> RepairList {
   (table_id, sheet) = (viewer.table_id(), viewer.sheet(state))
   finder = Finder(sheet.design)
   var found = List<Repair>(), cells_read = 0, last_id = ""
@@ -45,7 +69,9 @@ fn page(state: State, viewer: Viewer, wanted: Wanted, max_cells: Int) -> RepairL
 
     last_id = stored.key().1
     row = viewer.read(stored.value(), sheet.design.changes).row
-    found.append(finder.repairs(last_id, row))
+    var listed = finder.repairs(last_id, row)
+    listed.retain(repair => repair.is_in(selection))
+    found.append(listed)
     cells_read += finder.row_width() + row.text_size() / bytes_per_cell
   }
 

@@ -4,6 +4,7 @@ import ./cells { Cell, Problem }
 import ./columns { Column, ColumnId }
 import ./design { Design }
 import ./rows { Row }
+import ./selections { Selection }
 
 pub data ColumnLabel { id: ColumnId, name: Text, unit: Text? }
 
@@ -16,6 +17,10 @@ pub data Repair is Json {
   value: Text,
   original: Text,
   typed_in: ColumnLabel,
+}
+
+pub fn Repair.is_in(self, selection: Selection) -> Bool {
+  selection.has(@column.id, @problem, @value, @typed_in.id)
 }
 
 // Finds the repairs in one table's rows. `labels` has every column that the table has had.

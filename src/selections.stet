@@ -1,0 +1,24 @@
+// Which entries of the repair list a request is about.
+import ./cells { Problem }
+import ./columns { ColumnId }
+
+// A field that's none matches any entry. With all four, it names one group.
+pub data Selection {
+  column: ColumnId? = none,
+  problem: Problem? = none,
+  value: Text? = none,
+  typed_in: ColumnId? = none,
+}
+
+pub fn Selection.has(
+  self,
+  column: ColumnId,
+  problem: Problem,
+  value: Str,
+  typed_in: ColumnId,
+) -> Bool {
+  (@column is none or @column == column)
+    and (@problem is none or @problem == problem)
+    and (@value is none or @value == value)
+    and (@typed_in is none or @typed_in == typed_in)
+}
