@@ -11,6 +11,7 @@ import ./design { Design }
 import ./repairs { Repair }
 import ./row_routes { RowView, Saved }
 import ./samples { any_proposal, pick, texts }
+import ./summaries { Summary }
 import ./cells
 
 with scenarios
@@ -876,6 +877,47 @@ test "the repair list can be narrowed to a column, a problem or both" {
     first = ann.get("{path}/repairs?column=5&limit=3")
     second = ann.get("{path}/repairs?column=5&from={first.text_at("next")}")
     expect first.int_at("repairs.size") == 3 and second.int_at("repairs.size") == 1
+  })
+}
+
+// Each group's column id, value, the id that it was typed in, and its count.
+fn group_lines(client: TestClient, path: Str) -> List<Text> {
+  json.decode<Summary>(client.get("{path}/repairs/summary").body).groups
+    .map(each => "{each.column.id} {each.value} {each.typed_in.id} x{each.count}")
+}
+
+const empty_summary = `{"total":0,"groups":[]}`
+
+test "the summary counts each group of repairs, largest first" {
+  with_server(() => {
+    Deliveries { bo, path, .. } = deliveries()
+    expect group_lines(bo, path)
+      == ["4 1,200 2 x2", "5 asap 3 x2", "4 1,200 4 x1", "5 ASAP 3 x1", "5 asap 5 x1"]
+    summary = "{path}/repairs/summary"
+    all = bo.get(summary)
+    expect all.int_at("total") == 7 and all.text_at("groups.0.problem") == "not_a_number"
+    expect all.json_at("groups.0.column") == `{"id":4,"name":"load","unit":"kg"}`
+    expect all.json_at("groups.0.typed_in") == `{"id":2,"name":"load","unit":"lb"}`
+
+    expect bo.get("{summary}?column=5").int_at("total") == 4
+    expect bo.get("{summary}?column=5&problem=not_a_number").body == empty_summary
+    expect bo.get("{summary}?column=99").body == empty_summary
+    expect bo.get("{summary}?problem=typo").status() == 400
+    expect sign_up("cy").get(summary).status() == 404
+  })
+}
+
+test "the summary shows 200 groups, and its total counts the others too" {
+  with_server(() => {
+    ann = sign_up("ann")
+    jobs = new_table(ann, who_and_load)
+    for n in 0..202 {
+      _ = new_row(ann, jobs, "\{\"load\":\"x{min(n, 200).zero_pad(3)}\"}")
+    }
+
+    groups = group_lines(ann, jobs)
+    expect groups.size == 200 and groups[0] == "2 x200 2 x2" and groups[199] == "2 x198 2 x1"
+    expect ann.get("{jobs}/repairs/summary").int_at("total") == 202
   })
 }
 

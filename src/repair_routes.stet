@@ -11,6 +11,7 @@ import ./row_routes
 import ./rows { Entry }
 import ./selections { Selection }
 import ./state { database, State }
+import ./summaries { Summary, Tally }
 
 // Rows are converted as they're read, so the list is found by going through them. A page ends after
 // about this many cells, even if it's still empty. A long text takes longer, so it counts as
@@ -18,8 +19,16 @@ import ./state { database, State }
 const cells_per_page = 500_000
 const bytes_per_cell = 32
 
+const groups_per_summary = 200
+
 pub fn add_routes(edit router: http.Router<Text>) {
   router.read("GET /tables/:table_id/repairs", list)
+
+  // It goes through the whole table, which may have ten million groups.
+  router.with(http.Options { slow: :finish, memory: 2 << 30 }, group => {
+    group.read("GET /tables/:table_id/repairs/summary", summarize)
+  })
+
   router.with(row_routes.whole_rows, group => {
     group.write("POST /tables/:table_id/rows/:row_id/fix", fix)
     group.write("POST /tables/:table_id/rows/:row_id/dismiss", dismiss)
@@ -76,6 +85,23 @@ fn page(
   }
 
   RepairList { repairs: found }
+}
+
+fn summarize(caller: SignedIn<Text>, request: Request, table_id: Str, filter: Filter) -> Summary {
+  database.read(request, state => {
+    viewer = access.viewer_for(state, caller, table_id)
+    sheet = viewer.sheet(state)
+    (finder, selection) = (Finder(sheet.design), filter.selection())
+    var tally = Tally(groups_per_summary)
+    for stored in state.records.all().under(table_id) {
+      row = viewer.read(stored.value(), sheet.design.changes).row
+      for repair in take finder.repairs(stored.key().1, row) {
+        if repair.is_in(selection) { tally.add(repair) }
+      }
+    }
+
+    tally.summary
+  })
 }
 
 // `column` and `was` come from the list. They show if the column or the value has changed since.
