@@ -921,6 +921,26 @@ test "the summary shows 200 groups, and its total counts the others too" {
   })
 }
 
+test "a fix that's typed in an earlier unit is converted, or flagged as it was typed" {
+  with_server(() => {
+    Deliveries { bo, a, b, d, .. } = deliveries()
+    in_pounds = `{"column":4,"was":"1,200","value":1200,"value_in":2}`
+    for other in [1, 3, 5, 99] {
+      expect bo.post("{a}/fix", in_pounds.replace(":2", ":{other}")).status() == 400
+    }
+
+    expect bo.post("{a}/fix", in_pounds).text_at("row.values.load") == "544.310844"
+    expect bo.get("{a}?layout=1").text_at("values.load") == "1200"
+    expect bo.post("{d}/fix", in_pounds.replace(":2", ":4")).text_at("row.values.load") == "1200"
+
+    lots = bo.post("{b}/fix", in_pounds.replace("1200", `"lots"`))
+    expect lots.text_at("repairs.0.problem") == "not_a_number"
+    expect lots.text_at("repairs.0.value") == "lots"
+      and lots.text_at("repairs.0.original") == "lots"
+    expect lots.int_at("repairs.0.typed_in.id") == 2
+  })
+}
+
 // A table that goes through a generated history. `design` is only for making up requests. `copies`
 // has the rows as they were read or saved, and `waiting` each one's repairs that aren't flags.
 type Life {

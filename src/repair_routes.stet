@@ -5,10 +5,10 @@ import server/verbs { Verbs }
 import ./access { Viewer }
 import ./cells { Problem }
 import ./columns { ColumnId }
+import ./fixes { Fix }
 import ./queries { Wanted }
 import ./repairs { Finder, Repair }
 import ./row_routes
-import ./rows { Entry }
 import ./selections { Selection }
 import ./state { database, State }
 import ./summaries { Summary, Tally }
@@ -105,27 +105,24 @@ fn summarize(caller: SignedIn<Text>, request: Request, table_id: Str, filter: Fi
 }
 
 // `column` and `was` come from the list. They show if the column or the value has changed since.
-data Fix is Json { column: ColumnId, was: Text, value: json.Tree }
+data SingleFix is Json { column: ColumnId, was: Text, value: json.Tree, value_in: ColumnId? = none }
 
 fn fix(
   caller: SignedIn<Text>,
   request: Request,
   table_id: Str,
   row_id: Str,
-  sent: Fix,
+  sent: SingleFix,
 ) -> Response {
   text = row_routes.text_of("value", sent.value)
   database.write(request, caller, (state, tx) => {
     viewer = access.editor_for(state, tx, table_id)
     sheet = viewer.sheet(state)
     current = viewer.record(state, row_id, sheet.design.changes)
-    layout = sheet.design.layout(none)
-    column =
-      layout.columns.first_where(each => each.id == sent.column) else fail rows.stale_repair()
     var row = current.row
-    row.fix(sheet.design.changes, Entry { column, text }, sent.was)
+    row.fix(sheet.design.changes, Fix(sheet.design, sent.column, sent.was, text, sent.value_in))
     saved = state.revise(table_id, row_id, current, row)
-    http.json_of(200, row_routes.saved_view(sheet.design, layout, row_id, saved))
+    http.json_of(200, row_routes.saved_view(sheet.design, sheet.design.layout(none), row_id, saved))
   })
 }
 

@@ -3,7 +3,7 @@ import server/saved_state
 import ./columns { NewColumn }
 import ./design { Design }
 import ./queries { PageSize }
-import ./rows { Row }
+import ./rows { Entry, Row }
 import ./state { Record, Sheet }
 
 type Flags = Int where 0 <= it <= 3

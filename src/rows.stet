@@ -15,6 +15,7 @@ import ./changes { are_in_order, Change, is_live }
 import ./columns { Column, ColumnId }
 import ./conversions { Conversion }
 import ./design { Design }
+import ./fixes { Fix }
 import ./merge_checks { is_full, is_waiting, MergeCheck }
 import ./parts { Halves, Parts }
 
@@ -310,26 +311,31 @@ fn Row.list_replaced(edit self, newer: [MergeCheck]) {
 }
 
 // Replaces a flagged value. Unlike `save`, this can accept the very text that was flagged.
-pub fn Row.fix(edit self, changes: [Change], entry: Entry, was: Str) {
+pub fn Row.fix(edit self, changes: [Change], fix: Fix) {
   require @changes_applied == changes.size
   claim succeeds
-    == ((old self).cell(entry.column.id)?.flag is not none
-      and (old self).shown(entry.column.id) == was
-      and entry.text.size <= max(max_value_bytes, was.size))
+    == ((old self).cell(fix.column)?.flag is not none
+      and (old self).shown(fix.column) == fix.was
+      and fix.entry.text.size <= max(max_value_bytes, fix.was.size))
   claim if fails { identical(self, old self) }
-  claim if succeeds and are_in_order(changes) and is_live(changes, changes.size, entry.column.id) {
-    @cell(entry.column.id) == cells.typed(entry.column, entry.text) and every other: ColumnId {
-      if other != entry.column.id and is_live(changes, changes.size, other) {
-        @cell(other) == (old self).cell(other)
-      }
+
+  // Each layout that has the entry's column has just what was typed, beside what it had.
+  claim every done: Int {
+    if succeeds and are_in_order(changes) and is_live(changes, done, fix.entry.column.id) {
+      @cell(fix.entry.column.id) == cells.typed(fix.entry.column, fix.entry.text)
+        and every other: ColumnId {
+          if other != fix.entry.column.id and is_live(changes, done, other) {
+            @cell(other) == (old self).cell(other)
+          }
+        }
     }
   }
 
-  id = entry.column.id
-  if @cell(id)?.flag is none or @shown(id) != was { fail stale_repair() }
+  Fix { column, was, entry } = fix
+  if @cell(column)?.flag is none or @shown(column) != was { fail stale_repair() }
   check_size(entry.text, was)
-  @set(id, cells.typed(entry.column, entry.text))
-  @spread(changes, none, Set.of([id]))
+  @set(entry.column.id, cells.typed(entry.column, entry.text))
+  @spread(changes, none, Set.of([entry.column.id]))
 }
 
 // Takes a merge check or a late edit to a deleted column off the repair list, or both if they have

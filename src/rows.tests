@@ -72,7 +72,7 @@ fn any_repair(edit rng: Rng, design: Design, before: Row) -> Step? {
   }
 
   if rng.below(3) > 0 { entry.text = pick(edit rng, texts) }
-  after.fix(design.changes, entry, repair.value)
+  after.fix(design.changes, Fix(design, column.id, repair.value, entry.text, none))
   Step { design, action: :fix, seen: before, before, entry, after }
 }
 
@@ -285,6 +285,36 @@ fn Design.versions(self, column: ColumnId) -> Set<ColumnId> {
   }
 
   found
+}
+
+test "a fix may be typed in any version of its column, and arrives as a late edit would" (
+  seed: u64,
+) {
+  var rng = random.new(seed)
+  live(seed, step => {
+    (design, before) = (step.design, step.after)
+    today = design.layout(none).columns
+    flagged = today.filter(column => before.cell(column.id)?.flag is not none)
+    if flagged.is_empty() { return }
+    (id, text) = (pick(edit rng, flagged).id, pick(edit rng, texts))
+    versions = design.versions(id)
+    other = rng.below(design.next_id + 1)
+    if not versions.has(other) {
+      expect Fix(design, id, before.shown(id), text, other) fails error.Error { status: 400, .. }
+    }
+
+    for value_in in versions {
+      fix = Fix(design, id, before.shown(id), text, value_in)
+      var fixed = copy before, late = Row(design.changes)
+      fixed.fix(design.changes, fix)
+      _ = late.save(design, Row(design.changes), [fix.entry])
+      expect (fixed.cell(value_in)?.original.column else value_in) == value_in
+      expect versions.all(version => fixed.cell(version) == late.cell(version))
+      expect today.all(each => each.id == id or fixed.cell(each.id) == before.cell(each.id))
+      expect design.changes.all(change => fixed.agrees_across(change))
+      expect fixed.stranded == before.stranded and fixed.merge_checks == before.merge_checks
+    }
+  })
 }
 
 test "an edit reports a value that it overwrites, whichever layout showed it" (seed: u64) {

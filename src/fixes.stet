@@ -1,0 +1,35 @@
+// What a client wants in place of a flagged value.
+import error
+import ./changes { Change }
+import ./columns { Column, ColumnId }
+import ./design { Design }
+import ./rows { Entry }
+
+// `column` is one of today's, and has the flagged value `was`. `entry` is for that column, or for
+// one that it came from by retypes and changes of unit alone.
+pub data Fix { column: ColumnId, was: Text, entry: Entry }
+
+pub fn Fix.new(design: Design, column: ColumnId, was: Str, text: Str, value_in: ColumnId?) -> Fix {
+  layout = design.layout(none)
+  fixed = layout.columns.first_where(each => each.id == column) else fail rows.stale_repair()
+  typed_in = earlier_version(design.changes, fixed, value_in else column)
+    else fail error.with_field(
+      error.bad_request("must be the fixed column, or an earlier type or unit of it"),
+      "value_in",
+    )
+  Fix { column, was, entry: Entry { column: typed_in, text } }
+}
+
+// Goes back from `column` through retypes and changes of unit, to the one with this id.
+fn earlier_version(changes: [Change], column: Column, id: ColumnId) -> Column? {
+  if column.id == id { return column }
+  var reached = column.id
+  for change in reverse changes {
+    if change is :convert(conversion) and conversion.to.id == reached {
+      if conversion.from.id == id { return conversion.from }
+      reached = conversion.from.id
+    }
+  }
+
+  none
+}
