@@ -12,6 +12,9 @@ pub type Problem =
   | column_deleted
   | check_merge
 
+// Whether an entry with this problem is a flag, which is fixed. The others are dismissed.
+pub fn Problem.is_flag(self) -> Bool { self is not :column_deleted | :check_merge }
+
 // `raised_in` is the column that the value first failed to reach. A flagged value gets another try
 // at each later change, unless it's stuck. That's for one that would be misread if it did fit.
 pub data Flag { problem: Problem, raised_in: ColumnId, is_stuck: Bool = false }

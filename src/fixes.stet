@@ -1,5 +1,6 @@
 // What a client wants in place of a flagged value.
 import error
+import ./cells
 import ./changes { Change }
 import ./columns { Column, ColumnId }
 import ./design { Design }
@@ -18,6 +19,24 @@ pub fn Fix.new(design: Design, column: ColumnId, was: Str, text: Str, value_in: 
       "value_in",
     )
   Fix { column, was, entry: Entry { column: typed_in, text } }
+}
+
+// Refuses a value that's too long, or would end up flagged in today's column. Neither depends on
+// the row.
+pub fn Fix.check_fits(self, changes: [Change]) {
+  rows.check_size(@entry.text, @was)
+  var cell = cells.typed(@entry.column, @entry.text) else return
+  var reached = @entry.column.id
+  for change in changes {
+    if change is :convert(conversion) and conversion.from.id == reached {
+      cell = conversion.forward(cell)
+      reached = conversion.to.id
+    }
+  }
+
+  if cell.flag is some(flag) {
+    fail error.with_field(error.bad_request("would be flagged as {flag.problem}"), "value")
+  }
 }
 
 // Goes back from `column` through retypes and changes of unit, to the one with this id.

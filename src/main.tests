@@ -941,6 +941,122 @@ test "a fix that's typed in an earlier unit is converted, or flagged as it was t
   })
 }
 
+const fix_loads =
+  `{"column":4,"problem":"not_a_number","was":"1,200","typed_in":2,"value":1200,"value_in":2}`
+
+const fix_rushes = `{"column":5,"problem":"not_a_choice","was":"asap","typed_in":3,"value":"high"}`
+
+fn last_batch(done: Int) -> Text { "\{\"done\":{done},\"next\":null}" }
+
+fn revisions(client: TestClient, rows: [Text]) -> List<Int> {
+  rows.map(row => client.get(row).int_at("revision"))
+}
+
+test "a group is fixed at once, in the unit that it was typed in" {
+  with_server(() => {
+    Deliveries { ann, path, a, b, c, d, .. } = deliveries()
+    expect ann.post("{path}/repairs/fix", fix_loads).body == last_batch(2)
+    for row in [a, b] {
+      expect ann.get(row).text_at("values.load") == "544.310844"
+      expect ann.get("{row}?layout=1").text_at("values.load") == "1200"
+    }
+
+    expect ann.get(d).text_at("flags.load") == "not_a_number"
+    expect ann.post("{path}/repairs/fix", fix_loads).body == last_batch(0)
+    expect revisions(ann, [a, b, c, d]) == [2, 2, 1, 1]
+    expect ann.post("{d}/fix", `{"column":4,"was":"1,200","value":1200}`).text_at("row.values.load")
+      == "1200"
+
+    expect ann.post("{path}/repairs/fix", fix_rushes.replace(`"high"`, "null")).body
+      == last_batch(2)
+    expect ann.get("{a}?layout=1").json_at("values.rush") == "null"
+  })
+}
+
+test "a bulk fix spares a corrected value, outlasts a stale copy and isn't remembered" {
+  with_server(() => {
+    Deliveries { ann, bo, path, a, b, c, d } = deliveries()
+    stale = bo.get("{a}?layout=1").body
+    _ = patch_row(bo, b, 1, `{"rush":"Low"}`, layout: 3)
+    expect ann.post("{path}/repairs/fix", fix_rushes).body == last_batch(1)
+    expect [a, b, c, d].map(row => ann.get(row).text_at("values.rush"))
+      == ["High", "Low", "ASAP", "asap"]
+    expect [c, d].all(row => ann.get(row).text_at("flags.rush") == "not_a_choice")
+
+    late = bo.patch(a, stale.replace(`"driver":null`, `"driver":"Bo"`))
+    expect late.text_at("row.values.driver") == "Bo" and late.json_at("conflicts") == "[]"
+    expect ann.get(a).text_at("values.rush") == "High"
+    expect post_row(bo, path, `{"rush":"asap"}`).text_at("repairs.0.problem") == "not_a_choice"
+  })
+}
+
+test "a bulk fix that's refused changes nothing, and is refused even if nothing matches" {
+  with_server(() => {
+    Deliveries { ann, bo, path, .. } = deliveries()
+    (route, before) = ("{path}/repairs/fix", ann.get("{path}/rows").body)
+    for wrong in [
+      fix_rushes.replace("high", "Hgh"),
+      fix_rushes.replace("high", "Hgh").replace("asap", "nowhere"),
+      fix_rushes.replace("high", "high".pad_end(4_001)).replace("asap", "nowhere"),
+      fix_rushes.replace(`"value"`, `"value_in":2,"value"`),
+      fix_rushes.replace("not_a_choice", "check_merge"),
+      fix_rushes.replace("not_a_choice", "column_deleted"),
+      fix_rushes.replace(`"typed_in":3,`, ""),
+      fix_rushes.replace(`,"value":"high"`, ""),
+      fix_loads.replace("1200", `"0.000001"`),
+    ] {
+      expect ann.post(route, wrong).status() == 400
+    }
+
+    expect [bo, sign_up("cy"), anonymous()].map(other => other.post(route, fix_rushes).status())
+      == [403, 404, 401]
+    retired = ann.post(route, fix_rushes.replace(":5", ":3"))
+    expect retired.status() == 409 and retired.text_at("error") == "stale_repair"
+    expect ann.get("{path}/rows").body == before
+  })
+}
+
+test "a bulk fix's retry gets the first reply, even once its column is gone" {
+  with_server(() => {
+    Deliveries { ann, path, .. } = deliveries()
+    keyed = ann.with_header("idempotency-key", "key")
+    expect keyed.post("{path}/repairs/fix", fix_loads).body == last_batch(2)
+    redesign(ann, path, [`{"op":"delete","column":"load"}`])
+    expect keyed.post("{path}/repairs/fix", fix_loads).body == last_batch(2)
+  })
+}
+
+test "bulk fixes that race with a correction and a deletion undo neither" {
+  with_server(() => {
+    Deliveries { ann, bo, path, a, b, .. } = deliveries()
+    gone = new_row(ann, path, `{"rush":"asap"}`)
+    replies = simulate(only: [], () => tasks.map_index(4, i => match i {
+      0 | 1 => ann.post("{path}/repairs/fix", fix_rushes)
+      2 => patch_row(bo, b, 1, `{"rush":"Low"}`, layout: 3)
+      else => bo.delete(gone)
+    }))
+
+    expect replies.map(reply => reply.status()) == [200, 200, 200, 204]
+    expect [a, b].map(row => ann.get(row).text_at("values.rush")) == ["High", "Low"]
+    expect revisions(ann, [a, b]) == [2, 2 + replies[2].int_at("conflicts.size")]
+    expect ann.get(gone).status() == 404
+  })
+}
+
+// This runs many times, with a crash, a power loss or a failing disk at each write in turn.
+test "whatever fails, a batch is saved whole or not at all" {
+  set_time_limit(5m)
+  with_server(() => {
+    Deliveries { ann, path, a, b, .. } = deliveries()
+    keyed = ann.with_header("idempotency-key", "key")
+    reply = simulate(() => keyed.post("{path}/repairs/fix", fix_loads))
+    saved = revisions(ann, [a, b])
+    expect saved == [2, 2] or (saved == [1, 1] and reply.end is not :status(200))
+    expect keyed.post("{path}/repairs/fix", fix_loads).body == last_batch(2)
+    expect revisions(ann, [a, b]) == [2, 2]
+  })
+}
+
 // A table that goes through a generated history. `design` is only for making up requests. `copies`
 // has the rows as they were read or saved, and `waiting` each one's repairs that aren't flags.
 type Life {
@@ -1136,6 +1252,9 @@ test "a retry doesn't show a row to someone who has been removed since" {
   })
 }
 
+const heavy_to_five =
+  `{"column":7,"problem":"not_a_number","was":"heavy","typed_in":2,"value":"5","value_in":2}`
+
 // Bo designs a table that Ann contributes to, and Cy used to contribute to hers.
 test "nothing that an outsider is sent depends on what a table holds" {
   set_time_limit(5m)
@@ -1158,6 +1277,7 @@ test "nothing that an outsider is sent depends on what a table holds" {
       _ = patch_row(outsider, row, 2, `{"who":"Cher"}`)
       _ = outsider.post("{row}/fix", `{"column":3,"was":"Cher","value":"Cher"}`)
       _ = outsider.post("{row}/dismiss", `{"column":3,"was":"Cher"}`)
+      _ = outsider.post("{jobs}/repairs/fix", heavy_to_five.replace(":7", ":2"))
     }
 
     _ = post_row(bo, bos_jobs, `{"load":"light"}`)
@@ -1194,13 +1314,16 @@ fn set_up_team(name: Str) -> Customer {
 
   _ = new_row(designer, jobs, values)
   _ = patch_row(designer, row, 1, `{"who":"Al Roe","note":"later"}`)
-  expect designer.post("{row}/fix", `{"column":7,"was":"heavy","value":"5"}`).status() == 200
+  expect designer.post("{row}/fix", `{"column":7,"was":"heavy","value":"5","value_in":2}`).status()
+    == 200
+  expect designer.post("{jobs}/repairs/fix", heavy_to_five).body == last_batch(1)
   expect designer.post("{row}/dismiss", `{"column":3,"was":"later"}`).status() == 200
   Customer {
     people: [designer, contributor],
     refused: [
       (contributor, "POST DELETE /tables/:table_id/changes"),
       (contributor, "POST DELETE /tables/:table_id/people/*"),
+      (contributor, "POST /tables/:table_id/repairs/*"),
     ],
     leavers: [(leaver, designer.new_request("DELETE", "{jobs}/people/{leaver_id}", ""))],
   }
@@ -1218,5 +1341,6 @@ test "each route keeps teams apart" {
 }
 
 test "no sequence of requests breaks a rule or gets a 500" (seed: request_search.Seed) {
+  set_time_limit(5m)
   request_search.run(with_server, seed, set_up_team)
 }

@@ -1,8 +1,10 @@
 // The routes for the repair list.
+import error
 import json { Json }
 import server/http { Request, Response, SignedIn }
 import server/verbs { Verbs }
 import ./access { Viewer }
+import ./batches { BulkRepair, Candidates }
 import ./cells { Problem }
 import ./columns { ColumnId }
 import ./fixes { Fix }
@@ -14,10 +16,8 @@ import ./state { database, State }
 import ./summaries { Summary, Tally }
 
 // Rows are converted as they're read, so the list is found by going through them. A page ends after
-// about this many cells, even if it's still empty. A long text takes longer, so it counts as
-// several.
+// about this many cells, even if it's still empty.
 const cells_per_page = 500_000
-const bytes_per_cell = 32
 
 const groups_per_summary = 200
 
@@ -32,6 +32,11 @@ pub fn add_routes(edit router: http.Router<Text>) {
   router.with(row_routes.whole_rows, group => {
     group.write("POST /tables/:table_id/rows/:row_id/fix", fix)
     group.write("POST /tables/:table_id/rows/:row_id/dismiss", dismiss)
+  })
+
+  // A batch has to get past rows that are too large to repair, if they don't match.
+  router.with(http.Options { ..row_routes.whole_rows, memory: 2 << 30 }, group => {
+    group.write("POST /tables/:table_id/repairs/fix", fix_group)
   })
 }
 
@@ -50,13 +55,8 @@ fn list(
   filter: Filter,
 ) -> RepairList {
   database.read(request, state => {
-    page(
-      state,
-      access.viewer_for(state, caller, table_id),
-      filter.selection(),
-      wanted,
-      cells_per_page,
-    )
+    viewer = access.viewer_for(state, caller, table_id)
+    page(state, viewer, filter.selection(), wanted.from, wanted.limit, cells_per_page)
   })
 }
 
@@ -65,14 +65,15 @@ fn page(
   state: State,
   viewer: Viewer,
   selection: Selection,
-  wanted: Wanted,
+  from: Str,
+  limit: Int,
   max_cells: Int,
 ) -> RepairList {
   (table_id, sheet) = (viewer.table_id(), viewer.sheet(state))
   finder = Finder(sheet.design)
   var found = List<Repair>(), cells_read = 0, last_id = ""
-  for stored in state.records.all().under(table_id).after((table_id, wanted.from)) {
-    if found.size >= wanted.limit or cells_read >= max_cells {
+  for stored in state.records.all().under(table_id).after((table_id, from)) {
+    if found.size >= limit or cells_read >= max_cells {
       return RepairList { repairs: found, next: last_id }
     }
 
@@ -81,7 +82,7 @@ fn page(
     var listed = finder.repairs(last_id, row)
     listed.retain(repair => repair.is_in(selection))
     found.append(listed)
-    cells_read += finder.row_width() + row.text_size() / bytes_per_cell
+    cells_read += finder.cells_in(row)
   }
 
   RepairList { repairs: found }
@@ -143,5 +144,54 @@ fn dismiss(
     row.dismiss(sent.column, sent.was)
     saved = state.revise(table_id, row_id, current, row)
     http.json_of(200, row_routes.saved_view(sheet.design, sheet.design.layout(none), row_id, saved))
+  })
+}
+
+// `from` is the previous batch's `next`.
+data Cursor is http.Query { from: Text = "" }
+
+// The search may be long, so it's done before the change, where it holds up no writer. It refuses
+// only outsiders, so that a retry gets the first reply whatever has happened since.
+fn find_candidates(
+  caller: SignedIn<Text>,
+  request: Request,
+  table_id: Str,
+  selection: Selection,
+  cursor: Cursor,
+) -> Candidates {
+  database.read(request, state => {
+    viewer = access.viewer_for(state, caller, table_id)
+    found = page(state, viewer, selection, cursor.from, batches.max_rows, cells_per_page)
+    Candidates { row_ids: Set.of(found.repairs.map(repair => copy repair.row)), next: found.next }
+  })
+}
+
+data GroupFix is Json {
+  column: ColumnId,
+  problem: Problem,
+  was: Text,
+  typed_in: ColumnId,
+  value: json.Tree,
+  value_in: ColumnId? = none,
+}
+
+fn fix_group(
+  caller: SignedIn<Text>,
+  request: Request,
+  table_id: Str,
+  cursor: Cursor,
+  sent: GroupFix,
+) -> Response {
+  GroupFix { column, problem, was, typed_in, value, value_in } = sent
+  text = row_routes.text_of("value", value)
+  selection = Selection { column, problem, value: was, typed_in }
+  found = find_candidates(caller, request, table_id, selection, cursor)
+  database.write(request, caller, (state, tx) => {
+    viewer = access.designer_for(state, tx, table_id)
+    error.check(problem.is_flag(), "an entry with that problem can only be dismissed")
+    sheet = viewer.sheet(state)
+    wanted = Fix(sheet.design, column, was, text, value_in)
+    wanted.check_fits(sheet.design.changes)
+    http.json_of(200, batches.run(edit state, viewer, BulkRepair { selection, fix: wanted }, found))
   })
 }

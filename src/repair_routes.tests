@@ -39,7 +39,7 @@ test "the pages have each flagged value once, wherever they end" (flags: Rows) {
     for max_cells in [1, 3, 7, cells_per_page] {
       var listed = List<Text>(), from = ""
       loop {
-        found = page(state, viewer, Selection {}, Wanted { from, limit }, max_cells)
+        found = page(state, viewer, Selection {}, from, limit, max_cells)
         expect found.repairs.size < limit + 3 and found.repairs.size < max_cells + 3
         listed.extend(found.repairs.map(repair => repair.original))
         next = found.next else break
@@ -57,7 +57,7 @@ test "a page goes through a bounded amount of text" (flags: Rows, value_size: Va
   add_table(edit state, "t", flags, value_size)
   viewer = access.editor_for(state, saved_state.fake_tx("ann", Moment.epoch()), "t")
   for max_cells in [1, 30, 300] {
-    found = page(state, viewer, Selection {}, Wanted { limit: 200 }, max_cells)
+    found = page(state, viewer, Selection {}, "", 200, max_cells)
 
     // Only its last row may take it over.
     expect found.repairs.sum(repair => repair.value.size) <= 32 * max_cells + 3 * value_size

@@ -42,8 +42,10 @@ fn label(column: Column) -> ColumnLabel {
   ColumnLabel { id: column.id, name: column.name, unit }
 }
 
-// How many cells a row of the table may have.
-pub fn Finder.row_width(self) -> Size { @labels.size }
+const bytes_per_cell = 32
+
+// How much work a row is, in cells. A long text takes longer, so it counts as several.
+pub fn Finder.cells_in(self, row: Row) -> Int { @labels.size + row.text_size() / bytes_per_cell }
 
 // A row's flagged values in today's columns, its late edits to deleted ones, and its merge checks.
 pub fn Finder.repairs(self, row_id: Str, row: Row) -> List<Repair> {

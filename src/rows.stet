@@ -18,6 +18,7 @@ import ./design { Design }
 import ./fixes { Fix }
 import ./merge_checks { is_full, is_waiting, MergeCheck }
 import ./parts { Halves, Parts }
+import ./selections { Selection }
 
 const max_value_bytes = 4_000
 
@@ -45,6 +46,12 @@ pub fn Row.shown(self, column: ColumnId) -> Str {
   claim if @cells.get(column) is some(cell) { result == cell.text } else { result.is_empty() }
 
   cells.shown(@cells.get(column))
+}
+
+pub fn Row.has_flag_in(self, selection: Selection, column: ColumnId) -> Bool {
+  @cell(column) is some(cell)
+    and cell.flag is some(flag)
+    and selection.has(column, flag.problem, cell.text, cell.original.column)
 }
 
 // The bytes of text that it has in all layouts together, and in its merge checks.
@@ -366,7 +373,7 @@ pub fn stale_repair() -> error.Error {
 }
 
 // A combined value may already be over the limit, and can still be edited.
-fn check_size(text: Str, replaced: Str) {
+pub fn check_size(text: Str, replaced: Str) {
   error.check(
     text.size <= max(max_value_bytes, replaced.size),
     "a value may have {max_value_bytes} bytes",

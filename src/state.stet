@@ -18,6 +18,9 @@ pub data Sheet { name: Name, design: Design }
 // Each edit that changes a row makes a new revision of it.
 pub data Record { revision: Int, row: Row }
 
+// Whether the next edit makes its oldest revision expire.
+pub fn Record.has_full_history(self) -> Bool { @revision > kept_revisions }
+
 pub type Role = designer | contributor
 
 pub data SeatIndexes { member: store.Index<Text>, designer: store.Index<Text> }
@@ -79,7 +82,7 @@ pub fn State.revise(
   revised = Record { revision: current.revision + 1, row }
   @records.put((sheet_id, row_id), Private(sheet_id, revised))
   @history.insert((sheet_id, row_id, current.revision), Private(sheet_id, current))
-  if current.revision > kept_revisions {
+  if current.has_full_history() {
     @history.remove((sheet_id, row_id, current.revision - kept_revisions))
   }
 
