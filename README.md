@@ -63,6 +63,7 @@ ends. Below, T is `/tables/:id` and R is `T/rows/:id`. Only a table's designer m
 | `GET T/repairs` | `?column=&problem=` | Lists `{row, column, problem, value, original, typed_in}` |
 | `GET T/repairs/summary` | `?column=&problem=` | Returns `{total, groups}`, with the 200 largest groups |
 | `POST T/repairs/fix` * | `?from=`, `{column, problem, was, typed_in, value, value_in}` | Fixes a batch of one group, and returns `{done, next}` |
+| `POST T/repairs/dismiss` * | `?from=`, `{column, problem, was, typed_in}` | Dismisses a batch. Leave out `was` or `typed_in` to match any |
 | `POST R/fix` | `{column, was, value, value_in}` | Replaces or accepts a flagged value. `value_in` is optional |
 | `POST R/dismiss` | `{column, was}` | Takes a `check_merge`, or a late edit to a deleted column, off the list |
 

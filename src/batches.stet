@@ -17,12 +17,14 @@ const max_cells = 100_000
 const max_time = 200ms
 
 // What to do with the entries in `selection`.
-pub data BulkRepair { selection: Selection, fix: Fix }
+pub data BulkRepair { selection: Selection, action: Action }
+pub type Action = fix(Fix) | dismiss
 
 // Returns how many of the row's entries it repaired.
 fn BulkRepair.apply(self, changes: [Change], edit row: Row) -> Int {
-  if not row.has_flag_in(@selection, @fix.column) { return 0 }
-  row.fix(changes, @fix)
+  :fix(fix) = @action else return row.dismiss_all(@selection)
+  if not row.has_flag_in(@selection, fix.column) { return 0 }
+  row.fix(changes, fix)
   1
 }
 

@@ -94,7 +94,7 @@ test "a bulk fix does what single fixes of its group would, and nothing else" (s
 
     fix.check_fits(design.changes)
     var state = table_of(design, rows.map(row => Record { revision: 1, row })), matched = 0
-    counts = run_all(edit state, BulkRepair { selection: group_of(chosen), fix })
+    counts = run_all(edit state, BulkRepair { selection: group_of(chosen), action: :fix(fix) })
     for at, row in rows {
       var wanted = Record { revision: 1, row }
       if finder.repairs("", row).any(each => group_of(each) == group_of(chosen)) {
@@ -105,6 +105,37 @@ test "a bulk fix does what single fixes of its group would, and nothing else" (s
       }
 
       expect designer(state).record(state, "{at}", design.changes) == wanted
+    }
+
+    expect counts == [matched]
+  }
+}
+
+test "a bulk dismissal takes off just what it names, and changes no value" (seed: u64) {
+  var rng = random.new(seed)
+  (design, rows) = any_table(edit rng)
+  finder = Finder(design)
+  waiting = rows.flat_map(row => finder.repairs("", row)).filter(each => not each.problem.is_flag())
+  for chosen in waiting {
+    (any_value, any_source) = (rng.below(2) == 0, rng.below(2) == 0)
+    var selection = group_of(chosen), matched = 0
+    if any_value { selection.value = none }
+    if any_source { selection.typed_in = none }
+    var state = table_of(design, rows.map(row => Record { revision: 1, row }))
+    counts = run_all(edit state, BulkRepair { selection, action: :dismiss })
+    for at, row in rows {
+      listed = finder.repairs("", row)
+      kept = listed.filter(each => {
+        (each.column, each.problem) != (chosen.column, chosen.problem)
+          or not (any_value or each.value == chosen.value)
+          or not (any_source or each.typed_in == chosen.typed_in)
+      })
+
+      saved = designer(state).record(state, "{at}", design.changes)
+      expect finder.repairs("", saved.row) == kept
+      expect saved.revision == if kept == listed { 1 } else { 2 }
+      for id in 1..design.next_id { expect saved.row.cell(id) == row.cell(id) }
+      matched += listed.size - kept.size
     }
 
     expect counts == [matched]
@@ -138,7 +169,7 @@ fn heavy_row(note_size: Size = 0, revision: Int = 1) -> Record {
 fn fix_loads(design: Design, records: [Record], value: Str = "5") -> List<Int> {
   fix = Fix(design, design.layout(none).columns[0].id, "heavy", value, 1)
   var state = table_of(design, records)
-  run_all(edit state, BulkRepair { selection: Selection {}, fix })
+  run_all(edit state, BulkRepair { selection: Selection {}, action: :fix(fix) })
 }
 
 test "a row that's large once it's converted gets a batch of its own" {

@@ -1008,6 +1008,8 @@ test "a bulk fix that's refused changes nothing, and is refused even if nothing 
       expect ann.post(route, wrong).status() == 400
     }
 
+    expect ann.post("{path}/repairs/dismiss", `{"column":5,"problem":"not_a_choice"}`).status()
+      == 400
     expect [bo, sign_up("cy"), anonymous()].map(other => other.post(route, fix_rushes).status())
       == [403, 404, 401]
     retired = ann.post(route, fix_rushes.replace(":5", ":3"))
@@ -1054,6 +1056,58 @@ test "whatever fails, a batch is saved whole or not at all" {
     expect saved == [2, 2] or (saved == [1, 1] and reply.end is not :status(200))
     expect keyed.post("{path}/repairs/fix", fix_loads).body == last_batch(2)
     expect revisions(ann, [a, b]) == [2, 2]
+  })
+}
+
+test "a bulk dismissal takes off only the problem that it names" {
+  with_server(() => {
+    ann = sign_up("ann")
+    jobs = new_table(ann, `{"name":"who"}`)
+    row = new_row(ann, jobs, `{"who":"Al Roe"}`)
+    redesign(ann, jobs, [split_who])
+    _ = patch_row(ann, row, 1, `{"first":"Alan"}`, layout: 2)
+    _ = patch_row(ann, row, 1, `{"who":"Bo Roe"}`)
+    redesign(ann, jobs, [`{"op":"delete","column":"first"}`])
+    _ = patch_row(ann, row, 3, `{"first":"Alan"}`, layout: 2)
+    expect repair_lines(ann, jobs) == ["first column_deleted Alan", "first check_merge Alan"]
+
+    route = "{jobs}/repairs/dismiss"
+    expect ann.post(route, `{"column":2,"problem":"check_merge"}`).body == last_batch(1)
+    expect repair_lines(ann, jobs) == ["first column_deleted Alan"]
+    expect revisions(ann, [row]) == [5]
+    expect ann.get("{row}?layout=2").json_at("values") == `{"first":"Alan","last":"Roe"}`
+
+    exact = `{"column":2,"problem":"column_deleted","was":"Alan","typed_in":2}`
+    for (named, other) in [("Alan", "alan"), (`in":2`, `in":1`), (`mn":2`, `mn":99`)] {
+      expect ann.post(route, exact.replace(named, other)).body == last_batch(0)
+    }
+
+    expect ann.post(route, exact).body == last_batch(1) and repair_lines(ann, jobs).is_empty()
+  })
+}
+
+test "a bulk dismissal counts entries, gives their row one revision, and is the designer's" {
+  with_server(() => {
+    (ann, bo) = (sign_up("ann"), sign_up("bo"))
+    (jobs, row, _) = merge_across_split(ann, "A B", al_and_roe, `{"who":"Bo Doe"}`)
+    _ = patch_row(ann, row, 1, `{"who":"Cy Doe"}`)
+    _ = add_person(ann, jobs, "bo")
+    (route, merges) = ("{jobs}/repairs/dismiss", `{"column":3,"problem":"check_merge"}`)
+    expect [bo, sign_up("cy"), anonymous()].map(other => other.post(route, merges).status())
+      == [403, 404, 401]
+    for wrong in [
+      `{"column":3,"problem":"not_a_choice"}`,
+      `{"column":3,"problem":"check_merge","was":null}`,
+      `{"column":3,"problem":"check_merge","typed_in":null}`,
+      `{"column":3}`,
+      `{"problem":"check_merge"}`,
+    ] {
+      expect ann.post(route, wrong).status() == 400
+    }
+
+    keyed = ann.with_header("idempotency-key", "key")
+    for _ in 0..2 { expect keyed.post(route, merges).body == last_batch(2) }
+    expect repair_lines(ann, jobs) == ["last check_merge Roe"] and revisions(ann, [row]) == [5]
   })
 }
 
@@ -1255,6 +1309,8 @@ test "a retry doesn't show a row to someone who has been removed since" {
 const heavy_to_five =
   `{"column":7,"problem":"not_a_number","was":"heavy","typed_in":2,"value":"5","value_in":2}`
 
+const late_notes = `{"column":3,"problem":"column_deleted","was":"late","typed_in":3}`
+
 // Bo designs a table that Ann contributes to, and Cy used to contribute to hers.
 test "nothing that an outsider is sent depends on what a table holds" {
   set_time_limit(5m)
@@ -1278,6 +1334,7 @@ test "nothing that an outsider is sent depends on what a table holds" {
       _ = outsider.post("{row}/fix", `{"column":3,"was":"Cher","value":"Cher"}`)
       _ = outsider.post("{row}/dismiss", `{"column":3,"was":"Cher"}`)
       _ = outsider.post("{jobs}/repairs/fix", heavy_to_five.replace(":7", ":2"))
+      _ = outsider.post("{jobs}/repairs/dismiss", late_notes)
     }
 
     _ = post_row(bo, bos_jobs, `{"load":"light"}`)
@@ -1318,6 +1375,7 @@ fn set_up_team(name: Str) -> Customer {
     == 200
   expect designer.post("{jobs}/repairs/fix", heavy_to_five).body == last_batch(1)
   expect designer.post("{row}/dismiss", `{"column":3,"was":"later"}`).status() == 200
+  expect designer.post("{jobs}/repairs/dismiss", late_notes).body == last_batch(1)
   Customer {
     people: [designer, contributor],
     refused: [

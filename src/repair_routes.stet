@@ -37,6 +37,7 @@ pub fn add_routes(edit router: http.Router<Text>) {
   // A batch has to get past rows that are too large to repair, if they don't match.
   router.with(http.Options { ..row_routes.whole_rows, memory: 2 << 30 }, group => {
     group.write("POST /tables/:table_id/repairs/fix", fix_group)
+    group.write("POST /tables/:table_id/repairs/dismiss", dismiss_group)
   })
 }
 
@@ -192,6 +193,35 @@ fn fix_group(
     sheet = viewer.sheet(state)
     wanted = Fix(sheet.design, column, was, text, value_in)
     wanted.check_fits(sheet.design.changes)
-    http.json_of(200, batches.run(edit state, viewer, BulkRepair { selection, fix: wanted }, found))
+    repair = BulkRepair { selection, action: :fix(wanted) }
+    http.json_of(200, batches.run(edit state, viewer, repair, found))
+  })
+}
+
+// A null isn't taken for "any", since a client's slip would then dismiss a whole column's entries.
+data GroupDismissal {
+  column: ColumnId,
+  problem: Problem,
+  was: Text? = none,
+  typed_in: ColumnId? = none,
+}
+
+GroupDismissal is Json { null_is_none = false }
+
+fn dismiss_group(
+  caller: SignedIn<Text>,
+  request: Request,
+  table_id: Str,
+  cursor: Cursor,
+  sent: GroupDismissal,
+) -> Response {
+  GroupDismissal { column, problem, was, typed_in } = sent
+  selection = Selection { column, problem, value: was, typed_in }
+  found = find_candidates(caller, request, table_id, selection, cursor)
+  database.write(request, caller, (state, tx) => {
+    viewer = access.designer_for(state, tx, table_id)
+    error.check(not problem.is_flag(), "an entry with that problem can only be fixed")
+    repair = BulkRepair { selection, action: :dismiss }
+    http.json_of(200, batches.run(edit state, viewer, repair, found))
   })
 }

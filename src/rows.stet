@@ -51,7 +51,7 @@ pub fn Row.shown(self, column: ColumnId) -> Str {
 pub fn Row.has_flag_in(self, selection: Selection, column: ColumnId) -> Bool {
   @cell(column) is some(cell)
     and cell.flag is some(flag)
-    and selection.has(column, flag.problem, cell.text, cell.original.column)
+    and selection.has_cell(column, flag.problem, cell)
 }
 
 // The bytes of text that it has in all layouts together, and in its merge checks.
@@ -366,6 +366,14 @@ pub fn Row.dismiss(edit self, column: ColumnId, was: Str) {
 
   if is_stranded { @stranded.retain(id => id != column) }
   @merge_checks.retain(each => not each.is_for(column, was))
+}
+
+// The same for every such entry in `selection`. Returns how many there were.
+pub fn Row.dismiss_all(edit self, selection: Selection) -> Int {
+  waiting = @stranded.size + @merge_checks.size
+  @stranded.retain(id => not selection.has_cell(id, :column_deleted, @cells[id]))
+  @merge_checks.retain(each => not selection.has_cell(each.column, :check_merge, each.cell))
+  waiting - @stranded.size - @merge_checks.size
 }
 
 pub fn stale_repair() -> error.Error {

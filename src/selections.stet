@@ -1,5 +1,5 @@
 // Which entries of the repair list a request is about.
-import ./cells { Problem }
+import ./cells { Cell, Problem }
 import ./columns { ColumnId }
 
 // A field that's none matches any entry. With all four, it names one group.
@@ -21,4 +21,8 @@ pub fn Selection.has(
     and (@problem is none or @problem == problem)
     and (@value is none or @value == value)
     and (@typed_in is none or @typed_in == typed_in)
+}
+
+pub fn Selection.has_cell(self, column: ColumnId, problem: Problem, cell: Cell) -> Bool {
+  @has(column, problem, cell.text, cell.original.column)
 }
