@@ -43,7 +43,8 @@ pub fn run(edit state: State, viewer: Viewer, repair: BulkRepair, found: Candida
   var done = 0, cells_used = 0, has_expired = false, last_id: Text? = none
   for row_id in found.row_ids {
     if not state.records.has((table_id, row_id)) { continue }
-    if last_id is not none and (has_expired or Clock.monotonic() > deadline) {
+    if last_id is not none
+        and (has_expired or cells_used > max_cells or Clock.monotonic() > deadline) {
       return Batch { done, next: last_id }
     }
 
