@@ -1,10 +1,9 @@
 // Runs the built server on the widest table with the longest history, with every value full, and
-// kills it along the way. It's run in an empty folder, with the program's path in PROGRAM and its
-// address in URL.
+// kills it along the way.
 import exec
 import json { Json }
-import settings
 import web
+import ./serving { post, sign_up, start, text_at }
 
 const column_count = 100
 const layout_count = 500
@@ -21,18 +20,6 @@ data Row is Json { id: Text, layout: Int, revision: Int, values: Map<Text, Text>
 data Saved is Json { row: Row }
 data Label is Json { id: Int }
 data Repair is Json { column: Label, value: Text }
-
-fn start() -> exec.Child {
-  program = settings.program("PROGRAM") else panic("PROGRAM isn't set")
-  options = exec.Start { output: :pipe, error: :inherit, overrides: exec.any_environment() }
-  :started(server) = exec.start(program, options) else panic("the server didn't start")
-  if Exec.stream(server, :output)?.next() is none { panic("the server didn't start") }
-  server
-}
-
-fn text_at(response: web.Response, name: Str) -> Text { json.parse(response.body).at(name).text() }
-
-fn post(api: web.Client, path: Url, body: Text) -> web.Response { api.post(path, :json(body)) }
 
 fn save(api: web.Client, table_id: Str, row: Row) -> Row {
   request = web.Request { method: "PATCH", body: :json(json.encode(row)) }
@@ -118,14 +105,16 @@ fn fill_a_row_with_merge_checks(api: web.Client, parts: [Column]) {
 
   dismissal = json.object().put("column", listed[0].column.id).put("was", listed[0].value)
   _ = post(api, "/tables/{id}/rows/{row.id}/dismiss", dismissal.finish())
+  _ = api.get("/tables/{id}/repairs/summary")
+  the_rest = json.object().put("column", listed[0].column.id).put("problem", "check_merge")
+  if serving.repair_all(api, id, "dismiss", the_rest.finish()) != [9] {
+    panic("the column's other nine weren't dismissed")
+  }
 }
 
 fn main() {
-  url = settings.url("URL") else panic("URL isn't set")
-  var api = web.Client { site: web.site(url) }, server = start()
-  joined = post(api, "/join", `{"name":"ann","password":"a long password"}`)
-  api.auth = web.bearer_from_secret(text_at(joined, "token"), url)
-
+  var server = start()
+  api = sign_up()
   columns = List.filled_by(column_count, i => Column { name: "c{i}" })
   id = new_table(api, columns)
   new_row = NewRow { layout: 1, values: filled(columns, "a") }
