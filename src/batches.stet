@@ -22,6 +22,18 @@ pub type Action = fix(Fix) | dismiss
 
 // Returns how many of the row's entries it repaired.
 fn BulkRepair.apply(self, changes: [Change], edit row: Row) -> Int {
+  // A fix touches a row only if that has the very flag now, and then spares today's other values.
+  claim if succeeds and @action is :fix(fix) {
+    if (old row).cell(fix.column) is some(cell)
+        and cell.flag is some(flag)
+        and @selection.names(fix.column, flag.problem, cell) {
+      result == 1
+        and if fix.is_for(changes) { row.differs_today_only_in(old row, changes, fix.column) }
+    } else {
+      result == 0 and identical(row, old row)
+    }
+  }
+
   :fix(fix) = @action else return row.dismiss_all(@selection)
   if not row.has_flag_in(@selection, fix.column) { return 0 }
   row.fix(changes, fix)
@@ -38,17 +50,26 @@ pub Batch is Json { writes_null = true }
 // The first row is repaired whatever its size, so one that's too large to share a batch gets its
 // own.
 pub fn run(edit state: State, viewer: Viewer, repair: BulkRepair, found: Candidates) -> Batch {
+  proved require viewer.role is :designer
+  claim state.has_revised_once(old state, viewer.table_id())
+
   (table_id, sheet) = (viewer.table_id(), viewer.sheet(state))
   (finder, deadline) = (Finder(sheet.design), Clock.monotonic() + max_time)
   var done = 0, cells_used = 0, has_expired = false, last_id: Text? = none
+
+  // Rows are read as they were before the batch, which shows a proof that none is revised twice.
+  before = copy state
   for row_id in found.row_ids {
-    if not state.records.has((table_id, row_id)) { continue }
+    invariant state.has_revised_once(before, table_id)
+
+    if not before.records.has((table_id, row_id)) { continue }
     if last_id is not none
         and (has_expired or cells_used > max_cells or Clock.monotonic() > deadline) {
       return Batch { done, next: last_id }
     }
 
-    current = viewer.record(state, row_id, sheet.design.changes)
+    current = viewer.record(before, row_id, sheet.design.changes)
+    prove before.revision_at(table_id, row_id) == current.revision
     var row = current.row
     count = repair.apply(sheet.design.changes, edit row)
     cells_used += finder.cells_in(current.row) + finder.cells_in(row)

@@ -1,24 +1,63 @@
 // What a client wants in place of a flagged value.
 import error
 import ./cells
-import ./changes { Change }
+import ./changes { are_in_order, Change, is_live }
 import ./columns { Column, ColumnId }
 import ./design { Design }
 import ./rows { Entry }
 
 // `column` is one of today's, and has the flagged value `was`. `entry` is for that column, or for
-// one that it came from by retypes and changes of unit alone.
-pub data Fix { column: ColumnId, was: Text, entry: Entry }
+// one that it came from by retypes and changes of unit alone. `versions` has both, and those
+// between.
+pub data Fix { column: ColumnId, was: Text, entry: Entry, versions: Set<ColumnId> }
+
+pub spec fn Fix.is_for(self, changes: [Change]) -> Bool {
+  are_in_order(changes)
+    and is_live(changes, changes.size, @column)
+    and @versions.has(@entry.column.id)
+    and all_convert_to(@versions, changes, @column)
+}
+
+// Whether each of these columns but `last` was converted to another of them.
+pub spec fn all_convert_to(ids: Set<ColumnId>, changes: [Change], last: ColumnId) -> Bool {
+  every id: ColumnId {
+    not ids.has(id) or id == last or any change in changes {
+      change is :convert(conversion) and conversion.from.id == id and ids.has(conversion.to.id)
+    }
+  }
+}
 
 pub fn Fix.new(design: Design, column: ColumnId, was: Str, text: Str, value_in: ColumnId?) -> Fix {
+  claim if succeeds {
+    result.is_for(design.changes)
+      and result.column == column
+      and result.was == was
+      and result.entry.text == text
+      and result.entry.column.id == (value_in else column)
+  }
+
   layout = design.layout(none)
   fixed = layout.columns.first_where(each => each.id == column) else fail rows.stale_repair()
-  typed_in = earlier_version(design.changes, fixed, value_in else column)
-    else fail error.with_field(
+  wanted = value_in else column
+  var typed_in = copy fixed, versions = Set.of([column])
+  for change in reverse design.changes {
+    invariant versions.has(typed_in.id) and all_convert_to(versions, design.changes, column)
+
+    if typed_in.id == wanted { break }
+    if change is :convert(conversion) and conversion.to.id == typed_in.id {
+      typed_in = conversion.from
+      versions.add(typed_in.id)
+    }
+  }
+
+  if typed_in.id != wanted {
+    fail error.with_field(
       error.bad_request("must be the fixed column, or an earlier type or unit of it"),
       "value_in",
     )
-  Fix { column, was, entry: Entry { column: typed_in, text } }
+  }
+
+  Fix { column, was, entry: Entry { column: typed_in, text }, versions }
 }
 
 // Refuses a value that's too long, or would end up flagged in today's column. Neither depends on
@@ -26,29 +65,13 @@ pub fn Fix.new(design: Design, column: ColumnId, was: Str, text: Str, value_in: 
 pub fn Fix.check_fits(self, changes: [Change]) {
   rows.check_size(@entry.text, @was)
   var cell = cells.typed(@entry.column, @entry.text) else return
-  var reached = @entry.column.id
   for change in changes {
-    if change is :convert(conversion) and conversion.from.id == reached {
+    if change is :convert(conversion) and @versions.has(conversion.from.id) {
       cell = conversion.forward(cell)
-      reached = conversion.to.id
     }
   }
 
   if cell.flag is some(flag) {
     fail error.with_field(error.bad_request("would be flagged as {flag.problem}"), "value")
   }
-}
-
-// Goes back from `column` through retypes and changes of unit, to the one with this id.
-fn earlier_version(changes: [Change], column: Column, id: ColumnId) -> Column? {
-  if column.id == id { return column }
-  var reached = column.id
-  for change in reverse changes {
-    if change is :convert(conversion) and conversion.to.id == reached {
-      if conversion.from.id == id { return conversion.from }
-      reached = conversion.from.id
-    }
-  }
-
-  none
 }

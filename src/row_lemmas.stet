@@ -107,3 +107,22 @@ proof fn edit_is_passed_on(
     every done: Int { start.passes_on(earlier, changes, done, changes.size) }
   }
 }
+
+// A column is retired only once, so nothing but the next version was made from each.
+proof fn versions_lead_to_one_column(fix: Fix, changes: [Change]) {
+  claim if fix.is_for(changes) {
+    has_its_heirs(fix.versions, changes) and every id: ColumnId {
+      not fix.versions.has(id) or id == fix.column or not is_live(changes, changes.size, id)
+    }
+  }
+
+  if are_in_order(changes) {
+    prove every at in 0..changes.size {
+      every id: ColumnId {
+        if changes[at].retires(id) { is_live(changes, at, id) }
+      }
+    } by {
+      columns_are_live(changes, at)
+    }
+  }
+}

@@ -215,3 +215,23 @@ spec fn Row.has_newer(self, seen: Row, id: ColumnId) -> Bool {
 spec fn Row.has_replaced_newer(self, earlier: Row, seen: Row, id: ColumnId) -> Bool {
   earlier.has_newer(seen, id) and @shown(id) != earlier.shown(id)
 }
+
+// Whether `group` has every column that was made from one that it has.
+spec fn has_its_heirs(group: Set<ColumnId>, changes: [Change]) -> Bool {
+  every change in changes {
+    every id: ColumnId {
+      not (change.retires_any(group) and change.makes(id)) or group.has(id)
+    }
+  }
+}
+
+pub spec fn Row.differs_today_only_in(
+  self,
+  earlier: Row,
+  changes: [Change],
+  column: ColumnId,
+) -> Bool {
+  every id: ColumnId {
+    id == column or not is_live(changes, changes.size, id) or @cell(id) == earlier.cell(id)
+  }
+}

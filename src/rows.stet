@@ -192,6 +192,10 @@ pub fn Row.save(edit self, design: Design, seen: Row, entries: [Entry]) -> List<
       if edits_only(entries, seen, group) { covers(group, edited) }
     }
 
+    invariant if entries.all(each => each.text == seen.shown(each.column.id)) {
+      edited.is_empty() and identical(self, old self)
+    }
+
     invariant @differs_only_in(old self, edited)
     invariant every i in 0..at {
       entries[i].text.size <= max(max_value_bytes, seen.shown(entries[i].column.id).size)
@@ -338,7 +342,11 @@ pub fn Row.fix(edit self, changes: [Change], fix: Fix) {
     }
   }
 
-  Fix { column, was, entry } = fix
+  // Whichever column it was typed in, it changes none of today's other values.
+  claim if fix.is_for(changes) { @differs_today_only_in(old self, changes, fix.column) }
+
+  Fix { column, was, entry, .. } = fix
+  proof versions_lead_to_one_column(fix, changes)
   if @cell(column)?.flag is none or @shown(column) != was { fail stale_repair() }
   check_size(entry.text, was)
   @set(entry.column.id, cells.typed(entry.column, entry.text))
@@ -370,6 +378,14 @@ pub fn Row.dismiss(edit self, column: ColumnId, was: Str) {
 
 // The same for every such entry in `selection`. Returns how many there were.
 pub fn Row.dismiss_all(edit self, selection: Selection) -> Int {
+  claim identical(self, Row { ..old self, stranded: @stranded, merge_checks: @merge_checks })
+  claim @stranded == (old @stranded).filter(id => {
+    not (@cell(id) is some(cell) and selection.names(id, :column_deleted, cell))
+  })
+
+  claim @merge_checks
+    == (old @merge_checks).filter(each => not selection.names(each.column, :check_merge, each.cell))
+
   waiting = @stranded.size + @merge_checks.size
   @stranded.retain(id => not selection.has_cell(id, :column_deleted, @cells[id]))
   @merge_checks.retain(each => not selection.has_cell(each.column, :check_merge, each.cell))
@@ -404,6 +420,15 @@ fn Row.spread(edit self, changes: [Change], take baseline: Baseline?, edited: Se
 
   claim if (old baseline) is none { @has_carried(old self, edited, changes, changes.size) }
 
+  // Of today's columns, it only changes those that were made from the edited ones.
+  claim every group: Set<ColumnId> {
+    if has_its_heirs(group, changes) and covers(group, edited) {
+      every id: ColumnId {
+        group.has(id) or not is_live(changes, changes.size, id) or @cell(id) == (old self).cell(id)
+      }
+    }
+  }
+
   behind = @carry_forward(changes, baseline, edited)
   spec carried = self
   @carry_back(changes, behind)
@@ -429,9 +454,16 @@ fn Row.carry_forward(
   }
 
   claim if (old baseline) is none { @has_carried(old self, edited, changes, changes.size) }
+  claim every group: Set<ColumnId> {
+    if has_its_heirs(group, changes) and covers(group, edited) { @differs_only_in(old self, group) }
+  }
 
   var ahead = copy edited, behind = copy edited
   for at, change in changes {
+    invariant every group: Set<ColumnId> {
+      if has_its_heirs(group, changes) and covers(group, edited) { covers(group, ahead) }
+    }
+
     invariant if (old baseline) is none { baseline is none and covers(edited, behind) }
     invariant covers(ahead, edited) and @differs_only_in(old self, ahead)
     invariant every done: Int {
@@ -463,12 +495,13 @@ fn Row.carry_back(edit self, changes: [Change], take behind: Set<ColumnId>) {
     if is_closed(changes, group) and covers(group, old behind) { @differs_only_in(old self, group) }
   }
 
-  claim @stranded == old @stranded
+  claim @stranded == old @stranded and @differs_only_before(old self, changes, changes.size)
   claim every done: Int {
     if are_live(old behind, changes, done) { @differs_only_before(old self, changes, done) }
   }
 
   for change in reverse changes {
+    invariant @differs_only_before(old self, changes, changes.size)
     invariant every done: Int {
       if are_live(old behind, changes, done) {
         @differs_only_before(old self, changes, done) and none_made_after(behind, changes, done)

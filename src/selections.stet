@@ -23,6 +23,16 @@ pub fn Selection.has(
     and (@typed_in is none or @typed_in == typed_in)
 }
 
+// Whether each field that it gives is exactly the entry's.
+pub spec fn Selection.names(self, column: ColumnId, problem: Problem, cell: Cell) -> Bool {
+  (if @column is some(id) { id == column })
+    and (if @problem is some(wanted) { wanted == problem })
+    and (if @value is some(text) { text == cell.text })
+    and (if @typed_in is some(id) { id == cell.original.column })
+}
+
 pub fn Selection.has_cell(self, column: ColumnId, problem: Problem, cell: Cell) -> Bool {
+  claim result == @names(column, problem, cell)
+
   @has(column, problem, cell.text, cell.original.column)
 }

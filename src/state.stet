@@ -78,6 +78,13 @@ pub fn State.revise(
     @records.row((sheet_id, row_id)) == some(Private(sheet_id, result))
   }
 
+  claim every before: State {
+    if (old self).has_revised_once(before, sheet_id)
+        and before.revision_at(sheet_id, row_id) == current.revision {
+      @has_revised_once(before, sheet_id)
+    }
+  }
+
   if row == current.row { return current }
   revised = Record { revision: current.revision + 1, row }
   @records.put((sheet_id, row_id), Private(sheet_id, revised))
@@ -87,6 +94,63 @@ pub fn State.revise(
   }
 
   revised
+}
+
+// Whether all that has happened since `before` is that some of a sheet's rows were revised, each
+// once. The store's rules follow from this, for a change that revises many.
+pub spec fn State.has_revised_once(self, before: State, sheet_id: Str) -> Bool {
+  identical(self, State { ..before, records: @records, history: @history })
+    and (every id: Text {
+      every row_id: Text { @has_kept_or_revised(before, sheet_id, id, row_id) }
+    })
+    and every id: Text {
+      every row_id: Text {
+        every revision: Int { @has_kept_or_shifted(before, sheet_id, id, row_id, revision) }
+      }
+    }
+}
+
+pub spec fn State.revision_at(self, id: Str, row_id: Str) -> Int? {
+  revision_of(@records.row((id, row_id)))
+}
+
+spec fn State.has_kept_or_revised(
+  self,
+  before: State,
+  sheet_id: Str,
+  id: Str,
+  row_id: Str,
+) -> Bool {
+  now = @records.row((id, row_id))
+  identical(now, before.records.row((id, row_id)))
+    or (id == sheet_id
+      and now?.owner == id
+      and before.revision_at(id, row_id) is some(earlier)
+      and @revision_at(id, row_id) is some(later)
+      and later == earlier + 1
+      and revision_of(@history.row((id, row_id, earlier))) == earlier)
+}
+
+// A revised row's history gains its last revision, and loses the one that expires.
+spec fn State.has_kept_or_shifted(
+  self,
+  before: State,
+  sheet_id: Str,
+  id: Str,
+  row_id: Str,
+  revision: Int,
+) -> Bool {
+  (was, now) = (before.history.row((id, row_id, revision)), @history.row((id, row_id, revision)))
+  identical(now, was)
+    or (id == sheet_id
+      and before.revision_at(id, row_id) is some(earlier)
+      and @revision_at(id, row_id) is some(later)
+      and later == earlier + 1
+      and if revision == earlier {
+        was is none and now?.owner == id
+      } else {
+        now is none and revision == earlier - kept_revisions
+      })
 }
 
 // Its revisions may be too large for one change, so they're left for `erase_revision`.
