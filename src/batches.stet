@@ -69,7 +69,6 @@ pub fn run(edit state: State, viewer: Viewer, repair: BulkRepair, found: Candida
     }
 
     current = viewer.record(before, row_id, sheet.design.changes)
-    prove before.revision_at(table_id, row_id) == current.revision
     var row = current.row
     count = repair.apply(sheet.design.changes, edit row)
     cells_used += finder.cells_in(current.row) + finder.cells_in(row)

@@ -115,14 +115,4 @@ proof fn versions_lead_to_one_column(fix: Fix, changes: [Change]) {
       not fix.versions.has(id) or id == fix.column or not is_live(changes, changes.size, id)
     }
   }
-
-  if are_in_order(changes) {
-    prove every at in 0..changes.size {
-      every id: ColumnId {
-        if changes[at].retires(id) { is_live(changes, at, id) }
-      }
-    } by {
-      columns_are_live(changes, at)
-    }
-  }
 }

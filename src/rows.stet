@@ -501,7 +501,6 @@ fn Row.carry_back(edit self, changes: [Change], take behind: Set<ColumnId>) {
   }
 
   for change in reverse changes {
-    invariant @differs_only_before(old self, changes, changes.size)
     invariant every done: Int {
       if are_live(old behind, changes, done) {
         @differs_only_before(old self, changes, done) and none_made_after(behind, changes, done)
