@@ -60,8 +60,9 @@
   that's only in an older layout isn't on it, and nor is one in a column that has since been deleted.
 - If a late edit to a deleted column and a `check_merge` have the same column and value, a single
   dismissal takes off both. A bulk one takes off only the problem that it names.
-- A bulk fix that's wrong in several ways gets 400 for its problem, then 409 for its column, then 400
-  for its `value_in` or its value. It's refused even if no entry matches.
+- A well-formed bulk fix that's wrong in several ways gets 403, then 400 for its problem, then 409 for
+  its column, then 400 for its `value_in` or its value. It's refused even if no entry matches.
+- A batch also ends after a fifth of a second, or at a row whose oldest revision it makes expire.
 - An entry that arrives while I'm repairing its group may be left for the next run.
 - Any of a table's people may delete a row. A late edit to it gets 404, and doesn't bring it back.
 - Tables and accounts can't be deleted.

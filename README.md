@@ -94,6 +94,48 @@ A column is `{"name": "note"}`, `{"name": "load", "type": "number", "unit": "lb"
 | `split` | `column`, `into`: two columns, `separator`, `at` | Cuts a text column at the `"first"` separator (the default) or the `"last"` |
 | `combine` | `columns`: two names, `into`: a name, `separator`, `at` | Makes a text column. `at` says how older layouts cut it |
 
+## Repairing in bulk
+
+Look at the summary, decide once for each group, and let the service convert. This goes on from the
+table above, where `load` was column 2 in pounds and is now column 5 in kilograms.
+
+```sh
+for n in 1 2 3; do api $TABLE/rows --json '{"layout": 1, "values": {"load": "1,200"}}'; done
+api $TABLE/repairs/summary    # one group: column 5, not_a_number, "1,200", typed in 2, count 3
+
+# Repeats a request until its `next` is null.
+bulk() {
+  next=
+  while [ "$next" != None ]; do
+    reply=$(api "$TABLE/repairs/$1?from=$next" --json "$2"); echo "$reply"
+    next=$(echo "$reply" | field '["next"]') || return
+  done
+}
+
+# "1,200" meant 1200 pounds, so each load becomes "544.310844".
+bulk fix '{"column": 5, "problem": "not_a_number", "was": "1,200", "typed_in": 2,
+  "value": 1200, "value_in": 2}'
+bulk dismiss '{"column": 3, "problem": "check_merge"}'    # all of that column's, once they're checked
+```
+
+- **A group** is the entries with the same column, problem, exact value and `typed_in`. The summary
+  has `{column, problem, value, typed_in, count}` for each, largest first, and then by column id,
+  problem, value and `typed_in` id. `total` counts the entries that pass the filters, in any group.
+- **`value_in`** says which column a single or bulk fix is typed in. It has to be the fixed column, or
+  one that it came from by retypes and changes of unit alone. Without it, 1200 would be kilograms.
+- **A bulk fix** does to each entry what a single fix would, and null empties the value. But it gets
+  400 if the value would be flagged in today's column, and 409 `stale_repair` if the column isn't
+  one of today's. A value that someone has corrected meanwhile no longer matches, and stays.
+- **A bulk dismissal** is for `column_deleted` and `check_merge`, and a bulk fix for the other problems.
+- **A batch** changes up to 1,000 rows, all or none, and gives each one new revision. `done` counts
+  entries. It may be short or even empty, so go on until `next` is null. Give each batch its own
+  `idempotency-key`. Nothing is remembered, so the same misfit is flagged again if it arrives later.
+
+On 100,000 rows of ten short columns, a summary takes about 0.3 s, and fixing 17,000 entries about
+2 s. To time them, run `stet build`, and then this in an empty folder, with `PROJECT` set to this one:
+
+    PROGRAM=$PROJECT/tmp/main PORT=8099 URL=http://127.0.0.1:8099 stet run $PROJECT/slow/many_repairs.stet
+
 ## Checking a merge
 
 Merging a late edit across a split or a combination is a guess, and can lose words. So if an edit
@@ -122,7 +164,8 @@ A row keeps its value for every column that it has had, and one edit can write 6
 if dozens of full columns are combined into one. Such a row gets 413 or 507, and can still be read in
 the layouts from before that. One that gets 507 also fails its page of the rows and of the repair
 list, until it's deleted. A row's `check_merge` entries count too: with about 3,900 full ones waiting,
-a late edit or a dismissal gets 413.
+a late edit or a dismissal gets 413. A row that's too large for a single repair also fails its batch,
+with 413 or 422, if it matches. Delete it, or give its id as `from` to go past it.
 
 Nothing limits bytes, and rows and designs are kept in memory. After 499 retypes, one full value takes
 over 4 MB, and 499 renames of a full choice column took about 250 MB. So set `JOIN_CODE` if strangers
@@ -160,6 +203,10 @@ The numbers are those of the rules in NOTES.md.
   as it was shown, unless its column is one that the edit names, or comes from one by retypes and unit
   changes alone. A save lists only newer values that it replaced, and drops an entry only if it
   replaced one in that column, which is left with at least ten (9).
+- A fix changes none of today's other values, whichever column it's typed in. A bulk fix touches a row
+  only if, in the change itself, it has a flag in the group. A bulk dismissal takes off just the
+  entries that match, and changes no value. A batch runs only for the designer, and revises no row
+  twice and none of another table (7, 10).
 - A column change only adds to the list of changes, and one that's refused does nothing. Bringing a
   row up to date only fills in the new columns, each with what its change converts (1, 5).
 - No route rewrites a layout or an earlier revision. Each edit makes the next revision and keeps the
@@ -192,6 +239,13 @@ revision, at each write.
   order, that none is repeated, that a column keeps just its latest ten, and that they outlast fixes,
   column changes and restarts (9).
 - What an edit shows in layouts older than its own, and which of those values are flagged (1, 4).
+- That the filters and the summary cover the right entries, and the summary's counts and order.
+- That a fix in an earlier unit reaches today's column as a late edit would, and which `value_in` and
+  which bulk values are refused.
+- That a bulk repair is given the group that was asked for, finds all of its entries and counts them,
+  and that each row ends up as a single fix would leave it (10, 11). Also that a batch saves nothing else,
+  and where it ends.
+- That a bulk repair that's refused or cut off by a crash changes nothing (12).
 - That acknowledged writes survive simulated crashes and disk faults (6).
 - That a deleted row's revisions are erased.
 - That no reply to an outsider depends on what a table holds (7).
@@ -199,6 +253,6 @@ revision, at each write.
   that no reply or log shows it (8).
 
 Rules 1 to 5 are tried on generated histories of changes, late edits, fixes and dismissals, both on a
-row and through the server, and so is rule 9 on a row.
+row and through the server, and so is rule 9 on a row. Rules 10 and 11 are tried on generated tables.
 Merges are compared with a model that knows who wrote each word. Its
 edits never move a word across a split, so only examples say what the merge should be when one does.
