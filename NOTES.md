@@ -1,10 +1,9 @@
 # Notes
 
 ## Open questions
-- **Should a bulk dismissal refuse a column that the table never had?** The ticket names no refusal for
-  it, so it matches nothing, as in the list's filter. So does an unknown `typed_in`.
-- **Is a null `was` or `typed_in` in a bulk dismissal the same as leaving it out?** It gets 400, since
-  a client's slip would otherwise dismiss a whole column's entries.
+- **How should someone set a number to exactly its rounded figure?** If 544.310844 reads "544.3", an
+  edit that sends "544.3" can't be told from a resave, so rule 3 wins and the full number stays. It stays
+  for "544.30" too, since a client may respell numbers. For now, make that edit in a layout without `places`.
 
 ## Rules that must always hold
 1. A value that can't be converted is kept exactly as I typed it, flagged, and put on the repair list.
@@ -19,11 +18,13 @@
 7. Only a table's people see or change it, and only its designer changes its columns or repairs in bulk.
 8. While a join code is set, nobody gets an account without it.
 9. If a late edit replaces my newer value across a split or a combination, my value goes on the repair
-   list exactly as it was shown.
+   list exactly as it was shown, except that a number is given in full.
 10. A bulk repair touches only entries that match it at that moment. It never overwrites a value that
     someone has since corrected, or any other of today's values.
 11. A bulk fix leaves each row exactly as the same single fix would, in every layout.
 12. A refused request changes nothing.
+13. Setting places, or taking them off, changes no number and gives no row a new revision.
+14. A number is rounded once, from the full number, however often I've changed the setting.
 
 ## Other rules
 - Whoever creates a table is its only designer, for good. She alone chooses the contributors, and a
@@ -40,6 +41,9 @@
   " 07.50" is "7.5", and one with a comma or more than six places is flagged.
 - A change of unit rounds half to even. A number that would be too large, or would round to nothing,
   is flagged. One number column can't be retyped as another, since that would skip the conversion.
+- A flagged value is never rounded or padded to a column's places, even if it looks like a number, as
+  one that missed a change of unit does.
+- Setting the places that a column already has still makes a new layout.
 - A value that isn't a number or a choice gets another try at each retype, and a combination takes
   it as text. One that missed a change of unit or a split stays flagged until a person deals with it,
   or the same two columns are combined again.
@@ -60,6 +64,8 @@
   that's only in an older layout isn't on it, and nor is one in a column that has since been deleted.
 - If a late edit to a deleted column and a `check_merge` have the same column and value, a single
   dismissal takes off both. A bulk one takes off only the problem that it names.
+- A bulk dismissal of an unknown column or `typed_in` matches nothing. A null `was` or `typed_in` gets
+  400, since a client's slip would otherwise dismiss a whole column's entries.
 - A well-formed bulk fix that's wrong in several ways gets 403, then 400 for its problem, then 409 for
   its column, then 400 for its `value_in` or its value. It's refused even if no entry matches.
 - A batch also ends after a fifth of a second, or at a row whose oldest revision it makes expire.
