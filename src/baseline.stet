@@ -42,7 +42,7 @@ pub fn Baseline.follow(edit self, change: Change, row: Row, reached: Set<ColumnI
   }
 
   match change {
-    :add(_) | :delete(_) | :rename(_, _) => {}
+    :add(_) | :delete(_) | :rename(_, _) | :set_places(_, _) => {}
     :convert(conversion) => if @mixed.has(conversion.from.id) {
       @mixed[conversion.to.id] = @cell(conversion.from.id).map(cell => conversion.forward(cell))
     }

@@ -3,7 +3,7 @@ import error
 import json { Json }
 import ./columns { Column, ColumnId, ColumnView, Name, NewColumn }
 import ./conversions { Conversion }
-import ./numbers { Factor, Number, Scale }
+import ./numbers { Factor, Number, Places, Scale }
 import ./parts { CutAt, Parts, Separator }
 
 pub type Change =
@@ -13,12 +13,13 @@ pub type Change =
   | convert(Conversion)
   | split(Parts)
   | combine(Parts)
+  | set_places(from: Column, to: Column)
 
 // The columns that a change takes out of the layout.
 pub fn Change.inputs(self) -> List<Column> {
   match self {
     :add(_) => []
-    :delete(column) | :rename(column, _) => [column]
+    :delete(column) | :rename(column, _) | :set_places(column, _) => [column]
     :convert(conversion) => [conversion.from]
     :split(parts) => [parts.whole]
     :combine(parts) => [parts.left, parts.right]
@@ -28,7 +29,7 @@ pub fn Change.inputs(self) -> List<Column> {
 // The columns that it puts in their place.
 pub fn Change.outputs(self) -> List<Column> {
   match self {
-    :add(column) | :rename(_, column) => [column]
+    :add(column) | :rename(_, column) | :set_places(_, column) => [column]
     :delete(_) => []
     :convert(conversion) => [conversion.to]
     :split(parts) => [parts.left, parts.right]
@@ -39,18 +40,19 @@ pub fn Change.outputs(self) -> List<Column> {
 // Whether the change passes no values between a column in `group` and one outside it.
 pub spec fn Change.stays_within(self, group: Set<ColumnId>) -> Bool {
   match self {
-    :add(_) | :delete(_) | :rename(_, _) => true
+    :add(_) | :delete(_) | :rename(_, _) | :set_places(_, _) => true
     :convert(conversion) => group.has(conversion.from.id) == group.has(conversion.to.id)
     :split(parts) | :combine(parts) => group.has(parts.left.id) == group.has(parts.whole.id)
       and group.has(parts.right.id) == group.has(parts.whole.id)
   }
 }
 
-// Whether each column that the change makes has an id from `low` up to `high`. A rename makes none.
+// Whether each column that the change makes has an id from `low` up to `high`. A rename makes none,
+// and nor does setting places.
 pub spec fn Change.makes_ids_in(self, low: Int, high: Int) -> Bool {
   match self {
     :delete(_) => true
-    :rename(from, to) => to.id == from.id
+    :rename(from, to) | :set_places(from, to) => to.id == from.id
     :add(column) => low <= column.id < high
     :convert(conversion) => low <= conversion.to.id < high
     :split(parts) => low <= parts.left.id < parts.right.id < high
@@ -58,10 +60,11 @@ pub spec fn Change.makes_ids_in(self, low: Int, high: Int) -> Bool {
   }
 }
 
-// Whether the change makes a column with this id, or does away with one. A rename does neither.
+// Whether the change makes a column with this id, or does away with one. A rename does neither,
+// and nor does setting places.
 pub spec fn Change.makes(self, id: ColumnId) -> Bool {
   match self {
-    :delete(_) | :rename(_, _) => false
+    :delete(_) | :rename(_, _) | :set_places(_, _) => false
     :add(column) => id == column.id
     :convert(conversion) => id == conversion.to.id
     :split(parts) => id == parts.left.id or id == parts.right.id
@@ -71,7 +74,7 @@ pub spec fn Change.makes(self, id: ColumnId) -> Bool {
 
 pub spec fn Change.retires(self, id: ColumnId) -> Bool {
   match self {
-    :add(_) | :rename(_, _) => false
+    :add(_) | :rename(_, _) | :set_places(_, _) => false
     :delete(column) => id == column.id
     :convert(conversion) => id == conversion.from.id
     :split(parts) => id == parts.whole.id
@@ -100,7 +103,8 @@ pub spec fn are_in_order(changes: [Change]) -> Bool {
   every at, change in changes {
     match change {
       :add(column) => is_live(changes, at + 1, column.id)
-      :delete(column) | :rename(column, _) => is_live(changes, at, column.id)
+      :delete(column) | :rename(column, _) | :set_places(column, _) =>
+        is_live(changes, at, column.id)
       :convert(conversion) =>
         is_live(changes, at, conversion.from.id) and is_live(changes, at + 1, conversion.to.id)
       :split(parts) => is_live(changes, at, parts.whole.id)
@@ -117,7 +121,7 @@ pub spec fn are_in_order(changes: [Change]) -> Bool {
 pub spec fn Change.takes_ids_below(self, high: Int) -> Bool {
   match self {
     :add(_) => true
-    :delete(column) | :rename(column, _) => column.id < high
+    :delete(column) | :rename(column, _) | :set_places(column, _) => column.id < high
     :convert(conversion) => conversion.from.id < high
     :split(parts) => parts.whole.id < high
     :combine(parts) => parts.left.id < high and parts.right.id < high
@@ -129,7 +133,7 @@ pub fn Change.apply_to(self, edit layout: List<Column>) {
     @outputs().has(column) or ((old layout).has(column) and not @retires(column.id))
   }
 
-  claim if self is :rename(from, to) {
+  claim if self is :rename(from, to) | :set_places(from, to) {
     every column in layout { column.id != from.id or column == to }
   }
 
@@ -147,6 +151,7 @@ pub type Proposal =
   | change_unit(ChangeUnit)
   | split(Split)
   | combine(Combine)
+  | set_places(SetPlaces)
 
 pub Proposal is Json { tag = :member("op") }
 
@@ -169,6 +174,9 @@ pub data Split { column: Name, into: [NewColumn; 2], separator: Separator, at: C
 // `at` is for showing the combined text in older layouts.
 pub data Combine { columns: [Name; 2], into: Name, separator: Separator, at: CutAt = :first }
 
+// `places` has to be sent, and null takes the setting off.
+pub data SetPlaces { column: Name, places: Places?? }
+
 // Works out the change to `layout`. Any new column gets an id from `next_id` up.
 pub fn Proposal.resolve(self, layout: [Column], next_id: ColumnId) -> Change {
   match self {
@@ -185,7 +193,7 @@ pub fn Proposal.resolve(self, layout: [Column], next_id: ColumnId) -> Change {
     :change_unit(ChangeUnit { column, unit, subtract, multiply, divide, add }) => {
       from = find(layout, column)
       error.check(from.kind is :number(_), "only a number column has a unit")
-      to = Column { id: next_id, name: from.name, kind: :number(unit) }
+      to = Column { id: next_id, name: from.name, kind: :number(unit), places: none }
       :convert(Conversion { from, to, method: :rescale(Scale { subtract, multiply, divide, add }) })
     }
     :split(Split { column, into, separator, at }) => {
@@ -204,6 +212,12 @@ pub fn Proposal.resolve(self, layout: [Column], next_id: ColumnId) -> Change {
         separator,
         at,
       })
+    }
+    :set_places(wanted) => {
+      column = find(layout, wanted.column)
+      error.check(column.kind is :number(_), "only a number column has places")
+      places = error.check_field("change.places", wanted.places, "is needed")
+      :set_places(column, Column { ..column, places })
     }
   }
 }
@@ -226,6 +240,7 @@ pub fn Change.view(self, layout: Int) -> ChangeView {
     }
     :split(_) => "split"
     :combine(_) => "combine"
+    :set_places(_, _) => "set_places"
   }
 
   ChangeView { layout, op, from: columns.views(@inputs()), to: columns.views(@outputs()) }

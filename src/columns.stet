@@ -2,12 +2,14 @@
 import error
 import json { Json }
 import unicode
+import ./numbers { Places }
 
 pub type Name = Text
   where it.size <= 100 and not unicode.trim(it).is_empty(), "must be 1 to 100 bytes, and not blank"
 
 // Values are stored under a column's id and never under its name. A table never uses an id twice.
-// A renamed column keeps its id, and every other change makes columns with new ones.
+// A column keeps its id when it's renamed or its places are set, and every other change makes
+// columns with new ones.
 pub type ColumnId = Int
 
 pub type Kind =
@@ -15,7 +17,8 @@ pub type Kind =
   | number(unit: Name?)
   | choice(by_key: Map<Text, Text>)  // Each choice is under its `unicode.name_key`.
 
-pub data Column { id: ColumnId, name: Name, kind: Kind }
+// Only a number column has `places`.
+pub data Column { id: ColumnId, name: Name, kind: Kind, places: Places? = none }
 
 pub type KindName = text | number | choice
 pub type Choices = List<Name> where 1 <= it.size <= 200
@@ -57,6 +60,7 @@ pub data ColumnView {
   name: Text,
   kind: KindName,
   unit: Text? = none,
+  places: Places? = none,
   choices: List<Text>? = none,
 }
 
@@ -65,7 +69,7 @@ pub ColumnView is Json { kind as "type" }
 fn Column.view(self) -> ColumnView {
   match @kind {
     :text => ColumnView { id: @id, name: @name, kind: :text }
-    :number(unit) => ColumnView { id: @id, name: @name, kind: :number, unit }
+    :number(unit) => ColumnView { id: @id, name: @name, kind: :number, unit, places: @places }
     :choice(by_key) => ColumnView { id: @id, name: @name, kind: :choice, choices: by_key.values() }
   }
 }

@@ -1111,6 +1111,63 @@ test "a bulk dismissal counts entries, gives their row one revision, and is the 
   })
 }
 
+fn load_to_places(places: Str) -> Text {
+  "\{\"op\":\"set_places\",\"column\":\"load\",\"places\":{places}}"
+}
+
+// Ann's table and the paths of its four rows. Its load is in pounds (column 2) in layout 1, and in
+// kilograms (3) in layout 2. Layout 3 shows it to one place.
+data Weighings { ann: TestClient, path: Text, a: Text, b: Text, c: Text, d: Text }
+
+fn weighings() -> Weighings {
+  ann = sign_up("ann")
+  path = new_table(ann, who_and_load.replace("who", "driver"))
+  (a, b) = (new_row(ann, path, `{"driver":"Al","load":1200}`), new_row(ann, path, `{"load":10}`))
+  (c, d) = (new_row(ann, path, `{"load":"n/a"}`), new_row(ann, path, "\{}"))
+  redesign(ann, path, [load_to_kilograms, load_to_places("1")])
+  Weighings { ann, path, a, b, c, d }
+}
+
+test "setting places makes a layout in which the same column has them, and revises no row" {
+  with_server(() => {
+    Weighings { ann, path, a, b, c, d } = weighings()
+    plain = `{"id":3,"name":"load","type":"number","unit":"kg"}`
+    to_tenths = `{"id":3,"name":"load","type":"number","unit":"kg","places":1}`
+    expect ann.get(path).json_at("columns.1") == to_tenths
+    expect ann.get("{path}?layout=2").json_at("columns.1") == plain
+    expect ann.get("{path}/changes").json_at("changes.1")
+      == "\{\"layout\":3,\"op\":\"set_places\",\"from\":[{plain}],\"to\":[{to_tenths}]}"
+
+    expect post_change(ann, path, 3, load_to_places("1")).int_at("layout") == 4
+    expect post_change(ann, path, 4, load_to_places("0")).int_at("columns.1.places") == 0
+    expect post_change(ann, path, 5, load_to_places("null")).json_at("columns.1") == plain
+    expect revisions(ann, [a, b, c, d]) == [1, 1, 1, 1]
+  })
+}
+
+test "places are refused unless they're 0 to 6 or null, for a number column, from the designer" {
+  with_server(() => {
+    Weighings { ann, path, .. } = weighings()
+    for places in ["7", "-1", "1.5", `"two"`, `"2"`, "true"] {
+      expect post_change(ann, path, 3, load_to_places(places)).status() == 400
+    }
+
+    for wrong in [
+      `{"op":"set_places","column":"load"}`,
+      `{"op":"set_places","column":"driver","places":1}`,
+      `{"op":"set_places","column":"driver","places":null}`,
+      `{"op":"set_places","column":"what","places":1}`,
+    ] {
+      expect post_change(ann, path, 3, wrong).status() == 400
+    }
+
+    bo = sign_up("bo")
+    _ = add_person(ann, path, "bo")
+    expect post_change(bo, path, 3, load_to_places("2")).status() == 403
+    expect ann.get(path).int_at("layout") == 3
+  })
+}
+
 // A table that goes through a generated history. `design` is only for making up requests. `copies`
 // has the rows as they were read or saved, and `waiting` each one's repairs that aren't flags.
 type Life {
@@ -1284,6 +1341,7 @@ test "each kind of change is refused to everyone but the designer" {
       `{"op":"delete","column":"price"}`,
       rush_to_choices,
       load_to_kilograms,
+      load_to_places("1"),
       split_who,
       `{"op":"combine","columns":["first","last"],"into":"who","separator":" "}`,
     ] {

@@ -8,6 +8,9 @@ pub fn read(text: Str) -> Number? { Number.read(unicode.trim(text)) }
 
 pub fn write(number: Number) -> Text { number.text().without_trailing_zeros() }
 
+// How many decimal places a column shows.
+pub type Places = Int where 0 <= it <= 6
+
 pub type Factor = Decimal(9) where it > 0
 
 // A change of unit: new = (old - subtract) * multiply / divide + add.

@@ -18,7 +18,7 @@ pub spec fn Row.follows(self, changes: [Change], from: Int, to: Int) -> Bool {
 pub spec fn Row.follows_from(self, change: Change) -> Bool {
   match change {
     :add(column) => @cell(column.id) is none
-    :delete(_) | :rename(_, _) => true
+    :delete(_) | :rename(_, _) | :set_places(_, _) => true
     :convert(conversion) => match @cell(conversion.from.id) {
       none => @cell(conversion.to.id) is none
       some(cell) => @cell(conversion.to.id) == some(conversion.forward(cell))
@@ -35,7 +35,7 @@ spec fn Row.passes_on(self, earlier: Row, changes: [Change], from: Int, to: Int)
 
 spec fn Row.passes_through(self, earlier: Row, change: Change) -> Bool {
   match change {
-    :add(_) | :rename(_, _) => true
+    :add(_) | :rename(_, _) | :set_places(_, _) => true
     :delete(column) => @cell(column.id) == earlier.cell(column.id)
       or @stranded.has(column.id) == (@cell(column.id) is not none)
     :convert(conversion) =>

@@ -92,7 +92,7 @@ fn Row.fill_in(edit self, change: Change) {
 
   match change {
     :add(column) => @set(column.id, none)
-    :delete(_) | :rename(_, _) => {}
+    :delete(_) | :rename(_, _) | :set_places(_, _) => {}
     :convert(conversion) => @convert_forward(conversion)
     :split(parts) => {
       halves = parts.split(@cell(parts.whole.id), Halves {})
@@ -544,7 +544,7 @@ fn Row.step_forward(
   claim if baseline is none { @has_stepped(old self, old ahead, change) }
 
   match change {
-    :add(_) | :rename(_, _) => {}
+    :add(_) | :rename(_, _) | :set_places(_, _) => {}
     :delete(column) => if ahead.has(column.id) {
       @stranded.retain(id => id != column.id)
       if @cells.has(column.id) { @stranded.push(column.id) }
@@ -582,7 +582,7 @@ fn Row.step_back(edit self, change: Change, edit behind: Set<ColumnId>) {
   claim @stranded == old @stranded
 
   match change {
-    :add(_) | :delete(_) | :rename(_, _) => {}
+    :add(_) | :delete(_) | :rename(_, _) | :set_places(_, _) => {}
     :convert(conversion) => if behind.has(conversion.to.id) {
       @set(conversion.from.id, @cell(conversion.to.id).map(cell => conversion.back(cell)))
       behind.add(conversion.from.id)

@@ -201,7 +201,7 @@ test "a row that arrives late ends up as it would have if it had come in time" (
 
 fn Row.agrees_across(self, change: Change) -> Bool {
   match change {
-    :add(_) | :delete(_) | :rename(_, _) => true
+    :add(_) | :delete(_) | :rename(_, _) | :set_places(_, _) => true
     :convert(conversion) => {
       (from, to) = (@cell(conversion.from.id), @cell(conversion.to.id))
       from.map(cell => conversion.forward(cell)) == to
