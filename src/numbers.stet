@@ -11,6 +11,18 @@ pub fn write(number: Number) -> Text { number.text().without_trailing_zeros() }
 // How many decimal places a column shows.
 pub type Places = Int where 0 <= it <= 6
 
+// Rounds half to even, and counts in units of the last place, so 1.26 to one place is 13. It isn't
+// a Number, since the largest ones round up to more than that can hold.
+fn round(number: Number, places: Places) -> Int { number.div(10.pow(6 - places), :half_even).units }
+
+// Writes a number with exactly that many places. One that rounds to zero has no sign.
+pub fn write_rounded(number: Number, places: Places) -> Text {
+  (rounded, one) = (round(number, places), 10.pow(places))
+  if places == 0 { return "{rounded}" }
+  sign = if rounded < 0 { "-" } else { "" }
+  "{sign}{(rounded / one).abs()}.{(rounded % one).abs().zero_pad(places)}"
+}
+
 pub type Factor = Decimal(9) where it > 0
 
 // A change of unit: new = (old - subtract) * multiply / divide + add.
