@@ -22,7 +22,7 @@ pub data Flag { problem: Problem, raised_in: ColumnId, is_stuck: Bool = false }
 // What a person typed, and where.
 pub data Original { text: Text, column: ColumnId }
 
-// `text` is what the column shows. An empty column has no Cell.
+// `text` is what the column shows, before any rounding to its places. An empty column has no Cell.
 pub data Cell { text: Text, original: Original, flag: Flag? = none }
 
 // `converted` still has what was typed for `cell`, and if it's flagged, its text wasn't touched.
@@ -78,9 +78,29 @@ pub fn typed(column: Column, text: Str) -> Cell? {
   place(column, text, Original { text, column: column.id })
 }
 
-// What a client is shown, which is "" for an empty column.
+// What a column without places shows, which is "" if it's empty.
 pub fn shown(cell: read Cell?) -> Str {
   if cell is some(it) { it.text } else { "" }
+}
+
+// What a row is returned with. Nothing else is rounded, and the result is never stored.
+pub fn displayed(column: Column, cell: read Cell?) -> Text? {
+  rounded(column, cell) else cell?.text
+}
+
+// A flagged value stays as it was typed, even if it looks like a number.
+fn rounded(column: Column, cell: read Cell?) -> Text? {
+  places = try column.places
+  if cell?.flag is not none { return none }
+  numbers.write_rounded(try numbers.read(shown(cell)), places)
+}
+
+// Whether `text` is the figure that the column's places make of a cell, however it's spelled.
+pub fn is_rounded_copy(column: Column, cell: read Cell?, text: Str) -> Bool {
+  figure = rounded(column, cell) else return false
+
+  // The largest numbers round to a figure that's too large to read.
+  text == figure or (numbers.read(text) is some(number) and numbers.read(figure) == number)
 }
 
 // Whether two cells hold the same value, however each was typed.

@@ -51,7 +51,7 @@ fn row_view(id: Str, record: Record, layout: Layout) -> RowView {
 
   for column in layout.columns {
     cell = record.row.cell(column.id)
-    view.values[column.name] = cell?.text
+    view.values[column.name] = cells.displayed(column, cell)
     if cell?.flag is some(flag) { view.flags[column.name] = flag.problem }
   }
 

@@ -220,6 +220,7 @@ pub fn Row.save(edit self, design: Design, seen: Row, entries: [Entry]) -> List<
     id = entry.column.id
     if entry.text == seen.shown(id) { continue }
     check_size(entry.text, seen.shown(id))
+    if cells.is_rounded_copy(entry.column, seen.cell(id), entry.text) { continue }
     cell = cells.typed(entry.column, entry.text)
     if cells.are_alike(cell, seen.cell(id)) or cells.are_alike(cell, @cell(id)) { continue }
 
