@@ -3,6 +3,7 @@
 import random { Rng }
 import ./columns { NewColumn }
 import ./design { Design }
+import ./numbers
 import ./repairs { Finder }
 import ./samples { any_proposal, pick, texts }
 
@@ -21,7 +22,7 @@ fn any_layout(edit rng: Rng, design: Design) -> List<Column> {
 }
 
 fn Row.as_read(self, layout: [Column]) -> List<Entry> {
-  layout.map(column => Entry { column, text: @shown(column.id) })
+  layout.map(column => Entry { column, text: cells.displayed(column, @cell(column.id)) else "" })
 }
 
 type Action = save | fix | dismiss
@@ -143,12 +144,22 @@ test "an edit is kept as typed, and reaches one of today's columns or the repair
   })
 }
 
+// Whether the entry is the number that its author read in a column that has places.
+fn Step.sends_back_figure(self) -> Bool {
+  (column, cell) = (@entry.column, @seen.cell(@entry.column.id))
+  figure = cells.displayed(column, cell) else return false
+  column.places is not none
+    and cell?.flag is none
+    and @entry.text.trim().to_float() == figure.to_float()
+}
+
 test "a late edit is kept as typed, unless it's merged with others' work on a part" (seed: u64) {
   live(seed, step => {
     column = step.entry.column
     cell = cells.typed(column, step.entry.text)
     is_edit = step.entry.text != step.seen.shown(column.id)
       and [step.seen, step.before].all(row => not cells.are_alike(cell, row.cell(column.id)))
+      and not step.sends_back_figure()
     heirs = step.design.heirs(column.id)
     may_merge = step.design.changes.any(change => {
       change is :split(cut)
@@ -179,6 +190,31 @@ test "a value in a number or choice column is flagged unless it's really one" (s
       }
     },
   )
+}
+
+test "a number is displayed within half a place of its full value, and the rest as it is" (
+  seed: u64,
+) {
+  live(
+    seed,
+    step => for number in 1..=step.design.current_number() {
+      for column in step.design.layout(number).columns {
+        cell = step.after.cell(column.id)
+        text = cells.displayed(column, cell)
+        if column.places is some(places) and cell is some(full) and full.flag is none {
+          figure = text else panic("it isn't empty")
+          expect (figure.cut('.').1 else "").size == places
+          expect 2 * (millionths(figure) - millionths(full.text)).abs() <= 10.pow(6 - places)
+        } else {
+          expect text == cell?.text
+        }
+      }
+    },
+  )
+}
+
+fn millionths(text: Str) -> Int {
+  numbers.read(text)?.units else panic("{text} isn't a number")
 }
 
 test "a row that arrives late ends up as it would have if it had come in time" (seed: u64) {
