@@ -17,6 +17,7 @@ data Split is Json { op: Text, column: Text, separator: Text, into: List<Column>
 data NewSplit is Json { layout: Int, change: Split }
 data NewRow is Json { layout: Int, values: Map<Text, Text> }
 data Row is Json { id: Text, layout: Int, revision: Int, values: Map<Text, Text> }
+data RowPage is Json { rows: List<Row> }
 data Saved is Json { row: Row }
 data Label is Json { id: Int }
 data Repair is Json { column: Label, value: Text }
@@ -112,6 +113,32 @@ fn fill_a_row_with_merge_checks(api: web.Client, parts: [Column]) {
   }
 }
 
+// Every column holds the largest number, and every change sets places. The last leaves each with
+// one.
+fn round_a_full_page(api: web.Client, columns: [Column]) {
+  wanted = columns.map(column => "\{\"name\":\"{column.name}\",\"type\":\"number\"}").join(",")
+  id = text_at(post(api, "/tables", "\{\"name\":\"large\",\"columns\":[{wanted}]}"), "id")
+  full = Map.of(columns, column => (column.name, Text("9223372036854.775807")))
+  for _ in 0..200 {
+    _ = post(api, "/tables/{id}/rows", json.encode(NewRow { layout: 1, values: full }))
+  }
+
+  for layout in 1..layout_count {
+    change = json.object()
+      .put("op", "set_places")
+      .put("column", columns[layout % column_count].name)
+      .put("places", 5 - layout / column_count)
+    serving.change(api, id, layout, change.finish())
+  }
+
+  rows = api.get_json<RowPage>("/tables/{id}/rows?limit=200").rows
+  if rows.size != 200 or rows.any(row => row.values.any((_, text) => text != "9223372036854.8")) {
+    panic("a number isn't shown to one place")
+  }
+
+  if save(api, id, rows[0]).revision != 1 { panic("resaving rounded figures changed the row") }
+}
+
 fn main() {
   var server = start()
   api = sign_up()
@@ -133,5 +160,6 @@ fn main() {
   delete_after_many_edits(api, id, current)
   list_rows_that_are_far_behind(api)
   fill_a_row_with_merge_checks(api, columns)
+  round_a_full_page(api, columns)
   if exec.stop(server, :term, 10s) is not :exited(0) { panic("the server didn't stop cleanly") }
 }
