@@ -85,6 +85,15 @@ pub fn shown(cell: read Cell?) -> Str {
 
 // What a row is returned with. Nothing else is rounded, and the result is never stored.
 pub fn displayed(column: Column, cell: read Cell?) -> Text? {
+  claim if column.places is some(places)
+      and cell is some(it)
+      and it.flag is none
+      and numbers.read(it.text) is some(full) {
+    result == numbers.write_rounded(full, places)
+  } else {
+    result == cell?.text
+  }
+
   rounded(column, cell) else cell?.text
 }
 
@@ -97,6 +106,17 @@ fn rounded(column: Column, cell: read Cell?) -> Text? {
 
 // Whether `text` is the figure that the column's places make of a cell, however it's spelled.
 pub fn is_rounded_copy(column: Column, cell: read Cell?, text: Str) -> Bool {
+  // A save skips such a text, so this is what keeps it from skipping an edit.
+  claim if result {
+    column.places is not none
+      and cell?.flag is none
+      and displayed(column, cell) is some(seen)
+      and (text == seen
+        or (numbers.read(text) is not none and numbers.read(text) == numbers.read(seen)))
+  }
+
+  claim if text == (displayed(column, cell) else "") { result or text == shown(cell) }
+
   figure = rounded(column, cell) else return false
 
   // The largest numbers round to a figure that's too large to read.

@@ -13,10 +13,22 @@ pub type Places = Int where 0 <= it <= 6
 
 // Rounds half to even, and counts in units of the last place, so 1.26 to one place is 13. It isn't
 // a Number, since the largest ones round up to more than that can hold.
-fn round(number: Number, places: Places) -> Int { number.div(10.pow(6 - places), :half_even).units }
+fn round(number: Number, places: Places) -> Int {
+  claim is_nearest(result, number.units, 10.pow(6 - places))
+
+  number.div(10.pow(6 - places), :half_even).units
+}
+
+// Whether no whole number of steps is nearer to `exact` than `steps`, which is even in a tie.
+spec fn is_nearest(steps: Int, exact: Int, step: Int) -> Bool {
+  twice_error = 2 * (steps * step - exact)
+  -step < twice_error < step or ((twice_error == step or twice_error == -step) and steps % 2 == 0)
+}
 
 // Writes a number with exactly that many places. One that rounds to zero has no sign.
 pub fn write_rounded(number: Number, places: Places) -> Text {
+  claim result.size <= 50  // So it's never too long to be sent back.
+
   (rounded, one) = (round(number, places), 10.pow(places))
   if places == 0 { return "{rounded}" }
   sign = if rounded < 0 { "-" } else { "" }

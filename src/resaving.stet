@@ -1,5 +1,6 @@
 // Proves that a read and a save agree on what a row holds, though they bring it up to date by
 // different steps. Nothing calls this code.
+import ./cells
 import ./changes { are_in_order, Change }
 import ./columns { ColumnId }
 import ./design { Design }
@@ -37,7 +38,11 @@ pub fn resaving_changes_nothing(
   prove every column in layout.columns { shown.cell(column.id) == seen.cell(column.id) }
 
   before = copy current
-  entries = layout.columns.map(column => Entry { column, text: shown.shown(column.id) })
+  entries = layout.columns.map(column => Entry {
+    column,
+    text: cells.displayed(column, shown.cell(column.id)) else "",
+  })
+
   _ = current.save(design, seen, entries) catch _ { return proof_only(false) }
   proof_only(
     identical(current, before)

@@ -108,6 +108,15 @@ proof fn edit_is_passed_on(
   }
 }
 
+proof fn listing_spares_the_edit(earlier: Row, a: Row, b: Row, changes: [Change]) {
+  require identical(b, Row { ..a, merge_checks: b.merge_checks })
+  claim every done: Int {
+    if a.passes_on(earlier, changes, done, changes.size) {
+      b.passes_on(earlier, changes, done, changes.size)
+    }
+  }
+}
+
 // A column is retired only once, so nothing but the next version was made from each.
 proof fn versions_lead_to_one_column(fix: Fix, changes: [Change]) {
   claim if fix.is_for(changes) {

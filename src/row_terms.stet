@@ -124,10 +124,17 @@ pub spec fn are_of_layout(entries: [Entry], changes: [Change], done: Int) -> Boo
     and every entry in entries { is_live(changes, done, entry.column.id) }
 }
 
+// Whether the entry is just what a read of the row gave, or that value in full.
+spec fn Row.is_sent_back(self, entry: Entry) -> Bool {
+  entry.text == @shown(entry.column.id)
+    or entry.text == (cells.displayed(entry.column, @cell(entry.column.id)) else "")
+}
+
 // Whether the value is neither the one that its sender saw nor the one that the row has.
 spec fn Row.is_changed_by(self, entry: Entry, seen: Row) -> Bool {
   cell = cells.typed(entry.column, entry.text)
   entry.text != seen.shown(entry.column.id)
+    and not cells.is_rounded_copy(entry.column, seen.cell(entry.column.id), entry.text)
     and not cells.are_alike(cell, seen.cell(entry.column.id))
     and not cells.are_alike(cell, @cell(entry.column.id))
 }
@@ -152,7 +159,7 @@ spec fn Row.is_reported(self, entry: Entry, seen: Row, conflicts: [Conflict]) ->
 spec fn Row.is_as_seen(self, entries: [Entry], seen: Row) -> Bool {
   every entry in entries {
     id = entry.column.id
-    entry.text == seen.shown(id) or @cell(id) == seen.cell(id)
+    seen.is_sent_back(entry) or @cell(id) == seen.cell(id)
   }
 }
 
@@ -179,9 +186,7 @@ spec fn none_made_after(ids: Set<ColumnId>, changes: [Change], done: Int) -> Boo
 }
 
 spec fn edits_only(entries: [Entry], seen: Row, group: Set<ColumnId>) -> Bool {
-  every entry in entries {
-    entry.text == seen.shown(entry.column.id) or group.has(entry.column.id)
-  }
+  every entry in entries { seen.is_sent_back(entry) or group.has(entry.column.id) }
 }
 
 spec fn is_closed(changes: [Change], group: Set<ColumnId>) -> Bool {

@@ -108,9 +108,7 @@ fn Row.fill_in(edit self, change: Change) {
 // Returns the columns in which they edited a value that someone else had changed since.
 pub fn Row.save(edit self, design: Design, seen: Row, entries: [Entry]) -> List<Conflict> {
   require @changes_applied == design.changes.size and seen.changes_applied == design.changes.size
-  claim if entries.all(entry => entry.text == seen.shown(entry.column.id)) {
-    succeeds and identical(self, old self)
-  }
+  claim if entries.all(entry => seen.is_sent_back(entry)) { succeeds and identical(self, old self) }
 
   // An edit stays among the columns that are linked to its own. Deleting a column and adding one
   // makes no link, whatever their names. It strands no other column, and dismisses none.
@@ -192,7 +190,7 @@ pub fn Row.save(edit self, design: Design, seen: Row, entries: [Entry]) -> List<
       if edits_only(entries, seen, group) { covers(group, edited) }
     }
 
-    invariant if entries.all(each => each.text == seen.shown(each.column.id)) {
+    invariant if entries.all(each => seen.is_sent_back(each)) {
       edited.is_empty() and identical(self, old self)
     }
 
@@ -238,13 +236,27 @@ pub fn Row.save(edit self, design: Design, seen: Row, entries: [Entry]) -> List<
     if are_of_layout(entries, design.changes, done) { are_live(edited, design.changes, done) }
   }
 
+  prove if identical(seen, old self) and are_distinct(entries) {
+    conflicts.is_empty() and every entry in entries {
+      @cell(entry.column.id)?.flag is none or @shown(entry.column.id) == entry.text
+    }
+  }
+
   baseline = if conflicts.is_empty() { none } else { Baseline(seen) }
   spec start = self
   if not edited.is_empty() { @spread(design.changes, baseline, edited) }
 
   // Without this, only the longer search finds the proof.
   proof edit_is_passed_on(old self, start, self, edited, design.changes)
+  prove every done: Int {
+    if conflicts.is_empty() and are_of_layout(entries, design.changes, done) {
+      @passes_on(old self, design.changes, done, design.changes.size)
+    }
+  }
+
+  spec carried = self
   @list_replaced(newer)
+  proof listing_spares_the_edit(old self, carried, self, design.changes)
   conflicts
 }
 

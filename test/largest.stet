@@ -120,7 +120,7 @@ fn round_a_full_page(api: web.Client, columns: [Column]) {
   id = text_at(post(api, "/tables", "\{\"name\":\"large\",\"columns\":[{wanted}]}"), "id")
   full = Map.of(columns, column => (column.name, Text("9223372036854.775807")))
   for _ in 0..200 {
-    _ = post(api, "/tables/{id}/rows", json.encode(NewRow { layout: 1, values: full }))
+    _ = post(api, "/tables/{id}/rows", json.encode(NewRow { layout: 1, values: copy full }))
   }
 
   for layout in 1..layout_count {
