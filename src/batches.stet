@@ -60,6 +60,7 @@ pub fn run(edit state: State, viewer: Viewer, repair: BulkRepair, found: Candida
   // Rows are read as they were before the batch, which shows a proof that none is revised twice.
   before = copy state
   for row_id in found.row_ids {
+    // So the claim holds wherever the batch ends.
     invariant state.has_revised_once(before, table_id)
 
     if not before.records.has((table_id, row_id)) { continue }
