@@ -93,6 +93,22 @@ A column is `{"name": "note"}`, `{"name": "load", "type": "number", "unit": "lb"
 | `change_unit` | `column`, `unit`, `subtract`, `multiply`, `divide`, `add` | The last four are optional: new = (old − subtract) × multiply ÷ divide + add |
 | `split` | `column`, `into`: two columns, `separator`, `at` | Cuts a text column at the `"first"` separator (the default) or the `"last"` |
 | `combine` | `columns`: two names, `into`: a name, `separator`, `at` | Makes a text column. `at` says how older layouts cut it |
+| `set_places` | `column`, `places` | Shows a number column to 0 to 6 decimal places. Null takes the setting off |
+
+## Decimal places
+
+After `{"op": "set_places", "column": "load", "places": 1}`, a load of 544.310844 reads "544.3", and
+one of 7 reads "7.0". The column keeps its id, and its description has `places` in the layouts that
+have the setting. No number changes, and no row gets a new revision.
+
+- **Rows** in those layouts have exactly that many places, rounded from the full number. Halves round
+  to even, 0 places has no point, and a zero has no minus sign. Empty and flagged values stay as they are.
+- **The full number** is kept, and you may still type six places. Conflicts and the repair list give
+  it, and so does any layout without the setting.
+- **Sending back the figure that you read isn't an edit,** even as "544.30", so the full number stays.
+  Any other number is one. To make the load exactly 544.3, edit it in a layout without the setting.
+- **A rename** keeps the setting. A change of unit, a retype or a combination works from the full
+  number, and makes a column without it.
 
 ## Repairing in bulk
 
@@ -192,15 +208,21 @@ The numbers are those of the rules in NOTES.md.
   an earlier one, and a save changes only the columns that retypes, unit changes, splits and
   combinations link to the edited ones. Late edits to other deleted columns stay on the list (1, 2).
 - A read in any layout and a later save agree on a revision's values, so saving them leaves the row
-  as it is. An unchanged row isn't stored again or given a new revision (3).
+  as it is, even if they were rounded to a column's places. An unchanged row isn't stored again or
+  given a new revision (3).
+- Bringing a row past a setting of places changes none of its values. What's displayed for a number
+  depends only on the full number and the column's places, and a flagged value isn't rounded. The
+  rounding step gives the nearest figure, and the even one in a tie. Writing that out is only tested
+  (1, 13, 14).
 - Once an edit's revision and columns are found, the row takes it unless a value is too long. If
   there's no conflict, the editor's layout has the values that they changed as they typed them, and
   its other values stay. Each later change then converts what the edit changed, up to today's
-  columns, or up to a deletion, which marks it for repair (1, 4).
+  columns, or up to a deletion, which marks it for repair. Sending the rounded figure that they saw,
+  in any spelling, doesn't count as a change (1, 3, 4).
 - If someone else has changed what the editor's layout shows for an edited value, theirs is among the
   conflicts. There's no conflict if nobody has touched the edited values (4).
 - If a save replaces one of today's values that had changed since its revision, that value is listed
-  as it was shown, unless its column is one that the edit names, or comes from one by retypes and unit
+  in full, unless its column is one that the edit names, or comes from one by retypes and unit
   changes alone. A save lists only newer values that it replaced, and drops an entry only if it
   replaced one in that column, which is left with at least ten (9).
 - A fix changes none of today's other values, whichever column it's typed in. A bulk fix touches a row
@@ -230,6 +252,8 @@ revision, at each write.
 - That an edit of one part of a text keeps the other's boundary, spaces and spelling (1, 4).
 - That the repair list's pages have each repair once, and that a fix takes no late edit off it (1).
 - That a layout has all the columns that it should, and that a change is the one that was asked for.
+- That a rounded number is written with the right digits, zeros and sign, which changes keep a
+  column's places, and that setting them revises no row (13, 14).
 - That a new row starts empty, that the routes fetch the revision that the client gave, and that
   their replies show what the row holds (2, 3).
 - What an edit with a conflict leaves in the columns that are linked to its own, including how it
@@ -253,6 +277,7 @@ revision, at each write.
   that no reply or log shows it (8).
 
 Rules 1 to 5 are tried on generated histories of changes, late edits, fixes and dismissals, both on a
-row and through the server, and so is rule 9 on a row. Rules 10 and 11 are tried on generated tables.
-Merges are compared with a model that knows who wrote each word. Its
-edits never move a word across a split, so only examples say what the merge should be when one does.
+row and through the server, and so are rules 9 and 14 on a row. Rules 10 and 11 are tried on generated
+tables. Rounding is compared with a model that works on digits, and merges with one that knows who wrote
+each word. Its edits never move a word across a split, so only examples say what the merge should be
+when one does.
