@@ -196,52 +196,46 @@ both words in its first column, and after an edit there, so do the layouts from 
 The numbers are those of the rules in NOTES.md.
 
 **Proved**
-- Typing a value, retyping its column or changing its unit never alters what was typed. The value is
-  flagged just when it can't be converted, and then its text stays as it was. A text that isn't split
-  is kept whole and flagged, and a combination has each part's text, or what was typed for that part
-  in the whole (1).
-- A row's repairs are its flags in today's columns, its late edits to deleted ones and, last, its
-  `check_merge` entries, each with its original text, and there are no more than those. A fix is kept
-  as typed, a dismissal changes no value and takes off just what it names, and the row refuses neither
-  unless it's stale or too long (1, 3, 9).
-- A write's names are looked up in the layout that the client gave. A new column never gets the id of
-  an earlier one, and a save changes only the columns that retypes, unit changes, splits and
-  combinations link to the edited ones. Late edits to other deleted columns stay on the list (1, 2).
-- A read in any layout and a later save agree on a revision's values, so saving them leaves the row
-  as it is, even if they were rounded to a column's places. An unchanged row isn't stored again or
-  given a new revision (3).
-- Bringing a row past a setting of places changes none of its values. What's displayed for a number
-  depends only on the full number and the column's places, and a flagged value isn't rounded. The
-  rounding step gives the nearest figure, and the even one in a tie. Writing that out is only tested
-  (1, 13, 14).
-- Once an edit's revision and columns are found, the row takes it unless a value is too long. If
-  there's no conflict, the editor's layout has the values that they changed as they typed them, and
-  its other values stay. Each later change then converts what the edit changed, up to today's
-  columns, or up to a deletion, which marks it for repair. Sending the rounded figure that they saw,
-  in any spelling, doesn't count as a change (1, 3, 4).
-- If someone else has changed what the editor's layout shows for an edited value, theirs is among the
-  conflicts. There's no conflict if nobody has touched the edited values (4).
-- If a save replaces one of today's values that had changed since its revision, that value is listed
-  in full, unless its column is one that the edit names, or comes from one by retypes and unit
-  changes alone. A save lists only newer values that it replaced, and drops an entry only if it
-  replaced one in that column, which is left with at least ten (9).
-- A fix changes none of today's other values, whichever column it's typed in. A bulk fix touches a row
-  only if, in the change itself, it has a flag in the group. A bulk dismissal takes off just the
-  entries that match, and changes no value. A batch runs only for the designer, and revises no row
-  twice and none of another table (7, 10).
-- A column change only adds to the list of changes, and one that's refused does nothing. Bringing a
-  row up to date only fills in the new columns, each with what its change converts (1, 5).
-- No route rewrites a layout or an earlier revision. Each edit makes the next revision and keeps the
-  last, until that expires or its row is deleted (5, 6).
-- No route lets anyone but a table's people change its rows, or anyone but its first designer change
-  its columns or people. Its rows and columns can only be opened for one of its people, or by the
-  store's rules (7).
+- What you typed is kept beside the value, through every retype and change of unit. A value is flagged
+  just when it can't be converted, and then its text stays as it was. A text that can't be split is
+  kept whole and flagged, and a combination leaves out neither part (1).
+- A row's repairs are just its flags in today's columns, its late edits to deleted ones and, last, its
+  `check_merge` entries, each with its original text. A fix is kept as typed. A dismissal changes no
+  value, and takes off just what it names. Neither is refused unless it's stale or too long (1, 3, 9).
+- A write's column names mean what they did in the layout that it gives, and a new column never gets
+  an earlier one's id. An edit changes only the columns that retypes, changes of unit, splits and
+  combinations link to its own. Late edits to other deleted columns stay on the list (1, 2).
+- Saving exactly what you read, in any layout, leaves the row as it is, even if its numbers were
+  rounded. An unchanged row gets no new revision (3).
+- Setting places changes none of a row's values. How a number is shown depends only on the full number
+  and the column's places, and a flagged value isn't rounded. Rounding picks the nearest figure, and
+  the even one in a tie (1, 13, 14).
+- A row takes an edit from any revision that's still kept, unless a value is too long. If there's no
+  conflict, your layout has the values that you changed, and its others stay. Each later change then
+  converts yours, up to today's columns, or up to a deletion, which marks it for repair. A value isn't
+  taken if it's the rounded figure that you saw, or if your layout already shows it (1, 3, 4).
+- If your edit replaces a text that someone else has changed in your layout, theirs is among the
+  conflicts. There's no conflict if nobody has touched the values that you edited (4).
+- If a late edit replaces a newer value in one of today's columns, that value is listed in full. That
+  leaves out the columns that the edit names, and what retypes and changes of unit alone made of them.
+  An edit lists nothing else, and pushes out an entry only from a column that's left with ten or more (9).
+- A fix changes none of today's other values, whichever column it's typed in. A bulk fix changes a row
+  only if it has the group's flag at that moment. A bulk dismissal takes off just the entries that
+  match, and changes no value. A batch runs only for the designer, and revises no row twice and none
+  of another table (7, 10).
+- A column change only adds to the list of changes, and one that's refused does nothing. It alters no
+  value that a row had, and each new column gets what the change converts (1, 5).
+- No route rewrites a layout or an earlier revision. Each edit makes the next revision, and one is kept
+  under the last number until it expires or its row is deleted (5, 6).
+- Only a table's people can change its rows, and only its first designer its columns or people. Its
+  rows and columns are only read for one of its people, or to check these rules (7).
 - `POST /join` makes no account until the join code's check has passed, and while there's a code, only
   its exact bytes match (8).
 
-The proofs are about calls that return, so they don't rule out a panic, which fails its request. They
-trust the library's store. They take as given how a number is read and rescaled, and how choices are
-matched.
+The proofs about values cover what happens to a row in memory. That the routes hand over the right row
+and values, and store and show the result, is only tested, and a row can still run into the limits
+above. The proofs don't rule out a panic, which fails its request. They trust the library's store, and
+take as given how a number is read and rescaled, and how choices are matched.
 
 **Checked at run time:** the limits on tables, people and rows, and that a change removes at most one
 revision, at each write.
@@ -249,16 +243,21 @@ revision, at each write.
 **Only tested**
 - That numbers are read and rescaled rightly, that mappings give the right values, that a text is cut
   in the right place, and which combinations are flagged (1).
-- That an edit of one part of a text keeps the other's boundary, spaces and spelling (1, 4).
-- That the repair list's pages have each repair once, and that a fix takes no late edit off it (1).
+- That an edit of one part of a text keeps the other's boundary, spaces and spelling (1, 4). It can
+  lose a spelling that was corrected after a split (REVIEWS.md, bug 2).
+- That the repair list's pages have each repair once, and that a fix takes no late edit off it. Also
+  each entry's `typed_in`, which can miss a late edit (1, and REVIEWS.md, bug 3).
 - That a layout has all the columns that it should, and that a change is the one that was asked for.
 - That a rounded number is written with the right digits, zeros and sign, which changes keep a
   column's places, and that setting them revises no row (13, 14).
-- That a new row starts empty, that the routes fetch the revision that the client gave, and that
-  their replies show what the row holds (2, 3).
+- That the rounded figure in another spelling, such as "544.30", is a resave too (3).
+- That a new row starts empty, and that a JSON number or null is taken as it was sent (1, 2).
+- That an earlier revision holds the values that the row had then, that the routes fetch the one that
+  the client gave, and that their replies show what the row holds (3, 4, 6).
 - What an edit with a conflict leaves in the columns that are linked to its own, including how it
-  merges with other people's work on the parts of a split. Also that a conflict is reported when the
-  editor's layout rounds the other person's change away (4).
+  merges with other people's work on the parts of a split (4).
+- That there's a conflict when your layout shows the same text as before, as when it rounds the other
+  person's change away. One can be missed after a retype with a mapping (4, and REVIEWS.md, bug 1).
 - That a column which came through no split or combination gets no `check_merge`. Also those entries'
   order, that none is repeated, that a column keeps just its latest ten, and that they outlast fixes,
   column changes and restarts (9).
