@@ -1339,6 +1339,53 @@ test "the repair list gives the full number of a column that has places" {
   })
 }
 
+test "an edited text is cut at the separator that the designer chose" {
+  with_server(() => {
+    ann = sign_up("ann")
+    (first, edited, cut, parts) = each(
+      (
+        "12 Main St, Springfield",
+        "12 Main St, Apt 4, Shelbyville",
+        `"separator":", ","at":"last","into":[{"name":"a"},{"name":"b"}]`,
+        `{"a":"12 Main St, Apt 4","b":"Shelbyville"}`,
+      ),
+      (
+        "Al Roe",
+        "Bo Van Roe",
+        `"separator":" ","at":"first","into":[{"name":"a"},{"name":"b"}]`,
+        `{"a":"Bo","b":"Van Roe"}`,
+      ),
+      (
+        "Bolt 5",
+        "Bolt M8 6",
+        `"separator":" ","at":"last","into":[{"name":"a"},{"name":"b","type":"number"}]`,
+        `{"a":"Bolt M8","b":"6"}`,
+      ),
+    )
+
+    jobs = new_table(ann, `{"name":"whole"}`)
+    row = new_row(ann, jobs, json.object().put("whole", first).finish())
+    redesign(ann, jobs, ["\{\"op\":\"split\",\"column\":\"whole\",{cut}}"])
+    late = patch_row(ann, row, 1, json.object().put("whole", edited).finish())
+    expect ann.get(row).json_at("values") == parts and ann.get(row).json_at("flags") == "\{}"
+    expect late.json_at("conflicts") == "[]" and repair_lines(ann, jobs).is_empty()
+  })
+}
+
+test "a combination's older layouts keep a boundary only if it isn't at the chosen separator" {
+  with_server(() => {
+    ann = sign_up("ann")
+    jobs = new_table(ann, `{"name":"first"},{"name":"last"}`)
+    (a, b) =
+      (new_row(ann, jobs, al_and_roe), new_row(ann, jobs, `{"first":"Mary Ann","last":"Smith"}`))
+    redesign(ann, jobs, [combine_name])
+    _ = patch_row(ann, a, 1, `{"name":"Bo Van Roe"}`, layout: 2)
+    _ = patch_row(ann, b, 1, `{"name":"Mary Ann Jones"}`, layout: 2)
+    expect ann.get("{a}?layout=1").json_at("values") == `{"first":"Bo","last":"Van Roe"}`
+    expect ann.get("{b}?layout=1").json_at("values") == `{"first":"Mary Ann","last":"Jones"}`
+  })
+}
+
 // A table that goes through a generated history. `design` is only for making up requests. `copies`
 // has the rows as they were read or saved, and `waiting` each one's repairs that aren't flags.
 type Life {
