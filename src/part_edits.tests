@@ -95,3 +95,51 @@ test "an edit in one part's column keeps how the other was spelled in the whole"
   row = table.saved(row, row, table.edited(), "")
   expect row.shown(table.parts.whole.id) == word
 }
+
+fn any_words(edit rng: Rng, separator: Str, at_most: Int) -> Text {
+  words: List<Text> = ["Al", "Roe", "5", "Low"]
+  List.filled_by(rng.below(at_most + 1), _ => pick(edit rng, words)).join(separator)
+}
+
+// Each part's text, and whether it's flagged.
+fn Table.parts_of(self, row: Row) -> List<(Text, Bool)> {
+  [@parts.left.id, @parts.right.id].map(id => (Text(row.shown(id)), row.cell(id)?.flag is not none))
+}
+
+fn Table.new_row(self, whole: Str) -> Row {
+  empty = Row(@design.changes)
+  @saved(empty, empty, @parts.whole, whole)
+}
+
+// Whether the parts have the words that they would in a new row with the same text.
+fn Table.is_cut_as_new(self, row: Row) -> Bool {
+  new = @new_row(row.shown(@parts.whole.id))
+  [@parts.left.id, @parts.right.id].all(id => row.shown(id) == new.shown(id))
+}
+
+test "an edited text is cut where a new one would be, unless its boundary was set by hand" (
+  seed: u64,
+) {
+  var rng = random.new(seed)
+  table = any_table(edit rng)
+  Parts { whole, left, right, separator, .. } = table.parts
+  var row = Row(table.design.changes)
+  for _ in 0..30 {
+    if rng.below(2) == 0 {
+      part = if rng.below(2) == 0 { left } else { right }
+      row = table.saved(row, row, part, any_words(edit rng, separator, at_most: 2))
+    }
+
+    text = any_words(edit rng, separator, at_most: 4)
+    if text == row.shown(whole.id) { continue }
+    after = table.saved(row, row, whole, text)
+    if table.is_cut_as_new(row) {
+      expect table.parts_of(after) == table.parts_of(table.new_row(text))
+    } else if text.starts_with("{row.shown(left.id)}{separator}")
+        or text.ends_with("{separator}{row.shown(right.id)}") {
+      expect [left.id, right.id].any(id => after.shown(id) == row.shown(id))
+    }
+
+    row = after
+  }
+}
