@@ -25,6 +25,7 @@
 12. A refused request changes nothing.
 13. Setting places, or taking them off, changes no number and gives no row a new revision.
 14. A number is rounded once, from the full number, however often I've changed the setting.
+15. An edited text is cut where a new one would be, unless its boundary was set by hand.
 
 ## Other rules
 - Whoever creates a table is its only designer, for good. She alone chooses the contributors, and a
@@ -51,6 +52,8 @@
   each part is its own `original` from then on.
 - An edit of a whole text keeps a boundary between its parts that was set by hand, where it can. A
   part that it leaves alone keeps any spaces that were typed around it.
+- A boundary counts as set by hand if it isn't where a new row with that text would have it. So a last
+  name that's alone has one, and a first name that's alone has one only if it could be cut.
 - An edit of one part joins the whole anew. The other part is spelled as it was typed there, so "9:05"
   becomes "10:05", but any spaces that were trimmed from it don't come back.
 - A late edit of a text that has since been split keeps other people's edits of the parts that it left

@@ -564,7 +564,7 @@ test "a late edit of a name that others have cut anew loses none of its words" {
     _ = patch_row(ann, row, 1, `{"first":"Mary Ann","middle":"de","last":"Dam"}`, layout: 3)
     late = patch_row(ann, row, 1, `{"who":"May Ann van Dam"}`)
     expect late.text_at("conflicts.0.their_value") == "Mary Ann de Dam"
-    expect ann.get(row).json_at("values") == `{"first":"May","middle":"Ann van","last":"Dam"}`
+    expect ann.get(row).json_at("values") == `{"first":"May","middle":"Ann","last":"van Dam"}`
   })
 }
 

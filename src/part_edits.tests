@@ -49,6 +49,24 @@ fn Table.saved(self, take row: Row, seen: Row, column: Column, text: Str) -> Row
   row
 }
 
+fn Table.new_row(self, whole: Str) -> Row {
+  empty = Row(@design.changes)
+  @saved(empty, empty, @parts.whole, whole)
+}
+
+// Each part's text, and whether it's flagged.
+fn Table.parts_of(self, row: Row) -> List<(Text, Bool)> {
+  [@parts.left.id, @parts.right.id].map(id => (Text(row.shown(id)), row.cell(id)?.flag is not none))
+}
+
+fn words_in(row: Row, column: Column) -> Text? { row.cell(column.id).map(cell => cell.text.trim()) }
+
+// Whether the parts have the words that they would in a new row with the same text.
+fn Table.is_cut_as_new(self, row: Row) -> Bool {
+  new = @new_row(row.shown(@parts.whole.id))
+  [@parts.left, @parts.right].all(part => words_in(row, part) == words_in(new, part))
+}
+
 fn any_untidy_text(edit rng: Rng) -> Text {
   spaces: List<Text> = ["", "", " ", "\t"]
   pick(edit rng, spaces) + pick(edit rng, texts[1..]) + pick(edit rng, spaces)
@@ -71,9 +89,15 @@ test "an edit of one part in the whole keeps the other, and others' edits of it"
   }
 
   mine = if rng.below(2) == 0 { "mine" } else { "my{table.parts.separator}own" }
-  after = table.saved(held, seen, whole, table.whole_of(mine, seen.shown(other.id)))
-  expect after.cell(other.id) == held.cell(other.id)
-  expect after.shown(edited.id) == mine
+  text = table.whole_of(mine, seen.shown(other.id))
+  (after, new) = (table.saved(held, seen, whole, text), table.new_row(text))
+  if table.is_cut_as_new(seen) and new.shown(edited.id) != mine {
+    // The edit brought a new first or last separator, so it's an edit of both parts.
+    expect table.parts_of(after) == table.parts_of(new)
+  } else {
+    expect after.cell(other.id) == held.cell(other.id)
+    expect after.shown(edited.id) == mine
+  }
 }
 
 test "an edit in one part's column keeps how the other was spelled in the whole" (seed: u64) {
@@ -99,22 +123,6 @@ test "an edit in one part's column keeps how the other was spelled in the whole"
 fn any_words(edit rng: Rng, separator: Str, at_most: Int) -> Text {
   words: List<Text> = ["Al", "Roe", "5", "Low"]
   List.filled_by(rng.below(at_most + 1), _ => pick(edit rng, words)).join(separator)
-}
-
-// Each part's text, and whether it's flagged.
-fn Table.parts_of(self, row: Row) -> List<(Text, Bool)> {
-  [@parts.left.id, @parts.right.id].map(id => (Text(row.shown(id)), row.cell(id)?.flag is not none))
-}
-
-fn Table.new_row(self, whole: Str) -> Row {
-  empty = Row(@design.changes)
-  @saved(empty, empty, @parts.whole, whole)
-}
-
-// Whether the parts have the words that they would in a new row with the same text.
-fn Table.is_cut_as_new(self, row: Row) -> Bool {
-  new = @new_row(row.shown(@parts.whole.id))
-  [@parts.left.id, @parts.right.id].all(id => row.shown(id) == new.shown(id))
 }
 
 test "an edited text is cut where a new one would be, unless its boundary was set by hand" (

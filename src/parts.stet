@@ -34,13 +34,15 @@ pub fn Parts.split(self, whole: read Cell?, known: Halves) -> Halves {
 }
 
 // Someone may have put "Mary Ann" and "Smith " in their columns by hand. So this takes the cut that
-// keeps the most known parts just as they are, spaces and all, and the usual one in a tie.
+// keeps the most known parts just as they are, spaces and all, and the usual one in a tie. Unless
+// they set the boundary, it differs from the usual one only in those spaces.
 fn Parts.cut(self, text: Str, known: Halves) -> (Text, Text)? {
   (left, right) = (cells.shown(known.left), cells.shown(known.right))
   trimmed = unicode.trim(text)
+  usual = @usual_cut(trimmed)
+  if known.is_uncut() { return usual }
   var cuts = List<(Text, Text)>()
-  if @usual_cut(trimmed) is some(usual) { cuts.push(usual) }
-  if known.is_uncut() { return cuts.pop() }
+  if usual is some(cut) { cuts.push(cut) }
   for whole in [text, trimmed] {
     if whole.strip_prefix("{left}{@separator}") is some(rest) {
       cuts.push((left, unicode.trim(rest)))
@@ -52,8 +54,20 @@ fn Parts.cut(self, text: Str, known: Halves) -> (Text, Text)? {
   }
 
   cuts.retain(cut => not cut.0.is_empty() and not cut.1.is_empty())
+  if not @is_cut_by_hand(known) { cuts.retain(cut => usual == trim_both(cut.0, cut.1)) }
   cuts.max_by(cut => [cut.0 == left, cut.1 == right].count(is_kept => is_kept))
 }
+
+// Whether the boundary isn't where a new text would have it. One that can't be cut would be all in
+// the left column.
+fn Parts.is_cut_by_hand(self, known: Halves) -> Bool {
+  whole = @join(known) else return false
+  usual = @usual_cut(unicode.trim(whole.text)) else return known.right is not none
+  (some(left), some(right)) = (known.left, known.right) else return true
+  usual != trim_both(@spelling(@left, left), @spelling(@right, right))
+}
+
+fn trim_both(left: Str, right: Str) -> (Text, Text) { (unicode.trim(left), unicode.trim(right)) }
 
 fn Parts.usual_cut(self, text: Str) -> (Text, Text)? {
   (left, right) = match @at {
@@ -61,7 +75,7 @@ fn Parts.usual_cut(self, text: Str) -> (Text, Text)? {
     :last => text.cut_last_text(@separator)
   }
 
-  pair: (Text, Text) = (unicode.trim(left), unicode.trim(try right))
+  pair = trim_both(left, try right)
   if pair.0.is_empty() or pair.1.is_empty() { none } else { pair }
 }
 

@@ -80,6 +80,22 @@ test "an edit of the whole keeps a boundary that was set by hand" {
   expect space.halves("Jo van Dam", known).describe() == "Jo|van Dam"
 }
 
+test "a part that's alone has a boundary to keep only if a new text wouldn't be placed so" {
+  (first, last) = (parts(" "), parts(" ", :last))
+  expect last.halves("Al Jo Roe", last.by_hand("Al", "")).describe() == "Al Jo|Roe"
+  expect first.halves("Al Jo Roe", first.by_hand("Al Jo", "")).describe() == "Al Jo|Roe"
+  expect first.halves("Al Jo Roe", first.by_hand("", "Roe")).describe() == "Al Jo|Roe"
+}
+
+test "neither stray spaces nor a number's spelling make a boundary count as set by hand" {
+  space = parts(" ")
+  expect space.halves("Al  Van Roe", space.by_hand("Al ", "Roe")).describe() == "Al |Van Roe"
+
+  point = parts(".", left_kind: :number)
+  expect point.halves("1e-1.x").describe() == "0.1|x"
+  expect point.halves("2.y.x", point.halves("1e-1.x")).describe() == "2|y.x"
+}
+
 test "a merge keeps a part that only others changed, unless they moved the boundary" {
   space = parts(" ")
   (text, held, merged) = each(
