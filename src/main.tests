@@ -1386,6 +1386,103 @@ test "a combination's older layouts keep a boundary only if it isn't at the chos
   })
 }
 
+const split_cargo = `{"op":"split","column":"cargo","separator":" ","into":[{"name":"load","type":"number","unit":"lb"},{"name":"goods"}]}`
+
+const combine_cargo = `{"op":"combine","columns":["load","goods"],"into":"cargo","separator":" "}`
+
+// Ann's table and its rows, of which `b` couldn't be split. Layout 2 has a load in pounds and its
+// goods, layout 3 has the load in kilograms, and layout 4 has them combined again in column 5.
+data Cargoes { ann: TestClient, path: Text, a: Text, b: Text }
+
+fn cargoes() -> Cargoes {
+  ann = sign_up("ann")
+  path = new_table(ann, `{"name":"cargo"}`)
+  (a, b) = (new_row(ann, path, `{"cargo":"1200 salt"}`), new_row(ann, path, `{"cargo":"1200"}`))
+  redesign(ann, path, [split_cargo, load_to_kilograms, combine_cargo])
+  Cargoes { ann, path, a, b }
+}
+
+test "a text that wasn't split, and so missed a change of unit, stays flagged when it's combined" {
+  with_server(() => {
+    Cargoes { ann, path, a, b } = cargoes()
+    kill()
+    start([])
+    expect ann.get(a).text_at("values.cargo") == "544.310844 salt"
+    expect ann.get(a).json_at("flags") == "\{}" and ann.get(b).text_at("values.cargo") == "1200"
+    expect ann.get(b).json_at("flags") == `{"cargo":"no_separator"}`
+    expect group_lines(ann, path) == ["5 1200 1 x1"]
+    expect ann.get("{path}/repairs").text_at("repairs.0.original") == "1200"
+    for layout in 1..=4 {
+      expect ann.patch(b, ann.get("{b}?layout={layout}").body).int_at("row.revision") == 1
+    }
+
+    _ = patch_row(ann, b, 1, `{"goods":"salt"}`, layout: 3)
+    redesign(ann, path, [split_cargo.replace("lb", "kg")])
+    expect ann.get(b).json_at("flags") == `{"load":"no_separator"}`
+    expect repair_lines(ann, path) == ["load no_separator 1200 salt"]
+  })
+}
+
+test "once such a text is fixed, a late edit of its other part doesn't flag it again" {
+  with_server(() => {
+    Cargoes { ann, path, b, .. } = cargoes()
+    value = each("1200", "1200 sugar")
+    fix = json.object().put("column", 5).put("was", "1200").put("value", value).finish()
+    expect ann.post("{b}/fix", fix).json_at("repairs") == "[]"
+    _ = patch_row(ann, b, 2, `{"goods":"salt"}`, layout: 3)
+    expect ann.get(b).text_at("values.cargo") == "1200 salt" and repair_lines(ann, path).is_empty()
+  })
+}
+
+test "a combined text that can't be cut doesn't pass for pounds in the layout before the split" {
+  with_server(() => {
+    Cargoes { ann, a, .. } = cargoes()
+    expect patch_row(ann, a, 1, `{"cargo":"500"}`, layout: 4).json_at("row.flags") == "\{}"
+    expect ann.get("{a}?layout=1").json_at("flags") == `{"cargo":"no_separator"}`
+  })
+}
+
+test "combining a split's parts clears its flag only if neither has been converted" {
+  with_server(() => {
+    ann = sign_up("ann")
+    (between, is_flagged) = each(
+      (rush_to_choices, true),
+      (`{"op":"retype","column":"rest","to":{"name":"rest"}}`, true),
+      (`{"op":"rename","column":"rush","to":"rush"}`, false),
+      (`{"op":"rename","column":"rest","to":"rest"}`, false),
+    )
+
+    jobs = new_table(ann, `{"name":"note"}`)
+    row = new_row(ann, jobs, `{"note":"asap"}`)
+    redesign(ann, jobs, [
+      `{"op":"split","column":"note","separator":" ","into":[{"name":"rush"},{"name":"rest"}]}`,
+      between,
+      `{"op":"combine","columns":["rush","rest"],"into":"note","separator":" "}`,
+    ])
+
+    expect ann.get(row).text_at("values.note") == "asap"
+    expect ann.get(row).json_at("flags")
+      == if is_flagged { `{"note":"no_separator"}` } else { "\{}" }
+    expect repair_lines(ann, jobs).size == if is_flagged { 1 } else { 0 }
+  })
+}
+
+test "renaming a split's part and setting its places don't keep a combination from clearing it" {
+  with_server(() => {
+    ann = sign_up("ann")
+    jobs = new_table(ann, `{"name":"cargo"}`)
+    row = new_row(ann, jobs, `{"cargo":"1200"}`)
+    redesign(ann, jobs, [
+      split_cargo,
+      load_to_places("1"),
+      `{"op":"rename","column":"load","to":"weight"}`,
+      combine_cargo.replace("load", "weight"),
+    ])
+
+    expect ann.get(row).text_at("values.cargo") == "1200" and repair_lines(ann, jobs).is_empty()
+  })
+}
+
 // A table that goes through a generated history. `design` is only for making up requests. `copies`
 // has the rows as they were read or saved, and `waiting` each one's repairs that aren't flags.
 type Life {
