@@ -1,6 +1,7 @@
 // These tests make up a table's life, with column changes, late edits and repairs in any order, and
 // check the rules in NOTES.md at each step.
 import random { Rng }
+import ./changes { ChangeUnit, Combine, Proposal, Retype, Split }
 import ./columns { NewColumn }
 import ./design { Design }
 import ./numbers
@@ -78,9 +79,13 @@ fn any_repair(edit rng: Rng, design: Design, before: Row) -> Step? {
 }
 
 fn live(seed: u64, check: fn(Step)) {
+  live_with(seed, (rng, design) => try_a_change(edit rng, edit design), check)
+}
+
+fn live_with(seed: u64, redesign: fn(edit Rng, edit Design), check: fn(Step)) {
   var rng = random.new(seed), design = new_design(), revisions: List<Row> = [Row([])]
   for _ in 0..60 {
-    try_a_change(edit rng, edit design)
+    redesign(edit rng, edit design)
     for edit revision in revisions { revision.catch_up(design.changes) }
     edited = any_edit(edit rng, design, revisions)
     check(edited)
@@ -409,4 +414,68 @@ test "a newer value that's replaced across a split or a combination stays listed
     expect merges.map(each => (each.column.id, each.value, each.original, each.typed_in.id))
       == waiting.map(((id, cell)) => (id, cell.text, cell.original.text, cell.original.column))
   })
+}
+
+// Keeps a table small, so that the same few values are cut, converted and joined in every order.
+fn try_a_regrouping(edit rng: Rng, edit design: Design) {
+  layout = design.layout(none)
+  if layout.number > 7 { return }
+  (one, other) = (pick(edit rng, layout.columns), pick(edit rng, layout.columns))
+  new = ["left", "right"].map(side => NewColumn {
+    ..samples.any_column(edit rng),
+    name: "{side}{layout.number}",
+  })
+
+  proposal: Proposal = match rng.below(3) {
+    0 => :split(Split { column: one.name, into: [new[0], new[1]], separator: " " })
+    1 => :combine(Combine { columns: [one.name, other.name], into: new[0].name, separator: " " })
+    else => if one.kind is :number(_) {
+      :change_unit(ChangeUnit { column: one.name, unit: "u", multiply: 1000 })
+    } else {
+      :retype(Retype { column: one.name, to: new[0] })
+    }
+  }
+
+  design.change(layout.number, proposal) catch _ {}
+}
+
+// `missed` has the columns that a conversion made, and that a value passed into unconverted. The
+// changes from `first_new` on were made just before this step.
+fn Step.update_missed(self, edit missed: Set<ColumnId>, first_new: Int) {
+  edited = @entry.column.id
+  reached = @design.heirs(edited)
+  for at, change in @design.changes {
+    :convert(conversion) = change else continue
+    id = conversion.to.id
+    if at >= first_new and @before.cell(id)?.is_stuck() == true { missed.add(id) }
+    if reached.has(conversion.from.id) and @after.cell(id) != @before.cell(id) { missed.add(id) }
+  }
+
+  edits_a_flag =
+    @before.cell(edited)?.flag is not none and @after.cell(edited) != @before.cell(edited)
+  missed.retain(id => {
+    @after.cell(id)?.is_stuck() == true and not (edits_a_flag and @design.heirs(id).has(edited))
+  })
+}
+
+test "a value that missed a conversion stays flagged until a person deals with it" (seed: u64) {
+  var missed = Set<ColumnId>(), first_new = 0
+  is_small = each(true, false)
+  live_with(
+    seed,
+    (rng, design) => if is_small {
+      try_a_regrouping(edit rng, edit design)
+    } else {
+      try_a_change(edit rng, edit design)
+    },
+    step => {
+      step.update_missed(edit missed, first_new)
+      first_new = step.design.changes.size
+      latest = step.design.layout(none).columns + step.design.deleted()
+      for id in missed {
+        heirs = step.design.heirs(id)
+        expect latest.any(each => heirs.has(each.id) and step.after.cell(each.id)?.flag is not none)
+      }
+    },
+  )
 }
