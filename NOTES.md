@@ -1,9 +1,10 @@
 # Notes
 
 ## Open questions
-- **How should someone set a number to exactly its rounded figure?** If 544.310844 reads "544.3", an
-  edit that sends "544.3" can't be told from a resave, so rule 3 wins and the full number stays. It stays
-  for "544.30" too, since a client may respell numbers. For now, make that edit in a layout without `places`.
+- **Should a combination that's stored without `is_new_pair` get back the flags that it cleared?** If
+  it joined a split's parts after one was converted, it still clears the flag of a text that wasn't
+  split. Flagging those would change what its layouts show, and could make a resave count as an edit, so
+  rules 3 and 5 win over rule 16 there. The layout before the combination has the flags.
 
 ## Rules that must always hold
 1. A value that can't be converted is kept exactly as I typed it, flagged, and put on the repair list.
@@ -26,6 +27,7 @@
 13. Setting places, or taking them off, changes no number and gives no row a new revision.
 14. A number is rounded once, from the full number, however often I've changed the setting.
 15. An edited text is cut where a new one would be, unless its boundary was set by hand.
+16. A value that missed a change of unit stays flagged until a person deals with it.
 
 ## Other rules
 - Whoever creates a table is its only designer, for good. She alone chooses the contributors, and a
@@ -46,8 +48,9 @@
   one that missed a change of unit does.
 - Setting the places that a column already has still makes a new layout.
 - A value that isn't a number or a choice gets another try at each retype, and a combination takes
-  it as text. One that missed a change of unit or a split stays flagged until a person deals with it,
-  or the same two columns are combined again.
+  it as text. One that missed a change of unit or a split stays flagged, and misses later changes too.
+- Combining a split's two parts, in their order, clears the flag of a text that it couldn't cut. They may
+  have been renamed or given places since, but not retyped, changed in unit, split or combined.
 - A text that can't be split goes in the first new column. The parts of one that can are trimmed, and
   each part is its own `original` from then on.
 - An edit of a whole text keeps a boundary between its parts that was set by hand, where it can. A

@@ -44,6 +44,12 @@ pub fn Cell.stuck(self, problem: Problem, column: ColumnId) -> Cell {
   Cell { ..self, flag: Flag { problem, raised_in: column, is_stuck: true } }
 }
 
+// A stuck cell, as it goes on to a later column unconverted. An edit may bring along a text that a
+// still later combination couldn't cut. From here on, that combination mustn't clear its flag.
+pub fn Cell.missing(self, column: ColumnId) -> Cell {
+  Cell { ..self, flag: @flag.map(flag => Flag { ..flag, raised_in: min(flag.raised_in, column) }) }
+}
+
 // Returns the column's own spelling of a text, or why it can't take it.
 fn spelling(kind: Kind, text: Str) -> Spelling {
   match kind {

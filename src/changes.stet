@@ -177,8 +177,9 @@ pub data Combine { columns: [Name; 2], into: Name, separator: Separator, at: Cut
 // `places` has to be sent, and null takes the setting off.
 pub data SetPlaces { column: Name, places: Places?? }
 
-// Works out the change to `layout`. Any new column gets an id from `next_id` up.
-pub fn Proposal.resolve(self, layout: [Column], next_id: ColumnId) -> Change {
+// Works out the change to `layout`, which the `earlier` changes led to. Any new column gets an id
+// from `next_id` up.
+pub fn Proposal.resolve(self, layout: [Column], earlier: [Change], next_id: ColumnId) -> Change {
   match self {
     :add(wanted) => :add(wanted.column.with_id(next_id))
     :delete(wanted) => :delete(find(layout, wanted.column))
@@ -211,6 +212,9 @@ pub fn Proposal.resolve(self, layout: [Column], next_id: ColumnId) -> Change {
         right,
         separator,
         at,
+        is_new_pair: not earlier.any(change => {
+          change is :split(parts) and parts.left.id == left.id and parts.right.id == right.id
+        }),
       })
     }
     :set_places(wanted) => {

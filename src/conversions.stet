@@ -37,7 +37,7 @@ pub fn Conversion.forward(self, cell: Cell) -> Cell {
   claim cells.keeps(result, cell)
   claim (result.flag is none) == @can_convert(cell)
 
-  if cell.is_stuck() { return cell }
+  if cell.is_stuck() { return cell.missing(@to.id) }
   match @method {
     :retype(mapping) => match replacement_for(mapping, cell.text) {
       some(text) => Cell { text, original: cell.original }

@@ -90,7 +90,7 @@ pub fn Design.change(edit self, seen: Int, proposal: Proposal) {
   }
 
   var layout = @layout(seen).columns
-  change = proposal.resolve(layout, @next_id)
+  change = proposal.resolve(layout, @changes, @next_id)
   change.apply_to(edit layout)
   check_columns(layout)
   for column in change.outputs() { @next_id = max(@next_id, column.id + 1) }

@@ -1483,6 +1483,31 @@ test "renaming a split's part and setting its places don't keep a combination fr
   })
 }
 
+// Today's text has no separator, so older layouts show all of it in `a`, flagged. That flag is only
+// theirs, until a late edit of `b` joins it to something that then misses a change.
+test "a value that's joined to a text that older layouts can't cut keeps a flag that it needs" {
+  with_server(() => {
+    ann = sign_up("ann")
+    combine = `{"op":"combine","columns":["a","b"],"into":"cargo","separator":" "}`
+    b_to_kilograms = load_to_kilograms.replace("load", "b")
+    split = `{"op":"split","column":"cargo","separator":" ","into":[{"name":"cargo"},{"name":"b","type":"number","unit":"lb"}]}`
+    (between, late, is_flagged) = each<(List<Str>, Str, Bool)>(
+      ([combine], "12", false),
+      ([b_to_kilograms, combine], "12", false),
+      ([b_to_kilograms, combine], "1,200", true),
+      ([combine, split, b_to_kilograms], "12", true),
+      ([combine, `{"op":"retype","column":"cargo","to":{"name":"cargo"}}`], "12", true),
+    )
+
+    jobs = new_table(ann, `{"name":"a"},{"name":"b","type":"number","unit":"lb"},{"name":"c"}`)
+    redesign(ann, jobs, between)
+    redesign(ann, jobs, [`{"op":"combine","columns":["cargo","c"],"into":"all","separator":"/"}`])
+    row = new_row(ann, jobs, `{"all":"salt"}`, layout: between.size + 2)
+    _ = patch_row(ann, row, 1, json.object().put("b", late).finish())
+    expect repair_lines(ann, jobs).size == if is_flagged { 1 } else { 0 }
+  })
+}
+
 // A table that goes through a generated history. `design` is only for making up requests. `copies`
 // has the rows as they were read or saved, and `waiting` each one's repairs that aren't flags.
 type Life {

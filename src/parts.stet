@@ -2,7 +2,7 @@
 // parts and a combination goes the other way, so each is the other's way back.
 import unicode
 import ./cells { Cell, Original }
-import ./columns { Column }
+import ./columns { Column, ColumnId }
 
 pub type Separator = Text where 1 <= it.size <= 100
 
@@ -10,7 +10,23 @@ pub type Separator = Text where 1 <= it.size <= 100
 pub type CutAt = first | last
 
 // `whole` is a text column.
-pub data Parts { whole: Column, left: Column, right: Column, separator: Separator, at: CutAt }
+pub data Parts {
+  whole: Column,
+  left: Column,
+  right: Column,
+  separator: Separator,
+  at: CutAt,
+
+  // Whether this combines columns that aren't the very two that a split made. It's false for any
+  // combination that was stored without it, since that has to go on giving the same values.
+  is_new_pair: Bool = false,
+}
+
+// The `raised_in` of a text that this can't cut. A join only clears a flag that has it, so a
+// combination shares a split's only if it just undoes that split.
+fn Parts.uncut_mark(self) -> ColumnId {
+  if @is_new_pair { @whole.id } else { @right.id }
+}
 
 pub data Halves { left: Cell? = none, right: Cell? = none }
 
@@ -27,9 +43,13 @@ pub fn Parts.split(self, whole: read Cell?, known: Halves) -> Halves {
   }
 
   cell = whole else return Halves {}
-  if cell.is_stuck() { return Halves { left: cell } }
+  if cell.is_stuck() {
+    is_forward = @whole.id < @left.id
+    return Halves { left: if is_forward { cell.missing(@left.id) } else { cell } }
+  }
+
   (left, right) = @cut(cell.text, known)
-    else return Halves { left: cell.stuck(:no_separator, @right.id) }
+    else return Halves { left: cell.stuck(:no_separator, @uncut_mark()) }
   Halves { left: @place(@left, left), right: @place(@right, right) }
 }
 
@@ -101,7 +121,13 @@ pub fn Parts.join(self, halves: Halves) -> Cell? {
   left = halves.left.map(cell => @loosened(@left, cell))
   right = halves.right.map(cell => @loosened(@right, cell))
   (some(first), some(second)) = (left, right) else return left else right
-  flagged = if first.flag is not none { first } else { second }
+
+  // The whole has only one flag, so one that a later combination would clear gives way.
+  gives_way = second.flag is not none
+    and first.flag is some(flag)
+    and flag.problem is :no_separator
+    and flag.raised_in > @whole.id
+  flagged = if first.flag is none or gives_way { second } else { first }
   Cell {
     text: "{first.text}{@separator}{second.text}",
     original: Original {
@@ -138,8 +164,10 @@ pub fn Parts.is_respelled(self, column: Column, held: read Cell?, new: read Cell
 }
 
 // Whether this is a whole text that had nothing to give the right column.
-fn Parts.is_unsplit(self, cell: read Cell?) -> Bool {
-  cell?.flag is some(flag) and flag.problem is :no_separator and flag.raised_in == @right.id
+fn Parts.is_unsplit(self, cell: read Cell?) -> Bool { is_uncut_in(cell, @uncut_mark()) }
+
+fn is_uncut_in(cell: read Cell?, mark: ColumnId) -> Bool {
+  cell?.flag is some(flag) and flag.problem is :no_separator and flag.raised_in == mark
 }
 
 // Whether an edit of the whole left a part as it was. If so, the part keeps its cell, along with
@@ -148,11 +176,15 @@ pub fn Parts.is_untouched(self, held: read Cell?, new: read Cell?) -> Bool {
   // Otherwise a save would drop an edit of the part, or its flag.
   claim if result { (new?.text else "") == (held?.text else "") }
   claim if new?.flag is not none and held?.flag is none { not result }
+  claim if new?.is_stuck() == true and held?.is_stuck() != true { not result }
   claim if new == held { result }
 
+  // An edit of the whole also deals with a text that an earlier split of these parts couldn't cut.
   cells.shown(new) == cells.shown(held)
     and @is_unsplit(new) == @is_unsplit(held)
+    and is_uncut_in(new, @right.id) == is_uncut_in(held, @right.id)
     and (new?.flag is none or held?.flag is not none)
+    and (new?.is_stuck() != true or held?.is_stuck() == true)
 }
 
 // Merges a late edit of the whole with other people's edits of its parts. Its author saw the parts

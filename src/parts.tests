@@ -128,3 +128,21 @@ test "an edit of a text that couldn't be split isn't merged with its repair" {
 
   expect space.merge(stuck, seen, space.by_hand("Al", "Roe")) is none
 }
+
+test "a combination that was stored without `is_new_pair` reads as it did" {
+  split = parts(" ")
+  stored = Parts {
+    ..split,
+    left: Column { ..split.left, id: 4 },
+    whole: Column { ..split.whole, id: 5 },
+  }
+
+  expect describe(stored.join(split.halves("1200"))) == "1200"
+  expect describe(Parts { ..stored, is_new_pair: true }.join(split.halves("1200"))) == "1200!"
+}
+
+test "a misfit that missed a change of unit replaces the same one that didn't" {
+  counted = parts(" ", left_kind: :number)
+  held = counted.halves("some boxes").left
+  expect not counted.is_untouched(held, held?.stuck(:not_a_number, 1))
+}

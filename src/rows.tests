@@ -439,16 +439,30 @@ fn try_a_regrouping(edit rng: Rng, edit design: Design) {
   design.change(layout.number, proposal) catch _ {}
 }
 
+// Whether the edit left alone a flagged part that only shows what someone typed in a later column.
+fn Step.spares_later_value(self, column: ColumnId) -> Bool {
+  cell = @after.cell(column) else return false
+  cell.is_stuck() and cell.original.column > column and @before.cell(column) == cell
+}
+
 // `missed` has the columns that a conversion made, and that a value passed into unconverted. The
 // changes from `first_new` on were made just before this step.
 fn Step.update_missed(self, edit missed: Set<ColumnId>, first_new: Int) {
   edited = @entry.column.id
   reached = @design.heirs(edited)
+
+  // After a merge, these columns show today's values instead, on their way back.
+  is_merged = @after.cell(edited) != cells.typed(@entry.column, @entry.text)
   for at, change in @design.changes {
     :convert(conversion) = change else continue
     id = conversion.to.id
     if at >= first_new and @before.cell(id)?.is_stuck() == true { missed.add(id) }
-    if reached.has(conversion.from.id) and @after.cell(id) != @before.cell(id) { missed.add(id) }
+    if not reached.has(conversion.from.id) or @after.cell(id) == @before.cell(id) { continue }
+    if is_merged or @design.heirs(id).any(heir => @spares_later_value(heir)) {
+      missed.swap_remove(id)
+    } else {
+      missed.add(id)
+    }
   }
 
   edits_a_flag =
