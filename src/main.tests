@@ -1508,6 +1508,57 @@ test "a value that's joined to a text that older layouts can't cut keeps a flag 
   })
 }
 
+fn retype_to(column: Str, kind: Str) -> Text {
+  "\{\"op\":\"retype\",\"column\":\"{column}\",\"to\":\{\"name\":\"{column}\",{kind}}}"
+}
+
+const as_text = `"type":"text"`
+const as_pounds = `"type":"number","unit":"lb"`
+const as_kilograms = `"type":"number","unit":"kg"`
+
+test "a number that went through text can only be retyped to the unit that it had" {
+  with_server(() => {
+    ann = sign_up("ann")
+    jobs = new_table(ann, who_and_load)
+    row = new_row(ann, jobs, `{"load":10}`)
+    redesign(ann, jobs, [
+      retype_to("load", as_text),
+      `{"op":"rename","column":"load","to":"weight"}`,
+      retype_to("weight", as_text),
+    ])
+
+    for kind in [as_kilograms, `"type":"number"`, `"type":"number","unit":"LB"`] {
+      refused = post_change(ann, jobs, 4, retype_to("weight", kind))
+      expect refused.status() == 400
+      expect refused.text_at("message")
+        == "its numbers are in lb, so retype it to that unit, and then change the unit"
+    }
+
+    expect ann.get(jobs).int_at("layout") == 4
+    redesign(ann, jobs, [
+      retype_to("weight", as_pounds),
+      load_to_kilograms.replace("load", "weight"),
+      retype_to("who", as_kilograms),
+    ])
+
+    expect ann.get(row).text_at("values.weight") == "4.535924"
+  })
+}
+
+test "a split, and a retype of what a split or a combination made, take any unit" {
+  with_server(() => {
+    ann = sign_up("ann")
+    jobs = new_table(ann, `{"name":"cargo","type":"number","unit":"t"}`)
+    redesign(ann, jobs, [
+      retype_to("cargo", as_text),
+      split_cargo,
+      retype_to("goods", as_kilograms),
+      combine_cargo,
+      retype_to("cargo", as_kilograms),
+    ])
+  })
+}
+
 // A table that goes through a generated history. `design` is only for making up requests. `copies`
 // has the rows as they were read or saved, and `waiting` each one's repairs that aren't flags.
 type Life {
