@@ -44,6 +44,8 @@
   " 07.50" is "7.5", and one with a comma or more than six places is flagged.
 - A change of unit rounds half to even. A number that would be too large, or would round to nothing,
   is flagged. One number column can't be retyped as another, since that would skip the conversion.
+- Nor can it by way of other types, unless it gets exactly the unit that it last had, in the same
+  spelling. A number column without a unit doesn't count. A table that already has such a retype keeps it.
 - A flagged value is never rounded or padded to a column's places, even if it looks like a number, as
   one that missed a change of unit does.
 - Setting the places that a column already has still makes a new layout.

@@ -1,4 +1,5 @@
 import ./changes { ChangeUnit, Rename, Retype, SetPlaces }
+import ./conversions
 import ./numbers
 import ./rows { Entry, Row }
 
@@ -59,4 +60,27 @@ test "no changes to a column make its number stand for another amount" (moves: L
     // There's always a way back to a number.
     if move == :to_number(unit) and column.kind is not :number(_) { expect is_made }
   }
+}
+
+test "a retype that's already stored keeps its values, and the latest unit still counts" {
+  (stored, latest) = each<(Unit?, Unit)>((:g, :g), (none, :kg))
+  var design = Design([NewColumn { name: "a", kind: :number, unit: "kg" }]), row = Row([])
+  _ = row.save(design, Row([]), [Entry { column: design.first_columns[0], text: "2" }])
+  design.change(1, Move.to_text.proposal(design.first_columns[0], :kg))
+  text = design.layout(none).columns[0]
+  number = Column { ..text, id: 3, kind: :number(stored.map(it => columns.Name(it.name))) }
+  skip = Change.convert(conversions.retyping(text, number, Map()))
+  design = Design { ..design, changes: design.changes + [skip], next_id: 4 }
+  row.catch_up(design.changes)
+  expect row.shown(3) == "2" and row.cell(3)?.flag is none
+
+  design.change(3, Move.to_text.proposal(number, :kg))
+  for unit in Unit.all.filter(it => it != latest) {
+    expect design.change(4, Move.to_number(unit).proposal(text, :kg)) fails error.Error {
+      status: 400,
+      ..,
+    }
+  }
+
+  design.change(4, Move.to_number(latest).proposal(text, :kg))
 }

@@ -1545,6 +1545,23 @@ test "a number that went through text can only be retyped to the unit that it ha
   })
 }
 
+test "the latest unit counts, and it's named just as it was given, but isn't logged" {
+  with_server(() => {
+    ann = sign_up("ann")
+    jobs = new_table(ann, who_and_load)
+    since = scenarios.checkpoint()
+    redesign(ann, jobs, [
+      load_to_kilograms.replace("kg", `µg \"dry\"`),
+      retype_to("load", `"type":"choice","choices":["1"]`),
+    ])
+
+    refused = post_change(ann, jobs, 3, retype_to("load", as_pounds))
+    expect refused.status() == 400 and refused.text_at("error") == "bad_request"
+    expect refused.text_at("message").contains(`µg "dry"`)
+    expect not since.was_logged("dry")
+  })
+}
+
 test "a split, and a retype of what a split or a combination made, take any unit" {
   with_server(() => {
     ann = sign_up("ann")
