@@ -1576,6 +1576,50 @@ test "a split, and a retype of what a split or a combination made, take any unit
   })
 }
 
+test "the same misfit in another unit is an edit, and in the same unit it isn't" {
+  with_server(() => {
+    ann = sign_up("ann")
+    jobs = new_table(ann, `{"name":"load","type":"number","unit":"lb"}`)
+    (a, b) = (new_row(ann, jobs, `{"load":10}`), new_row(ann, jobs, `{"load":10}`))
+    redesign(ann, jobs, [load_to_kilograms])
+    misfit = `{"load":"1,200"}`
+    for (row, first, second) in [(a, 2, 1), (b, 1, 2)] {
+      _ = patch_row(ann, row, 1, misfit, layout: first)
+      late = patch_row(ann, row, 1, misfit, layout: second)
+      expect late.json_at("conflicts") == `[{"column":"load","their_value":"1,200"}]`
+      expect late.int_at("row.revision") == 3 and late.int_at("repairs.0.typed_in.id") == second
+
+      again = patch_row(ann, row, 1, misfit, layout: second)
+      expect again.json_at("row") == late.json_at("row") and again.json_at("conflicts") == "[]"
+      for layout in 1..=2 {
+        expect ann.patch(row, ann.get("{row}?layout={layout}").body).int_at("row.revision") == 3
+      }
+    }
+
+    fix =
+      `{"column":2,"problem":"not_a_number","was":"1,200","typed_in":1,"value":1200,"value_in":1}`
+    expect ann.post("{jobs}/repairs/fix", fix).body == last_batch(1)
+    expect loads(ann, [a, b], 2) == ["544.310844", "1,200"]
+  })
+}
+
+test "a misfit in a whole text replaces the same one in another unit, if its author typed it" {
+  with_server(() => {
+    ann = sign_up("ann")
+    jobs = new_table(ann, `{"name":"cargo"}`)
+    row = new_row(ann, jobs, `{"cargo":"10 salt"}`)
+    redesign(ann, jobs, [split_cargo, load_to_kilograms])
+    _ = patch_row(ann, row, 1, `{"load":"1,200"}`, layout: 3)
+    _ = patch_row(ann, row, 2, `{"goods":"rice"}`, layout: 3)
+
+    // Only the author of revision 1 hadn't seen it there.
+    (revision, typed_in) = each((1, 1), (2, 4), (3, 4))
+    late = patch_row(ann, row, revision, `{"cargo":"1,200 sugar"}`)
+    expect late.int_at("repairs.0.typed_in.id") == typed_in
+    expect ann.get(row).json_at("values") == `{"load":"1,200","goods":"sugar"}`
+  })
+}
+
 // A table that goes through a generated history. `design` is only for making up requests. `copies`
 // has the rows as they were read or saved, and `waiting` each one's repairs that aren't flags.
 type Life {
