@@ -493,3 +493,34 @@ test "a value that missed a conversion stays flagged until a person deals with i
     },
   )
 }
+
+test "a misfit counts as typed where the last edit typed it, whatever others typed before" (
+  seed: u64,
+) {
+  live(seed, step => {
+    Step { design, seen, before, after, entry, .. } = step
+    if step.action is not :save { return }
+    var alone = copy seen
+    _ = alone.save(design, seen, [entry])
+
+    // Its own column, and the parts that it was cut into. A combination adds other people's text.
+    var landed: List<ColumnId> = [entry.column.id]
+    var reached = Set.of([entry.column.id])
+    for change in design.changes {
+      if change is :combine(_) or not change.inputs().any(it => reached.has(it.id)) { continue }
+      reached.extend(change.outputs().map(it => it.id))
+      if change is :split(cut) and after.cell(cut.whole.id) != before.cell(cut.whole.id) {
+        landed.extend([cut.left.id, cut.right.id])
+      }
+    }
+
+    for id in landed {
+      mine = alone.cell(id) else continue
+      if mine.flag is none or mine.text == seen.shown(id) or mine.text != after.shown(id) {
+        continue
+      }
+
+      expect after.cell(id)?.original.column == mine.original.column
+    }
+  })
+}
