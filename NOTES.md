@@ -34,6 +34,8 @@
   new member sees no table until they are added to one.
 - When two people change the same value, the edit that arrives last wins. The other value stays in
   the row's earlier revision.
+- A misfit that's typed in two versions of a column, as in pounds and in kilograms, is two values. So
+  the later one wins with a conflict, and `typed_in` is its column. Twice in one column, it's one value.
 - A late edit to a deleted column stays in that column, where older layouts show it, and is put on the
   repair list. So deleting a column hides its values from newer layouts, and does not erase them.
 - There's no quota in bytes, since that would refuse late edits. The join code keeps strangers out.

@@ -35,6 +35,12 @@ pub fn Baseline.merge(self, parts: Parts, row: Row) -> Halves? {
   parts.merge(row.cell(parts.whole.id), @halves(parts), row.halves(parts))
 }
 
+// Whether the edit typed `new` in a part, and `row` has something else there, even if it reads the
+// same.
+pub fn Baseline.replaces(self, row: Row, part: ColumnId, new: read Cell?) -> Bool {
+  cells.shown(new) != cells.shown(@cell(part)) and not cells.are_alike(new, row.cell(part))
+}
+
 // Goes through a change just before `row` does. The edit has reached the columns in `reached`.
 pub fn Baseline.follow(edit self, change: Change, row: Row, reached: Set<ColumnId>) {
   if change.inputs().any(column => @recut.has(column.id) and reached.has(column.id)) {

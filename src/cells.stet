@@ -129,11 +129,14 @@ pub fn is_rounded_copy(column: Column, cell: read Cell?, text: Str) -> Bool {
   text == figure or (numbers.read(text) is some(number) and numbers.read(figure) == number)
 }
 
-// Whether two cells hold the same value, however each was typed.
+// Whether two cells hold the same value, however each was spelled. A flagged text wasn't converted,
+// so what it means depends on the column that it was typed in.
 pub fn are_alike(a: read Cell?, b: read Cell?) -> Bool {
   // A save skips a value that's alike, so this is what keeps it from skipping an edit.
   claim if result { (a?.text else "") == (b?.text else "") }
   claim if a == b { result }
 
-  shown(a) == shown(b) and (a?.flag is none) == (b?.flag is none)
+  shown(a) == shown(b)
+    and (a?.flag is none) == (b?.flag is none)
+    and (a?.flag is none or a?.original.column == b?.original.column)
 }

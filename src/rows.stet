@@ -571,7 +571,7 @@ fn Row.step_forward(
 
       // After a merge, the whole has to be joined again to show both edits.
       if merged is not none { behind.add(parts.left.id) }
-      @set_parts(parts, merged else @split_whole(parts), edit ahead)
+      @set_parts(parts, merged else @split_whole(parts), baseline, edit ahead)
     }
     :combine(parts) => if ahead.has(parts.left.id) or ahead.has(parts.right.id) {
       @join_parts(parts)
@@ -606,7 +606,7 @@ fn Row.step_back(edit self, change: Change, edit behind: Set<ColumnId>) {
     }
     :combine(parts) => if behind.has(parts.whole.id) {
       halves = @split_whole(parts)
-      @set_parts(parts, halves, edit behind)
+      @set_parts(parts, halves, none, edit behind)
       @respell(parts, parts.left, halves.left, edit behind)
       @respell(parts, parts.right, halves.right, edit behind)
     }
@@ -626,13 +626,21 @@ fn Row.split_whole(self, parts: Parts) -> Halves {
 }
 
 // Adds the columns that this changes to `changed`.
-fn Row.set_parts(edit self, parts: Parts, halves: Halves, edit changed: Set<ColumnId>) {
-  if not parts.is_untouched(@cell(parts.left.id), halves.left) {
+fn Row.set_parts(
+  edit self,
+  parts: Parts,
+  halves: Halves,
+  baseline: Baseline?,
+  edit changed: Set<ColumnId>,
+) {
+  if not parts.is_untouched(@cell(parts.left.id), halves.left)
+      or baseline?.replaces(self, parts.left.id, halves.left) == true {
     @set(parts.left.id, halves.left)
     changed.add(parts.left.id)
   }
 
-  if not parts.is_untouched(@cell(parts.right.id), halves.right) {
+  if not parts.is_untouched(@cell(parts.right.id), halves.right)
+      or baseline?.replaces(self, parts.right.id, halves.right) == true {
     @set(parts.right.id, halves.right)
     changed.add(parts.right.id)
   }

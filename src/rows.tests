@@ -499,7 +499,7 @@ test "a misfit counts as typed where the last edit typed it, whatever others typ
 ) {
   live(seed, step => {
     Step { design, seen, before, after, entry, .. } = step
-    if step.action is not :save { return }
+    if before.shown(entry.column.id) == seen.shown(entry.column.id) { return }
     var alone = copy seen
     _ = alone.save(design, seen, [entry])
 
@@ -514,12 +514,18 @@ test "a misfit counts as typed where the last edit typed it, whatever others typ
       }
     }
 
+    // A merge writes older columns again, from the parts that it ended with.
+    if not step.conflicts.is_empty()
+        and after.cell(entry.column.id) != alone.cell(entry.column.id) {
+      landed.retain(id => design.heirs(id).size == 1)
+    }
+
     for id in landed {
       mine = alone.cell(id) else continue
-      if mine.flag is none or mine.text == seen.shown(id) or mine.text != after.shown(id) {
-        continue
-      }
-
+      is_same_misfit = mine.flag is some(flag)
+        and after.cell(id)?.flag?.problem == flag.problem
+        and after.shown(id) == mine.text
+      if not is_same_misfit or mine.text == seen.shown(id) { continue }
       expect after.cell(id)?.original.column == mine.original.column
     }
   })
