@@ -1620,6 +1620,51 @@ test "a misfit in a whole text replaces the same one in another unit, if its aut
   })
 }
 
+test "a late edit has a conflict if someone undid a mapping, and none for the mapping alone" {
+  with_server(() => {
+    ann = sign_up("ann")
+    jobs = new_table(ann, `{"name":"p","type":"choice","choices":["Low","High"]}`)
+    (a, b) = (new_row(ann, jobs, `{"p":"Low"}`), new_row(ann, jobs, `{"p":"Low"}`))
+    redesign(ann, jobs, [
+      `{"op":"retype","column":"p","to":{"name":"p","type":"choice","choices":["Low","Medium","High"]},"mapping":{"Low":"Medium"}}`,
+    ])
+
+    _ = patch_row(ann, a, 1, each(`{"p":"Low"}`, `{"p":"low"}`), layout: 2)
+    expect patch_row(ann, a, 1, `{"p":"High"}`).json_at("conflicts")
+      == `[{"column":"p","their_value":"Low"}]`
+    expect patch_row(ann, b, 1, `{"p":"High"}`).json_at("conflicts") == "[]"
+    for row in [a, b] {
+      for layout in 1..=2 {
+        expect ann.get("{row}?layout={layout}").text_at("values.p") == "High"
+      }
+    }
+  })
+}
+
+test "a late edit has a conflict if someone put back zeros that its layout doesn't show" {
+  with_server(() => {
+    ann = sign_up("ann")
+    jobs = new_table(ann, who_and_load)
+    row = new_row(ann, jobs, `{"load":"007"}`)
+    redesign(ann, jobs, [retype_to("load", as_text)])
+    _ = patch_row(ann, row, 1, `{"load":"007"}`, layout: 2)
+    expect patch_row(ann, row, 1, `{"load":8}`).json_at("conflicts")
+      == `[{"column":"load","their_value":"7"}]`
+  })
+}
+
+test "a late edit has no conflict if others changed its value and then changed it back" {
+  with_server(() => {
+    ann = sign_up("ann")
+    jobs = new_table(ann, `{"name":"rush"}`)
+    row = new_row(ann, jobs, `{"rush":"Low"}`)
+    redesign(ann, jobs, [rush_to_low_or_high])
+    _ = patch_row(ann, row, 1, `{"rush":"High"}`, layout: 2)
+    _ = patch_row(ann, row, 2, `{"rush":"Low"}`, layout: 2)
+    expect patch_row(ann, row, 1, `{"rush":"High"}`).json_at("conflicts") == "[]"
+  })
+}
+
 // A table that goes through a generated history. `design` is only for making up requests. `copies`
 // has the rows as they were read or saved, and `waiting` each one's repairs that aren't flags.
 type Life {
