@@ -149,7 +149,9 @@ spec fn Row.took(self, entry: Entry, seen: Row, earlier: Row) -> Bool {
 
 spec fn Row.is_reported(self, entry: Entry, seen: Row, conflicts: [Conflict]) -> Bool {
   id = entry.column.id
-  if @is_changed_by(entry, seen) and @shown(id) != seen.shown(id) {
+  differs =
+    @shown(id) != seen.shown(id) or (@cell(id)?.flag is none) != (seen.cell(id)?.flag is none)
+  if @is_changed_by(entry, seen) and differs {
     any each in conflicts {
       each.column == entry.column.name and each.their_value == @cell(id)?.text
     }

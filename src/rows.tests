@@ -364,9 +364,10 @@ test "an edit reports a value that it overwrites, whichever layout showed it" (s
     is_overwritten = step.design.versions(column.id).any(id => {
       (seen, held) = (step.seen.cell(id), step.before.cell(id))
 
-      // Someone may have typed the same text again, which another layout spells differently.
-      is_retyped = id != column.id and seen?.original.text == held?.original.text
-      seen?.text != held?.text and not is_retyped and held != step.after.cell(id)
+      // Someone may have typed the same text again, which an older layout spells differently.
+      is_retyped = id < column.id and seen?.original.text == held?.original.text
+      differs = seen?.text != held?.text or (seen?.flag is none) != (held?.flag is none)
+      differs and not is_retyped and held != step.after.cell(id)
     })
 
     theirs = Conflict { column: column.name, their_value: step.before.cell(column.id)?.text }
