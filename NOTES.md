@@ -66,9 +66,10 @@
 - A late edit of a text that has since been split keeps other people's edits of the parts that it left
   alone, and reports a conflict. But if they seem to have moved the boundary, as when one part gained
   a word and the other lost one, or they split a flagged text by hand, it replaces both parts.
-- An edit also gets a conflict if its layout rounds away the other person's change, so `their_value`
-  may be the very value that its author saw. It gets none if the rounding came after a combination,
-  or if they only moved a split's boundary. Their value is then just listed as `check_merge`.
+- An edit also gets a conflict if its layout rounds away the other person's change, or if they undid a
+  mapping or accepted a flagged value. So `their_value` may be the very value that its author saw. It
+  gets none if the rounding came after a combination, or if they only moved a split's boundary. Their
+  value is then just listed as `check_merge`. A column change alone is no conflict.
 - If several old values map to one new one, an older layout shows the new one flagged, and doesn't guess.
 - The repair list has today's flags, late edits to deleted columns and `check_merge` entries. A flag
   that's only in an older layout isn't on it, and nor is one in a column that has since been deleted.

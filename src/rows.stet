@@ -222,8 +222,7 @@ pub fn Row.save(edit self, design: Design, seen: Row, entries: [Entry]) -> List<
     cell = cells.typed(entry.column, entry.text)
     if cells.are_alike(cell, seen.cell(id)) or cells.are_alike(cell, @cell(id)) { continue }
 
-    // What's shown would hide an edit that this layout rounds away.
-    if @shown(id) != seen.shown(id) or @cell(id)?.original.text != seen.cell(id)?.original.text {
+    if @has_changed_since(seen, design.changes, entry) {
       conflicts.push(Conflict { column: entry.column.name, their_value: @cell(id)?.text })
     }
 
@@ -258,6 +257,15 @@ pub fn Row.save(edit self, design: Design, seen: Row, entries: [Entry]) -> List<
   @list_replaced(newer)
   proof listing_spares_the_edit(old self, carried, self, design.changes)
   conflicts
+}
+
+// Whether someone has changed the entry's value. Its own column may not show that, if their edit
+// was made in a later type or unit.
+fn Row.has_changed_since(self, seen: Row, changes: [Change], entry: Entry) -> Bool {
+  (held, was) = (@cell(entry.column.id), seen.cell(entry.column.id))
+  if held == was { return false }
+  if not cells.are_alike(held, was) or held?.original.text != was?.original.text { return true }
+  direct_columns(changes, [entry]).any(id => not cells.are_alike(@cell(id), seen.cell(id)))
 }
 
 // Today's values that have changed since `seen`, in column order. It leaves out the entries' own
