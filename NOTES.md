@@ -1,10 +1,10 @@
 # Notes
 
 ## Open questions
-- **Should a combination that's stored without `is_new_pair` get back the flags that it cleared?** If
-  it joined a split's parts after one was converted, it still clears the flag of a text that wasn't
-  split. Flagging those would change what its layouts show, and could make a resave count as an edit, so
-  rules 3 and 5 win over rule 16 there. The layout before the combination has the flags.
+- **Should combinations that were made before rule 16 get back the flags that they cleared?** One that
+  joined a split's parts after the first was converted still clears the flag of a text that wasn't split,
+  even in a new row. Flagging those could change what its later layouts show, and make a resave count as
+  an edit, so rules 3 and 5 win there. To find them, list the rows in the layout before the combination.
 
 ## Rules that must always hold
 1. A value that can't be converted is kept exactly as I typed it, flagged, and put on the repair list.
@@ -60,7 +60,8 @@
 - An edit of a whole text keeps a boundary between its parts that was set by hand, where it can. A
   part that it leaves alone keeps any spaces that were typed around it.
 - A boundary counts as set by hand if it isn't where a new row with that text would have it. So a last
-  name that's alone has one, and a first name that's alone has one only if it could be cut.
+  name that's alone has one, and a first name that's alone has one only if it could be cut. If a late edit
+  isn't merged, it goes by the boundary that the row has now.
 - An edit of one part joins the whole anew. The other part is spelled as it was typed there, so "9:05"
   becomes "10:05", but any spaces that were trimmed from it don't come back.
 - A late edit of a text that has since been split keeps other people's edits of the parts that it left

@@ -95,6 +95,14 @@ A column is `{"name": "note"}`, `{"name": "load", "type": "number", "unit": "lb"
 | `combine` | `columns`: two names, `into`: a name, `separator`, `at` | Makes a text column. `at` says how older layouts cut it |
 | `set_places` | `column`, `places` | Shows a number column to 0 to 6 decimal places. Null takes the setting off |
 
+An edited text is cut at the same `at` as a new one, unless someone has set its boundary elsewhere.
+
+A retype can't skip a change of unit. If a column came by retypes from a number with a unit, a retype
+to a number with any other unit, or none, gets 400. Retype it to the unit that the message names, and
+then change the unit. **That check doesn't see through a split or a combination.** A split, and a retype
+of what a split or a combination made, take their units as you give them. So 10 lb that's combined into
+a text and split out as kilograms is 10 kg, with no flag.
+
 ## Decimal places
 
 After `{"op": "set_places", "column": "load", "places": 1}`, a load of 544.310844 reads "544.3", and
@@ -214,8 +222,9 @@ The numbers are those of the rules in NOTES.md.
   conflict, your layout has the values that you changed, and its others stay. Each later change then
   converts yours, up to today's columns, or up to a deletion, which marks it for repair. A value isn't
   taken if it's the rounded figure that you saw, or if your layout already shows it (1, 3, 4).
-- If your edit replaces a text that someone else has changed in your layout, theirs is among the
-  conflicts. There's no conflict if nobody has touched the values that you edited (4).
+- If your edit replaces a value whose text someone else has changed in your layout, or whose flag has
+  come or gone there, theirs is among the conflicts. There's no conflict if nobody has touched the values
+  that you edited (4).
 - If a late edit replaces a newer value in one of today's columns, that value is listed in full. That
   leaves out the columns that the edit names, and what retypes and changes of unit alone made of them.
   An edit lists nothing else, and pushes out an entry only from a column that's left with ten or more (9).
@@ -241,12 +250,15 @@ take as given how a number is read and rescaled, and how choices are matched.
 revision, at each write.
 
 **Only tested**
-- That numbers are read and rescaled rightly, that mappings give the right values, that a text is cut
-  in the right place, and which combinations are flagged (1).
+- That numbers are read and rescaled rightly, that mappings give the right values, that a new or an
+  edited text is cut in the right place, and which combinations are flagged (1, 15).
+- That a value which missed a conversion stays flagged through later changes and edits (16). A
+  combination that's older than that rule can still clear it (NOTES.md).
+- That a retype is refused if it would skip a change of unit.
 - That an edit of one part of a text keeps the other's boundary, spaces and spelling (1, 4). It can
   lose a spelling that was corrected after a split (REVIEWS.md, bug 2).
 - That the repair list's pages have each repair once, and that a fix takes no late edit off it. Also
-  each entry's `typed_in`, which can miss a late edit (1, and REVIEWS.md, bug 3).
+  each entry's `typed_in`, and that the same misfit in another unit counts as an edit (1, 4).
 - That a layout has all the columns that it should, and that a change is the one that was asked for.
 - That a rounded number is written with the right digits, zeros and sign, which changes keep a
   column's places, and that setting them revises no row (13, 14).
@@ -256,8 +268,8 @@ revision, at each write.
   the client gave, and that their replies show what the row holds (3, 4, 6).
 - What an edit with a conflict leaves in the columns that are linked to its own, including how it
   merges with other people's work on the parts of a split (4).
-- That there's a conflict when your layout shows the same text as before, as when it rounds the other
-  person's change away. One can be missed after a retype with a mapping (4, and REVIEWS.md, bug 1).
+- That there's a conflict when your layout shows the same text and flag as before, as when it rounds the
+  other person's change away. Also that undoing a mapping gives one, and a column change alone doesn't (4).
 - That a column which came through no split or combination gets no `check_merge`. Also those entries'
   order, that none is repeated, that a column keeps just its latest ten, and that they outlast fixes,
   column changes and restarts (9).
@@ -276,7 +288,7 @@ revision, at each write.
   that no reply or log shows it (8).
 
 Rules 1 to 5 are tried on generated histories of changes, late edits, fixes and dismissals, both on a
-row and through the server, and so are rules 9 and 14 on a row. Rules 10 and 11 are tried on generated
-tables. Rounding is compared with a model that works on digits, and merges with one that knows who wrote
-each word. Its edits never move a word across a split, so only examples say what the merge should be
-when one does.
+row and through the server, and so are rules 9 and 14 to 16 on a row. Rules 10 and 11 are tried on
+generated tables. Rounding is compared with a model that works on digits, and merges with one that knows
+who wrote each word. Its edits never move a word across a split, so only examples say what the merge
+should be when one does.
