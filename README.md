@@ -175,6 +175,8 @@ listed with. **A row keeps only the latest ten for each column,** so an eleventh
 
 ## Limits
 
+### Sizes
+
 A member may design 100 tables. A table may have 1,000 people, 100,000 rows, 500 layouts and 100
 columns at once. A column may have 200 choices, a name 100 bytes and a value 4,000. Numbers have six
 decimal places and go up to about 9 × 10¹², and a unit's factors have nine places. A row keeps its
@@ -195,9 +197,29 @@ Nothing limits bytes, and rows and designs are kept in memory. After 499 retypes
 over 4 MB, and 499 renames of a full choice column took about 250 MB. So set `JOIN_CODE` if strangers
 can reach the server.
 
-A flagged part can pull its neighbour into its column. If "heavy" missed a change of unit and is
-combined with "salt", the combined text is flagged too, and so it isn't cut. A later split then has
-both words in its first column, and after an edit there, so do the layouts from before the combination.
+### Splits and combinations
+
+- **A corrected spelling can be lost.** After a split into numbers, correcting "9:5" to "9:05" in the
+  older layout doesn't survive an edit of the hour. That layout then shows "10:5".
+- **Correcting a lone second part in an older layout moves it, or its start, to the first column.** If a
+  row has only the last name "Van Dyke", correcting the whole name to "Van Dijk" makes "Van" the first
+  name. Correcting "Smyth" to "Smith" makes all of it the first name, and flags it.
+- **Deleting a split's first column takes the texts that weren't split off the repair list.** Repair
+  them first.
+- **A flagged part can pull its neighbour into its column.** If "heavy" missed a change of unit and is
+  combined with "salt", the combined text is flagged too, and so it isn't cut. A later split then has both
+  words in its first column, and after an edit there, so do the layouts from before the combination.
+- **Combinations that an earlier version of this service stored keep their values and flags.** If one
+  joined a split's parts after the first was converted, it still clears the flag of a text that wasn't
+  split, even in a new row. So "1200" in pounds can pass for kilograms. To find those rows, look up the
+  combination's layout in `GET T/changes`, and list the rows in the layout before it, with
+  `GET T/rows?layout=`. There they're still flagged `no_separator`.
+
+### Retries
+
+- A retry gets 409 `already_done`, and not the first reply, once its author has been removed from any
+  table, or if that reply was over 1 MiB. The write isn't done twice.
+- A member has 100,000 idempotency keys in 14 days, and then gets 429.
 
 ## What's proved, and what's tested
 
@@ -217,7 +239,7 @@ The numbers are those of the rules in NOTES.md.
   rounded. An unchanged row gets no new revision (3).
 - Setting places changes none of a row's values. How a number is shown depends only on the full number
   and the column's places, and a flagged value isn't rounded. Rounding picks the nearest figure, and
-  the even one in a tie (1, 13, 14).
+  the even one in a tie (1, 13).
 - A row takes an edit from any revision that's still kept, unless a value is too long. If there's no
   conflict, your layout has the values that you changed, and its others stay. Each later change then
   converts yours, up to today's columns, or up to a deletion, which marks it for repair. A value isn't
@@ -251,17 +273,17 @@ revision, at each write.
 
 **Only tested**
 - That numbers are read and rescaled rightly, that mappings give the right values, that a new or an
-  edited text is cut in the right place, and which combinations are flagged (1, 15).
-- That a value which missed a conversion stays flagged through later changes and edits (16). A
-  combination that's older than that rule can still clear it (NOTES.md).
+  edited text is cut in the right place, and which combinations are flagged (1, 14).
+- That a value which missed a conversion stays flagged through later changes and edits (15). A
+  combination that's older than that rule can still clear it (see Limits).
 - That a retype is refused if it would skip a change of unit.
 - That an edit of one part of a text keeps the other's boundary, spaces and spelling (1, 4). It can
-  lose a spelling that was corrected after a split (REVIEWS.md, bug 2).
+  lose a spelling that was corrected after a split (see Limits).
 - That the repair list's pages have each repair once, and that a fix takes no late edit off it. Also
   each entry's `typed_in`, and that the same misfit in another unit counts as an edit (1, 4).
 - That a layout has all the columns that it should, and that a change is the one that was asked for.
 - That a rounded number is written with the right digits, zeros and sign, which changes keep a
-  column's places, and that setting them revises no row (13, 14).
+  column's places, and that setting them revises no row (13).
 - That the rounded figure in another spelling, such as "544.30", is a resave too (3).
 - That a new row starts empty, and that a JSON number or null is taken as it was sent (1, 2).
 - That an earlier revision holds the values that the row had then, that the routes fetch the one that
@@ -288,7 +310,7 @@ revision, at each write.
   that no reply or log shows it (8).
 
 Rules 1 to 5 are tried on generated histories of changes, late edits, fixes and dismissals, both on a
-row and through the server, and so are rules 9 and 14 to 16 on a row. Rules 10 and 11 are tried on
+row and through the server, and so are rules 9 and 13 to 15 on a row. Rules 10 and 11 are tried on
 generated tables. Rounding is compared with a model that works on digits, and merges with one that knows
 who wrote each word. Its edits never move a word across a split, so only examples say what the merge
 should be when one does.
