@@ -11,22 +11,18 @@ import ./design { Design }
 import ./repairs { Repair }
 import ./row_routes { RowView, Saved }
 import ./samples { any_proposal, pick, texts }
-import ./summaries { Summary }
 import ./cells
+import ./scenes/helpers {
+  add_person, al_and_roe, as_kilograms, as_pounds, as_text, combine_cargo, combine_name, Deliveries,
+  deliveries, fix_loads, group_lines, last_batch, load_to_kilograms, load_to_number, load_to_places,
+  loads, merge_across_split, new_row, new_table, patch_row, post_change, post_login, post_row,
+  post_table, redesign, repair_lines, RepairPage, retype_to, revisions, rush_to_choices,
+  rush_to_low_or_high, sign_up, split_cargo, split_last, split_who, who_and_load, with_server,
+}
 
 with scenarios
 
-fn with_server(scene: fn()) { scenarios.run(main, scene) }
-
-fn sign_up(name: Str) -> TestClient {
-  as_user(name).with_login(post_login(anonymous(), "/join", name))
-}
-
 const join_code = "sixteen-letters!"
-
-fn post_login(client: TestClient, path: Str, name: Str) -> Reply {
-  client.post(path, "name={name}&password={name}+password", :form)
-}
 
 test "while a join code is set, only those who send it get an account" {
   with_server(() => {
@@ -61,10 +57,6 @@ test "a join code of under 16 bytes stops the server from starting" {
     expect ended.exit_code == 2 and ended.stderr.contains("JOIN_CODE: needs at least 16 bytes")
     expect not ended.stderr.contains(code)
   })
-}
-
-fn post_table(designer: TestClient, columns: Str) -> Reply {
-  designer.post("/tables", "\{\"name\":\"{designer.name}'s jobs\",\"columns\":[{columns}]}")
 }
 
 test "a table is created with text, number and choice columns" {
@@ -117,15 +109,6 @@ test "a table can be created with as many columns and choices as the limits allo
   })
 }
 
-// Returns the table's path.
-fn new_table(designer: TestClient, columns: Str) -> Text {
-  "/tables/{post_table(designer, columns).text_at("id")}"
-}
-
-fn add_person(designer: TestClient, path: Str, name: Str) -> Reply {
-  designer.post("{path}/people", json.object().put("name", name).finish())
-}
-
 test "a table is only for the people whom its designer adds" {
   with_server(() => {
     (ann, bo) = (sign_up("ann"), sign_up("bo"))
@@ -154,17 +137,6 @@ test "a designer can't be demoted or removed" {
     expect added.text_at("role") == "designer"
     expect ann.delete("{jobs}/people/{added.text_at("id")}").status() == 409
   })
-}
-
-const who_and_load = `{"name":"who"},{"name":"load","type":"number","unit":"lb"}`
-
-fn post_row(client: TestClient, path: Str, values: Str, layout: Int = 1) -> Reply {
-  client.post("{path}/rows", "\{\"layout\":{layout},\"values\":{values}}")
-}
-
-// Returns the row's path.
-fn new_row(client: TestClient, path: Str, values: Str, layout: Int = 1) -> Text {
-  "{path}/rows/{post_row(client, path, values, layout).text_at("row.id")}"
 }
 
 test "rows are added, listed in pages, kept through a crash and deleted" {
@@ -198,10 +170,6 @@ test "a row with an unknown column, or a value that isn't one, is refused whole"
     expect post_row(ann, jobs, "\{\"who\":\"{"a".repeat(4_001)}\"}").status() == 400
     expect ann.get("{jobs}/rows").int_at("rows.size") == 0
   })
-}
-
-fn patch_row(client: TestClient, row: Str, revision: Int, values: Str, layout: Int = 1) -> Reply {
-  client.patch(row, "\{\"layout\":{layout},\"revision\":{revision},\"values\":{values}}")
 }
 
 test "resaving a stale copy changes nothing, and editing one changes only what was edited" {
@@ -282,18 +250,6 @@ test "an edit may be 1,000 revisions late, and no more" {
   })
 }
 
-fn post_change(client: TestClient, path: Str, layout: Int, change: Str) -> Reply {
-  client.post("{path}/changes", "\{\"layout\":{layout},\"change\":{change}}")
-}
-
-// Makes each change in turn, starting from the current layout.
-fn redesign(designer: TestClient, path: Str, wanted: [Str]) {
-  for change in wanted {
-    layout = designer.get(path).int_at("layout")
-    expect post_change(designer, path, layout, change).status() == 201
-  }
-}
-
 test "a late edit follows its column through renames, even when two swap names" {
   with_server(() => {
     ann = sign_up("ann")
@@ -350,8 +306,6 @@ test "a change is refused if it's stale, makes no sense or isn't the designer's"
   })
 }
 
-const rush_to_choices = `{"op":"retype","column":"rush","to":{"name":"rush","type":"choice","choices":["Low","High"]},"mapping":{"asap":"High"}}`
-
 test "free text is turned into choices, and the old layout still shows it as typed" {
   with_server(() => {
     ann = sign_up("ann")
@@ -370,8 +324,6 @@ test "free text is turned into choices, and the old layout still shows it as typ
     expect ann.get("{row}?revision=1").text_at("values.rush") == "High"
   })
 }
-
-const load_to_kilograms = `{"op":"change_unit","column":"load","unit":"kg","multiply":0.45359237}`
 
 test "a late edit is converted to the new unit, and resaving doesn't round anything" {
   with_server(() => {
@@ -424,9 +376,6 @@ test "an overwritten value is reported even if rounding hides that it had change
       == `[{"column":"load","their_value":"1"}]`
   })
 }
-
-const split_who =
-  `{"op":"split","column":"who","separator":" ","into":[{"name":"first"},{"name":"last"}]}`
 
 test "a split column can be edited whole or in parts" {
   with_server(() => {
@@ -538,9 +487,6 @@ test "a last name that's added to the whole takes no word from the first" {
   })
 }
 
-const split_last =
-  `{"op":"split","column":"last","separator":" ","into":[{"name":"middle"},{"name":"last"}]}`
-
 test "a late edit of a middle name keeps others' edits on both sides of it" {
   with_server(() => {
     ann = sign_up("ann")
@@ -582,9 +528,6 @@ test "a late edit isn't lost when others' edits make its whole look unchanged" {
     expect ann.get(row).text_at("values.first") == "Cher"
   })
 }
-
-const load_to_number =
-  `{"op":"retype","column":"load","to":{"name":"load","type":"number","unit":"lb"}}`
 
 test "the repair list shows each value that won't convert beside what was typed" {
   with_server(() => {
@@ -678,14 +621,6 @@ test "a combined value that's over the size limit can be resaved and edited" {
   })
 }
 
-const combine_name = `{"op":"combine","columns":["first","last"],"into":"name","separator":" "}`
-
-// The repair list, as each entry's column, problem and value.
-fn repair_lines(client: TestClient, path: Str) -> List<Text> {
-  json.decode<RepairPage>(client.get("{path}/repairs").body).repairs
-    .map(each => "{each.column.name} {each.problem.name} {each.value}")
-}
-
 test "a value that a late edit replaces across a combination is listed until it's dismissed" {
   with_server(() => {
     ann = sign_up("ann")
@@ -714,19 +649,6 @@ test "a value that a late edit replaces across a combination is listed until it'
     expect again.status() == 409 and again.text_at("error") == "stale_repair"
   })
 }
-
-// Adds a row with this `who` and splits that column. Then it sets `mine` in today's layout, and
-// sends `late` from the first layout and revision. Returns the table, the row and the last reply.
-fn merge_across_split(ann: TestClient, who: Str, mine: Str, late: Str) -> (Text, Text, Reply) {
-  jobs = new_table(ann, `{"name":"who"},{"name":"note"}`)
-  row = new_row(ann, jobs, json.object().put("who", who).put("note", "x").finish())
-  redesign(ann, jobs, [split_who])
-  expect patch_row(ann, row, 1, mine, layout: 2).status() == 200
-  reply = patch_row(ann, row, 1, late)
-  (jobs, row, reply)
-}
-
-const al_and_roe = `{"first":"Al","last":"Roe"}`
 
 test "a part that a late edit replaces is listed, and gives a fix nothing to act on" {
   with_server(() => {
@@ -842,25 +764,6 @@ test "in a deleted column, a dismissal takes off just what's listed with its val
   })
 }
 
-const rush_to_low_or_high =
-  `{"op":"retype","column":"rush","to":{"name":"rush","type":"choice","choices":["Low","High"]}}`
-
-// Ann's table, to which Bo contributes, and the paths of its four rows. Its load went from pounds
-// (column 2) to kilograms (4), and its rush from text (3) to choices (5).
-data Deliveries { ann: TestClient, bo: TestClient, path: Text, a: Text, b: Text, c: Text, d: Text }
-
-fn deliveries() -> Deliveries {
-  (ann, bo) = (sign_up("ann"), sign_up("bo"))
-  path = new_table(ann, who_and_load.replace("who", "driver") + `,{"name":"rush"}`)
-  _ = add_person(ann, path, "bo")
-  misfits = `{"load":"1,200","rush":"asap"}`
-  (a, b) = (new_row(ann, path, misfits), new_row(ann, path, misfits))
-  c = new_row(ann, path, `{"load":"10","rush":"ASAP"}`)
-  redesign(ann, path, [load_to_kilograms, rush_to_low_or_high])
-  d = new_row(ann, path, misfits, layout: 3)
-  Deliveries { ann, bo, path, a, b, c, d }
-}
-
 test "the repair list can be narrowed to a column, a problem or both" {
   with_server(() => {
     Deliveries { ann, path, a, b, d, .. } = deliveries()
@@ -878,12 +781,6 @@ test "the repair list can be narrowed to a column, a problem or both" {
     second = ann.get("{path}/repairs?column=5&from={first.text_at("next")}")
     expect first.int_at("repairs.size") == 3 and second.int_at("repairs.size") == 1
   })
-}
-
-// Each group's column id, value, the id that it was typed in, and its count.
-fn group_lines(client: TestClient, path: Str) -> List<Text> {
-  json.decode<Summary>(client.get("{path}/repairs/summary").body).groups
-    .map(each => "{each.column.id} {each.value} {each.typed_in.id} x{each.count}")
 }
 
 const empty_summary = `{"total":0,"groups":[]}`
@@ -941,16 +838,7 @@ test "a fix that's typed in an earlier unit is converted, or flagged as it was t
   })
 }
 
-const fix_loads =
-  `{"column":4,"problem":"not_a_number","was":"1,200","typed_in":2,"value":1200,"value_in":2}`
-
 const fix_rushes = `{"column":5,"problem":"not_a_choice","was":"asap","typed_in":3,"value":"high"}`
-
-fn last_batch(done: Int) -> Text { "\{\"done\":{done},\"next\":null}" }
-
-fn revisions(client: TestClient, rows: [Text]) -> List<Int> {
-  rows.map(row => client.get(row).int_at("revision"))
-}
 
 test "a group is fixed at once, in the unit that it was typed in" {
   with_server(() => {
@@ -1111,10 +999,6 @@ test "a bulk dismissal counts entries, gives their row one revision, and is the 
   })
 }
 
-fn load_to_places(places: Str) -> Text {
-  "\{\"op\":\"set_places\",\"column\":\"load\",\"places\":{places}}"
-}
-
 // Ann's table and the paths of its four rows. Its load is in pounds (column 2) in layout 1, and in
 // kilograms (3) in layout 2. Layout 3 shows it to one place.
 data Weighings { ann: TestClient, path: Text, a: Text, b: Text, c: Text, d: Text }
@@ -1166,10 +1050,6 @@ test "places are refused unless they're 0 to 6 or null, for a number column, fro
     expect post_change(bo, path, 3, load_to_places("2")).status() == 403
     expect ann.get(path).int_at("layout") == 3
   })
-}
-
-fn loads(client: TestClient, rows: [Text], layout: Int) -> List<Text> {
-  rows.map(row => client.get("{row}?layout={layout}").text_at("values.load"))
 }
 
 test "rows are rounded in a layout that has places, singly and in the list" {
@@ -1386,10 +1266,6 @@ test "a combination's older layouts keep a boundary only if it isn't at the chos
   })
 }
 
-const split_cargo = `{"op":"split","column":"cargo","separator":" ","into":[{"name":"load","type":"number","unit":"lb"},{"name":"goods"}]}`
-
-const combine_cargo = `{"op":"combine","columns":["load","goods"],"into":"cargo","separator":" "}`
-
 // Ann's table and its rows, of which `b` couldn't be split. Layout 2 has a load in pounds and its
 // goods, layout 3 has the load in kilograms, and layout 4 has them combined again in column 5.
 data Cargoes { ann: TestClient, path: Text, a: Text, b: Text }
@@ -1507,14 +1383,6 @@ test "a value that's joined to a text that older layouts can't cut keeps a flag 
     expect repair_lines(ann, jobs).size == if is_flagged { 1 } else { 0 }
   })
 }
-
-fn retype_to(column: Str, kind: Str) -> Text {
-  "\{\"op\":\"retype\",\"column\":\"{column}\",\"to\":\{\"name\":\"{column}\",{kind}}}"
-}
-
-const as_text = `"type":"text"`
-const as_pounds = `"type":"number","unit":"lb"`
-const as_kilograms = `"type":"number","unit":"kg"`
 
 test "a number that went through text can only be retyped to the unit that it had" {
   with_server(() => {
@@ -1675,7 +1543,6 @@ type Life {
   waiting: Map<Text, List<Repair>> = Map(),
 }
 
-data RepairPage is Json { repairs: List<Repair>, next: Text? }
 data RowPage is Json { rows: List<RowView> }
 
 fn Life.rows(self, layout: Int) -> List<RowView> {
