@@ -13,11 +13,12 @@ import ./row_routes { RowView, Saved }
 import ./samples { any_proposal, pick, texts }
 import ./cells
 import ./scenes/helpers {
-  add_person, al_and_roe, as_kilograms, as_pounds, as_text, combine_cargo, combine_name, Deliveries,
-  deliveries, fix_loads, group_lines, last_batch, load_to_kilograms, load_to_number, load_to_places,
-  loads, merge_across_split, new_row, new_table, patch_row, post_change, post_login, post_row,
-  post_table, redesign, repair_lines, RepairPage, retype_to, revisions, rush_to_choices,
-  rush_to_low_or_high, sign_up, split_cargo, split_last, split_who, who_and_load, with_server,
+  add_column, add_person, al_and_roe, asap_is_high, change_unit, choice_column, combine,
+  combine_cargo, delete_column, Deliveries, deliveries, fix_loads, group_lines, last_batch,
+  load_in_pounds, loads, low_or_high, merge_across_split, new_row, new_table, number_column,
+  patch_row, post_change, post_login, post_row, post_table, redesign, rename, repair_lines,
+  RepairPage, retype, revisions, set_places, sign_up, split, split_cargo, split_who, text_column,
+  to_kilograms, who_and_load, with_server,
 }
 
 with scenarios
@@ -61,36 +62,36 @@ test "a join code of under 16 bytes stops the server from starting" {
 
 test "a table is created with text, number and choice columns" {
   with_server(() => {
-    columns = [
+    columns: List<Text> = [
       `{"name":"who"}`,
       `{"name":"load","type":"number","unit":"lb"}`,
       `{"name":"rush","type":"choice","choices":["Low","High"]}`,
     ]
 
-    created = post_table(sign_up("ann"), columns.join(","))
+    created = post_table(sign_up("ann"), columns)
     expect created.status() == 201
     expect created.json_at("columns.0") == `{"id":1,"name":"who","type":"text"}`
     expect created.json_at("columns.1") == `{"id":2,"name":"load","type":"number","unit":"lb"}`
     expect created.json_at("columns.2.choices") == `["Low","High"]`
-    expect post_table(anonymous(), columns[0]).status() == 401
+    expect post_table(anonymous(), columns[..1]).status() == 401
   })
 }
 
 test "columns that make no sense are refused" {
   with_server(() => {
     ann = sign_up("ann")
-    for columns in [
-      "",
-      `{"name":" "}`,
-      `{"name":"who"},{"name":"WHO"}`,
-      `{"name":"who","unit":"kg"}`,
-      `{"name":"who","choices":["a"]}`,
-      `{"name":"who","type":"choice"}`,
-      `{"name":"who","type":"choice","choices":["a","A"]}`,
-      List.filled_by(101, i => "\{\"name\":\"c{i}\"}").join(","),
-    ] {
-      expect post_table(ann, columns).status() == 400
-    }
+    senseless: List<List<Text>> = [
+      [],
+      [text_column(" ")],
+      [text_column("who"), text_column("WHO")],
+      [`{"name":"who","unit":"kg"}`],
+      [`{"name":"who","choices":["a"]}`],
+      [`{"name":"who","type":"choice"}`],
+      [choice_column("who", ["a", "A"])],
+      List.filled_by(101, i => text_column("c{i}")),
+    ]
+
+    for columns in senseless { expect post_table(ann, columns).status() == 400 }
   })
 }
 
@@ -104,15 +105,14 @@ test "a table can be created with as many columns and choices as the limits allo
       choices: copy choices,
     })
 
-    expect post_table(sign_up("ann"), widest.map(column => json.encode(column)).join(",")).status()
-      == 201
+    expect post_table(sign_up("ann"), widest.map(column => json.encode(column))).status() == 201
   })
 }
 
 test "a table is only for the people whom its designer adds" {
   with_server(() => {
     (ann, bo) = (sign_up("ann"), sign_up("bo"))
-    jobs = new_table(ann, `{"name":"who"}`)
+    jobs = new_table(ann, [text_column("who")])
     expect bo.get(jobs).status() == 404 and bo.get("/tables").int_at("tables.size") == 0
     expect add_person(bo, jobs, "bo").status() == 404
     expect add_person(ann, jobs, "nobody").status() == 404
@@ -132,7 +132,7 @@ test "a table is only for the people whom its designer adds" {
 test "a designer can't be demoted or removed" {
   with_server(() => {
     ann = sign_up("ann")
-    jobs = new_table(ann, `{"name":"who"}`)
+    jobs = new_table(ann, [text_column("who")])
     added = add_person(ann, jobs, "ann")
     expect added.text_at("role") == "designer"
     expect ann.delete("{jobs}/people/{added.text_at("id")}").status() == 409
@@ -253,13 +253,9 @@ test "an edit may be 1,000 revisions late, and no more" {
 test "a late edit follows its column through renames, even when two swap names" {
   with_server(() => {
     ann = sign_up("ann")
-    jobs = new_table(ann, `{"name":"a"},{"name":"b"}`)
+    jobs = new_table(ann, [text_column("a"), text_column("b")])
     row = new_row(ann, jobs, `{"a":"1","b":"2"}`)
-    redesign(ann, jobs, [
-      `{"op":"rename","column":"a","to":"spare"}`,
-      `{"op":"rename","column":"b","to":"a"}`,
-      `{"op":"rename","column":"spare","to":"b"}`,
-    ])
+    redesign(ann, jobs, [rename("a", "spare"), rename("b", "a"), rename("spare", "b")])
 
     expect patch_row(ann, row, 1, `{"a":"late"}`).json_at("row.values") == `{"a":"late","b":"2"}`
     expect ann.get(row).json_at("values") == `{"b":"late","a":"2"}`
@@ -273,12 +269,9 @@ test "a late edit follows its column through renames, even when two swap names" 
 test "an edit to a deleted column doesn't land in a newer one with its name" {
   with_server(() => {
     ann = sign_up("ann")
-    jobs = new_table(ann, `{"name":"who"},{"name":"note"}`)
+    jobs = new_table(ann, [text_column("who"), text_column("note")])
     row = new_row(ann, jobs, `{"who":"Al","note":"old"}`)
-    redesign(ann, jobs, [
-      `{"op":"delete","column":"note"}`,
-      `{"op":"add","column":{"name":"note"}}`,
-    ])
+    redesign(ann, jobs, [delete_column("note"), add_column(text_column("note"))])
     expect ann.get(row).json_at("values") == `{"who":"Al","note":null}`
 
     _ = patch_row(ann, row, 1, `{"note":"new"}`, layout: 3)
@@ -292,16 +285,18 @@ test "an edit to a deleted column doesn't land in a newer one with its name" {
 test "a change is refused if it's stale, makes no sense or isn't the designer's" {
   with_server(() => {
     (ann, bo) = (sign_up("ann"), sign_up("bo"))
-    jobs = new_table(ann, `{"name":"who"}`)
+    jobs = new_table(ann, [text_column("who")])
     _ = add_person(ann, jobs, "bo")
-    rename = `{"op":"rename","column":"who","to":"name"}`
-    expect post_change(bo, jobs, 1, rename).status() == 403
-    expect post_change(ann, jobs, 1, `{"op":"delete","column":"who"}`).status() == 400
-    expect post_change(ann, jobs, 1, `{"op":"delete","column":"what"}`).status() == 400
-    expect post_change(ann, jobs, 1, `{"op":"add","column":{"name":"Who"}}`).status() == 400
+    renaming = rename("who", "name")
+    expect post_change(bo, jobs, 1, renaming).status() == 403
+    expect post_change(ann, jobs, 1, delete_column("who")).status() == 400
+    expect post_change(ann, jobs, 1, delete_column("what")).status() == 400
+    expect post_change(ann, jobs, 1, add_column(text_column("Who"))).status() == 400
 
-    statuses =
-      simulate(only: [], () => tasks.map_index(2, _ => post_change(ann, jobs, 1, rename).status()))
+    statuses = simulate(
+      only: [],
+      () => tasks.map_index(2, _ => post_change(ann, jobs, 1, renaming).status()),
+    )
     expect statuses.sorted() == [201, 409]
   })
 }
@@ -309,9 +304,9 @@ test "a change is refused if it's stale, makes no sense or isn't the designer's"
 test "free text is turned into choices, and the old layout still shows it as typed" {
   with_server(() => {
     ann = sign_up("ann")
-    jobs = new_table(ann, `{"name":"rush"}`)
+    jobs = new_table(ann, [text_column("rush")])
     (row, odd) = (new_row(ann, jobs, `{"rush":"ASAP"}`), new_row(ann, jobs, `{"rush":" soon?"}`))
-    redesign(ann, jobs, [rush_to_choices])
+    redesign(ann, jobs, [retype("rush", low_or_high, asap_is_high)])
     expect ann.get(row).text_at("values.rush") == "High"
     expect ann.get("{row}?layout=1").text_at("values.rush") == "ASAP"
     expect ann.get(odd).text_at("values.rush") == " soon?"
@@ -330,9 +325,9 @@ test "a late edit is converted to the new unit, and resaving doesn't round anyth
     ann = sign_up("ann")
     jobs = new_table(ann, who_and_load)
     row = new_row(ann, jobs, `{"load":1}`)
-    expect post_change(ann, jobs, 1, load_to_kilograms.replace("load", "who")).status() == 400
-    expect post_change(ann, jobs, 1, load_to_kilograms.replace("0.45359237", "0")).status() == 400
-    redesign(ann, jobs, [`{"op":"change_unit","column":"load","unit":"oz","multiply":16}`])
+    expect post_change(ann, jobs, 1, to_kilograms("who")).status() == 400
+    expect post_change(ann, jobs, 1, change_unit("load", "kg", multiply: "0")).status() == 400
+    redesign(ann, jobs, [change_unit("load", "oz", multiply: "16")])
     _ = patch_row(ann, row, 1, `{"load":2.5}`)
     expect ann.get(row).text_at("values.load") == "40"
 
@@ -352,7 +347,7 @@ test "every revision resaves harmlessly through every layout" {
     jobs = new_table(ann, who_and_load)
     row = new_row(ann, jobs, `{"who":"Al Roe"}`)
     for step in 1..6 {
-      redesign(ann, jobs, [if step == 3 { split_who } else { load_to_kilograms }])
+      redesign(ann, jobs, [if step == 3 { split_who } else { to_kilograms("load") }])
       _ = patch_row(ann, row, step, "\{\"load\":{step}}", layout: step)
     }
 
@@ -370,7 +365,7 @@ test "an overwritten value is reported even if rounding hides that it had change
     ann = sign_up("ann")
     jobs = new_table(ann, who_and_load)
     row = new_row(ann, jobs, `{"load":1}`)
-    redesign(ann, jobs, [`{"op":"change_unit","column":"load","unit":"oz","multiply":16}`])
+    redesign(ann, jobs, [change_unit("load", "oz", multiply: "16")])
     _ = patch_row(ann, row, 1, `{"load":"16.000001"}`, layout: 2)
     expect patch_row(ann, row, 1, `{"load":2}`).json_at("conflicts")
       == `[{"column":"load","their_value":"1"}]`
@@ -382,7 +377,9 @@ test "a split column can be edited whole or in parts" {
     ann = sign_up("ann")
     jobs = new_table(ann, who_and_load)
     row = new_row(ann, jobs, `{"who":"Al  Roe"}`)
-    expect post_change(ann, jobs, 1, split_who.replace("who", "load")).status() == 400
+    expect post_change(ann, jobs, 1, split("load", text_column("first"), text_column("last")))
+        .status()
+      == 400
     redesign(ann, jobs, [split_who])
     expect ann.get(row).json_at("values") == `{"first":"Al","last":"Roe","load":null}`
     expect ann.get("{row}?layout=1").text_at("values.who") == "Al  Roe"
@@ -402,9 +399,8 @@ test "combined columns can be edited whole or in parts" {
     ann = sign_up("ann")
     jobs = new_table(ann, who_and_load)
     row = new_row(ann, jobs, `{"who":"Al","load":5}`)
-    combine = `{"op":"combine","columns":["load","who"],"into":"job","separator":" for "}`
-    expect post_change(ann, jobs, 1, combine.replace("who", "load")).status() == 400
-    redesign(ann, jobs, [combine])
+    expect post_change(ann, jobs, 1, combine("load", "load", "job", " for ")).status() == 400
+    redesign(ann, jobs, [combine("load", "who", "job", " for ")])
     expect ann.get(row).json_at("values") == `{"job":"5 for Al"}`
 
     _ = patch_row(ann, row, 1, `{"job":"6 for Bea"}`, layout: 2)
@@ -422,10 +418,8 @@ test "combined columns can be edited whole or in parts" {
 test "an edit of one combined column doesn't respell the rest of today's text" {
   with_server(() => {
     ann = sign_up("ann")
-    jobs = new_table(ann, `{"name":"hour","type":"number"},{"name":"minute","type":"number"}`)
-    redesign(ann, jobs, [
-      `{"op":"combine","columns":["hour","minute"],"into":"due","separator":":"}`,
-    ])
+    jobs = new_table(ann, [number_column("hour"), number_column("minute")])
+    redesign(ann, jobs, [combine("hour", "minute", "due", ":")])
     row = new_row(ann, jobs, `{"due":"9:05"}`, layout: 2)
     _ = patch_row(ann, row, 1, `{"hour":10}`)
     expect ann.get(row).text_at("values.due") == "10:05"
@@ -435,10 +429,10 @@ test "an edit of one combined column doesn't respell the rest of today's text" {
 test "editing one part of a whole leaves the other's exact value alone" {
   with_server(() => {
     ann = sign_up("ann")
-    jobs = new_table(ann, `{"name":"cargo"}`)
+    jobs = new_table(ann, [text_column("cargo")])
     redesign(ann, jobs, [
-      `{"op":"split","column":"cargo","separator":" ","into":[{"name":"mass","type":"number"},{"name":"what"}]}`,
-      `{"op":"change_unit","column":"mass","unit":"g","multiply":1000}`,
+      split("cargo", number_column("mass"), text_column("what")),
+      change_unit("mass", "g", multiply: "1000"),
     ])
 
     // In kilograms, the first is rounded and the second is too small to show.
@@ -466,7 +460,7 @@ test "a late edit of a whole name keeps someone else's edit of its other part" {
 test "a late edit of a whole name leaves alone a part that was typed with a stray space" {
   with_server(() => {
     ann = sign_up("ann")
-    jobs = new_table(ann, `{"name":"who"}`)
+    jobs = new_table(ann, [text_column("who")])
     redesign(ann, jobs, [split_who])
     row = new_row(ann, jobs, `{"first":"Al ","last":"Roe"}`, layout: 2)
     _ = patch_row(ann, row, 1, `{"first":"Bob"}`, layout: 2)
@@ -478,7 +472,7 @@ test "a late edit of a whole name leaves alone a part that was typed with a stra
 test "a last name that's added to the whole takes no word from the first" {
   with_server(() => {
     ann = sign_up("ann")
-    jobs = new_table(ann, `{"name":"who"}`)
+    jobs = new_table(ann, [text_column("who")])
     redesign(ann, jobs, [split_who])
     row = new_row(ann, jobs, `{"first":"Mary Ann"}`, layout: 2)
     _ = patch_row(ann, row, 1, `{"first":"Marianne"}`, layout: 2)
@@ -487,10 +481,12 @@ test "a last name that's added to the whole takes no word from the first" {
   })
 }
 
+const split_last = split("last", text_column("middle"), text_column("last"))
+
 test "a late edit of a middle name keeps others' edits on both sides of it" {
   with_server(() => {
     ann = sign_up("ann")
-    jobs = new_table(ann, `{"name":"who"}`)
+    jobs = new_table(ann, [text_column("who")])
     row = new_row(ann, jobs, `{"who":"Al Jo Roe"}`)
     redesign(ann, jobs, [split_who, split_last])
     _ = patch_row(ann, row, 1, `{"first":"Alf","last":"Doe"}`, layout: 3)
@@ -504,7 +500,7 @@ test "a late edit of a middle name keeps others' edits on both sides of it" {
 test "a late edit of a name that others have cut anew loses none of its words" {
   with_server(() => {
     ann = sign_up("ann")
-    jobs = new_table(ann, `{"name":"who"}`)
+    jobs = new_table(ann, [text_column("who")])
     row = new_row(ann, jobs, `{"who":"Mary Ann van Dam"}`)
     redesign(ann, jobs, [split_who, split_last])
     _ = patch_row(ann, row, 1, `{"first":"Mary Ann","middle":"de","last":"Dam"}`, layout: 3)
@@ -517,12 +513,9 @@ test "a late edit of a name that others have cut anew loses none of its words" {
 test "a late edit isn't lost when others' edits make its whole look unchanged" {
   with_server(() => {
     ann = sign_up("ann")
-    jobs = new_table(ann, `{"name":"a"},{"name":"b"}`)
+    jobs = new_table(ann, [text_column("a"), text_column("b")])
     row = new_row(ann, jobs, `{"b":"Cher"}`)
-    redesign(ann, jobs, [
-      `{"op":"combine","columns":["a","b"],"into":"who","separator":" "}`,
-      split_who,
-    ])
+    redesign(ann, jobs, [combine("a", "b", "who"), split_who])
     _ = patch_row(ann, row, 1, `{"a":"Al","b":null}`)
     expect patch_row(ann, row, 1, `{"a":"Cher"}`).json_at("row.values") == `{"a":"Cher","b":null}`
     expect ann.get(row).text_at("values.first") == "Cher"
@@ -532,18 +525,16 @@ test "a late edit isn't lost when others' edits make its whole look unchanged" {
 test "the repair list shows each value that won't convert beside what was typed" {
   with_server(() => {
     ann = sign_up("ann")
-    jobs = new_table(ann, `{"name":"load"}`)
+    jobs = new_table(ann, [text_column("load")])
     for load in [`"10"`, `" about 5 "`, `" 100.0"`] { _ = new_row(ann, jobs, "\{\"load\":{load}}") }
     expect ann.get("{jobs}/repairs").body == `{"repairs":[],"next":null}`
-    redesign(ann, jobs, [load_to_number, load_to_kilograms])
+    redesign(ann, jobs, [retype("load", load_in_pounds), to_kilograms("load")])
     listed = ann.get("{jobs}/repairs")
     expect listed.int_at("repairs.size") == 1
       and listed.text_at("repairs.0.original") == " about 5 "
     expect listed.json_at("repairs.0.column") == `{"id":3,"name":"load","unit":"kg"}`
 
-    redesign(ann, jobs, [
-      `{"op":"retype","column":"load","to":{"name":"size","type":"choice","choices":["S"]},"mapping":{"4.535924":"S"}}`,
-    ])
+    redesign(ann, jobs, [retype("load", choice_column("size", ["S"]), `{"4.535924":"S"}`)])
 
     first = ann.get("{jobs}/repairs?limit=1")
     expect first.int_at("repairs.size") == 1
@@ -560,7 +551,7 @@ test "a late edit to a deleted column is on the repair list, and the values befo
     ann = sign_up("ann")
     jobs = new_table(ann, who_and_load)
     row = new_row(ann, jobs, `{"who":"Al","load":"heavy"}`)
-    redesign(ann, jobs, [load_to_kilograms, `{"op":"delete","column":"load"}`])
+    redesign(ann, jobs, [to_kilograms("load"), delete_column("load")])
     expect patch_row(ann, row, 1, `{"who":"Bea","load":"heavy"}`).json_at("repairs") == "[]"
 
     late = patch_row(ann, row, 2, `{"load":"100"}`)
@@ -576,7 +567,7 @@ test "a flagged value can be fixed or accepted, unless it or its column has chan
     ann = sign_up("ann")
     jobs = new_table(ann, who_and_load)
     row = new_row(ann, jobs, `{"who":"Cher","load":"ten"}`)
-    redesign(ann, jobs, [split_who, load_to_kilograms])
+    redesign(ann, jobs, [split_who, to_kilograms("load")])
     for stale in [`{"column":2,"was":"ten","value":10}`, `{"column":5,"was":"two","value":2}`] {
       expect ann.post("{row}/fix", stale).text_at("error") == "stale_repair"
     }
@@ -598,7 +589,7 @@ test "a late edit to a deleted column can be dismissed, and is still in its layo
   with_server(() => {
     ann = sign_up("ann")
     jobs = new_table(ann, who_and_load)
-    redesign(ann, jobs, [`{"op":"delete","column":"who"}`])
+    redesign(ann, jobs, [delete_column("who")])
     row = new_row(ann, jobs, `{"who":"Al"}`)
     expect ann.post("{row}/fix", `{"column":1,"was":"Al","value":"Bea"}`).status() == 409
     expect ann.post("{row}/dismiss", `{"column":1,"was":"Bea"}`).status() == 409
@@ -611,10 +602,10 @@ test "a late edit to a deleted column can be dismissed, and is still in its layo
 test "a combined value that's over the size limit can be resaved and edited" {
   with_server(() => {
     ann = sign_up("ann")
-    jobs = new_table(ann, `{"name":"a"},{"name":"b"}`)
+    jobs = new_table(ann, [text_column("a"), text_column("b")])
     long = "x".repeat(4_000)
     row = new_row(ann, jobs, json.object().put("a", long).put("b", long).finish())
-    redesign(ann, jobs, [`{"op":"combine","columns":["a","b"],"into":"c","separator":"-"}`])
+    redesign(ann, jobs, [combine("a", "b", "c", "-")])
     expect ann.patch(row, ann.get(row).body).int_at("row.revision") == 1
     edited = json.object().put("c", "{long}-short").finish()
     expect patch_row(ann, row, 1, edited, layout: 2).int_at("row.revision") == 2
@@ -624,9 +615,9 @@ test "a combined value that's over the size limit can be resaved and edited" {
 test "a value that a late edit replaces across a combination is listed until it's dismissed" {
   with_server(() => {
     ann = sign_up("ann")
-    jobs = new_table(ann, `{"name":"first"},{"name":"last"}`)
+    jobs = new_table(ann, [text_column("first"), text_column("last")])
     row = new_row(ann, jobs, `{"last":"Smith"}`)
-    redesign(ann, jobs, [combine_name])
+    redesign(ann, jobs, [combine("first", "last", "name")])
     _ = patch_row(ann, row, 1, `{"name":"Smyth"}`, layout: 2)
     late = patch_row(ann, row, 1, `{"first":"Al"}`)
     expect ann.get(row).text_at("values.name") == "Al" and ann.get(row).json_at("flags") == "\{}"
@@ -637,7 +628,7 @@ test "a value that a late edit replaces across a combination is listed until it'
 
     _ = patch_row(ann, row, 3, `{"name":"Al Smyth"}`, layout: 2)
     expect ann.patch(row, ann.get(row).body).int_at("row.revision") == 4
-    redesign(ann, jobs, [`{"op":"retype","column":"name","to":{"name":"name"}}`])
+    redesign(ann, jobs, [retype("name", text_column("name"))])
     kill()
     start([])
     expect ann.get("{jobs}/repairs").json_at("repairs") == late.json_at("repairs")
@@ -689,12 +680,12 @@ test "a replaced value is listed after the row's flags, and outlasts their fix" 
 test "a replaced value is listed even if its change was rounded away after a combination" {
   with_server(() => {
     ann = sign_up("ann")
-    jobs = new_table(ann, `{"name":"a"},{"name":"b"}`)
+    jobs = new_table(ann, [text_column("a"), text_column("b")])
     row = new_row(ann, jobs, `{"a":"1","b":"5"}`)
     redesign(ann, jobs, [
-      `{"op":"combine","columns":["a","b"],"into":"w","separator":"."}`,
-      `{"op":"retype","column":"w","to":{"name":"w","type":"number","unit":"t"}}`,
-      `{"op":"change_unit","column":"w","unit":"g","multiply":1000000}`,
+      combine("a", "b", "w", "."),
+      retype("w", number_column("w", "t")),
+      change_unit("w", "g", multiply: "1000000"),
     ])
 
     _ = patch_row(ann, row, 1, `{"w":1500000.4}`, layout: 4)
@@ -756,7 +747,7 @@ test "in a deleted column, a dismissal takes off just what's listed with its val
     ann = sign_up("ann")
     (jobs, row, _) = merge_across_split(ann, "A Roe", al_and_roe, `{"who":"Bo Roe"}`)
     _ = patch_row(ann, row, 1, `{"who":"Cy Roe"}`)
-    redesign(ann, jobs, [`{"op":"delete","column":"first"}`])
+    redesign(ann, jobs, [delete_column("first")])
     _ = patch_row(ann, row, 1, `{"who":"Al Roe"}`)
     _ = ann.post("{row}/dismiss", `{"column":3,"was":"Bo"}`)
     expect repair_lines(ann, jobs) == ["first column_deleted Al", "first check_merge Al"]
@@ -911,7 +902,7 @@ test "a bulk fix's retry gets the first reply, even once its column is gone" {
     Deliveries { ann, path, .. } = deliveries()
     keyed = ann.with_header("idempotency-key", "key")
     expect keyed.post("{path}/repairs/fix", fix_loads).body == last_batch(2)
-    redesign(ann, path, [`{"op":"delete","column":"load"}`])
+    redesign(ann, path, [delete_column("load")])
     expect keyed.post("{path}/repairs/fix", fix_loads).body == last_batch(2)
   })
 }
@@ -950,12 +941,12 @@ test "whatever fails, a batch is saved whole or not at all" {
 test "a bulk dismissal takes off only the problem that it names" {
   with_server(() => {
     ann = sign_up("ann")
-    jobs = new_table(ann, `{"name":"who"}`)
+    jobs = new_table(ann, [text_column("who")])
     row = new_row(ann, jobs, `{"who":"Al Roe"}`)
     redesign(ann, jobs, [split_who])
     _ = patch_row(ann, row, 1, `{"first":"Alan"}`, layout: 2)
     _ = patch_row(ann, row, 1, `{"who":"Bo Roe"}`)
-    redesign(ann, jobs, [`{"op":"delete","column":"first"}`])
+    redesign(ann, jobs, [delete_column("first")])
     _ = patch_row(ann, row, 3, `{"first":"Alan"}`, layout: 2)
     expect repair_lines(ann, jobs) == ["first column_deleted Alan", "first check_merge Alan"]
 
@@ -1005,10 +996,10 @@ data Weighings { ann: TestClient, path: Text, a: Text, b: Text, c: Text, d: Text
 
 fn weighings() -> Weighings {
   ann = sign_up("ann")
-  path = new_table(ann, who_and_load.replace("who", "driver"))
+  path = new_table(ann, [text_column("driver"), load_in_pounds])
   (a, b) = (new_row(ann, path, `{"driver":"Al","load":1200}`), new_row(ann, path, `{"load":10}`))
   (c, d) = (new_row(ann, path, `{"load":"n/a"}`), new_row(ann, path, "\{}"))
-  redesign(ann, path, [load_to_kilograms, load_to_places("1")])
+  redesign(ann, path, [to_kilograms("load"), set_places("load", "1")])
   Weighings { ann, path, a, b, c, d }
 }
 
@@ -1022,9 +1013,9 @@ test "setting places makes a layout in which the same column has them, and revis
     expect ann.get("{path}/changes").json_at("changes.1")
       == "\{\"layout\":3,\"op\":\"set_places\",\"from\":[{plain}],\"to\":[{to_tenths}]}"
 
-    expect post_change(ann, path, 3, load_to_places("1")).int_at("layout") == 4
-    expect post_change(ann, path, 4, load_to_places("0")).int_at("columns.1.places") == 0
-    expect post_change(ann, path, 5, load_to_places("null")).json_at("columns.1") == plain
+    expect post_change(ann, path, 3, set_places("load", "1")).int_at("layout") == 4
+    expect post_change(ann, path, 4, set_places("load", "0")).int_at("columns.1.places") == 0
+    expect post_change(ann, path, 5, set_places("load", "null")).json_at("columns.1") == plain
     expect revisions(ann, [a, b, c, d]) == [1, 1, 1, 1]
   })
 }
@@ -1033,21 +1024,21 @@ test "places are refused unless they're 0 to 6 or null, for a number column, fro
   with_server(() => {
     Weighings { ann, path, .. } = weighings()
     for places in ["7", "-1", "1.5", `"two"`, `"2"`, "true"] {
-      expect post_change(ann, path, 3, load_to_places(places)).status() == 400
+      expect post_change(ann, path, 3, set_places("load", places)).status() == 400
     }
 
     for wrong in [
       `{"op":"set_places","column":"load"}`,
-      `{"op":"set_places","column":"driver","places":1}`,
-      `{"op":"set_places","column":"driver","places":null}`,
-      `{"op":"set_places","column":"what","places":1}`,
+      set_places("driver", "1"),
+      set_places("driver", "null"),
+      set_places("what", "1"),
     ] {
       expect post_change(ann, path, 3, wrong).status() == 400
     }
 
     bo = sign_up("bo")
     _ = add_person(ann, path, "bo")
-    expect post_change(bo, path, 3, load_to_places("2")).status() == 403
+    expect post_change(bo, path, 3, set_places("load", "2")).status() == 403
     expect ann.get(path).int_at("layout") == 3
   })
 }
@@ -1078,7 +1069,7 @@ test "a new row keeps its full number, which each setting of places rounds afres
     added = replies.map(reply => Text("{path}/rows/{reply.text_at("row.id")}"))
     expect loads(ann, added, 2) == full
 
-    redesign(ann, path, [load_to_places("0")])
+    redesign(ann, path, [set_places("load", "0")])
     expect loads(ann, added, 4) == ["7", "0", "0", "10", "0", "-1", "1", "9223372036855"]
   })
 }
@@ -1148,9 +1139,9 @@ test "a late edit and a fix in an earlier unit are rounded only where there are 
 test "a rename keeps a column's places, and a change of unit works from the full number" {
   with_server(() => {
     Weighings { ann, path, a, .. } = weighings()
-    redesign(ann, path, [`{"op":"rename","column":"load","to":"weight"}`])
+    redesign(ann, path, [rename("load", "weight")])
     expect ann.get(a).text_at("values.weight") == "544.3"
-    redesign(ann, path, [`{"op":"change_unit","column":"weight","unit":"g","multiply":1000}`])
+    redesign(ann, path, [change_unit("weight", "g", multiply: "1000")])
     expect ann.get(a).text_at("values.weight") == "544310.844"
     expect ann.get(path).json_at("columns.1")
       == `{"id":4,"name":"weight","type":"number","unit":"g"}`
@@ -1161,11 +1152,8 @@ test "a combination or a retype works from the full number, and leaves no places
   with_server(() => {
     Weighings { ann, path, a, .. } = weighings()
     (change, text) = each(
-      (
-        `{"op":"combine","columns":["driver","load"],"into":"load","separator":" "}`,
-        "Al 544.310844",
-      ),
-      (`{"op":"retype","column":"load","to":{"name":"load"}}`, "544.310844"),
+      (combine("driver", "load", "load"), "Al 544.310844"),
+      (retype("load", text_column("load")), "544.310844"),
     )
 
     redesign(ann, path, [change])
@@ -1176,7 +1164,7 @@ test "a combination or a retype works from the full number, and leaves no places
 test "each layout keeps its own places, through a restart" {
   with_server(() => {
     Weighings { ann, path, b, .. } = weighings()
-    redesign(ann, path, [load_to_places("6"), load_to_places("null")])
+    redesign(ann, path, [set_places("load", "6"), set_places("load", "null")])
     row = new_row(ann, path, `{"load":7}`, layout: 5)
     for _ in 0..2 {
       expect loads(ann, [b, row], 3) == ["4.5", "7.0"]
@@ -1201,18 +1189,18 @@ test "a flagged number isn't rounded, and an edit of it counts" {
 test "the repair list gives the full number of a column that has places" {
   with_server(() => {
     ann = sign_up("ann")
-    jobs = new_table(ann, `{"name":"cargo"}`)
+    jobs = new_table(ann, [text_column("cargo")])
     row = new_row(ann, jobs, `{"cargo":"1.21 salt"}`)
     redesign(ann, jobs, [
-      `{"op":"split","column":"cargo","separator":" ","into":[{"name":"load","type":"number"},{"name":"what"}]}`,
-      load_to_places("1"),
+      split("cargo", number_column("load"), text_column("what")),
+      set_places("load", "1"),
     ])
 
     // Each of these loads reads "1.2".
     _ = patch_row(ann, row, 1, `{"load":"1.22"}`, layout: 3)
     expect ann.get("{row}?layout=1").text_at("values.cargo") == "1.22 salt"
     _ = patch_row(ann, row, 1, `{"cargo":"1.23 salt"}`)
-    redesign(ann, jobs, [`{"op":"delete","column":"load"}`])
+    redesign(ann, jobs, [delete_column("load")])
     _ = patch_row(ann, row, 3, `{"load":"1.24"}`, layout: 3)
     expect repair_lines(ann, jobs) == ["load column_deleted 1.24", "load check_merge 1.22"]
     expect ann.post("{row}/dismiss", `{"column":2,"was":"1.22"}`).status() == 200
@@ -1226,26 +1214,26 @@ test "an edited text is cut at the separator that the designer chose" {
       (
         "12 Main St, Springfield",
         "12 Main St, Apt 4, Shelbyville",
-        `"separator":", ","at":"last","into":[{"name":"a"},{"name":"b"}]`,
+        split("whole", text_column("a"), text_column("b"), ", ", at: :last),
         `{"a":"12 Main St, Apt 4","b":"Shelbyville"}`,
       ),
       (
         "Al Roe",
         "Bo Van Roe",
-        `"separator":" ","at":"first","into":[{"name":"a"},{"name":"b"}]`,
+        split("whole", text_column("a"), text_column("b"), at: :first),
         `{"a":"Bo","b":"Van Roe"}`,
       ),
       (
         "Bolt 5",
         "Bolt M8 6",
-        `"separator":" ","at":"last","into":[{"name":"a"},{"name":"b","type":"number"}]`,
+        split("whole", text_column("a"), number_column("b"), at: :last),
         `{"a":"Bolt M8","b":"6"}`,
       ),
     )
 
-    jobs = new_table(ann, `{"name":"whole"}`)
+    jobs = new_table(ann, [text_column("whole")])
     row = new_row(ann, jobs, json.object().put("whole", first).finish())
-    redesign(ann, jobs, ["\{\"op\":\"split\",\"column\":\"whole\",{cut}}"])
+    redesign(ann, jobs, [cut])
     late = patch_row(ann, row, 1, json.object().put("whole", edited).finish())
     expect ann.get(row).json_at("values") == parts and ann.get(row).json_at("flags") == "\{}"
     expect late.json_at("conflicts") == "[]" and repair_lines(ann, jobs).is_empty()
@@ -1255,10 +1243,10 @@ test "an edited text is cut at the separator that the designer chose" {
 test "a combination's older layouts keep a boundary only if it isn't at the chosen separator" {
   with_server(() => {
     ann = sign_up("ann")
-    jobs = new_table(ann, `{"name":"first"},{"name":"last"}`)
+    jobs = new_table(ann, [text_column("first"), text_column("last")])
     (a, b) =
       (new_row(ann, jobs, al_and_roe), new_row(ann, jobs, `{"first":"Mary Ann","last":"Smith"}`))
-    redesign(ann, jobs, [combine_name])
+    redesign(ann, jobs, [combine("first", "last", "name")])
     _ = patch_row(ann, a, 1, `{"name":"Bo Van Roe"}`, layout: 2)
     _ = patch_row(ann, b, 1, `{"name":"Mary Ann Jones"}`, layout: 2)
     expect ann.get("{a}?layout=1").json_at("values") == `{"first":"Bo","last":"Van Roe"}`
@@ -1272,9 +1260,9 @@ data Cargoes { ann: TestClient, path: Text, a: Text, b: Text }
 
 fn cargoes() -> Cargoes {
   ann = sign_up("ann")
-  path = new_table(ann, `{"name":"cargo"}`)
+  path = new_table(ann, [text_column("cargo")])
   (a, b) = (new_row(ann, path, `{"cargo":"1200 salt"}`), new_row(ann, path, `{"cargo":"1200"}`))
-  redesign(ann, path, [split_cargo, load_to_kilograms, combine_cargo])
+  redesign(ann, path, [split_cargo, to_kilograms("load"), combine_cargo])
   Cargoes { ann, path, a, b }
 }
 
@@ -1293,7 +1281,7 @@ test "a text that wasn't split, and so missed a change of unit, stays flagged wh
     }
 
     _ = patch_row(ann, b, 1, `{"goods":"salt"}`, layout: 3)
-    redesign(ann, path, [split_cargo.replace("lb", "kg")])
+    redesign(ann, path, [split("cargo", number_column("load", "kg"), text_column("goods"))])
     expect ann.get(b).json_at("flags") == `{"load":"no_separator"}`
     expect repair_lines(ann, path) == ["load no_separator 1200 salt"]
   })
@@ -1322,18 +1310,18 @@ test "combining a split's parts clears its flag only if neither has been convert
   with_server(() => {
     ann = sign_up("ann")
     (between, is_flagged) = each(
-      (rush_to_choices, true),
-      (`{"op":"retype","column":"rest","to":{"name":"rest"}}`, true),
-      (`{"op":"rename","column":"rush","to":"rush"}`, false),
-      (`{"op":"rename","column":"rest","to":"rest"}`, false),
+      (retype("rush", low_or_high, asap_is_high), true),
+      (retype("rest", text_column("rest")), true),
+      (rename("rush", "rush"), false),
+      (rename("rest", "rest"), false),
     )
 
-    jobs = new_table(ann, `{"name":"note"}`)
+    jobs = new_table(ann, [text_column("note")])
     row = new_row(ann, jobs, `{"note":"asap"}`)
     redesign(ann, jobs, [
-      `{"op":"split","column":"note","separator":" ","into":[{"name":"rush"},{"name":"rest"}]}`,
+      split("note", text_column("rush"), text_column("rest")),
       between,
-      `{"op":"combine","columns":["rush","rest"],"into":"note","separator":" "}`,
+      combine("rush", "rest", "note"),
     ])
 
     expect ann.get(row).text_at("values.note") == "asap"
@@ -1346,13 +1334,13 @@ test "combining a split's parts clears its flag only if neither has been convert
 test "renaming a split's part and setting its places don't keep a combination from clearing it" {
   with_server(() => {
     ann = sign_up("ann")
-    jobs = new_table(ann, `{"name":"cargo"}`)
+    jobs = new_table(ann, [text_column("cargo")])
     row = new_row(ann, jobs, `{"cargo":"1200"}`)
     redesign(ann, jobs, [
       split_cargo,
-      load_to_places("1"),
-      `{"op":"rename","column":"load","to":"weight"}`,
-      combine_cargo.replace("load", "weight"),
+      set_places("load", "1"),
+      rename("load", "weight"),
+      combine("weight", "goods", "cargo"),
     ])
 
     expect ann.get(row).text_at("values.cargo") == "1200" and repair_lines(ann, jobs).is_empty()
@@ -1364,20 +1352,20 @@ test "renaming a split's part and setting its places don't keep a combination fr
 test "a value that's joined to a text that older layouts can't cut keeps a flag that it needs" {
   with_server(() => {
     ann = sign_up("ann")
-    combine = `{"op":"combine","columns":["a","b"],"into":"cargo","separator":" "}`
-    b_to_kilograms = load_to_kilograms.replace("load", "b")
-    split = `{"op":"split","column":"cargo","separator":" ","into":[{"name":"cargo"},{"name":"b","type":"number","unit":"lb"}]}`
+    join_both = combine("a", "b", "cargo")
+    b_to_kilograms = to_kilograms("b")
+    cut_again = split("cargo", text_column("cargo"), number_column("b", "lb"))
     (between, late, is_flagged) = each<(List<Str>, Str, Bool)>(
-      ([combine], "12", false),
-      ([b_to_kilograms, combine], "12", false),
-      ([b_to_kilograms, combine], "1,200", true),
-      ([combine, split, b_to_kilograms], "12", true),
-      ([combine, `{"op":"retype","column":"cargo","to":{"name":"cargo"}}`], "12", true),
+      ([join_both], "12", false),
+      ([b_to_kilograms, join_both], "12", false),
+      ([b_to_kilograms, join_both], "1,200", true),
+      ([join_both, cut_again, b_to_kilograms], "12", true),
+      ([join_both, retype("cargo", text_column("cargo"))], "12", true),
     )
 
-    jobs = new_table(ann, `{"name":"a"},{"name":"b","type":"number","unit":"lb"},{"name":"c"}`)
+    jobs = new_table(ann, [text_column("a"), number_column("b", "lb"), text_column("c")])
     redesign(ann, jobs, between)
-    redesign(ann, jobs, [`{"op":"combine","columns":["cargo","c"],"into":"all","separator":"/"}`])
+    redesign(ann, jobs, [combine("cargo", "c", "all", "/")])
     row = new_row(ann, jobs, `{"all":"salt"}`, layout: between.size + 2)
     _ = patch_row(ann, row, 1, json.object().put("b", late).finish())
     expect repair_lines(ann, jobs).size == if is_flagged { 1 } else { 0 }
@@ -1390,13 +1378,14 @@ test "a number that went through text can only be retyped to the unit that it ha
     jobs = new_table(ann, who_and_load)
     row = new_row(ann, jobs, `{"load":10}`)
     redesign(ann, jobs, [
-      retype_to("load", as_text),
-      `{"op":"rename","column":"load","to":"weight"}`,
-      retype_to("weight", as_text),
+      retype("load", text_column("load")),
+      rename("load", "weight"),
+      retype("weight", text_column("weight")),
     ])
 
-    for kind in [as_kilograms, `"type":"number"`, `"type":"number","unit":"LB"`] {
-      refused = post_change(ann, jobs, 4, retype_to("weight", kind))
+    other_units: List<Text?> = ["kg", none, "LB"]
+    for unit in other_units {
+      refused = post_change(ann, jobs, 4, retype("weight", number_column("weight", unit)))
       expect refused.status() == 400
       expect refused.text_at("message")
         == "its numbers are in lb, so retype it to that unit, and then change the unit"
@@ -1404,9 +1393,9 @@ test "a number that went through text can only be retyped to the unit that it ha
 
     expect ann.get(jobs).int_at("layout") == 4
     redesign(ann, jobs, [
-      retype_to("weight", as_pounds),
-      load_to_kilograms.replace("load", "weight"),
-      retype_to("who", as_kilograms),
+      retype("weight", number_column("weight", "lb")),
+      to_kilograms("weight"),
+      retype("who", number_column("who", "kg")),
     ])
 
     expect ann.get(row).text_at("values.weight") == "4.535924"
@@ -1419,11 +1408,11 @@ test "the latest unit counts, and it's named just as it was given, but isn't log
     jobs = new_table(ann, who_and_load)
     since = scenarios.checkpoint()
     redesign(ann, jobs, [
-      load_to_kilograms.replace("kg", `µg \"dry\"`),
-      retype_to("load", `"type":"choice","choices":["1"]`),
+      change_unit("load", `µg "dry"`, multiply: "0.45359237"),
+      retype("load", choice_column("load", ["1"])),
     ])
 
-    refused = post_change(ann, jobs, 3, retype_to("load", as_pounds))
+    refused = post_change(ann, jobs, 3, retype("load", number_column("load", "lb")))
     expect refused.status() == 400 and refused.text_at("error") == "bad_request"
     expect refused.text_at("message").contains(`µg "dry"`)
     expect not since.was_logged("dry")
@@ -1433,13 +1422,13 @@ test "the latest unit counts, and it's named just as it was given, but isn't log
 test "a split, and a retype of what a split or a combination made, take any unit" {
   with_server(() => {
     ann = sign_up("ann")
-    jobs = new_table(ann, `{"name":"cargo","type":"number","unit":"t"}`)
+    jobs = new_table(ann, [number_column("cargo", "t")])
     redesign(ann, jobs, [
-      retype_to("cargo", as_text),
+      retype("cargo", text_column("cargo")),
       split_cargo,
-      retype_to("goods", as_kilograms),
+      retype("goods", number_column("goods", "kg")),
       combine_cargo,
-      retype_to("cargo", as_kilograms),
+      retype("cargo", number_column("cargo", "kg")),
     ])
   })
 }
@@ -1447,9 +1436,9 @@ test "a split, and a retype of what a split or a combination made, take any unit
 test "the same misfit in another unit is an edit, and in the same unit it isn't" {
   with_server(() => {
     ann = sign_up("ann")
-    jobs = new_table(ann, `{"name":"load","type":"number","unit":"lb"}`)
+    jobs = new_table(ann, [load_in_pounds])
     (a, b) = (new_row(ann, jobs, `{"load":10}`), new_row(ann, jobs, `{"load":10}`))
-    redesign(ann, jobs, [load_to_kilograms])
+    redesign(ann, jobs, [to_kilograms("load")])
     misfit = `{"load":"1,200"}`
     for (row, first, second) in [(a, 2, 1), (b, 1, 2)] {
       _ = patch_row(ann, row, 1, misfit, layout: first)
@@ -1474,9 +1463,9 @@ test "the same misfit in another unit is an edit, and in the same unit it isn't"
 test "a misfit in a whole text replaces the same one in another unit, if its author typed it" {
   with_server(() => {
     ann = sign_up("ann")
-    jobs = new_table(ann, `{"name":"cargo"}`)
+    jobs = new_table(ann, [text_column("cargo")])
     row = new_row(ann, jobs, `{"cargo":"10 salt"}`)
-    redesign(ann, jobs, [split_cargo, load_to_kilograms])
+    redesign(ann, jobs, [split_cargo, to_kilograms("load")])
     _ = patch_row(ann, row, 1, `{"load":"1,200"}`, layout: 3)
     _ = patch_row(ann, row, 2, `{"goods":"rice"}`, layout: 3)
 
@@ -1491,10 +1480,10 @@ test "a misfit in a whole text replaces the same one in another unit, if its aut
 test "a late edit has a conflict if someone undid a mapping, and none for the mapping alone" {
   with_server(() => {
     ann = sign_up("ann")
-    jobs = new_table(ann, `{"name":"p","type":"choice","choices":["Low","High"]}`)
+    jobs = new_table(ann, [choice_column("p", ["Low", "High"])])
     (a, b) = (new_row(ann, jobs, `{"p":"Low"}`), new_row(ann, jobs, `{"p":"Low"}`))
     redesign(ann, jobs, [
-      `{"op":"retype","column":"p","to":{"name":"p","type":"choice","choices":["Low","Medium","High"]},"mapping":{"Low":"Medium"}}`,
+      retype("p", choice_column("p", ["Low", "Medium", "High"]), `{"Low":"Medium"}`),
     ])
 
     _ = patch_row(ann, a, 1, each(`{"p":"Low"}`, `{"p":"low"}`), layout: 2)
@@ -1514,7 +1503,7 @@ test "a late edit has a conflict if someone put back zeros that its layout doesn
     ann = sign_up("ann")
     jobs = new_table(ann, who_and_load)
     row = new_row(ann, jobs, `{"load":"007"}`)
-    redesign(ann, jobs, [retype_to("load", as_text)])
+    redesign(ann, jobs, [retype("load", text_column("load"))])
     _ = patch_row(ann, row, 1, `{"load":"007"}`, layout: 2)
     expect patch_row(ann, row, 1, `{"load":8}`).json_at("conflicts")
       == `[{"column":"load","their_value":"7"}]`
@@ -1524,9 +1513,9 @@ test "a late edit has a conflict if someone put back zeros that its layout doesn
 test "a late edit has no conflict if others changed its value and then changed it back" {
   with_server(() => {
     ann = sign_up("ann")
-    jobs = new_table(ann, `{"name":"rush"}`)
+    jobs = new_table(ann, [text_column("rush")])
     row = new_row(ann, jobs, `{"rush":"Low"}`)
-    redesign(ann, jobs, [rush_to_low_or_high])
+    redesign(ann, jobs, [retype("rush", low_or_high)])
     _ = patch_row(ann, row, 1, `{"rush":"High"}`, layout: 2)
     _ = patch_row(ann, row, 2, `{"rush":"Low"}`, layout: 2)
     expect patch_row(ann, row, 1, `{"rush":"High"}`).json_at("conflicts") == "[]"
@@ -1632,7 +1621,7 @@ test "through any history, copies resave harmlessly and the repair list is whole
   with_server(() => {
     ann = sign_up("ann")
     first_columns = [NewColumn { name: "a" }, NewColumn { name: "b", kind: :number }]
-    path = new_table(ann, first_columns.map(column => json.encode(column)).join(","))
+    path = new_table(ann, first_columns.map(column => json.encode(column)))
     var rng = random.new(seed), life = Life { ann, path, design: Design(first_columns) }
     life.add_row(edit rng)
     for _ in 0..40 {
@@ -1695,19 +1684,19 @@ test "a retry after days offline doesn't add a row twice" {
 test "each kind of change is refused to everyone but the designer" {
   with_server(() => {
     (ann, bo, cy, di) = (sign_up("ann"), sign_up("bo"), sign_up("cy"), sign_up("di"))
-    jobs = new_table(ann, who_and_load + `,{"name":"rush"}`)
+    jobs = new_table(ann, who_and_load + [text_column("rush")])
     _ = add_person(ann, jobs, "bo")
     _ = ann.delete("{jobs}/people/{add_person(ann, jobs, "cy").text_at("id")}")
     _ = new_table(di, who_and_load)
     for done, change in [
-      `{"op":"add","column":{"name":"fee","type":"number","unit":"EUR"}}`,
-      `{"op":"rename","column":"fee","to":"price"}`,
-      `{"op":"delete","column":"price"}`,
-      rush_to_choices,
-      load_to_kilograms,
-      load_to_places("1"),
+      add_column(number_column("fee", "EUR")),
+      rename("fee", "price"),
+      delete_column("price"),
+      retype("rush", low_or_high, asap_is_high),
+      to_kilograms("load"),
+      set_places("load", "1"),
       split_who,
-      `{"op":"combine","columns":["first","last"],"into":"who","separator":" "}`,
+      combine("first", "last", "who"),
     ] {
       callers = [bo, cy, di, anonymous(), ann]
       statuses = callers.map(caller => post_change(caller, jobs, done + 1, change).status())
@@ -1746,7 +1735,7 @@ test "nothing that an outsider is sent depends on what a table holds" {
     _ = worlds.secretly(owner: ann, outsiders: [bo, cy, anonymous()], () => {
       redesign(ann, jobs, [split_who])
       _ = patch_row(ann, row, 1, `{"who":"Cher"}`)
-      _ = new_table(ann, `{"name":"plan"}`)
+      _ = new_table(ann, [text_column("plan")])
       post_row(ann, jobs, `{"load":"heavy"}`)
     })
 
@@ -1768,10 +1757,7 @@ test "nothing that an outsider is sent depends on what a table holds" {
 // and it has to come after the contributor's last request.
 fn set_up_team(name: Str) -> Customer {
   (designer, contributor, leaver) = (sign_up(name), sign_up("{name}2"), sign_up("{name}3"))
-  jobs = new_table(
-    designer,
-    who_and_load + `,{"name":"note"},{"name":"rush","type":"choice","choices":["asap"]}`,
-  )
+  jobs = new_table(designer, who_and_load + [text_column("note"), choice_column("rush", ["asap"])])
   _ = add_person(designer, jobs, contributor.name)
   leaver_id = add_person(designer, jobs, leaver.name).text_at("id")
   values =
@@ -1779,16 +1765,16 @@ fn set_up_team(name: Str) -> Customer {
   row = new_row(contributor, jobs, values)
   _ = patch_row(contributor, row, 1, `{"rush":"asap"}`)
   redesign(designer, jobs, [
-    `{"op":"split","column":"who","separator":" ","into":[{"name":"who"},{"name":"last"}]}`,
-    load_to_kilograms,
-    `{"op":"delete","column":"note"}`,
-    `{"op":"add","column":{"name":"note"}}`,
-    rush_to_choices,
-    `{"op":"add","column":{"name":"fee","type":"number","unit":"EUR"}}`,
-    `{"op":"combine","columns":["fee","last"],"into":"terms","separator":"/"}`,
-    `{"op":"combine","columns":["note","terms"],"into":"note","separator":"/"}`,
-    `{"op":"add","column":{"name":"terms"}}`,
-    `{"op":"rename","column":"who","to":"who"}`,
+    split("who", text_column("who"), text_column("last")),
+    to_kilograms("load"),
+    delete_column("note"),
+    add_column(text_column("note")),
+    retype("rush", low_or_high, asap_is_high),
+    add_column(number_column("fee", "EUR")),
+    combine("fee", "last", "terms", "/"),
+    combine("note", "terms", "note", "/"),
+    add_column(text_column("terms")),
+    rename("who", "who"),
   ])
 
   _ = new_row(designer, jobs, values)

@@ -3,6 +3,7 @@
 import json { Json }
 import server/scenarios { Reply, TestClient, anonymous, as_user }
 import ../main
+import ../parts { CutAt }
 import ../repairs { Repair }
 import ../summaries { Summary }
 
@@ -22,20 +23,75 @@ pub fn add_person(designer: TestClient, path: Str, name: Str) -> Reply {
   designer.post("{path}/people", json.object().put("name", name).finish())
 }
 
-// Tables
+// Tables. A column, like a change below, is the JSON that a client would send. It's written here,
+// and not by the server's own types, so that the scenes notice if its format changes.
 
-pub const who_and_load = `{"name":"who"},{"name":"load","type":"number","unit":"lb"}`
+pub fn text_column(name: Str) -> Text { json.object().put("name", name).finish() }
 
-pub fn post_table(designer: TestClient, columns: Str) -> Reply {
-  designer.post("/tables", "\{\"name\":\"{designer.name}'s jobs\",\"columns\":[{columns}]}")
+pub fn number_column(name: Str, unit: Str? = none) -> Text {
+  column = json.object().put("name", name).put("type", "number")
+  if unit is some(it) { column.put("unit", it).finish() } else { column.finish() }
+}
+
+pub fn choice_column(name: Str, choices: [Text]) -> Text {
+  json.object().put("name", name).put("type", "choice").texts("choices", choices).finish()
+}
+
+pub const load_in_pounds = number_column("load", "lb")
+pub const who_and_load: List<Text> = [text_column("who"), load_in_pounds]
+pub const low_or_high = choice_column("rush", ["Low", "High"])
+
+pub fn post_table(designer: TestClient, columns: [Text]) -> Reply {
+  body = json.object().put("name", "{designer.name}'s jobs").raw_list("columns", columns)
+  designer.post("/tables", body.finish())
 }
 
 // Returns the table's path.
-pub fn new_table(designer: TestClient, columns: Str) -> Text {
+pub fn new_table(designer: TestClient, columns: [Text]) -> Text {
   "/tables/{post_table(designer, columns).text_at("id")}"
 }
 
 // Column changes
+
+fn change_to(name: Str, op: Str) -> json.Writer { json.object().put("op", op).put("column", name) }
+
+pub fn add_column(column: Str) -> Text {
+  json.object().put("op", "add").raw("column", column).finish()
+}
+
+pub fn delete_column(name: Str) -> Text { change_to(name, "delete").finish() }
+pub fn rename(name: Str, to: Str) -> Text { change_to(name, "rename").put("to", to).finish() }
+
+// `mapping` is JSON, as are `multiply` and `places` below.
+pub fn retype(name: Str, to: Str, mapping: Str? = none) -> Text {
+  change = change_to(name, "retype").raw("to", to)
+  if mapping is some(it) { change.raw("mapping", it).finish() } else { change.finish() }
+}
+
+pub fn change_unit(name: Str, unit: Str, multiply: Str) -> Text {
+  change_to(name, "change_unit").put("unit", unit).raw("multiply", multiply).finish()
+}
+
+pub fn to_kilograms(name: Str) -> Text { change_unit(name, "kg", multiply: "0.45359237") }
+
+pub fn set_places(name: Str, places: Str) -> Text {
+  change_to(name, "set_places").raw("places", places).finish()
+}
+
+pub fn split(name: Str, left: Str, right: Str, separator: Str = " ", at: CutAt? = none) -> Text {
+  change = change_to(name, "split").put("separator", separator).raw_list("into", [left, right])
+  if at is some(it) { change.put("at", it.name).finish() } else { change.finish() }
+}
+
+pub fn combine(left: Str, right: Str, into: Str, separator: Str = " ") -> Text {
+  change = json.object().put("op", "combine").texts("columns", [left, right])
+  change.put("into", into).put("separator", separator).finish()
+}
+
+pub const asap_is_high = `{"asap":"High"}`
+pub const split_who = split("who", text_column("first"), text_column("last"))
+pub const split_cargo = split("cargo", load_in_pounds, text_column("goods"))
+pub const combine_cargo = combine("load", "goods", "cargo")
 
 pub fn post_change(client: TestClient, path: Str, layout: Int, change: Str) -> Reply {
   client.post("{path}/changes", "\{\"layout\":{layout},\"change\":{change}}")
@@ -48,44 +104,6 @@ pub fn redesign(designer: TestClient, path: Str, wanted: [Str]) {
     expect post_change(designer, path, layout, change).status() == 201
   }
 }
-
-pub const load_to_kilograms =
-  `{"op":"change_unit","column":"load","unit":"kg","multiply":0.45359237}`
-
-pub fn load_to_places(places: Str) -> Text {
-  "\{\"op\":\"set_places\",\"column\":\"load\",\"places\":{places}}"
-}
-
-pub const load_to_number =
-  `{"op":"retype","column":"load","to":{"name":"load","type":"number","unit":"lb"}}`
-
-pub const rush_to_choices = `{"op":"retype","column":"rush","to":{"name":"rush","type":"choice","choices":["Low","High"]},"mapping":{"asap":"High"}}`
-
-pub const rush_to_low_or_high =
-  `{"op":"retype","column":"rush","to":{"name":"rush","type":"choice","choices":["Low","High"]}}`
-
-pub const as_text = `"type":"text"`
-
-pub const as_pounds = `"type":"number","unit":"lb"`
-
-pub const as_kilograms = `"type":"number","unit":"kg"`
-
-pub fn retype_to(column: Str, kind: Str) -> Text {
-  "\{\"op\":\"retype\",\"column\":\"{column}\",\"to\":\{\"name\":\"{column}\",{kind}}}"
-}
-
-pub const split_who =
-  `{"op":"split","column":"who","separator":" ","into":[{"name":"first"},{"name":"last"}]}`
-
-pub const split_last =
-  `{"op":"split","column":"last","separator":" ","into":[{"name":"middle"},{"name":"last"}]}`
-
-pub const combine_name = `{"op":"combine","columns":["first","last"],"into":"name","separator":" "}`
-
-pub const split_cargo = `{"op":"split","column":"cargo","separator":" ","into":[{"name":"load","type":"number","unit":"lb"},{"name":"goods"}]}`
-
-pub const combine_cargo =
-  `{"op":"combine","columns":["load","goods"],"into":"cargo","separator":" "}`
 
 // Rows
 
@@ -150,12 +168,12 @@ pub data Deliveries {
 
 pub fn deliveries() -> Deliveries {
   (ann, bo) = (sign_up("ann"), sign_up("bo"))
-  path = new_table(ann, who_and_load.replace("who", "driver") + `,{"name":"rush"}`)
+  path = new_table(ann, [text_column("driver"), load_in_pounds, text_column("rush")])
   _ = add_person(ann, path, "bo")
   misfits = `{"load":"1,200","rush":"asap"}`
   (a, b) = (new_row(ann, path, misfits), new_row(ann, path, misfits))
   c = new_row(ann, path, `{"load":"10","rush":"ASAP"}`)
-  redesign(ann, path, [load_to_kilograms, rush_to_low_or_high])
+  redesign(ann, path, [to_kilograms("load"), retype("rush", low_or_high)])
   d = new_row(ann, path, misfits, layout: 3)
   Deliveries { ann, bo, path, a, b, c, d }
 }
@@ -168,7 +186,7 @@ pub const al_and_roe = `{"first":"Al","last":"Roe"}`
 // Adds a row with this `who` and splits that column. Then it sets `mine` in today's layout, and
 // sends `late` from the first layout and revision. Returns the table, the row and the last reply.
 pub fn merge_across_split(ann: TestClient, who: Str, mine: Str, late: Str) -> (Text, Text, Reply) {
-  jobs = new_table(ann, `{"name":"who"},{"name":"note"}`)
+  jobs = new_table(ann, [text_column("who"), text_column("note")])
   row = new_row(ann, jobs, json.object().put("who", who).put("note", "x").finish())
   redesign(ann, jobs, [split_who])
   expect patch_row(ann, row, 1, mine, layout: 2).status() == 200
