@@ -13,12 +13,12 @@ import ./row_routes { RowView, Saved }
 import ./samples { any_proposal, pick, texts }
 import ./cells
 import ./scenes/helpers {
-  add_column, add_person, al_and_roe, asap_is_high, change_unit, choice_column, combine,
-  combine_cargo, delete_column, Deliveries, deliveries, fix_loads, group_lines, last_batch,
-  load_in_pounds, loads, low_or_high, merge_across_split, new_row, new_table, number_column,
-  patch_row, post_change, post_login, post_row, post_table, redesign, rename, repair_lines,
-  RepairPage, retype, revisions, set_places, sign_up, split, split_cargo, split_who, text_column,
-  to_kilograms, who_and_load, with_server,
+  RepairRequest, add_column, add_person, al_and_roe, asap_is_high, bulk_dismiss, bulk_fix,
+  change_unit, choice_column, combine, combine_cargo, delete_column, Deliveries, deliveries,
+  fix_loads, group_lines, last_batch, load_in_pounds, loads, low_or_high, merge_across_split,
+  new_row, new_table, number_column, patch_row, post_change, post_login, post_row, post_table,
+  redesign, rename, repair_lines, RepairPage, retype, revisions, set_places, sign_up, single_fix,
+  split, split_cargo, split_who, text_column, to_kilograms, who_and_load, with_server, with_value,
 }
 
 with scenarios
@@ -812,16 +812,17 @@ test "the summary shows 200 groups, and its total counts the others too" {
 test "a fix that's typed in an earlier unit is converted, or flagged as it was typed" {
   with_server(() => {
     Deliveries { bo, a, b, d, .. } = deliveries()
-    in_pounds = `{"column":4,"was":"1,200","value":1200,"value_in":2}`
+    in_pounds = RepairRequest { column: 4, was: "1,200", value: "1200", value_in: 2 }
     for other in [1, 3, 5, 99] {
-      expect bo.post("{a}/fix", in_pounds.replace(":2", ":{other}")).status() == 400
+      expect single_fix(bo, a, RepairRequest { ..in_pounds, value_in: other }).status() == 400
     }
 
-    expect bo.post("{a}/fix", in_pounds).text_at("row.values.load") == "544.310844"
+    expect single_fix(bo, a, in_pounds).text_at("row.values.load") == "544.310844"
     expect bo.get("{a}?layout=1").text_at("values.load") == "1200"
-    expect bo.post("{d}/fix", in_pounds.replace(":2", ":4")).text_at("row.values.load") == "1200"
+    in_kilograms = RepairRequest { ..in_pounds, value_in: 4 }
+    expect single_fix(bo, d, in_kilograms).text_at("row.values.load") == "1200"
 
-    lots = bo.post("{b}/fix", in_pounds.replace("1200", `"lots"`))
+    lots = single_fix(bo, b, RepairRequest { ..in_pounds, value: `"lots"` })
     expect lots.text_at("repairs.0.problem") == "not_a_number"
     expect lots.text_at("repairs.0.value") == "lots"
       and lots.text_at("repairs.0.original") == "lots"
@@ -829,25 +830,30 @@ test "a fix that's typed in an earlier unit is converted, or flagged as it was t
   })
 }
 
-const fix_rushes = `{"column":5,"problem":"not_a_choice","was":"asap","typed_in":3,"value":"high"}`
+const fix_rushes = RepairRequest {
+  column: 5,
+  problem: :not_a_choice,
+  was: "asap",
+  typed_in: 3,
+  value: `"high"`,
+}
 
 test "a group is fixed at once, in the unit that it was typed in" {
   with_server(() => {
     Deliveries { ann, path, a, b, c, d, .. } = deliveries()
-    expect ann.post("{path}/repairs/fix", fix_loads).body == last_batch(2)
+    expect bulk_fix(ann, path, fix_loads).body == last_batch(2)
     for row in [a, b] {
       expect ann.get(row).text_at("values.load") == "544.310844"
       expect ann.get("{row}?layout=1").text_at("values.load") == "1200"
     }
 
     expect ann.get(d).text_at("flags.load") == "not_a_number"
-    expect ann.post("{path}/repairs/fix", fix_loads).body == last_batch(0)
+    expect bulk_fix(ann, path, fix_loads).body == last_batch(0)
     expect revisions(ann, [a, b, c, d]) == [2, 2, 1, 1]
     expect ann.post("{d}/fix", `{"column":4,"was":"1,200","value":1200}`).text_at("row.values.load")
       == "1200"
 
-    expect ann.post("{path}/repairs/fix", fix_rushes.replace(`"high"`, "null")).body
-      == last_batch(2)
+    expect bulk_fix(ann, path, RepairRequest { ..fix_rushes, value: "null" }).body == last_batch(2)
     expect ann.get("{a}?layout=1").json_at("values.rush") == "null"
   })
 }
@@ -857,12 +863,12 @@ test "a bulk fix spares a corrected value, outlasts a stale copy and isn't remem
     Deliveries { ann, bo, path, a, b, c, d } = deliveries()
     stale = bo.get("{a}?layout=1").body
     _ = patch_row(bo, b, 1, `{"rush":"Low"}`, layout: 3)
-    expect ann.post("{path}/repairs/fix", fix_rushes).body == last_batch(1)
+    expect bulk_fix(ann, path, fix_rushes).body == last_batch(1)
     expect [a, b, c, d].map(row => ann.get(row).text_at("values.rush"))
       == ["High", "Low", "ASAP", "asap"]
     expect [c, d].all(row => ann.get(row).text_at("flags.rush") == "not_a_choice")
 
-    late = bo.patch(a, stale.replace(`"driver":null`, `"driver":"Bo"`))
+    late = bo.patch(a, with_value(stale, "driver", "Bo"))
     expect late.text_at("row.values.driver") == "Bo" and late.json_at("conflicts") == "[]"
     expect ann.get(a).text_at("values.rush") == "High"
     expect post_row(bo, path, `{"rush":"asap"}`).text_at("repairs.0.problem") == "not_a_choice"
@@ -872,26 +878,26 @@ test "a bulk fix spares a corrected value, outlasts a stale copy and isn't remem
 test "a bulk fix that's refused changes nothing, and is refused even if nothing matches" {
   with_server(() => {
     Deliveries { ann, bo, path, .. } = deliveries()
-    (route, before) = ("{path}/repairs/fix", ann.get("{path}/rows").body)
+    before = ann.get("{path}/rows").body
     for wrong in [
-      fix_rushes.replace("high", "Hgh"),
-      fix_rushes.replace("high", "Hgh").replace("asap", "nowhere"),
-      fix_rushes.replace("high", "high".pad_end(4_001)).replace("asap", "nowhere"),
-      fix_rushes.replace(`"value"`, `"value_in":2,"value"`),
-      fix_rushes.replace("not_a_choice", "check_merge"),
-      fix_rushes.replace("not_a_choice", "column_deleted"),
-      fix_rushes.replace(`"typed_in":3,`, ""),
-      fix_rushes.replace(`,"value":"high"`, ""),
-      fix_loads.replace("1200", `"0.000001"`),
+      RepairRequest { ..fix_rushes, value: `"Hgh"` },
+      RepairRequest { ..fix_rushes, was: "nowhere", value: `"Hgh"` },
+      RepairRequest { ..fix_rushes, was: "nowhere", value: json.quote("high".pad_end(4_001)) },
+      RepairRequest { ..fix_rushes, value_in: 2 },
+      RepairRequest { ..fix_rushes, problem: :check_merge },
+      RepairRequest { ..fix_rushes, problem: :column_deleted },
+      RepairRequest { ..fix_rushes, typed_in: none },
+      RepairRequest { ..fix_rushes, value: none },
+      RepairRequest { ..fix_loads, value: `"0.000001"` },
     ] {
-      expect ann.post(route, wrong).status() == 400
+      expect bulk_fix(ann, path, wrong).status() == 400
     }
 
-    expect ann.post("{path}/repairs/dismiss", `{"column":5,"problem":"not_a_choice"}`).status()
+    expect bulk_dismiss(ann, path, RepairRequest { column: 5, problem: :not_a_choice }).status()
       == 400
-    expect [bo, sign_up("cy"), anonymous()].map(other => other.post(route, fix_rushes).status())
+    expect [bo, sign_up("cy"), anonymous()].map(other => bulk_fix(other, path, fix_rushes).status())
       == [403, 404, 401]
-    retired = ann.post(route, fix_rushes.replace(":5", ":3"))
+    retired = bulk_fix(ann, path, RepairRequest { ..fix_rushes, column: 3 })
     expect retired.status() == 409 and retired.text_at("error") == "stale_repair"
     expect ann.get("{path}/rows").body == before
   })
@@ -901,9 +907,9 @@ test "a bulk fix's retry gets the first reply, even once its column is gone" {
   with_server(() => {
     Deliveries { ann, path, .. } = deliveries()
     keyed = ann.with_header("idempotency-key", "key")
-    expect keyed.post("{path}/repairs/fix", fix_loads).body == last_batch(2)
+    expect bulk_fix(keyed, path, fix_loads).body == last_batch(2)
     redesign(ann, path, [delete_column("load")])
-    expect keyed.post("{path}/repairs/fix", fix_loads).body == last_batch(2)
+    expect bulk_fix(keyed, path, fix_loads).body == last_batch(2)
   })
 }
 
@@ -912,7 +918,7 @@ test "bulk fixes that race with a correction and a deletion undo neither" {
     Deliveries { ann, bo, path, a, b, .. } = deliveries()
     gone = new_row(ann, path, `{"rush":"asap"}`)
     replies = simulate(only: [], () => tasks.map_index(4, i => match i {
-      0 | 1 => ann.post("{path}/repairs/fix", fix_rushes)
+      0 | 1 => bulk_fix(ann, path, fix_rushes)
       2 => patch_row(bo, b, 1, `{"rush":"Low"}`, layout: 3)
       else => bo.delete(gone)
     }))
@@ -930,10 +936,10 @@ test "whatever fails, a batch is saved whole or not at all" {
   with_server(() => {
     Deliveries { ann, path, a, b, .. } = deliveries()
     keyed = ann.with_header("idempotency-key", "key")
-    reply = simulate(() => keyed.post("{path}/repairs/fix", fix_loads))
+    reply = simulate(() => bulk_fix(keyed, path, fix_loads))
     saved = revisions(ann, [a, b])
     expect saved == [2, 2] or (saved == [1, 1] and reply.end is not :status(200))
-    expect keyed.post("{path}/repairs/fix", fix_loads).body == last_batch(2)
+    expect bulk_fix(keyed, path, fix_loads).body == last_batch(2)
     expect revisions(ann, [a, b]) == [2, 2]
   })
 }
@@ -950,18 +956,23 @@ test "a bulk dismissal takes off only the problem that it names" {
     _ = patch_row(ann, row, 3, `{"first":"Alan"}`, layout: 2)
     expect repair_lines(ann, jobs) == ["first column_deleted Alan", "first check_merge Alan"]
 
-    route = "{jobs}/repairs/dismiss"
-    expect ann.post(route, `{"column":2,"problem":"check_merge"}`).body == last_batch(1)
+    merges = RepairRequest { column: 2, problem: :check_merge }
+    expect bulk_dismiss(ann, jobs, merges).body == last_batch(1)
     expect repair_lines(ann, jobs) == ["first column_deleted Alan"]
     expect revisions(ann, [row]) == [5]
     expect ann.get("{row}?layout=2").json_at("values") == `{"first":"Alan","last":"Roe"}`
 
-    exact = `{"column":2,"problem":"column_deleted","was":"Alan","typed_in":2}`
-    for (named, other) in [("Alan", "alan"), (`in":2`, `in":1`), (`mn":2`, `mn":99`)] {
-      expect ann.post(route, exact.replace(named, other)).body == last_batch(0)
+    exact = RepairRequest { column: 2, problem: :column_deleted, was: "Alan", typed_in: 2 }
+    for other in [
+      RepairRequest { ..exact, was: "alan" },
+      RepairRequest { ..exact, typed_in: 1 },
+      RepairRequest { ..exact, column: 99 },
+    ] {
+      expect bulk_dismiss(ann, jobs, other).body == last_batch(0)
     }
 
-    expect ann.post(route, exact).body == last_batch(1) and repair_lines(ann, jobs).is_empty()
+    expect bulk_dismiss(ann, jobs, exact).body == last_batch(1)
+      and repair_lines(ann, jobs).is_empty()
   })
 }
 
@@ -1092,7 +1103,7 @@ test "sending back a rounded figure, however it's spelled, leaves the full numbe
     // Nor does a stale one undo a newer number.
     stale = ann.get(a).body
     _ = patch_row(ann, a, 1, `{"load":"600.04"}`, layout: 3)
-    late = ann.patch(a, stale.replace("Al", "Bea"))
+    late = ann.patch(a, with_value(stale, "driver", "Bea"))
     expect late.json_at("row.values") == `{"driver":"Bea","load":"600.0"}`
     expect late.json_at("conflicts") == "[]"
     expect patch_row(ann, a, 3, `{"load":600}`, layout: 3).int_at("row.revision") == 3
@@ -1291,8 +1302,8 @@ test "once such a text is fixed, a late edit of its other part doesn't flag it a
   with_server(() => {
     Cargoes { ann, path, b, .. } = cargoes()
     value = each("1200", "1200 sugar")
-    fix = json.object().put("column", 5).put("was", "1200").put("value", value).finish()
-    expect ann.post("{b}/fix", fix).json_at("repairs") == "[]"
+    fix = RepairRequest { column: 5, was: "1200", value: json.quote(value) }
+    expect single_fix(ann, b, fix).json_at("repairs") == "[]"
     _ = patch_row(ann, b, 2, `{"goods":"salt"}`, layout: 3)
     expect ann.get(b).text_at("values.cargo") == "1200 salt" and repair_lines(ann, path).is_empty()
   })
@@ -1453,9 +1464,16 @@ test "the same misfit in another unit is an edit, and in the same unit it isn't"
       }
     }
 
-    fix =
-      `{"column":2,"problem":"not_a_number","was":"1,200","typed_in":1,"value":1200,"value_in":1}`
-    expect ann.post("{jobs}/repairs/fix", fix).body == last_batch(1)
+    fix = RepairRequest {
+      column: 2,
+      problem: :not_a_number,
+      was: "1,200",
+      typed_in: 1,
+      value: "1200",
+      value_in: 1,
+    }
+
+    expect bulk_fix(ann, jobs, fix).body == last_batch(1)
     expect loads(ann, [a, b], 2) == ["544.310844", "1,200"]
   })
 }
@@ -1717,10 +1735,16 @@ test "a retry doesn't show a row to someone who has been removed since" {
   })
 }
 
-const heavy_to_five =
-  `{"column":7,"problem":"not_a_number","was":"heavy","typed_in":2,"value":"5","value_in":2}`
+const heavy_to_five = RepairRequest {
+  column: 7,
+  problem: :not_a_number,
+  was: "heavy",
+  typed_in: 2,
+  value: `"5"`,
+  value_in: 2,
+}
 
-const late_notes = `{"column":3,"problem":"column_deleted","was":"late","typed_in":3}`
+const late_notes = RepairRequest { column: 3, problem: :column_deleted, was: "late", typed_in: 3 }
 
 // Bo designs a table that Ann contributes to, and Cy used to contribute to hers.
 test "nothing that an outsider is sent depends on what a table holds" {
@@ -1744,8 +1768,8 @@ test "nothing that an outsider is sent depends on what a table holds" {
       _ = patch_row(outsider, row, 2, `{"who":"Cher"}`)
       _ = outsider.post("{row}/fix", `{"column":3,"was":"Cher","value":"Cher"}`)
       _ = outsider.post("{row}/dismiss", `{"column":3,"was":"Cher"}`)
-      _ = outsider.post("{jobs}/repairs/fix", heavy_to_five.replace(":7", ":2"))
-      _ = outsider.post("{jobs}/repairs/dismiss", late_notes)
+      _ = bulk_fix(outsider, jobs, RepairRequest { ..heavy_to_five, column: 2 })
+      _ = bulk_dismiss(outsider, jobs, late_notes)
     }
 
     _ = post_row(bo, bos_jobs, `{"load":"light"}`)
@@ -1781,9 +1805,9 @@ fn set_up_team(name: Str) -> Customer {
   _ = patch_row(designer, row, 1, `{"who":"Al Roe","note":"later"}`)
   expect designer.post("{row}/fix", `{"column":7,"was":"heavy","value":"5","value_in":2}`).status()
     == 200
-  expect designer.post("{jobs}/repairs/fix", heavy_to_five).body == last_batch(1)
+  expect bulk_fix(designer, jobs, heavy_to_five).body == last_batch(1)
   expect designer.post("{row}/dismiss", `{"column":3,"was":"later"}`).status() == 200
-  expect designer.post("{jobs}/repairs/dismiss", late_notes).body == last_batch(1)
+  expect bulk_dismiss(designer, jobs, late_notes).body == last_batch(1)
   Customer {
     people: [designer, contributor],
     refused: [

@@ -2,9 +2,11 @@
 // disk and clock.
 import json { Json }
 import server/scenarios { Reply, TestClient, anonymous, as_user }
+import ../cells { Problem }
 import ../main
 import ../parts { CutAt }
 import ../repairs { Repair }
+import ../row_routes { RowView }
 import ../summaries { Summary }
 
 pub fn with_server(scene: fn()) { scenarios.run(main.main, scene) }
@@ -126,6 +128,13 @@ pub fn patch_row(
   client.patch(row, "\{\"layout\":{layout},\"revision\":{revision},\"values\":{values}}")
 }
 
+// Edits one value in a row that `GET` returned.
+pub fn with_value(row_body: Str, column: Str, text: Str) -> Text {
+  var row = json.decode<RowView>(row_body)
+  row.values[column] = text
+  json.encode(row)
+}
+
 pub fn revisions(client: TestClient, rows: [Text]) -> List<Int> {
   rows.map(row => client.get(row).int_at("revision"))
 }
@@ -135,6 +144,38 @@ pub fn loads(client: TestClient, rows: [Text], layout: Int) -> List<Text> {
 }
 
 // Repairs
+
+// A fix or a dismissal, single or bulk. `value` is JSON, and a field that's none is left out.
+pub data RepairRequest {
+  column: Int,
+  problem: Problem? = none,
+  was: Text? = none,
+  typed_in: Int? = none,
+  value: Text? = none,
+  value_in: Int? = none,
+}
+
+pub fn RepairRequest.body(self) -> Text {
+  var body = json.object().put("column", @column)
+  if @problem is some(it) { body = body.put("problem", it.name) }
+  if @was is some(it) { body = body.put("was", it) }
+  if @typed_in is some(it) { body = body.put("typed_in", it) }
+  if @value is some(it) { body = body.raw("value", it) }
+  if @value_in is some(it) { body = body.put("value_in", it) }
+  body.finish()
+}
+
+pub fn single_fix(client: TestClient, row: Str, fix: RepairRequest) -> Reply {
+  client.post("{row}/fix", fix.body())
+}
+
+pub fn bulk_fix(client: TestClient, path: Str, fix: RepairRequest) -> Reply {
+  client.post("{path}/repairs/fix", fix.body())
+}
+
+pub fn bulk_dismiss(client: TestClient, path: Str, dismissal: RepairRequest) -> Reply {
+  client.post("{path}/repairs/dismiss", dismissal.body())
+}
 
 pub data RepairPage is Json { repairs: List<Repair>, next: Text? }
 
@@ -178,8 +219,15 @@ pub fn deliveries() -> Deliveries {
   Deliveries { ann, bo, path, a, b, c, d }
 }
 
-pub const fix_loads =
-  `{"column":4,"problem":"not_a_number","was":"1,200","typed_in":2,"value":1200,"value_in":2}`
+// Fixes the loads of the deliveries' rows `a` and `b`.
+pub const fix_loads = RepairRequest {
+  column: 4,
+  problem: :not_a_number,
+  was: "1,200",
+  typed_in: 2,
+  value: "1200",
+  value_in: 2,
+}
 
 pub const al_and_roe = `{"first":"Al","last":"Roe"}`
 
