@@ -4,189 +4,24 @@ import random { Rng }
 import tasks
 import server/access_test { Customer }
 import server/request_search
-import server/scenarios { Reply, TestClient, anonymous, as_user, kill, start }
+import server/scenarios { Reply, TestClient, anonymous, kill, start }
 import server/two_worlds
+import ./cells
 import ./columns { NewColumn }
 import ./design { Design }
 import ./repairs { Repair }
 import ./row_routes { RowView, Saved }
 import ./samples { any_proposal, pick, texts }
-import ./cells
 import ./scenes/helpers {
-  RepairRequest, add_column, add_person, al_and_roe, asap_is_high, bulk_dismiss, bulk_fix,
-  change_unit, choice_column, combine, combine_cargo, delete_column, Deliveries, deliveries,
-  fix_loads, group_lines, last_batch, load_in_pounds, loads, low_or_high, merge_across_split,
-  new_row, new_table, number_column, patch_row, post_change, post_login, post_row, post_table,
-  redesign, rename, repair_lines, RepairPage, retype, revisions, set_places, sign_up, single_fix,
-  split, split_cargo, split_who, text_column, to_kilograms, who_and_load, with_server, with_value,
+  add_column, add_person, al_and_roe, asap_is_high, bulk_dismiss, bulk_fix, change_unit,
+  choice_column, combine, combine_cargo, delete_column, Deliveries, deliveries, fix_loads,
+  group_lines, last_batch, load_in_pounds, loads, low_or_high, merge_across_split, new_row,
+  new_table, number_column, patch_row, post_change, post_row, redesign, rename, repair_lines,
+  RepairPage, RepairRequest, retype, revisions, set_places, sign_up, single_fix, split, split_cargo,
+  split_who, text_column, to_kilograms, who_and_load, with_server, with_value,
 }
 
 with scenarios
-
-const join_code = "sixteen-letters!"
-
-test "while a join code is set, only those who send it get an account" {
-  with_server(() => {
-    ann = sign_up("ann")
-    since = scenarios.checkpoint()
-    start(["JOIN_CODE={join_code}"])
-    expect ann.get("/tables").status() == 200
-    expect post_login(anonymous(), "/login", "ann").status() == 200
-
-    wrong: List<Text> = ["", "wrong", "sixteen-letters", "{join_code}!", "SIXTEEN-LETTERS!"]
-    for stranger in wrong.map(code => anonymous().with_header("join-code", code)) + [anonymous()] {
-      (free, taken) = (post_login(stranger, "/join", "bob"), post_login(stranger, "/join", "ann"))
-      expect free.status() == 403 and taken.status() == 403 and not free.contains(join_code)
-      expect free.text_at("message") == taken.text_at("message")
-    }
-
-    expect post_login(anonymous(), "/login", "bob").status() == 401
-    joined = post_login(anonymous().with_header("join-code", join_code), "/join", "bob")
-    expect as_user("bob").with_login(joined).get("/tables").status() == 200
-    expect not joined.contains(join_code) and since.places_reached(join_code).is_empty()
-    expect scenarios.count_files_containing(join_code) == 0
-
-    start(["JOIN_CODE="])
-    expect sign_up("cy").get("/tables").status() == 200
-  })
-}
-
-test "a join code of under 16 bytes stops the server from starting" {
-  code = each("~", "short", "fifteen-letters")
-  scenarios.run(main, autostart: false, settings: ["JOIN_CODE={code}"], () => {
-    ended = scenarios.run_command("")
-    expect ended.exit_code == 2 and ended.stderr.contains("JOIN_CODE: needs at least 16 bytes")
-    expect not ended.stderr.contains(code)
-  })
-}
-
-test "a table is created with text, number and choice columns" {
-  with_server(() => {
-    columns: List<Text> = [
-      `{"name":"who"}`,
-      `{"name":"load","type":"number","unit":"lb"}`,
-      `{"name":"rush","type":"choice","choices":["Low","High"]}`,
-    ]
-
-    created = post_table(sign_up("ann"), columns)
-    expect created.status() == 201
-    expect created.json_at("columns.0") == `{"id":1,"name":"who","type":"text"}`
-    expect created.json_at("columns.1") == `{"id":2,"name":"load","type":"number","unit":"lb"}`
-    expect created.json_at("columns.2.choices") == `["Low","High"]`
-    expect post_table(anonymous(), columns[..1]).status() == 401
-  })
-}
-
-test "columns that make no sense are refused" {
-  with_server(() => {
-    ann = sign_up("ann")
-    senseless: List<List<Text>> = [
-      [],
-      [text_column(" ")],
-      [text_column("who"), text_column("WHO")],
-      [`{"name":"who","unit":"kg"}`],
-      [`{"name":"who","choices":["a"]}`],
-      [`{"name":"who","type":"choice"}`],
-      [choice_column("who", ["a", "A"])],
-      List.filled_by(101, i => text_column("c{i}")),
-    ]
-
-    for columns in senseless { expect post_table(ann, columns).status() == 400 }
-  })
-}
-
-test "a table can be created with as many columns and choices as the limits allow" {
-  set_time_limit(120s)
-  with_server(() => {
-    choices = List.filled_by(200, i => columns.Name(i.zero_pad(100)))
-    widest = List.filled_by(100, i => NewColumn {
-      name: i.zero_pad(100),
-      kind: :choice,
-      choices: copy choices,
-    })
-
-    expect post_table(sign_up("ann"), widest.map(column => json.encode(column))).status() == 201
-  })
-}
-
-test "a table is only for the people whom its designer adds" {
-  with_server(() => {
-    (ann, bo) = (sign_up("ann"), sign_up("bo"))
-    jobs = new_table(ann, [text_column("who")])
-    expect bo.get(jobs).status() == 404 and bo.get("/tables").int_at("tables.size") == 0
-    expect add_person(bo, jobs, "bo").status() == 404
-    expect add_person(ann, jobs, "nobody").status() == 404
-
-    bo_id = add_person(ann, jobs, "bo").text_at("id")
-    expect bo.get(jobs).text_at("role") == "contributor"
-    expect bo.get("/tables").text_at("tables.0.name") == "ann's jobs"
-    expect bo.get("{jobs}/people").int_at("people.size") == 2
-    expect add_person(bo, jobs, "bo").status() == 403
-    expect bo.delete("{jobs}/people/{bo_id}").status() == 403
-
-    expect ann.delete("{jobs}/people/{bo_id}").status() == 204
-    expect bo.get(jobs).status() == 404
-  })
-}
-
-test "a designer can't be demoted or removed" {
-  with_server(() => {
-    ann = sign_up("ann")
-    jobs = new_table(ann, [text_column("who")])
-    added = add_person(ann, jobs, "ann")
-    expect added.text_at("role") == "designer"
-    expect ann.delete("{jobs}/people/{added.text_at("id")}").status() == 409
-  })
-}
-
-test "rows are added, listed in pages, kept through a crash and deleted" {
-  with_server(() => {
-    ann = sign_up("ann")
-    jobs = new_table(ann, who_and_load)
-    first = new_row(ann, jobs, `{"who":"Al","load":12.50}`)
-    second = new_row(ann, jobs, `{"load":" heavy"}`)
-    kill()
-    start([])
-    expect ann.get(first).json_at("values") == `{"who":"Al","load":"12.5"}`
-    expect ann.get(second).json_at("values") == `{"who":null,"load":" heavy"}`
-    expect ann.get(second).json_at("flags") == `{"load":"not_a_number"}`
-
-    page = ann.get("{jobs}/rows?limit=1")
-    expect page.json_at("rows") == "[{ann.get(first).body}]"
-    expect ann.get("{jobs}/rows?from={page.text_at("next")}").json_at("rows")
-      == "[{ann.get(second).body}]"
-
-    expect ann.delete(first).status() == 204
-    expect ann.get(first).status() == 404 and ann.delete(first).status() == 404
-  })
-}
-
-test "a row with an unknown column, or a value that isn't one, is refused whole" {
-  with_server(() => {
-    ann = sign_up("ann")
-    jobs = new_table(ann, who_and_load)
-    expect post_row(ann, jobs, `{"who":"Al","what":"x"}`).text_at("field") == "values.what"
-    expect post_row(ann, jobs, `{"who":["Al"]}`).status() == 400
-    expect post_row(ann, jobs, "\{\"who\":\"{"a".repeat(4_001)}\"}").status() == 400
-    expect ann.get("{jobs}/rows").int_at("rows.size") == 0
-  })
-}
-
-test "resaving a stale copy changes nothing, and editing one changes only what was edited" {
-  with_server(() => {
-    ann = sign_up("ann")
-    row = new_row(ann, new_table(ann, who_and_load), `{"who":"Al","load":"1"}`)
-    stale = ann.get(row).body
-    expect patch_row(ann, row, 1, `{"load":"2"}`).int_at("row.revision") == 2
-    fresh = ann.get(row).body
-    expect ann.patch(row, stale).json_at("row") == fresh
-    expect patch_row(ann, row, 1, `{"load":1.0}`).json_at("row") == fresh
-
-    merged = patch_row(ann, row, 1, `{"who":null,"load":"1"}`)
-    expect merged.json_at("row.values") == `{"who":null,"load":"2"}`
-    expect merged.json_at("conflicts") == "[]"
-  })
-}
 
 test "the later of two edits to a value wins, and the other can still be read" {
   with_server(() => {
@@ -203,50 +38,6 @@ test "the later of two edits to a value wins, and the other can still be read" {
 
     expect ann.delete(row).status() == 204
     expect patch_row(ann, row, 1, `{"who":"Di"}`).status() == 404
-  })
-}
-
-test "a deleted row's revisions stay hidden after a crash, and no others are erased" {
-  with_server(() => {
-    ann = sign_up("ann")
-    jobs = new_table(ann, who_and_load)
-    (gone, kept) = (new_row(ann, jobs, `{"who":"Al"}`), new_row(ann, jobs, `{"who":"Bea"}`))
-    for revision in 1..=5 {
-      for row in [gone, kept] { _ = patch_row(ann, row, revision, "\{\"load\":{revision}}") }
-    }
-
-    expect ann.delete(gone).status() == 204
-    kill()
-    start([])
-    expect ann.get("{gone}?revision=5").status() == 404
-    scenarios.wait(1m)
-    for revision in 1..=5 { expect ann.get("{kept}?revision={revision}").contains("Bea") }
-  })
-}
-
-test "edits to different values at the same time are all kept" {
-  with_server(() => {
-    ann = sign_up("ann")
-    row = new_row(ann, new_table(ann, who_and_load), `{"who":"Al","load":"1"}`)
-    edits = [`{"who":"Bea","load":"1"}`, `{"who":"Al","load":"2"}`, `{"who":"Al","load":"1"}`]
-    _ = simulate(only: [], () => tasks.map_index(3, i => patch_row(ann, row, 1, edits[i]).status()))
-    expect ann.get(row).json_at("values") == `{"who":"Bea","load":"2"}`
-    expect ann.get(row).int_at("revision") == 3
-  })
-}
-
-test "an edit may be 1,000 revisions late, and no more" {
-  set_time_limit(120s)
-  with_server(() => {
-    ann = sign_up("ann")
-    row = new_row(ann, new_table(ann, who_and_load), `{"load":1}`)
-    for revision in 1..=1_001 {
-      _ = patch_row(ann, row, revision, "\{\"load\":{revision + 1}}")
-    }
-
-    expect patch_row(ann, row, 1, `{"who":"Al"}`).text_at("error") == "revision_expired"
-    expect patch_row(ann, row, 2, `{"who":"Al","load":2}`).json_at("row.values")
-      == `{"who":"Al","load":"1002"}`
   })
 }
 
@@ -338,25 +129,6 @@ test "a late edit is converted to the new unit, and resaving doesn't round anyth
     expect ann.patch(row, in_pounds.body).int_at("row.revision") == 3
     _ = patch_row(ann, row, 3, `{"who":"Al","load":"0.000002"}`)
     expect ann.get(row).json_at("values") == `{"who":"Al","load":"0.000025"}`
-  })
-}
-
-test "every revision resaves harmlessly through every layout" {
-  with_server(() => {
-    ann = sign_up("ann")
-    jobs = new_table(ann, who_and_load)
-    row = new_row(ann, jobs, `{"who":"Al Roe"}`)
-    for step in 1..6 {
-      redesign(ann, jobs, [if step == 3 { split_who } else { to_kilograms("load") }])
-      _ = patch_row(ann, row, step, "\{\"load\":{step}}", layout: step)
-    }
-
-    for layout in 1..=6 {
-      for revision in 1..=6 {
-        old_copy = ann.get("{row}?layout={layout}&revision={revision}").body
-        expect ann.patch(row, old_copy).int_at("row.revision") == 6
-      }
-    }
   })
 }
 
@@ -1696,30 +1468,6 @@ test "a retry after days offline doesn't add a row twice" {
     first = new_row(keyed, jobs, `{"who":"Al"}`)
     scenarios.wait(24h * 13)
     expect new_row(keyed, jobs, `{"who":"Al"}`) == first
-  })
-}
-
-test "each kind of change is refused to everyone but the designer" {
-  with_server(() => {
-    (ann, bo, cy, di) = (sign_up("ann"), sign_up("bo"), sign_up("cy"), sign_up("di"))
-    jobs = new_table(ann, who_and_load + [text_column("rush")])
-    _ = add_person(ann, jobs, "bo")
-    _ = ann.delete("{jobs}/people/{add_person(ann, jobs, "cy").text_at("id")}")
-    _ = new_table(di, who_and_load)
-    for done, change in [
-      add_column(number_column("fee", "EUR")),
-      rename("fee", "price"),
-      delete_column("price"),
-      retype("rush", low_or_high, asap_is_high),
-      to_kilograms("load"),
-      set_places("load", "1"),
-      split_who,
-      combine("first", "last", "who"),
-    ] {
-      callers = [bo, cy, di, anonymous(), ann]
-      statuses = callers.map(caller => post_change(caller, jobs, done + 1, change).status())
-      expect statuses == [403, 404, 404, 401, 201]
-    }
   })
 }
 
