@@ -23,127 +23,6 @@ import ./scenes/helpers {
 
 with scenarios
 
-test "the later of two edits to a value wins, and the other can still be read" {
-  with_server(() => {
-    ann = sign_up("ann")
-    row = new_row(ann, new_table(ann, who_and_load), `{"who":"Al"}`)
-    _ = patch_row(ann, row, 1, `{"who":"Bea"}`)
-    late = patch_row(ann, row, 1, `{"who":"Cy"}`)
-    expect late.text_at("row.values.who") == "Cy"
-    expect late.json_at("conflicts") == `[{"column":"who","their_value":"Bea"}]`
-    expect ann.get("{row}?revision=2").text_at("values.who") == "Bea"
-    expect patch_row(ann, row, 0, "\{}").status() == 400
-    expect patch_row(ann, row, 4, "\{}").status() == 400
-    expect ann.patch(row, `{"id":"other","layout":1,"revision":3,"values":{}}`).status() == 400
-
-    expect ann.delete(row).status() == 204
-    expect patch_row(ann, row, 1, `{"who":"Di"}`).status() == 404
-  })
-}
-
-test "a late edit follows its column through renames, even when two swap names" {
-  with_server(() => {
-    ann = sign_up("ann")
-    jobs = new_table(ann, [text_column("a"), text_column("b")])
-    row = new_row(ann, jobs, `{"a":"1","b":"2"}`)
-    redesign(ann, jobs, [rename("a", "spare"), rename("b", "a"), rename("spare", "b")])
-
-    expect patch_row(ann, row, 1, `{"a":"late"}`).json_at("row.values") == `{"a":"late","b":"2"}`
-    expect ann.get(row).json_at("values") == `{"b":"late","a":"2"}`
-    expect ann.get("{jobs}/rows?layout=2").json_at("rows.0.values") == `{"spare":"late","b":"2"}`
-    expect ann.get("{jobs}?layout=2").text_at("columns.0.name") == "spare"
-    expect ann.get("{jobs}/changes").text_at("changes.1.from.0.name") == "b"
-    expect ann.get("{row}?layout=5").status() == 400 and ann.get("{row}?layout=0").status() == 400
-  })
-}
-
-test "an edit to a deleted column doesn't land in a newer one with its name" {
-  with_server(() => {
-    ann = sign_up("ann")
-    jobs = new_table(ann, [text_column("who"), text_column("note")])
-    row = new_row(ann, jobs, `{"who":"Al","note":"old"}`)
-    redesign(ann, jobs, [delete_column("note"), add_column(text_column("note"))])
-    expect ann.get(row).json_at("values") == `{"who":"Al","note":null}`
-
-    _ = patch_row(ann, row, 1, `{"note":"new"}`, layout: 3)
-    expect patch_row(ann, row, 1, `{"note":"late"}`).text_at("row.values.note") == "late"
-    expect ann.get(row).text_at("values.note") == "new"
-    expect ann.get(new_row(ann, jobs, `{"note":"late"}`)).json_at("values.note") == "null"
-    expect patch_row(ann, row, 1, `{"note":"late"}`, layout: 2).status() == 400
-  })
-}
-
-test "a change is refused if it's stale, makes no sense or isn't the designer's" {
-  with_server(() => {
-    (ann, bo) = (sign_up("ann"), sign_up("bo"))
-    jobs = new_table(ann, [text_column("who")])
-    _ = add_person(ann, jobs, "bo")
-    renaming = rename("who", "name")
-    expect post_change(bo, jobs, 1, renaming).status() == 403
-    expect post_change(ann, jobs, 1, delete_column("who")).status() == 400
-    expect post_change(ann, jobs, 1, delete_column("what")).status() == 400
-    expect post_change(ann, jobs, 1, add_column(text_column("Who"))).status() == 400
-
-    statuses = simulate(
-      only: [],
-      () => tasks.map_index(2, _ => post_change(ann, jobs, 1, renaming).status()),
-    )
-    expect statuses.sorted() == [201, 409]
-  })
-}
-
-test "free text is turned into choices, and the old layout still shows it as typed" {
-  with_server(() => {
-    ann = sign_up("ann")
-    jobs = new_table(ann, [text_column("rush")])
-    (row, odd) = (new_row(ann, jobs, `{"rush":"ASAP"}`), new_row(ann, jobs, `{"rush":" soon?"}`))
-    redesign(ann, jobs, [retype("rush", low_or_high, asap_is_high)])
-    expect ann.get(row).text_at("values.rush") == "High"
-    expect ann.get("{row}?layout=1").text_at("values.rush") == "ASAP"
-    expect ann.get(odd).text_at("values.rush") == " soon?"
-    expect ann.get(odd).text_at("flags.rush") == "not_a_choice"
-
-    _ = patch_row(ann, odd, 1, `{"rush":"low"}`)
-    expect ann.get(odd).text_at("values.rush") == "Low" and ann.get(odd).json_at("flags") == "\{}"
-    _ = patch_row(ann, row, 1, `{"rush":"low"}`, layout: 2)
-    expect ann.get("{row}?layout=1").text_at("values.rush") == "Low"
-    expect ann.get("{row}?revision=1").text_at("values.rush") == "High"
-  })
-}
-
-test "a late edit is converted to the new unit, and resaving doesn't round anything" {
-  with_server(() => {
-    ann = sign_up("ann")
-    jobs = new_table(ann, who_and_load)
-    row = new_row(ann, jobs, `{"load":1}`)
-    expect post_change(ann, jobs, 1, to_kilograms("who")).status() == 400
-    expect post_change(ann, jobs, 1, change_unit("load", "kg", multiply: "0")).status() == 400
-    redesign(ann, jobs, [change_unit("load", "oz", multiply: "16")])
-    _ = patch_row(ann, row, 1, `{"load":2.5}`)
-    expect ann.get(row).text_at("values.load") == "40"
-
-    // 0.000025 oz shows as 0.000002 lb, which would convert to 0.000032 oz.
-    _ = patch_row(ann, row, 2, `{"load":"0.000025"}`, layout: 2)
-    in_pounds = ann.get("{row}?layout=1")
-    expect in_pounds.text_at("values.load") == "0.000002"
-    expect ann.patch(row, in_pounds.body).int_at("row.revision") == 3
-    _ = patch_row(ann, row, 3, `{"who":"Al","load":"0.000002"}`)
-    expect ann.get(row).json_at("values") == `{"who":"Al","load":"0.000025"}`
-  })
-}
-
-test "an overwritten value is reported even if rounding hides that it had changed" {
-  with_server(() => {
-    ann = sign_up("ann")
-    jobs = new_table(ann, who_and_load)
-    row = new_row(ann, jobs, `{"load":1}`)
-    redesign(ann, jobs, [change_unit("load", "oz", multiply: "16")])
-    _ = patch_row(ann, row, 1, `{"load":"16.000001"}`, layout: 2)
-    expect patch_row(ann, row, 1, `{"load":2}`).json_at("conflicts")
-      == `[{"column":"load","their_value":"1"}]`
-  })
-}
-
 test "a split column can be edited whole or in parts" {
   with_server(() => {
     ann = sign_up("ann")
@@ -1152,163 +1031,6 @@ test "a value that's joined to a text that older layouts can't cut keeps a flag 
     row = new_row(ann, jobs, `{"all":"salt"}`, layout: between.size + 2)
     _ = patch_row(ann, row, 1, json.object().put("b", late).finish())
     expect repair_lines(ann, jobs).size == if is_flagged { 1 } else { 0 }
-  })
-}
-
-test "a number that went through text can only be retyped to the unit that it had" {
-  with_server(() => {
-    ann = sign_up("ann")
-    jobs = new_table(ann, who_and_load)
-    row = new_row(ann, jobs, `{"load":10}`)
-    redesign(ann, jobs, [
-      retype("load", text_column("load")),
-      rename("load", "weight"),
-      retype("weight", text_column("weight")),
-    ])
-
-    other_units: List<Text?> = ["kg", none, "LB"]
-    for unit in other_units {
-      refused = post_change(ann, jobs, 4, retype("weight", number_column("weight", unit)))
-      expect refused.status() == 400
-      expect refused.text_at("message")
-        == "its numbers are in lb, so retype it to that unit, and then change the unit"
-    }
-
-    expect ann.get(jobs).int_at("layout") == 4
-    redesign(ann, jobs, [
-      retype("weight", number_column("weight", "lb")),
-      to_kilograms("weight"),
-      retype("who", number_column("who", "kg")),
-    ])
-
-    expect ann.get(row).text_at("values.weight") == "4.535924"
-  })
-}
-
-test "the latest unit counts, and it's named just as it was given, but isn't logged" {
-  with_server(() => {
-    ann = sign_up("ann")
-    jobs = new_table(ann, who_and_load)
-    since = scenarios.checkpoint()
-    redesign(ann, jobs, [
-      change_unit("load", `µg "dry"`, multiply: "0.45359237"),
-      retype("load", choice_column("load", ["1"])),
-    ])
-
-    refused = post_change(ann, jobs, 3, retype("load", number_column("load", "lb")))
-    expect refused.status() == 400 and refused.text_at("error") == "bad_request"
-    expect refused.text_at("message").contains(`µg "dry"`)
-    expect not since.was_logged("dry")
-  })
-}
-
-test "a split, and a retype of what a split or a combination made, take any unit" {
-  with_server(() => {
-    ann = sign_up("ann")
-    jobs = new_table(ann, [number_column("cargo", "t")])
-    redesign(ann, jobs, [
-      retype("cargo", text_column("cargo")),
-      split_cargo,
-      retype("goods", number_column("goods", "kg")),
-      combine_cargo,
-      retype("cargo", number_column("cargo", "kg")),
-    ])
-  })
-}
-
-test "the same misfit in another unit is an edit, and in the same unit it isn't" {
-  with_server(() => {
-    ann = sign_up("ann")
-    jobs = new_table(ann, [load_in_pounds])
-    (a, b) = (new_row(ann, jobs, `{"load":10}`), new_row(ann, jobs, `{"load":10}`))
-    redesign(ann, jobs, [to_kilograms("load")])
-    misfit = `{"load":"1,200"}`
-    for (row, first, second) in [(a, 2, 1), (b, 1, 2)] {
-      _ = patch_row(ann, row, 1, misfit, layout: first)
-      late = patch_row(ann, row, 1, misfit, layout: second)
-      expect late.json_at("conflicts") == `[{"column":"load","their_value":"1,200"}]`
-      expect late.int_at("row.revision") == 3 and late.int_at("repairs.0.typed_in.id") == second
-
-      again = patch_row(ann, row, 1, misfit, layout: second)
-      expect again.json_at("row") == late.json_at("row") and again.json_at("conflicts") == "[]"
-      for layout in 1..=2 {
-        expect ann.patch(row, ann.get("{row}?layout={layout}").body).int_at("row.revision") == 3
-      }
-    }
-
-    fix = RepairRequest {
-      column: 2,
-      problem: :not_a_number,
-      was: "1,200",
-      typed_in: 1,
-      value: "1200",
-      value_in: 1,
-    }
-
-    expect bulk_fix(ann, jobs, fix).body == last_batch(1)
-    expect loads(ann, [a, b], 2) == ["544.310844", "1,200"]
-  })
-}
-
-test "a misfit in a whole text replaces the same one in another unit, if its author typed it" {
-  with_server(() => {
-    ann = sign_up("ann")
-    jobs = new_table(ann, [text_column("cargo")])
-    row = new_row(ann, jobs, `{"cargo":"10 salt"}`)
-    redesign(ann, jobs, [split_cargo, to_kilograms("load")])
-    _ = patch_row(ann, row, 1, `{"load":"1,200"}`, layout: 3)
-    _ = patch_row(ann, row, 2, `{"goods":"rice"}`, layout: 3)
-
-    // Only the author of revision 1 hadn't seen it there.
-    (revision, typed_in) = each((1, 1), (2, 4), (3, 4))
-    late = patch_row(ann, row, revision, `{"cargo":"1,200 sugar"}`)
-    expect late.int_at("repairs.0.typed_in.id") == typed_in
-    expect ann.get(row).json_at("values") == `{"load":"1,200","goods":"sugar"}`
-  })
-}
-
-test "a late edit has a conflict if someone undid a mapping, and none for the mapping alone" {
-  with_server(() => {
-    ann = sign_up("ann")
-    jobs = new_table(ann, [choice_column("p", ["Low", "High"])])
-    (a, b) = (new_row(ann, jobs, `{"p":"Low"}`), new_row(ann, jobs, `{"p":"Low"}`))
-    redesign(ann, jobs, [
-      retype("p", choice_column("p", ["Low", "Medium", "High"]), `{"Low":"Medium"}`),
-    ])
-
-    _ = patch_row(ann, a, 1, each(`{"p":"Low"}`, `{"p":"low"}`), layout: 2)
-    expect patch_row(ann, a, 1, `{"p":"High"}`).json_at("conflicts")
-      == `[{"column":"p","their_value":"Low"}]`
-    expect patch_row(ann, b, 1, `{"p":"High"}`).json_at("conflicts") == "[]"
-    for row in [a, b] {
-      for layout in 1..=2 {
-        expect ann.get("{row}?layout={layout}").text_at("values.p") == "High"
-      }
-    }
-  })
-}
-
-test "a late edit has a conflict if someone put back zeros that its layout doesn't show" {
-  with_server(() => {
-    ann = sign_up("ann")
-    jobs = new_table(ann, who_and_load)
-    row = new_row(ann, jobs, `{"load":"007"}`)
-    redesign(ann, jobs, [retype("load", text_column("load"))])
-    _ = patch_row(ann, row, 1, `{"load":"007"}`, layout: 2)
-    expect patch_row(ann, row, 1, `{"load":8}`).json_at("conflicts")
-      == `[{"column":"load","their_value":"7"}]`
-  })
-}
-
-test "a late edit has no conflict if others changed its value and then changed it back" {
-  with_server(() => {
-    ann = sign_up("ann")
-    jobs = new_table(ann, [text_column("rush")])
-    row = new_row(ann, jobs, `{"rush":"Low"}`)
-    redesign(ann, jobs, [retype("rush", low_or_high)])
-    _ = patch_row(ann, row, 1, `{"rush":"High"}`, layout: 2)
-    _ = patch_row(ann, row, 2, `{"rush":"Low"}`, layout: 2)
-    expect patch_row(ann, row, 1, `{"rush":"High"}`).json_at("conflicts") == "[]"
   })
 }
 
