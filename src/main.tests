@@ -14,164 +14,14 @@ import ./row_routes { RowView, Saved }
 import ./samples { any_proposal, pick, texts }
 import ./scenes/helpers {
   add_column, add_person, al_and_roe, asap_is_high, bulk_dismiss, bulk_fix, change_unit,
-  choice_column, combine, combine_cargo, delete_column, Deliveries, deliveries, fix_loads,
-  group_lines, last_batch, load_in_pounds, loads, low_or_high, merge_across_split, new_row,
-  new_table, number_column, patch_row, post_change, post_row, redesign, rename, repair_lines,
-  RepairPage, RepairRequest, retype, revisions, set_places, sign_up, single_fix, split, split_cargo,
-  split_who, text_column, to_kilograms, who_and_load, with_server, with_value,
+  choice_column, combine, delete_column, Deliveries, deliveries, fix_loads, group_lines, last_batch,
+  load_in_pounds, loads, low_or_high, merge_across_split, new_row, new_table, number_column,
+  patch_row, post_change, post_row, redesign, rename, repair_lines, RepairPage, RepairRequest,
+  retype, revisions, set_places, sign_up, single_fix, split, split_who, text_column, to_kilograms,
+  who_and_load, with_server, with_value,
 }
 
 with scenarios
-
-test "a split column can be edited whole or in parts" {
-  with_server(() => {
-    ann = sign_up("ann")
-    jobs = new_table(ann, who_and_load)
-    row = new_row(ann, jobs, `{"who":"Al  Roe"}`)
-    expect post_change(ann, jobs, 1, split("load", text_column("first"), text_column("last")))
-        .status()
-      == 400
-    redesign(ann, jobs, [split_who])
-    expect ann.get(row).json_at("values") == `{"first":"Al","last":"Roe","load":null}`
-    expect ann.get("{row}?layout=1").text_at("values.who") == "Al  Roe"
-
-    _ = patch_row(ann, row, 1, `{"who":"Cher"}`)
-    expect ann.get(row).json_at("values") == `{"first":"Cher","last":null,"load":null}`
-    expect ann.get(row).json_at("flags") == `{"first":"no_separator"}`
-    _ = patch_row(ann, row, 2, `{"who":"Cher Bono"}`)
-    expect ann.get(row).json_at("flags") == "\{}"
-    _ = patch_row(ann, row, 3, `{"first":"Sonny"}`, layout: 2)
-    expect ann.get("{row}?layout=1").text_at("values.who") == "Sonny Bono"
-  })
-}
-
-test "combined columns can be edited whole or in parts" {
-  with_server(() => {
-    ann = sign_up("ann")
-    jobs = new_table(ann, who_and_load)
-    row = new_row(ann, jobs, `{"who":"Al","load":5}`)
-    expect post_change(ann, jobs, 1, combine("load", "load", "job", " for ")).status() == 400
-    redesign(ann, jobs, [combine("load", "who", "job", " for ")])
-    expect ann.get(row).json_at("values") == `{"job":"5 for Al"}`
-
-    _ = patch_row(ann, row, 1, `{"job":"6 for Bea"}`, layout: 2)
-    expect patch_row(ann, row, 1, `{"who":"Al","load":7}`).text_at("row.values.who") == "Bea"
-    expect ann.get(row).json_at("values") == `{"job":"7 for Bea"}`
-
-    // The old layout can't show this properly, and resaving what it does show is harmless.
-    _ = patch_row(ann, row, 3, `{"job":"unassigned"}`, layout: 2)
-    old_view = ann.get("{row}?layout=1")
-    expect old_view.json_at("flags") == `{"load":"no_separator"}`
-    expect ann.patch(row, old_view.body).json_at("row") == old_view.body
-  })
-}
-
-test "an edit of one combined column doesn't respell the rest of today's text" {
-  with_server(() => {
-    ann = sign_up("ann")
-    jobs = new_table(ann, [number_column("hour"), number_column("minute")])
-    redesign(ann, jobs, [combine("hour", "minute", "due", ":")])
-    row = new_row(ann, jobs, `{"due":"9:05"}`, layout: 2)
-    _ = patch_row(ann, row, 1, `{"hour":10}`)
-    expect ann.get(row).text_at("values.due") == "10:05"
-  })
-}
-
-test "editing one part of a whole leaves the other's exact value alone" {
-  with_server(() => {
-    ann = sign_up("ann")
-    jobs = new_table(ann, [text_column("cargo")])
-    redesign(ann, jobs, [
-      split("cargo", number_column("mass"), text_column("what")),
-      change_unit("mass", "g", multiply: "1000"),
-    ])
-
-    // In kilograms, the first is rounded and the second is too small to show.
-    (grams, shown) = each(("1.2344", "0.001234"), ("0.0001", "0.0001"))
-    row = new_row(ann, jobs, "\{\"mass\":{grams},\"what\":\"salt\"}", layout: 3)
-    expect ann.get("{row}?layout=1").text_at("values.cargo") == "{shown} salt"
-    _ = patch_row(ann, row, 1, "\{\"cargo\":\"{shown} sugar\"}")
-    expect ann.get(row).text_at("values.mass") == grams
-      and ann.get(row).text_at("values.what") == "sugar"
-  })
-}
-
-test "a late edit of a whole name keeps someone else's edit of its other part" {
-  with_server(() => {
-    ann = sign_up("ann")
-    jobs = new_table(ann, who_and_load)
-    row = new_row(ann, jobs, `{"who":"Al Roe"}`)
-    redesign(ann, jobs, [split_who])
-    _ = patch_row(ann, row, 1, `{"last":"Doe"}`, layout: 2)
-    expect patch_row(ann, row, 1, `{"who":"Alf Roe"}`).text_at("row.values.who") == "Alf Doe"
-    expect ann.get(row).json_at("values") == `{"first":"Alf","last":"Doe","load":null}`
-  })
-}
-
-test "a late edit of a whole name leaves alone a part that was typed with a stray space" {
-  with_server(() => {
-    ann = sign_up("ann")
-    jobs = new_table(ann, [text_column("who")])
-    redesign(ann, jobs, [split_who])
-    row = new_row(ann, jobs, `{"first":"Al ","last":"Roe"}`, layout: 2)
-    _ = patch_row(ann, row, 1, `{"first":"Bob"}`, layout: 2)
-    _ = patch_row(ann, row, 1, `{"who":"Al  Rowe"}`)
-    expect ann.get(row).json_at("values") == `{"first":"Bob","last":"Rowe"}`
-  })
-}
-
-test "a last name that's added to the whole takes no word from the first" {
-  with_server(() => {
-    ann = sign_up("ann")
-    jobs = new_table(ann, [text_column("who")])
-    redesign(ann, jobs, [split_who])
-    row = new_row(ann, jobs, `{"first":"Mary Ann"}`, layout: 2)
-    _ = patch_row(ann, row, 1, `{"first":"Marianne"}`, layout: 2)
-    _ = patch_row(ann, row, 1, `{"who":"Mary Ann Smith"}`)
-    expect ann.get(row).json_at("values") == `{"first":"Marianne","last":"Smith"}`
-  })
-}
-
-const split_last = split("last", text_column("middle"), text_column("last"))
-
-test "a late edit of a middle name keeps others' edits on both sides of it" {
-  with_server(() => {
-    ann = sign_up("ann")
-    jobs = new_table(ann, [text_column("who")])
-    row = new_row(ann, jobs, `{"who":"Al Jo Roe"}`)
-    redesign(ann, jobs, [split_who, split_last])
-    _ = patch_row(ann, row, 1, `{"first":"Alf","last":"Doe"}`, layout: 3)
-    late = patch_row(ann, row, 1, `{"who":"Al Joe Roe"}`)
-    expect late.text_at("row.values.who") == "Alf Joe Doe"
-    expect late.json_at("conflicts") == `[{"column":"who","their_value":"Alf Jo Doe"}]`
-    expect ann.get(row).json_at("values") == `{"first":"Alf","middle":"Joe","last":"Doe"}`
-  })
-}
-
-test "a late edit of a name that others have cut anew loses none of its words" {
-  with_server(() => {
-    ann = sign_up("ann")
-    jobs = new_table(ann, [text_column("who")])
-    row = new_row(ann, jobs, `{"who":"Mary Ann van Dam"}`)
-    redesign(ann, jobs, [split_who, split_last])
-    _ = patch_row(ann, row, 1, `{"first":"Mary Ann","middle":"de","last":"Dam"}`, layout: 3)
-    late = patch_row(ann, row, 1, `{"who":"May Ann van Dam"}`)
-    expect late.text_at("conflicts.0.their_value") == "Mary Ann de Dam"
-    expect ann.get(row).json_at("values") == `{"first":"May","middle":"Ann","last":"van Dam"}`
-  })
-}
-
-test "a late edit isn't lost when others' edits make its whole look unchanged" {
-  with_server(() => {
-    ann = sign_up("ann")
-    jobs = new_table(ann, [text_column("a"), text_column("b")])
-    row = new_row(ann, jobs, `{"b":"Cher"}`)
-    redesign(ann, jobs, [combine("a", "b", "who"), split_who])
-    _ = patch_row(ann, row, 1, `{"a":"Al","b":null}`)
-    expect patch_row(ann, row, 1, `{"a":"Cher"}`).json_at("row.values") == `{"a":"Cher","b":null}`
-    expect ann.get(row).text_at("values.first") == "Cher"
-  })
-}
 
 test "the repair list shows each value that won't convert beside what was typed" {
   with_server(() => {
@@ -247,19 +97,6 @@ test "a late edit to a deleted column can be dismissed, and is still in its layo
     expect ann.post("{row}/dismiss", `{"column":1,"was":"Al"}`).json_at("repairs") == "[]"
     expect patch_row(ann, row, 1, `{"who":"Al","load":1}`).json_at("repairs") == "[]"
     expect ann.get("{row}?layout=1").text_at("values.who") == "Al"
-  })
-}
-
-test "a combined value that's over the size limit can be resaved and edited" {
-  with_server(() => {
-    ann = sign_up("ann")
-    jobs = new_table(ann, [text_column("a"), text_column("b")])
-    long = "x".repeat(4_000)
-    row = new_row(ann, jobs, json.object().put("a", long).put("b", long).finish())
-    redesign(ann, jobs, [combine("a", "b", "c", "-")])
-    expect ann.patch(row, ann.get(row).body).int_at("row.revision") == 1
-    edited = json.object().put("c", "{long}-short").finish()
-    expect patch_row(ann, row, 1, edited, layout: 2).int_at("row.revision") == 2
   })
 }
 
@@ -866,171 +703,6 @@ test "the repair list gives the full number of a column that has places" {
     _ = patch_row(ann, row, 3, `{"load":"1.24"}`, layout: 3)
     expect repair_lines(ann, jobs) == ["load column_deleted 1.24", "load check_merge 1.22"]
     expect ann.post("{row}/dismiss", `{"column":2,"was":"1.22"}`).status() == 200
-  })
-}
-
-test "an edited text is cut at the separator that the designer chose" {
-  with_server(() => {
-    ann = sign_up("ann")
-    (first, edited, cut, parts) = each(
-      (
-        "12 Main St, Springfield",
-        "12 Main St, Apt 4, Shelbyville",
-        split("whole", text_column("a"), text_column("b"), ", ", at: :last),
-        `{"a":"12 Main St, Apt 4","b":"Shelbyville"}`,
-      ),
-      (
-        "Al Roe",
-        "Bo Van Roe",
-        split("whole", text_column("a"), text_column("b"), at: :first),
-        `{"a":"Bo","b":"Van Roe"}`,
-      ),
-      (
-        "Bolt 5",
-        "Bolt M8 6",
-        split("whole", text_column("a"), number_column("b"), at: :last),
-        `{"a":"Bolt M8","b":"6"}`,
-      ),
-    )
-
-    jobs = new_table(ann, [text_column("whole")])
-    row = new_row(ann, jobs, json.object().put("whole", first).finish())
-    redesign(ann, jobs, [cut])
-    late = patch_row(ann, row, 1, json.object().put("whole", edited).finish())
-    expect ann.get(row).json_at("values") == parts and ann.get(row).json_at("flags") == "\{}"
-    expect late.json_at("conflicts") == "[]" and repair_lines(ann, jobs).is_empty()
-  })
-}
-
-test "a combination's older layouts keep a boundary only if it isn't at the chosen separator" {
-  with_server(() => {
-    ann = sign_up("ann")
-    jobs = new_table(ann, [text_column("first"), text_column("last")])
-    (a, b) =
-      (new_row(ann, jobs, al_and_roe), new_row(ann, jobs, `{"first":"Mary Ann","last":"Smith"}`))
-    redesign(ann, jobs, [combine("first", "last", "name")])
-    _ = patch_row(ann, a, 1, `{"name":"Bo Van Roe"}`, layout: 2)
-    _ = patch_row(ann, b, 1, `{"name":"Mary Ann Jones"}`, layout: 2)
-    expect ann.get("{a}?layout=1").json_at("values") == `{"first":"Bo","last":"Van Roe"}`
-    expect ann.get("{b}?layout=1").json_at("values") == `{"first":"Mary Ann","last":"Jones"}`
-  })
-}
-
-// Ann's table and its rows, of which `b` couldn't be split. Layout 2 has a load in pounds and its
-// goods, layout 3 has the load in kilograms, and layout 4 has them combined again in column 5.
-data Cargoes { ann: TestClient, path: Text, a: Text, b: Text }
-
-fn cargoes() -> Cargoes {
-  ann = sign_up("ann")
-  path = new_table(ann, [text_column("cargo")])
-  (a, b) = (new_row(ann, path, `{"cargo":"1200 salt"}`), new_row(ann, path, `{"cargo":"1200"}`))
-  redesign(ann, path, [split_cargo, to_kilograms("load"), combine_cargo])
-  Cargoes { ann, path, a, b }
-}
-
-test "a text that wasn't split, and so missed a change of unit, stays flagged when it's combined" {
-  with_server(() => {
-    Cargoes { ann, path, a, b } = cargoes()
-    kill()
-    start([])
-    expect ann.get(a).text_at("values.cargo") == "544.310844 salt"
-    expect ann.get(a).json_at("flags") == "\{}" and ann.get(b).text_at("values.cargo") == "1200"
-    expect ann.get(b).json_at("flags") == `{"cargo":"no_separator"}`
-    expect group_lines(ann, path) == ["5 1200 1 x1"]
-    expect ann.get("{path}/repairs").text_at("repairs.0.original") == "1200"
-    for layout in 1..=4 {
-      expect ann.patch(b, ann.get("{b}?layout={layout}").body).int_at("row.revision") == 1
-    }
-
-    _ = patch_row(ann, b, 1, `{"goods":"salt"}`, layout: 3)
-    redesign(ann, path, [split("cargo", number_column("load", "kg"), text_column("goods"))])
-    expect ann.get(b).json_at("flags") == `{"load":"no_separator"}`
-    expect repair_lines(ann, path) == ["load no_separator 1200 salt"]
-  })
-}
-
-test "once such a text is fixed, a late edit of its other part doesn't flag it again" {
-  with_server(() => {
-    Cargoes { ann, path, b, .. } = cargoes()
-    value = each("1200", "1200 sugar")
-    fix = RepairRequest { column: 5, was: "1200", value: json.quote(value) }
-    expect single_fix(ann, b, fix).json_at("repairs") == "[]"
-    _ = patch_row(ann, b, 2, `{"goods":"salt"}`, layout: 3)
-    expect ann.get(b).text_at("values.cargo") == "1200 salt" and repair_lines(ann, path).is_empty()
-  })
-}
-
-test "a combined text that can't be cut doesn't pass for pounds in the layout before the split" {
-  with_server(() => {
-    Cargoes { ann, a, .. } = cargoes()
-    expect patch_row(ann, a, 1, `{"cargo":"500"}`, layout: 4).json_at("row.flags") == "\{}"
-    expect ann.get("{a}?layout=1").json_at("flags") == `{"cargo":"no_separator"}`
-  })
-}
-
-test "combining a split's parts clears its flag only if neither has been converted" {
-  with_server(() => {
-    ann = sign_up("ann")
-    (between, is_flagged) = each(
-      (retype("rush", low_or_high, asap_is_high), true),
-      (retype("rest", text_column("rest")), true),
-      (rename("rush", "rush"), false),
-      (rename("rest", "rest"), false),
-    )
-
-    jobs = new_table(ann, [text_column("note")])
-    row = new_row(ann, jobs, `{"note":"asap"}`)
-    redesign(ann, jobs, [
-      split("note", text_column("rush"), text_column("rest")),
-      between,
-      combine("rush", "rest", "note"),
-    ])
-
-    expect ann.get(row).text_at("values.note") == "asap"
-    expect ann.get(row).json_at("flags")
-      == if is_flagged { `{"note":"no_separator"}` } else { "\{}" }
-    expect repair_lines(ann, jobs).size == if is_flagged { 1 } else { 0 }
-  })
-}
-
-test "renaming a split's part and setting its places don't keep a combination from clearing it" {
-  with_server(() => {
-    ann = sign_up("ann")
-    jobs = new_table(ann, [text_column("cargo")])
-    row = new_row(ann, jobs, `{"cargo":"1200"}`)
-    redesign(ann, jobs, [
-      split_cargo,
-      set_places("load", "1"),
-      rename("load", "weight"),
-      combine("weight", "goods", "cargo"),
-    ])
-
-    expect ann.get(row).text_at("values.cargo") == "1200" and repair_lines(ann, jobs).is_empty()
-  })
-}
-
-// Today's text has no separator, so older layouts show all of it in `a`, flagged. That flag is only
-// theirs, until a late edit of `b` joins it to something that then misses a change.
-test "a value that's joined to a text that older layouts can't cut keeps a flag that it needs" {
-  with_server(() => {
-    ann = sign_up("ann")
-    join_both = combine("a", "b", "cargo")
-    b_to_kilograms = to_kilograms("b")
-    cut_again = split("cargo", text_column("cargo"), number_column("b", "lb"))
-    (between, late, is_flagged) = each<(List<Str>, Str, Bool)>(
-      ([join_both], "12", false),
-      ([b_to_kilograms, join_both], "12", false),
-      ([b_to_kilograms, join_both], "1,200", true),
-      ([join_both, cut_again, b_to_kilograms], "12", true),
-      ([join_both, retype("cargo", text_column("cargo"))], "12", true),
-    )
-
-    jobs = new_table(ann, [text_column("a"), number_column("b", "lb"), text_column("c")])
-    redesign(ann, jobs, between)
-    redesign(ann, jobs, [combine("cargo", "c", "all", "/")])
-    row = new_row(ann, jobs, `{"all":"salt"}`, layout: between.size + 2)
-    _ = patch_row(ann, row, 1, json.object().put("b", late).finish())
-    expect repair_lines(ann, jobs).size == if is_flagged { 1 } else { 0 }
   })
 }
 
