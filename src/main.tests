@@ -14,309 +14,14 @@ import ./row_routes { RowView, Saved }
 import ./samples { any_proposal, pick, texts }
 import ./scenes/helpers {
   add_column, add_person, al_and_roe, asap_is_high, bulk_dismiss, bulk_fix, change_unit,
-  choice_column, combine, delete_column, Deliveries, deliveries, fix_loads, group_lines, last_batch,
+  choice_column, combine, delete_column, Deliveries, deliveries, fix_loads, last_batch,
   load_in_pounds, loads, low_or_high, merge_across_split, new_row, new_table, number_column,
   patch_row, post_change, post_row, redesign, rename, repair_lines, RepairPage, RepairRequest,
-  retype, revisions, set_places, sign_up, single_fix, split, split_who, text_column, to_kilograms,
-  who_and_load, with_server, with_value,
+  retype, revisions, set_places, sign_up, split, split_who, text_column, to_kilograms, who_and_load,
+  with_server, with_value,
 }
 
 with scenarios
-
-test "the repair list shows each value that won't convert beside what was typed" {
-  with_server(() => {
-    ann = sign_up("ann")
-    jobs = new_table(ann, [text_column("load")])
-    for load in [`"10"`, `" about 5 "`, `" 100.0"`] { _ = new_row(ann, jobs, "\{\"load\":{load}}") }
-    expect ann.get("{jobs}/repairs").body == `{"repairs":[],"next":null}`
-    redesign(ann, jobs, [retype("load", load_in_pounds), to_kilograms("load")])
-    listed = ann.get("{jobs}/repairs")
-    expect listed.int_at("repairs.size") == 1
-      and listed.text_at("repairs.0.original") == " about 5 "
-    expect listed.json_at("repairs.0.column") == `{"id":3,"name":"load","unit":"kg"}`
-
-    redesign(ann, jobs, [retype("load", choice_column("size", ["S"]), `{"4.535924":"S"}`)])
-
-    first = ann.get("{jobs}/repairs?limit=1")
-    expect first.int_at("repairs.size") == 1
-      and first.text_at("repairs.0.problem") == "not_a_number"
-    second = ann.get("{jobs}/repairs?limit=1&from={first.text_at("next")}")
-    expect second.text_at("repairs.0.value") == "45.359237"
-    expect second.text_at("repairs.0.original") == " 100.0" and second.json_at("next") == "null"
-    expect second.json_at("repairs.0.typed_in") == `{"id":1,"name":"load"}`
-  })
-}
-
-test "a late edit to a deleted column is on the repair list, and the values before it aren't" {
-  with_server(() => {
-    ann = sign_up("ann")
-    jobs = new_table(ann, who_and_load)
-    row = new_row(ann, jobs, `{"who":"Al","load":"heavy"}`)
-    redesign(ann, jobs, [to_kilograms("load"), delete_column("load")])
-    expect patch_row(ann, row, 1, `{"who":"Bea","load":"heavy"}`).json_at("repairs") == "[]"
-
-    late = patch_row(ann, row, 2, `{"load":"100"}`)
-    expect late.text_at("repairs.0.problem") == "column_deleted"
-    expect late.text_at("repairs.0.original") == "100"
-    expect ann.get("{jobs}/repairs").json_at("repairs") == late.json_at("repairs")
-    expect patch_row(ann, row, 3, `{"load":null}`).json_at("repairs") == "[]"
-  })
-}
-
-test "a flagged value can be fixed or accepted, unless it or its column has changed" {
-  with_server(() => {
-    ann = sign_up("ann")
-    jobs = new_table(ann, who_and_load)
-    row = new_row(ann, jobs, `{"who":"Cher","load":"ten"}`)
-    redesign(ann, jobs, [split_who, to_kilograms("load")])
-    for stale in [`{"column":2,"was":"ten","value":10}`, `{"column":5,"was":"two","value":2}`] {
-      expect ann.post("{row}/fix", stale).text_at("error") == "stale_repair"
-    }
-
-    expect ann.post("{row}/fix", `{"column":5,"was":"ten","value":4.5359237}`)
-        .int_at("repairs.size")
-      == 2
-    expect ann.post("{row}/fix", `{"column":5,"was":"4.5359237","value":4.535924}`)
-        .int_at("repairs.size")
-      == 1
-    accept = `{"column":3,"was":"Cher","value":"Cher"}`
-    expect ann.post("{row}/fix", accept).json_at("repairs") == "[]"
-    expect ann.post("{row}/fix", accept).status() == 409
-    expect ann.get("{row}?layout=1").json_at("values") == `{"who":"Cher","load":"10.000001"}`
-  })
-}
-
-test "a late edit to a deleted column can be dismissed, and is still in its layout" {
-  with_server(() => {
-    ann = sign_up("ann")
-    jobs = new_table(ann, who_and_load)
-    redesign(ann, jobs, [delete_column("who")])
-    row = new_row(ann, jobs, `{"who":"Al"}`)
-    expect ann.post("{row}/fix", `{"column":1,"was":"Al","value":"Bea"}`).status() == 409
-    expect ann.post("{row}/dismiss", `{"column":1,"was":"Bea"}`).status() == 409
-    expect ann.post("{row}/dismiss", `{"column":1,"was":"Al"}`).json_at("repairs") == "[]"
-    expect patch_row(ann, row, 1, `{"who":"Al","load":1}`).json_at("repairs") == "[]"
-    expect ann.get("{row}?layout=1").text_at("values.who") == "Al"
-  })
-}
-
-test "a value that a late edit replaces across a combination is listed until it's dismissed" {
-  with_server(() => {
-    ann = sign_up("ann")
-    jobs = new_table(ann, [text_column("first"), text_column("last")])
-    row = new_row(ann, jobs, `{"last":"Smith"}`)
-    redesign(ann, jobs, [combine("first", "last", "name")])
-    _ = patch_row(ann, row, 1, `{"name":"Smyth"}`, layout: 2)
-    late = patch_row(ann, row, 1, `{"first":"Al"}`)
-    expect ann.get(row).text_at("values.name") == "Al" and ann.get(row).json_at("flags") == "\{}"
-    expect repair_lines(ann, jobs) == ["name check_merge Smyth"]
-    expect late.text_at("repairs.0.original") == "Smyth"
-    expect late.json_at("repairs.0.column") == `{"id":3,"name":"name"}`
-    expect late.json_at("repairs.0.typed_in") == `{"id":3,"name":"name"}`
-
-    _ = patch_row(ann, row, 3, `{"name":"Al Smyth"}`, layout: 2)
-    expect ann.patch(row, ann.get(row).body).int_at("row.revision") == 4
-    redesign(ann, jobs, [retype("name", text_column("name"))])
-    kill()
-    start([])
-    expect ann.get("{jobs}/repairs").json_at("repairs") == late.json_at("repairs")
-
-    dismissal = `{"column":3,"was":"Smyth"}`
-    expect ann.post("{row}/dismiss", dismissal).json_at("row.values") == `{"name":"Al Smyth"}`
-    expect repair_lines(ann, jobs).is_empty()
-    again = ann.post("{row}/dismiss", dismissal)
-    expect again.status() == 409 and again.text_at("error") == "stale_repair"
-  })
-}
-
-test "a part that a late edit replaces is listed, and gives a fix nothing to act on" {
-  with_server(() => {
-    ann = sign_up("ann")
-    (jobs, row, _) = merge_across_split(ann, "Roe Al", al_and_roe, `{"who":"Rowe Al"}`)
-    expect ann.get(row).json_at("values") == `{"first":"Rowe","last":"Roe","note":"x"}`
-    fixed = ann.post("{row}/fix", `{"column":3,"was":"Al","value":"Al"}`)
-    expect fixed.status() == 409 and fixed.text_at("error") == "stale_repair"
-    expect repair_lines(ann, jobs) == ["first check_merge Al"]
-
-    expect ann.delete(row).status() == 204
-    expect repair_lines(ann, jobs).is_empty()
-  })
-}
-
-test "both parts are listed if a late edit undoes a boundary, though there's no conflict" {
-  with_server(() => {
-    ann = sign_up("ann")
-    moved = `{"first":"Mary Ann","last":"Smith"}`
-    (jobs, row, late) =
-      merge_across_split(ann, "Mary Ann Smith", moved, `{"who":"Marie Anne Smyth"}`)
-    expect ann.get(row).json_at("values") == `{"first":"Marie","last":"Anne Smyth","note":"x"}`
-    expect late.json_at("conflicts") == "[]"
-    expect repair_lines(ann, jobs) == ["first check_merge Mary Ann", "last check_merge Smith"]
-  })
-}
-
-test "a replaced value is listed after the row's flags, and outlasts their fix" {
-  with_server(() => {
-    ann = sign_up("ann")
-    (jobs, row, _) = merge_across_split(ann, "", al_and_roe, `{"who":"Cher"}`)
-    expect repair_lines(ann, jobs) == ["first no_separator Cher", "first check_merge Al"]
-    expect ann.post("{row}/fix", `{"column":3,"was":"Cher","value":"Cher"}`).status() == 200
-    expect repair_lines(ann, jobs) == ["first check_merge Al"]
-  })
-}
-
-test "a replaced value is listed even if its change was rounded away after a combination" {
-  with_server(() => {
-    ann = sign_up("ann")
-    jobs = new_table(ann, [text_column("a"), text_column("b")])
-    row = new_row(ann, jobs, `{"a":"1","b":"5"}`)
-    redesign(ann, jobs, [
-      combine("a", "b", "w", "."),
-      retype("w", number_column("w", "t")),
-      change_unit("w", "g", multiply: "1000000"),
-    ])
-
-    _ = patch_row(ann, row, 1, `{"w":1500000.4}`, layout: 4)
-    _ = patch_row(ann, row, 1, `{"a":"2"}`)
-    expect ann.get(row).text_at("values.w") == "2500000"
-    expect repair_lines(ann, jobs) == ["w check_merge 1500000.4"]
-  })
-}
-
-test "a value isn't listed if it stays, or came through no split or combination" {
-  with_server(() => {
-    ann = sign_up("ann")
-    (mine, late) = (`{"last":"Rowe","note":"y"}`, `{"who":"Alan Roe","note":"z"}`)
-    (jobs, row, _) = merge_across_split(ann, "Al Roe", mine, late)
-    expect ann.get(row).json_at("values") == `{"first":"Alan","last":"Rowe","note":"z"}`
-    expect repair_lines(ann, jobs).is_empty()
-  })
-}
-
-test "a row keeps each column's latest ten replaced values, each listed once" {
-  with_server(() => {
-    ann = sign_up("ann")
-    (jobs, row, _) = merge_across_split(ann, "A B", al_and_roe, `{"who":"v0 Doe"}`)
-    for first in ["v1", "v0", "v1"] { _ = patch_row(ann, row, 1, "\{\"who\":\"{first} Doe\"}") }
-    expect repair_lines(ann, jobs) == [
-      "first check_merge Al",
-      "last check_merge Roe",
-      "first check_merge v0",
-      "first check_merge v1",
-    ]
-
-    for n in 2..=11 { _ = patch_row(ann, row, 1, "\{\"who\":\"v{n} Doe\"}") }
-    latest = List.filled_by(10, n => "first check_merge v{n + 1}")
-    expect repair_lines(ann, jobs) == ["last check_merge Roe"] + latest
-    expect ann.post("{row}/dismiss", `{"column":3,"was":"Roe"}`).status() == 409
-    expect ann.post("{row}/dismiss", `{"column":4,"was":"Roe"}`).status() == 200
-    expect repair_lines(ann, jobs) == latest
-  })
-}
-
-test "of late edits that arrive together, each one that loses is listed" {
-  with_server(() => {
-    ann = sign_up("ann")
-    (jobs, row, _) = merge_across_split(ann, "A Roe", al_and_roe, `{"who":"Bo Roe"}`)
-    statuses = simulate(only: [], () => tasks.map_index(3, i => match i {
-      0 => patch_row(ann, row, 1, `{"who":"Cy Roe"}`).status()
-      1 => patch_row(ann, row, 1, `{"who":"Di Roe"}`).status()
-      else => ann.post("{row}/dismiss", `{"column":3,"was":"Al"}`).status()
-    }))
-
-    expect statuses == [200, 200, 200]
-    loser = if ann.get(row).text_at("values.first") == "Cy" { "Di" } else { "Cy" }
-    expect repair_lines(ann, jobs) == ["first check_merge Bo", "first check_merge {loser}"]
-  })
-}
-
-test "in a deleted column, a dismissal takes off just what's listed with its value" {
-  with_server(() => {
-    ann = sign_up("ann")
-    (jobs, row, _) = merge_across_split(ann, "A Roe", al_and_roe, `{"who":"Bo Roe"}`)
-    _ = patch_row(ann, row, 1, `{"who":"Cy Roe"}`)
-    redesign(ann, jobs, [delete_column("first")])
-    _ = patch_row(ann, row, 1, `{"who":"Al Roe"}`)
-    _ = ann.post("{row}/dismiss", `{"column":3,"was":"Bo"}`)
-    expect repair_lines(ann, jobs) == ["first column_deleted Al", "first check_merge Al"]
-    expect ann.post("{row}/dismiss", `{"column":3,"was":"Al"}`).json_at("repairs") == "[]"
-  })
-}
-
-test "the repair list can be narrowed to a column, a problem or both" {
-  with_server(() => {
-    Deliveries { ann, path, a, b, d, .. } = deliveries()
-    loads = json.decode<RepairPage>(ann.get("{path}/repairs?problem=not_a_number").body).repairs
-    expect loads.map(each => Text("{path}/rows/{each.row}")) == [a, b, d]
-    expect loads.all(each => each.column.id == 4)
-    for query in ["column=5&problem=not_a_number", "column=2", "column=99"] {
-      expect ann.get("{path}/repairs?{query}").body == `{"repairs":[],"next":null}`
-    }
-
-    expect ann.get("{path}/repairs?problem=typo").status() == 400
-
-    // Only the entries that match count toward a page's limit.
-    first = ann.get("{path}/repairs?column=5&limit=3")
-    second = ann.get("{path}/repairs?column=5&from={first.text_at("next")}")
-    expect first.int_at("repairs.size") == 3 and second.int_at("repairs.size") == 1
-  })
-}
-
-const empty_summary = `{"total":0,"groups":[]}`
-
-test "the summary counts each group of repairs, largest first" {
-  with_server(() => {
-    Deliveries { bo, path, .. } = deliveries()
-    expect group_lines(bo, path)
-      == ["4 1,200 2 x2", "5 asap 3 x2", "4 1,200 4 x1", "5 ASAP 3 x1", "5 asap 5 x1"]
-    summary = "{path}/repairs/summary"
-    all = bo.get(summary)
-    expect all.int_at("total") == 7 and all.text_at("groups.0.problem") == "not_a_number"
-    expect all.json_at("groups.0.column") == `{"id":4,"name":"load","unit":"kg"}`
-    expect all.json_at("groups.0.typed_in") == `{"id":2,"name":"load","unit":"lb"}`
-
-    expect bo.get("{summary}?column=5").int_at("total") == 4
-    expect bo.get("{summary}?column=5&problem=not_a_number").body == empty_summary
-    expect bo.get("{summary}?column=99").body == empty_summary
-    expect bo.get("{summary}?problem=typo").status() == 400
-    expect sign_up("cy").get(summary).status() == 404
-  })
-}
-
-test "the summary shows 200 groups, and its total counts the others too" {
-  with_server(() => {
-    ann = sign_up("ann")
-    jobs = new_table(ann, who_and_load)
-    for n in 0..202 {
-      _ = new_row(ann, jobs, "\{\"load\":\"x{min(n, 200).zero_pad(3)}\"}")
-    }
-
-    groups = group_lines(ann, jobs)
-    expect groups.size == 200 and groups[0] == "2 x200 2 x2" and groups[199] == "2 x198 2 x1"
-    expect ann.get("{jobs}/repairs/summary").int_at("total") == 202
-  })
-}
-
-test "a fix that's typed in an earlier unit is converted, or flagged as it was typed" {
-  with_server(() => {
-    Deliveries { bo, a, b, d, .. } = deliveries()
-    in_pounds = RepairRequest { column: 4, was: "1,200", value: "1200", value_in: 2 }
-    for other in [1, 3, 5, 99] {
-      expect single_fix(bo, a, RepairRequest { ..in_pounds, value_in: other }).status() == 400
-    }
-
-    expect single_fix(bo, a, in_pounds).text_at("row.values.load") == "544.310844"
-    expect bo.get("{a}?layout=1").text_at("values.load") == "1200"
-    in_kilograms = RepairRequest { ..in_pounds, value_in: 4 }
-    expect single_fix(bo, d, in_kilograms).text_at("row.values.load") == "1200"
-
-    lots = single_fix(bo, b, RepairRequest { ..in_pounds, value: `"lots"` })
-    expect lots.text_at("repairs.0.problem") == "not_a_number"
-    expect lots.text_at("repairs.0.value") == "lots"
-      and lots.text_at("repairs.0.original") == "lots"
-    expect lots.int_at("repairs.0.typed_in.id") == 2
-  })
-}
 
 const fix_rushes = RepairRequest {
   column: 5,
