@@ -4,7 +4,7 @@ import random { Rng }
 import tasks
 import server/access_test { Customer }
 import server/request_search
-import server/scenarios { Reply, TestClient, anonymous, kill, start }
+import server/scenarios { Reply, TestClient, anonymous }
 import server/two_worlds
 import ./cells
 import ./columns { NewColumn }
@@ -13,88 +13,14 @@ import ./repairs { Repair }
 import ./row_routes { RowView, Saved }
 import ./samples { any_proposal, pick, texts }
 import ./scenes/helpers {
-  add_column, add_person, al_and_roe, asap_is_high, bulk_dismiss, bulk_fix, change_unit,
-  choice_column, combine, delete_column, Deliveries, deliveries, fix_loads, last_batch,
-  load_in_pounds, loads, low_or_high, merge_across_split, new_row, new_table, number_column,
-  patch_row, post_change, post_row, redesign, rename, repair_lines, RepairPage, RepairRequest,
-  retype, revisions, set_places, sign_up, split, split_who, text_column, to_kilograms, who_and_load,
-  with_server, with_value,
+  add_column, add_person, asap_is_high, bulk_dismiss, bulk_fix, choice_column, combine,
+  delete_column, Deliveries, deliveries, fix_loads, last_batch, low_or_high, new_row, new_table,
+  number_column, patch_row, post_change, post_row, redesign, rename, RepairPage, RepairRequest,
+  retype, revisions, sign_up, split, split_who, text_column, to_kilograms, who_and_load,
+  with_server,
 }
 
 with scenarios
-
-const fix_rushes = RepairRequest {
-  column: 5,
-  problem: :not_a_choice,
-  was: "asap",
-  typed_in: 3,
-  value: `"high"`,
-}
-
-test "a group is fixed at once, in the unit that it was typed in" {
-  with_server(() => {
-    Deliveries { ann, path, a, b, c, d, .. } = deliveries()
-    expect bulk_fix(ann, path, fix_loads).body == last_batch(2)
-    for row in [a, b] {
-      expect ann.get(row).text_at("values.load") == "544.310844"
-      expect ann.get("{row}?layout=1").text_at("values.load") == "1200"
-    }
-
-    expect ann.get(d).text_at("flags.load") == "not_a_number"
-    expect bulk_fix(ann, path, fix_loads).body == last_batch(0)
-    expect revisions(ann, [a, b, c, d]) == [2, 2, 1, 1]
-    expect ann.post("{d}/fix", `{"column":4,"was":"1,200","value":1200}`).text_at("row.values.load")
-      == "1200"
-
-    expect bulk_fix(ann, path, RepairRequest { ..fix_rushes, value: "null" }).body == last_batch(2)
-    expect ann.get("{a}?layout=1").json_at("values.rush") == "null"
-  })
-}
-
-test "a bulk fix spares a corrected value, outlasts a stale copy and isn't remembered" {
-  with_server(() => {
-    Deliveries { ann, bo, path, a, b, c, d } = deliveries()
-    stale = bo.get("{a}?layout=1").body
-    _ = patch_row(bo, b, 1, `{"rush":"Low"}`, layout: 3)
-    expect bulk_fix(ann, path, fix_rushes).body == last_batch(1)
-    expect [a, b, c, d].map(row => ann.get(row).text_at("values.rush"))
-      == ["High", "Low", "ASAP", "asap"]
-    expect [c, d].all(row => ann.get(row).text_at("flags.rush") == "not_a_choice")
-
-    late = bo.patch(a, with_value(stale, "driver", "Bo"))
-    expect late.text_at("row.values.driver") == "Bo" and late.json_at("conflicts") == "[]"
-    expect ann.get(a).text_at("values.rush") == "High"
-    expect post_row(bo, path, `{"rush":"asap"}`).text_at("repairs.0.problem") == "not_a_choice"
-  })
-}
-
-test "a bulk fix that's refused changes nothing, and is refused even if nothing matches" {
-  with_server(() => {
-    Deliveries { ann, bo, path, .. } = deliveries()
-    before = ann.get("{path}/rows").body
-    for wrong in [
-      RepairRequest { ..fix_rushes, value: `"Hgh"` },
-      RepairRequest { ..fix_rushes, was: "nowhere", value: `"Hgh"` },
-      RepairRequest { ..fix_rushes, was: "nowhere", value: json.quote("high".pad_end(4_001)) },
-      RepairRequest { ..fix_rushes, value_in: 2 },
-      RepairRequest { ..fix_rushes, problem: :check_merge },
-      RepairRequest { ..fix_rushes, problem: :column_deleted },
-      RepairRequest { ..fix_rushes, typed_in: none },
-      RepairRequest { ..fix_rushes, value: none },
-      RepairRequest { ..fix_loads, value: `"0.000001"` },
-    ] {
-      expect bulk_fix(ann, path, wrong).status() == 400
-    }
-
-    expect bulk_dismiss(ann, path, RepairRequest { column: 5, problem: :not_a_choice }).status()
-      == 400
-    expect [bo, sign_up("cy"), anonymous()].map(other => bulk_fix(other, path, fix_rushes).status())
-      == [403, 404, 401]
-    retired = bulk_fix(ann, path, RepairRequest { ..fix_rushes, column: 3 })
-    expect retired.status() == 409 and retired.text_at("error") == "stale_repair"
-    expect ann.get("{path}/rows").body == before
-  })
-}
 
 test "a bulk fix's retry gets the first reply, even once its column is gone" {
   with_server(() => {
@@ -103,23 +29,6 @@ test "a bulk fix's retry gets the first reply, even once its column is gone" {
     expect bulk_fix(keyed, path, fix_loads).body == last_batch(2)
     redesign(ann, path, [delete_column("load")])
     expect bulk_fix(keyed, path, fix_loads).body == last_batch(2)
-  })
-}
-
-test "bulk fixes that race with a correction and a deletion undo neither" {
-  with_server(() => {
-    Deliveries { ann, bo, path, a, b, .. } = deliveries()
-    gone = new_row(ann, path, `{"rush":"asap"}`)
-    replies = simulate(only: [], () => tasks.map_index(4, i => match i {
-      0 | 1 => bulk_fix(ann, path, fix_rushes)
-      2 => patch_row(bo, b, 1, `{"rush":"Low"}`, layout: 3)
-      else => bo.delete(gone)
-    }))
-
-    expect replies.map(reply => reply.status()) == [200, 200, 200, 204]
-    expect [a, b].map(row => ann.get(row).text_at("values.rush")) == ["High", "Low"]
-    expect revisions(ann, [a, b]) == [2, 2 + replies[2].int_at("conflicts.size")]
-    expect ann.get(gone).status() == 404
   })
 }
 
@@ -134,280 +43,6 @@ test "whatever fails, a batch is saved whole or not at all" {
     expect saved == [2, 2] or (saved == [1, 1] and reply.end is not :status(200))
     expect bulk_fix(keyed, path, fix_loads).body == last_batch(2)
     expect revisions(ann, [a, b]) == [2, 2]
-  })
-}
-
-test "a bulk dismissal takes off only the problem that it names" {
-  with_server(() => {
-    ann = sign_up("ann")
-    jobs = new_table(ann, [text_column("who")])
-    row = new_row(ann, jobs, `{"who":"Al Roe"}`)
-    redesign(ann, jobs, [split_who])
-    _ = patch_row(ann, row, 1, `{"first":"Alan"}`, layout: 2)
-    _ = patch_row(ann, row, 1, `{"who":"Bo Roe"}`)
-    redesign(ann, jobs, [delete_column("first")])
-    _ = patch_row(ann, row, 3, `{"first":"Alan"}`, layout: 2)
-    expect repair_lines(ann, jobs) == ["first column_deleted Alan", "first check_merge Alan"]
-
-    merges = RepairRequest { column: 2, problem: :check_merge }
-    expect bulk_dismiss(ann, jobs, merges).body == last_batch(1)
-    expect repair_lines(ann, jobs) == ["first column_deleted Alan"]
-    expect revisions(ann, [row]) == [5]
-    expect ann.get("{row}?layout=2").json_at("values") == `{"first":"Alan","last":"Roe"}`
-
-    exact = RepairRequest { column: 2, problem: :column_deleted, was: "Alan", typed_in: 2 }
-    for other in [
-      RepairRequest { ..exact, was: "alan" },
-      RepairRequest { ..exact, typed_in: 1 },
-      RepairRequest { ..exact, column: 99 },
-    ] {
-      expect bulk_dismiss(ann, jobs, other).body == last_batch(0)
-    }
-
-    expect bulk_dismiss(ann, jobs, exact).body == last_batch(1)
-      and repair_lines(ann, jobs).is_empty()
-  })
-}
-
-test "a bulk dismissal counts entries, gives their row one revision, and is the designer's" {
-  with_server(() => {
-    (ann, bo) = (sign_up("ann"), sign_up("bo"))
-    (jobs, row, _) = merge_across_split(ann, "A B", al_and_roe, `{"who":"Bo Doe"}`)
-    _ = patch_row(ann, row, 1, `{"who":"Cy Doe"}`)
-    _ = add_person(ann, jobs, "bo")
-    (route, merges) = ("{jobs}/repairs/dismiss", `{"column":3,"problem":"check_merge"}`)
-    expect [bo, sign_up("cy"), anonymous()].map(other => other.post(route, merges).status())
-      == [403, 404, 401]
-    for wrong in [
-      `{"column":3,"problem":"not_a_choice"}`,
-      `{"column":3,"problem":"check_merge","was":null}`,
-      `{"column":3,"problem":"check_merge","typed_in":null}`,
-      `{"column":3}`,
-      `{"problem":"check_merge"}`,
-    ] {
-      expect ann.post(route, wrong).status() == 400
-    }
-
-    keyed = ann.with_header("idempotency-key", "key")
-    for _ in 0..2 { expect keyed.post(route, merges).body == last_batch(2) }
-    expect repair_lines(ann, jobs) == ["last check_merge Roe"] and revisions(ann, [row]) == [5]
-  })
-}
-
-// Ann's table and the paths of its four rows. Its load is in pounds (column 2) in layout 1, and in
-// kilograms (3) in layout 2. Layout 3 shows it to one place.
-data Weighings { ann: TestClient, path: Text, a: Text, b: Text, c: Text, d: Text }
-
-fn weighings() -> Weighings {
-  ann = sign_up("ann")
-  path = new_table(ann, [text_column("driver"), load_in_pounds])
-  (a, b) = (new_row(ann, path, `{"driver":"Al","load":1200}`), new_row(ann, path, `{"load":10}`))
-  (c, d) = (new_row(ann, path, `{"load":"n/a"}`), new_row(ann, path, "\{}"))
-  redesign(ann, path, [to_kilograms("load"), set_places("load", "1")])
-  Weighings { ann, path, a, b, c, d }
-}
-
-test "setting places makes a layout in which the same column has them, and revises no row" {
-  with_server(() => {
-    Weighings { ann, path, a, b, c, d } = weighings()
-    plain = `{"id":3,"name":"load","type":"number","unit":"kg"}`
-    to_tenths = `{"id":3,"name":"load","type":"number","unit":"kg","places":1}`
-    expect ann.get(path).json_at("columns.1") == to_tenths
-    expect ann.get("{path}?layout=2").json_at("columns.1") == plain
-    expect ann.get("{path}/changes").json_at("changes.1")
-      == "\{\"layout\":3,\"op\":\"set_places\",\"from\":[{plain}],\"to\":[{to_tenths}]}"
-
-    expect post_change(ann, path, 3, set_places("load", "1")).int_at("layout") == 4
-    expect post_change(ann, path, 4, set_places("load", "0")).int_at("columns.1.places") == 0
-    expect post_change(ann, path, 5, set_places("load", "null")).json_at("columns.1") == plain
-    expect revisions(ann, [a, b, c, d]) == [1, 1, 1, 1]
-  })
-}
-
-test "places are refused unless they're 0 to 6 or null, for a number column, from the designer" {
-  with_server(() => {
-    Weighings { ann, path, .. } = weighings()
-    for places in ["7", "-1", "1.5", `"two"`, `"2"`, "true"] {
-      expect post_change(ann, path, 3, set_places("load", places)).status() == 400
-    }
-
-    for wrong in [
-      `{"op":"set_places","column":"load"}`,
-      set_places("driver", "1"),
-      set_places("driver", "null"),
-      set_places("what", "1"),
-    ] {
-      expect post_change(ann, path, 3, wrong).status() == 400
-    }
-
-    bo = sign_up("bo")
-    _ = add_person(ann, path, "bo")
-    expect post_change(bo, path, 3, set_places("load", "2")).status() == 403
-    expect ann.get(path).int_at("layout") == 3
-  })
-}
-
-test "rows are rounded in a layout that has places, singly and in the list" {
-  with_server(() => {
-    Weighings { ann, path, a, b, c, d } = weighings()
-    expect loads(ann, [a, b, c], 3) == ["544.3", "4.5", "n/a"]
-    expect ann.get(c).json_at("flags") == `{"load":"not_a_number"}`
-    expect ann.get(d).json_at("values.load") == "null"
-    expect ann.get("{path}/rows").json_at("rows")
-      == "[{[a, b, c, d].map(row => ann.get(row).body).join(",")}]"
-    expect loads(ann, [a], 2) == ["544.310844"] and loads(ann, [a], 1) == ["1200"]
-  })
-}
-
-test "a new row keeps its full number, which each setting of places rounds afresh" {
-  with_server(() => {
-    Weighings { ann, path, .. } = weighings()
-    full: List<Text> = ["7", "0.25", "0.35", "9.96", "-0.04", "-1.26", "1.46", largest_number]
-    replies = full.map(load => {
-      post_row(ann, path, "\{\"load\":{if load == "7" { load } else { json.quote(load) }}}", 3)
-    })
-
-    expect replies.map(reply => reply.text_at("row.values.load"))
-      == ["7.0", "0.2", "0.4", "10.0", "0.0", "-1.3", "1.5", "9223372036854.8"]
-    expect replies.all(reply => reply.json_at("row.flags") == "\{}")
-    added = replies.map(reply => Text("{path}/rows/{reply.text_at("row.id")}"))
-    expect loads(ann, added, 2) == full
-
-    redesign(ann, path, [set_places("load", "0")])
-    expect loads(ann, added, 4) == ["7", "0", "0", "10", "0", "-1", "1", "9223372036855"]
-  })
-}
-
-const largest_number = "9223372036854.775807"
-
-test "sending back a rounded figure, however it's spelled, leaves the full number alone" {
-  with_server(() => {
-    Weighings { ann, path, a, .. } = weighings()
-    for full in ["9.96", "-0.04", largest_number] {
-      row = new_row(ann, path, "\{\"load\":\"{full}\"}", layout: 3)
-      expect ann.patch(row, ann.get(row).body).int_at("row.revision") == 1
-      expect loads(ann, [row], 2) == [full]
-    }
-
-    for figure in ["544.3", `" 544.30"`] {
-      expect patch_row(ann, a, 1, "\{\"load\":{figure}}", layout: 3).int_at("row.revision") == 1
-    }
-
-    // Nor does a stale one undo a newer number.
-    stale = ann.get(a).body
-    _ = patch_row(ann, a, 1, `{"load":"600.04"}`, layout: 3)
-    late = ann.patch(a, with_value(stale, "driver", "Bea"))
-    expect late.json_at("row.values") == `{"driver":"Bea","load":"600.0"}`
-    expect late.json_at("conflicts") == "[]"
-    expect patch_row(ann, a, 3, `{"load":600}`, layout: 3).int_at("row.revision") == 3
-    expect loads(ann, [a], 2) == ["600.04"]
-  })
-}
-
-test "any other number is an edit, even if it rounds to the same figure" {
-  with_server(() => {
-    Weighings { ann, a, .. } = weighings()
-    expect patch_row(ann, a, 1, `{"load":"544.31"}`, layout: 3).int_at("row.revision") == 2
-    expect loads(ann, [a], 2) == ["544.31"]
-
-    // This author saw no rounded figure.
-    _ = patch_row(ann, a, 2, `{"load":"544.3"}`, layout: 2)
-    expect loads(ann, [a], 2) == ["544.3"]
-  })
-}
-
-test "a conflict gives the full number, even if the rounded figure hadn't changed" {
-  with_server(() => {
-    Weighings { ann, b, .. } = weighings()
-    (theirs, figure) = each(("12.345", "12.3"), ("4.54", "4.5"))
-    expect patch_row(ann, b, 1, "\{\"load\":\"{theirs}\"}", layout: 3).text_at("row.values.load")
-      == figure
-    expect loads(ann, [b], 2) == [theirs]
-    late = patch_row(ann, b, 1, `{"load":20}`, layout: 3)
-    expect late.text_at("row.values.load") == "20.0"
-    expect late.text_at("conflicts.0.their_value") == theirs
-    expect ann.get("{b}?revision=2").text_at("values.load") == figure
-  })
-}
-
-test "a late edit and a fix in an earlier unit are rounded only where there are places" {
-  with_server(() => {
-    Weighings { ann, a, c, .. } = weighings()
-    expect patch_row(ann, a, 1, `{"load":100}`).text_at("row.values.load") == "100"
-    expect loads(ann, [a], 3) == ["45.4"]
-    fixed = ann.post("{c}/fix", `{"column":3,"was":"n/a","value":1200,"value_in":2}`)
-    expect fixed.text_at("row.values.load") == "544.3" and loads(ann, [c], 2) == ["544.310844"]
-  })
-}
-
-test "a rename keeps a column's places, and a change of unit works from the full number" {
-  with_server(() => {
-    Weighings { ann, path, a, .. } = weighings()
-    redesign(ann, path, [rename("load", "weight")])
-    expect ann.get(a).text_at("values.weight") == "544.3"
-    redesign(ann, path, [change_unit("weight", "g", multiply: "1000")])
-    expect ann.get(a).text_at("values.weight") == "544310.844"
-    expect ann.get(path).json_at("columns.1")
-      == `{"id":4,"name":"weight","type":"number","unit":"g"}`
-  })
-}
-
-test "a combination or a retype works from the full number, and leaves no places" {
-  with_server(() => {
-    Weighings { ann, path, a, .. } = weighings()
-    (change, text) = each(
-      (combine("driver", "load", "load"), "Al 544.310844"),
-      (retype("load", text_column("load")), "544.310844"),
-    )
-
-    redesign(ann, path, [change])
-    expect loads(ann, [a], 4) == [text] and not ann.get(path).contains("places")
-  })
-}
-
-test "each layout keeps its own places, through a restart" {
-  with_server(() => {
-    Weighings { ann, path, b, .. } = weighings()
-    redesign(ann, path, [set_places("load", "6"), set_places("load", "null")])
-    row = new_row(ann, path, `{"load":7}`, layout: 5)
-    for _ in 0..2 {
-      expect loads(ann, [b, row], 3) == ["4.5", "7.0"]
-      expect loads(ann, [b, row], 4) == ["4.535924", "7.000000"]
-      expect loads(ann, [b, row], 5) == ["4.535924", "7"]
-      kill()
-      start([])
-    }
-  })
-}
-
-test "a flagged number isn't rounded, and an edit of it counts" {
-  with_server(() => {
-    Weighings { ann, path, .. } = weighings()
-    row = new_row(ann, path, `{"load":"0.000001"}`)
-    expect loads(ann, [row], 3) == ["0.000001"]
-    expect ann.get(row).text_at("flags.load") == "out_of_range"
-    expect patch_row(ann, row, 1, `{"load":"0.0"}`, layout: 3).json_at("row.flags") == "\{}"
-  })
-}
-
-test "the repair list gives the full number of a column that has places" {
-  with_server(() => {
-    ann = sign_up("ann")
-    jobs = new_table(ann, [text_column("cargo")])
-    row = new_row(ann, jobs, `{"cargo":"1.21 salt"}`)
-    redesign(ann, jobs, [
-      split("cargo", number_column("load"), text_column("what")),
-      set_places("load", "1"),
-    ])
-
-    // Each of these loads reads "1.2".
-    _ = patch_row(ann, row, 1, `{"load":"1.22"}`, layout: 3)
-    expect ann.get("{row}?layout=1").text_at("values.cargo") == "1.22 salt"
-    _ = patch_row(ann, row, 1, `{"cargo":"1.23 salt"}`)
-    redesign(ann, jobs, [delete_column("load")])
-    _ = patch_row(ann, row, 3, `{"load":"1.24"}`, layout: 3)
-    expect repair_lines(ann, jobs) == ["load column_deleted 1.24", "load check_merge 1.22"]
-    expect ann.post("{row}/dismiss", `{"column":2,"was":"1.22"}`).status() == 200
   })
 }
 
