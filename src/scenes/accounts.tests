@@ -41,3 +41,13 @@ test "a join code of under 16 bytes stops the server from starting" {
     expect not ended.stderr.contains(code)
   })
 }
+
+test "logging out ends only the token that it's sent with, and the health check needs none" {
+  with_server(() => {
+    first = sign_up("ann")
+    second = as_user("ann").with_login(post_login(anonymous(), "/login", "ann"))
+    expect second.post("/logout", "").status() == 204
+    expect second.get("/tables").status() == 401 and first.get("/tables").status() == 200
+    expect anonymous().get("/healthz").status() == 200
+  })
+}

@@ -1,9 +1,11 @@
 // Adding, deleting, renaming and retyping columns, and the list of changes.
+import json { Json }
 import tasks
 import server/scenarios
 import ./helpers {
-  add_column, add_person, asap_is_high, delete_column, low_or_high, new_row, new_table, patch_row,
-  post_change, redesign, rename, retype, sign_up, text_column, with_server,
+  add_column, add_person, asap_is_high, choice_column, combine, delete_column, load_in_pounds,
+  low_or_high, new_row, new_table, patch_row, post_change, redesign, rename, repair_lines, retype,
+  sign_up, split_who, text_column, to_kilograms, with_server,
 }
 
 with scenarios
@@ -75,5 +77,52 @@ test "free text is turned into choices, and the old layout still shows it as typ
     _ = patch_row(ann, row, 1, `{"rush":"low"}`, layout: 2)
     expect ann.get("{row}?layout=1").text_at("values.rush") == "Low"
     expect ann.get("{row}?revision=1").text_at("values.rush") == "High"
+  })
+}
+
+test "a value that no old choice became is flagged only in the older layout" {
+  with_server(() => {
+    ann = sign_up("ann")
+    jobs = new_table(ann, [choice_column("p", ["Low", "High"])])
+    three_choices = choice_column("p", ["Low", "Medium", "High"])
+    redesign(ann, jobs, [retype("p", three_choices, `{"Low":"Medium"}`)])
+    row = new_row(ann, jobs, `{"p":"Low"}`, layout: 2)
+    expect ann.get(row).json_at("flags") == "\{}" and repair_lines(ann, jobs).is_empty()
+
+    older = ann.get("{row}?layout=1")
+    expect older.text_at("values.p") == "Low" and older.text_at("flags.p") == "no_equivalent"
+    expect ann.patch(row, older.body).int_at("row.revision") == 1
+  })
+}
+
+data ListedColumn { id: Int }
+data ListedChange { layout: Int, op: Text, from: List<ListedColumn>, to: List<ListedColumn> }
+data ChangePage is Json { changes: List<ListedChange> }
+
+test "the list of changes has each one's layout, op and columns" {
+  with_server(() => {
+    ann = sign_up("ann")
+    jobs = new_table(ann, [text_column("who")])
+    redesign(ann, jobs, [
+      add_column(text_column("load")),
+      retype("load", load_in_pounds),
+      to_kilograms("load"),
+      split_who,
+      combine("first", "last", "who"),
+      delete_column("load"),
+    ])
+
+    listed = json.decode<ChangePage>(ann.get("{jobs}/changes").body).changes.map(each => {
+      Text("{each.layout} {each.op} {each.from.map(it => it.id)} {each.to.map(it => it.id)}")
+    })
+
+    expect listed == [
+      "2 add [] [2]",
+      "3 retype [2] [3]",
+      "4 change_unit [3] [4]",
+      "5 split [1] [5, 6]",
+      "6 combine [5, 6] [7]",
+      "7 delete [4] []",
+    ]
   })
 }

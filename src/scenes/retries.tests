@@ -86,3 +86,19 @@ test "a retry doesn't show a row to someone who has been removed since" {
     expect not patch_row(bo, row, 1, `{"load":1}`).contains("Al Roe")
   })
 }
+
+// README.md gives this as a limit.
+test "once its author has been removed from any table, a retry is only told that it's done" {
+  with_server(() => {
+    (ann, bo) = (sign_up("ann"), sign_up("bo"))
+    (anns_jobs, bos_jobs) = (new_table(ann, who_and_load), new_table(bo, who_and_load))
+    bo_id = add_person(ann, anns_jobs, "bo").text_at("id")
+    keyed = bo.with_header("idempotency-key", "key")
+    expect post_row(keyed, bos_jobs, `{"who":"Al"}`).status() == 201
+    expect ann.delete("{anns_jobs}/people/{bo_id}").status() == 204
+
+    retry = post_row(keyed, bos_jobs, `{"who":"Al"}`)
+    expect retry.status() == 409 and retry.text_at("error") == "already_done"
+    expect bo.get("{bos_jobs}/rows").int_at("rows.size") == 1
+  })
+}

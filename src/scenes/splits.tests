@@ -217,3 +217,31 @@ test "a late edit isn't lost when others' edits make its whole look unchanged" {
     expect ann.get(row).text_at("values.first") == "Cher"
   })
 }
+
+// README.md gives this and the next as limits.
+test "correcting a lone second part in the whole moves it, or its start, to the first column" {
+  with_server(() => {
+    ann = sign_up("ann")
+    jobs = new_table(ann, [text_column("who")])
+    redesign(ann, jobs, [split_who])
+    a = new_row(ann, jobs, `{"last":"Van Dyke"}`, layout: 2)
+    b = new_row(ann, jobs, `{"last":"Smyth"}`, layout: 2)
+    _ = patch_row(ann, a, 1, `{"who":"Van Dijk"}`)
+    _ = patch_row(ann, b, 1, `{"who":"Smith"}`)
+    expect ann.get(a).json_at("values") == `{"first":"Van","last":"Dijk"}`
+    expect ann.get(b).json_at("values") == `{"first":"Smith","last":null}`
+    expect repair_lines(ann, jobs) == ["first no_separator Smith"]
+  })
+}
+
+test "a spelling that's corrected after a split doesn't survive an edit of the other part" {
+  with_server(() => {
+    ann = sign_up("ann")
+    jobs = new_table(ann, [text_column("time")])
+    row = new_row(ann, jobs, `{"time":"9:5"}`)
+    redesign(ann, jobs, [split("time", number_column("hour"), number_column("minute"), ":")])
+    expect patch_row(ann, row, 1, `{"time":"9:05"}`).text_at("row.values.time") == "9:05"
+    _ = patch_row(ann, row, 2, `{"hour":10}`, layout: 2)
+    expect ann.get("{row}?layout=1").text_at("values.time") == "10:5"
+  })
+}

@@ -2,7 +2,9 @@
 import json
 import server/scenarios { anonymous }
 import ../columns { NewColumn }
-import ./helpers { choice_column, post_table, sign_up, text_column, with_server }
+import ./helpers {
+  choice_column, new_table, post_table, sign_up, text_column, who_and_load, with_server,
+}
 
 with scenarios
 
@@ -52,5 +54,27 @@ test "a table can be created with as many columns and choices as the limits allo
     })
 
     expect post_table(sign_up("ann"), widest.map(column => json.encode(column))).status() == 201
+  })
+}
+
+test "tables are listed in pages, and no list takes a limit outside 1 to 200" {
+  with_server(() => {
+    ann = sign_up("ann")
+    paths = List.filled_by(3, _ => new_table(ann, who_and_load))
+    first = ann.get("/tables?limit=2")
+    second = ann.get("/tables?limit=2&from={first.text_at("next")}")
+    expect first.int_at("tables.size") == 2 and second.int_at("tables.size") == 1
+    expect second.json_at("next") == "null"
+    ids = [
+      first.text_at("tables.0.id"),
+      first.text_at("tables.1.id"),
+      second.text_at("tables.0.id"),
+    ]
+    expect ids.map(id => Text("/tables/{id}")).sorted() == paths.sorted()
+
+    for list in ["/tables", "{paths[0]}/rows", "{paths[0]}/repairs"] {
+      statuses = [0, 1, 200, 201].map(limit => ann.get("{list}?limit={limit}").status())
+      expect statuses == [400, 200, 200, 400]
+    }
   })
 }

@@ -2,9 +2,9 @@
 import json
 import server/scenarios { TestClient, kill, start }
 import ./helpers {
-  asap_is_high, combine, combine_cargo, group_lines, low_or_high, new_row, new_table, number_column,
-  patch_row, redesign, rename, repair_lines, RepairRequest, retype, set_places, sign_up, single_fix,
-  split, split_cargo, text_column, to_kilograms, with_server,
+  asap_is_high, combine, combine_cargo, delete_column, group_lines, low_or_high, new_row, new_table,
+  number_column, patch_row, redesign, rename, repair_lines, RepairRequest, retype, set_places,
+  sign_up, single_fix, split, split_cargo, split_who, text_column, to_kilograms, with_server,
 }
 
 with scenarios
@@ -124,5 +124,34 @@ test "a value that's joined to a text that older layouts can't cut keeps a flag 
     row = new_row(ann, jobs, `{"all":"salt"}`, layout: between.size + 2)
     _ = patch_row(ann, row, 1, json.object().put("b", late).finish())
     expect repair_lines(ann, jobs).size == if is_flagged { 1 } else { 0 }
+  })
+}
+
+test "combining a split's parts the other way round doesn't clear its flag" {
+  with_server(() => {
+    ann = sign_up("ann")
+    jobs = new_table(ann, [text_column("who")])
+    (a, b) = (new_row(ann, jobs, `{"who":"Al Roe"}`), new_row(ann, jobs, `{"who":"Cher"}`))
+    redesign(ann, jobs, [split_who, combine("last", "first", "who", ", ")])
+    expect ann.get(a).text_at("values.who") == "Roe, Al" and ann.get(a).json_at("flags") == "\{}"
+    expect ann.get(b).text_at("values.who") == "Cher"
+    expect ann.get(b).json_at("flags") == `{"who":"no_separator"}`
+    expect group_lines(ann, jobs) == ["4 Cher 1 x1"]
+
+    _ = patch_row(ann, a, 1, `{"who":"Doe, Al"}`, layout: 3)
+    expect ann.get("{a}?layout=1").text_at("values.who") == "Al Doe"
+  })
+}
+
+// README.md gives this as a limit.
+test "deleting a split's first column takes the texts that weren't split off the repair list" {
+  with_server(() => {
+    ann = sign_up("ann")
+    jobs = new_table(ann, [text_column("who")])
+    _ = new_row(ann, jobs, `{"who":"Cher"}`)
+    redesign(ann, jobs, [split_who])
+    expect repair_lines(ann, jobs) == ["first no_separator Cher"]
+    redesign(ann, jobs, [delete_column("first")])
+    expect repair_lines(ann, jobs).is_empty()
   })
 }

@@ -1,5 +1,5 @@
 // Changes of unit, and the retypes that would skip one.
-import server/scenarios
+import server/scenarios { TestClient }
 import ./helpers {
   change_unit, choice_column, combine_cargo, new_row, new_table, number_column, patch_row,
   post_change, redesign, rename, retype, sign_up, split_cargo, text_column, to_kilograms,
@@ -87,5 +87,28 @@ test "a split, and a retype of what a split or a combination made, take any unit
       combine_cargo,
       retype("cargo", number_column("cargo", "kg")),
     ])
+  })
+}
+
+fn heats_by_layout(client: TestClient, row: Str) -> List<Text> {
+  [1, 2, 3].map(layout => client.get("{row}?layout={layout}").text_at("values.heat"))
+}
+
+test "a change of unit may subtract, divide and add, and an edit goes back through each" {
+  with_server(() => {
+    ann = sign_up("ann")
+    ovens = new_table(ann, [number_column("heat", "F")])
+    row = new_row(ann, ovens, `{"heat":212}`)
+    redesign(ann, ovens, [
+      `{"op":"change_unit","column":"heat","unit":"C","subtract":32,"multiply":5,"divide":9}`,
+      `{"op":"change_unit","column":"heat","unit":"K","add":273.15}`,
+    ])
+
+    expect heats_by_layout(ann, row) == ["212", "100", "373.15"]
+    _ = patch_row(ann, row, 1, `{"heat":253.15}`, layout: 3)
+    expect heats_by_layout(ann, row) == ["-4", "-20", "253.15"]
+
+    stale = post_change(ann, ovens, 2, rename("heat", "temperature"))
+    expect stale.status() == 409 and stale.text_at("error") == "stale_layout"
   })
 }
