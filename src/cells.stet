@@ -15,8 +15,10 @@ pub type Problem =
 // Whether an entry with this problem is a flag, which is fixed. The others are dismissed.
 pub fn Problem.is_flag(self) -> Bool { self is not :column_deleted | :check_merge }
 
-// `raised_in` is the column that the value first failed to reach. A flagged value gets another try
-// at each later change, unless it's stuck. That's for one that would be misread if it did fit.
+// A flagged value gets another try at each later change, unless it's stuck. That's for one that
+// would be misread if it did fit. For most problems, `raised_in` is the column that the value
+// failed to reach. For `no_separator` it's a mark that decides which combination may clear the
+// flag, as clearing.stet explains.
 pub data Flag { problem: Problem, raised_in: ColumnId, is_stuck: Bool = false }
 
 // What a person typed, and where.
@@ -40,14 +42,8 @@ pub spec fn fits(kind: Kind, text: Str) -> Bool {
 
 pub fn Cell.is_stuck(self) -> Bool { @flag is some(flag) and flag.is_stuck }
 
-pub fn Cell.stuck(self, problem: Problem, column: ColumnId) -> Cell {
-  Cell { ..self, flag: Flag { problem, raised_in: column, is_stuck: true } }
-}
-
-// A stuck cell, as it goes on to a later column unconverted. An edit may bring along a text that a
-// still later combination couldn't cut. From here on, that combination mustn't clear its flag.
-pub fn Cell.missing(self, column: ColumnId) -> Cell {
-  Cell { ..self, flag: @flag.map(flag => Flag { ..flag, raised_in: min(flag.raised_in, column) }) }
+pub fn Cell.stuck(self, problem: Problem, raised_in: ColumnId) -> Cell {
+  Cell { ..self, flag: Flag { problem, raised_in, is_stuck: true } }
 }
 
 // Returns the column's own spelling of a text, or why it can't take it.

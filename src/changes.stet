@@ -1,6 +1,7 @@
 // The changes that lead from one layout to the next, and how the designer asks for them.
 import error
 import json { Json }
+import ./clearing
 import ./columns { Column, ColumnId, ColumnView, Name, NewColumn }
 import ./conversions { Conversion }
 import ./numbers { Factor, Number, Places, Scale }
@@ -214,9 +215,7 @@ pub fn Proposal.resolve(self, layout: [Column], earlier: [Change], next_id: Colu
         right,
         separator,
         at,
-        is_new_pair: not earlier.any(change => {
-          change is :split(parts) and parts.left.id == left.id and parts.right.id == right.id
-        }),
+        is_new_pair: clearing.is_new_pair(earlier, left, right),
       })
     }
     :set_places(wanted) => {

@@ -12,6 +12,9 @@ pub type Name = Text
 // columns with new ones.
 pub type ColumnId = Int
 
+// Ids grow with time, since a new column gets one above all that its table has used.
+pub fn is_older(a: ColumnId, b: ColumnId) -> Bool { a < b }
+
 pub type Kind =
   | text
   | number(unit: Name?)

@@ -2,6 +2,7 @@
 import error
 import unicode
 import ./cells { Cell }
+import ./clearing
 import ./columns { Column, Name }
 import ./numbers { Scale }
 
@@ -37,7 +38,7 @@ pub fn Conversion.forward(self, cell: Cell) -> Cell {
   claim cells.keeps(result, cell)
   claim (result.flag is none) == @can_convert(cell)
 
-  if cell.is_stuck() { return cell.missing(@to.id) }
+  if cell.is_stuck() { return clearing.carried_to(@to.id, cell) }
   match @method {
     :retype(mapping) => match replacement_for(mapping, cell.text) {
       some(text) => Cell { text, original: cell.original }

@@ -2,7 +2,8 @@
 // parts and a combination goes the other way, so each is the other's way back.
 import unicode
 import ./cells { Cell, Original }
-import ./columns { Column, ColumnId }
+import ./clearing
+import ./columns { Column }
 
 pub type Separator = Text where 1 <= it.size <= 100
 
@@ -16,22 +17,16 @@ pub data Parts {
   right: Column,
   separator: Separator,
   at: CutAt,
-
-  // Whether this combines columns that aren't the very two that a split made. It's false for any
-  // combination that was stored without it, since that has to go on giving the same values.
-  is_new_pair: Bool = false,
-}
-
-// The `raised_in` of a text that this can't cut. A join only clears a flag that has it, so a
-// combination shares a split's only if it just undoes that split.
-fn Parts.uncut_mark(self) -> ColumnId {
-  if @is_new_pair { @whole.id } else { @right.id }
+  is_new_pair: Bool = false,  // clearing.stet sets and explains this.
 }
 
 pub data Halves { left: Cell? = none, right: Cell? = none }
 
-// Whether the left column has a whole text, because it couldn't be split.
-fn Halves.is_uncut(self) -> Bool { @right is none and @left is some(left) and left.is_stuck() }
+// Whether the left column has the whole text, so there's no boundary. That's so for any stuck text,
+// whatever its flag is.
+fn Halves.is_all_in_left(self) -> Bool {
+  @right is none and @left is some(left) and left.is_stuck()
+}
 
 // A text that can't be cut in two goes in the left column as it is, and is flagged. `known` is
 // the parts of the text that this one replaces.
@@ -43,13 +38,9 @@ pub fn Parts.split(self, whole: read Cell?, known: Halves) -> Halves {
   }
 
   cell = whole else return Halves {}
-  if cell.is_stuck() {
-    is_forward = @whole.id < @left.id
-    return Halves { left: if is_forward { cell.missing(@left.id) } else { cell } }
-  }
-
+  if cell.is_stuck() { return Halves { left: clearing.carried_to_left(self, cell) } }
   (left, right) = @cut(cell.text, known)
-    else return Halves { left: cell.stuck(:no_separator, @uncut_mark()) }
+    else return Halves { left: clearing.flag_uncut(self, cell) }
   Halves { left: @place(@left, left), right: @place(@right, right) }
 }
 
@@ -60,7 +51,7 @@ fn Parts.cut(self, text: Str, known: Halves) -> (Text, Text)? {
   (left, right) = (cells.shown(known.left), cells.shown(known.right))
   trimmed = unicode.trim(text)
   usual = @usual_cut(trimmed)
-  if known.is_uncut() { return usual }
+  if known.is_all_in_left() { return usual }
   var cuts = List<(Text, Text)>()
   if usual is some(cut) { cuts.push(cut) }
   for whole in [text, trimmed] {
@@ -121,13 +112,7 @@ pub fn Parts.join(self, halves: Halves) -> Cell? {
   left = halves.left.map(cell => @loosened(@left, cell))
   right = halves.right.map(cell => @loosened(@right, cell))
   (some(first), some(second)) = (left, right) else return left else right
-
-  // The whole has only one flag, so one that a later combination would clear gives way.
-  gives_way = second.flag is not none
-    and first.flag is some(flag)
-    and flag.problem is :no_separator
-    and flag.raised_in > @whole.id
-  flagged = if first.flag is none or gives_way { second } else { first }
+  flagged = if clearing.takes_right_flag(self, first, second) { second } else { first }
   Cell {
     text: "{first.text}{@separator}{second.text}",
     original: Original {
@@ -144,7 +129,7 @@ spec fn Parts.is_joined(self, whole: Str, left: Str, right: Str) -> Bool {
 
 // A part as it is in the whole.
 fn Parts.loosened(self, column: Column, part: Cell) -> Cell {
-  flag = if part.is_stuck() and not @is_unsplit(part) { part.flag } else { none }
+  flag = if part.is_stuck() and not clearing.is_cleared_by(self, part) { part.flag } else { none }
   Cell { text: @spelling(column, part), original: part.original, flag }
 }
 
@@ -163,13 +148,6 @@ pub fn Parts.is_respelled(self, column: Column, held: read Cell?, new: read Cell
   held is some(a) and new is some(b) and @spelling(column, a) != @spelling(column, b)
 }
 
-// Whether this is a whole text that had nothing to give the right column.
-fn Parts.is_unsplit(self, cell: read Cell?) -> Bool { is_uncut_in(cell, @uncut_mark()) }
-
-fn is_uncut_in(cell: read Cell?, mark: ColumnId) -> Bool {
-  cell?.flag is some(flag) and flag.problem is :no_separator and flag.raised_in == mark
-}
-
 // Whether an edit of the whole left a part as it was. If so, the part keeps its cell, along with
 // its flag and the more exact values that later columns may have.
 pub fn Parts.is_untouched(self, held: read Cell?, new: read Cell?) -> Bool {
@@ -179,10 +157,8 @@ pub fn Parts.is_untouched(self, held: read Cell?, new: read Cell?) -> Bool {
   claim if new?.is_stuck() == true and held?.is_stuck() != true { not result }
   claim if new == held { result }
 
-  // An edit of the whole also deals with a text that an earlier split of these parts couldn't cut.
   cells.shown(new) == cells.shown(held)
-    and @is_unsplit(new) == @is_unsplit(held)
-    and is_uncut_in(new, @right.id) == is_uncut_in(held, @right.id)
+    and clearing.mark_at_stake(self, new) == clearing.mark_at_stake(self, held)
     and (new?.flag is none or held?.flag is not none)
     and (new?.is_stuck() != true or held?.is_stuck() == true)
 }
@@ -207,7 +183,7 @@ pub fn Parts.was_cut_anew(self, seen: Halves, held: Halves) -> Bool {
   if @is_untouched(seen.left, held.left) or @is_untouched(seen.right, held.right) { return false }
   left_gain = @piece_count(held.left) - @piece_count(seen.left)
   right_gain = @piece_count(held.right) - @piece_count(seen.right)
-  seen.is_uncut() or left_gain.sign() * right_gain.sign() < 0
+  seen.is_all_in_left() or left_gain.sign() * right_gain.sign() < 0
 }
 
 fn Parts.piece_count(self, part: read Cell?) -> Int {
