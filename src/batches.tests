@@ -3,9 +3,9 @@ import error
 import random { Rng }
 import server/private_rows { Private }
 import server/saved_state
-import ./changes { Retype }
 import ./columns { NewColumn }
 import ./design { Design }
+import ./proposals { Retype }
 import ./repairs { Repair }
 import ./rows { Entry }
 import ./samples { any_proposal, pick, texts }

@@ -2,8 +2,9 @@
 import error
 import unicode
 import server/store
-import ./changes { Change, Proposal }
+import ./changes { Change }
 import ./columns { Column, ColumnId, NewColumn }
+import ./proposals { Proposal }
 
 const max_columns = 100
 const max_layouts = 500

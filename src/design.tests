@@ -1,11 +1,11 @@
-import ./changes { ChangeUnit, Rename, Retype, SetPlaces }
 import ./conversions
 import ./numbers
+import ./proposals { ChangeUnit, Rename, Retype, SetPlaces }
 import ./rows { Entry, Row }
 
 test "a table may have 500 layouts, and no more" {
   var design = Design([NewColumn { name: "who" }])
-  rename = Proposal.rename(changes.Rename { column: "who", to: "who" })
+  rename = Proposal.rename(Rename { column: "who", to: "who" })
   for layout in 1..500 { design.change(layout, rename) }
   expect design.change(500, rename) fails error.Error { status: 409, .. }
   expect design.current_number() == 500

@@ -2,10 +2,10 @@
 // changes only regroup them. So every layout has a right answer, however many splits and
 // combinations an edit crosses, and the model needs none of the real code to find it.
 import random { Rng }
-import ./changes { Combine, Proposal, Rename, Retype, Split }
 import ./columns { Column, NewColumn }
 import ./design { Design }
 import ./parts { CutAt }
+import ./proposals { Combine, Proposal, Rename, Retype, Split }
 import ./repairs { Finder }
 import ./rows { Conflict, Entry, Row }
 import ./samples { pick }

@@ -1,10 +1,10 @@
 // Rules 1 and 4, for untidy values: whichever layout one part of a text is edited in, the other
 // part stays just as it was. late_edits.tests has longer histories, but its words are all tidy.
 import random { Rng }
-import ./changes { Combine, Split }
 import ./columns { Column, NewColumn }
 import ./design { Design }
 import ./parts { CutAt, Parts }
+import ./proposals { Combine, Split }
 import ./rows { Entry, Row }
 import ./samples { pick, texts }
 

@@ -1,10 +1,10 @@
 // These tests make up a table's life, with column changes, late edits and repairs in any order, and
 // check the rules in NOTES.md at each step.
 import random { Rng }
-import ./changes { ChangeUnit, Combine, Proposal, Retype, Split }
 import ./columns { NewColumn }
 import ./design { Design }
 import ./numbers
+import ./proposals { ChangeUnit, Combine, Proposal, Retype, Split }
 import ./repairs { Finder }
 import ./samples { any_proposal, pick, texts }
 

@@ -1,10 +1,10 @@
 // What the generated histories are made of. There are few names and values, so that they often
 // meet.
 import random { Rng }
-import ./changes { Add, ChangeUnit, Combine, Delete, Proposal, Rename, Retype, SetPlaces, Split }
 import ./columns { Column, Name, NewColumn }
 import ./numbers { Places }
 import ./parts
+import ./proposals { Add, ChangeUnit, Combine, Delete, Proposal, Rename, Retype, SetPlaces, Split }
 
 const names: List<Text> = ["a", "b", "c", "d"]
 

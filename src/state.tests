@@ -1,7 +1,7 @@
 // These tests break each rule in `State.rules` on purpose. The routes never do, so nothing else
 // would notice if a rule were weakened or removed.
 import ./columns { NewColumn }
-import ./changes
+import ./proposals
 
 fn sheet_for(owner: Str, name: Name) -> Private<Frozen<Sheet>> {
   Private(owner, Frozen.of(Sheet { name, design: Design([NewColumn { name: "who" }]) }))
@@ -125,7 +125,7 @@ test "a deleted row takes its earlier revisions with it, and no others" {
 
 test "a layout never changes once it's made" {
   var grown = Design([NewColumn { name: "who" }])
-  grown.change(1, :add(changes.Add { column: NewColumn { name: "what" } }))
+  grown.change(1, :add(proposals.Add { column: NewColumn { name: "what" } }))
   other = Design([NewColumn { name: "what" }])
   with_design = Private("t", Frozen.of(Sheet { name: "jobs", design: each(grown, other) }))
   is_grown = with_design == Private("t", Frozen.of(Sheet { name: "jobs", design: grown }))

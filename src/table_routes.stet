@@ -4,9 +4,10 @@ import server/http { Created, Reply, Request, Response, SignedIn }
 import server/private_rows { Private }
 import server/verbs { Verbs }
 import ./access { Viewer }
-import ./changes { ChangeView, Proposal }
+import ./changes { Change }
 import ./columns { ColumnView, Name, NewColumn }
 import ./design { Design }
+import ./proposals { Proposal }
 import ./queries { InLayout, Wanted }
 import ./state { database, Role, Sheet, State }
 
@@ -95,12 +96,37 @@ fn change_columns(
   })
 }
 
+// `layout` is the one that the change made.
+data ChangeView is Json { layout: Int, op: Text, from: List<ColumnView>, to: List<ColumnView> }
+
+fn change_view(change: Change, layout: Int) -> ChangeView {
+  op = match change {
+    :add(_) => "add"
+    :delete(_) => "delete"
+    :rename(_, _) => "rename"
+    :convert(conversion) => match conversion.method {
+      :retype(_) => "retype"
+      :rescale(_) => "change_unit"
+    }
+    :split(_) => "split"
+    :combine(_) => "combine"
+    :set_places(_, _) => "set_places"
+  }
+
+  ChangeView {
+    layout,
+    op,
+    from: columns.views(change.inputs()),
+    to: columns.views(change.outputs()),
+  }
+}
+
 data ChangeList is Json { changes: List<ChangeView> }
 
 fn list_changes(caller: SignedIn<Text>, request: Request, table_id: Str) -> ChangeList {
   database.read(request, state => {
     sheet = access.viewer_for(state, caller, table_id).sheet(state)
     made = sheet.design.changes[..]
-    ChangeList { changes: List.filled_by(made.size, index => made[index].view(index + 2)) }
+    ChangeList { changes: List.filled_by(made.size, index => change_view(made[index], index + 2)) }
   })
 }
