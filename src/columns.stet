@@ -23,6 +23,10 @@ pub type Kind =
 // Only a number column has `places`.
 pub data Column { id: ColumnId, name: Name, kind: Kind, places: Places? = none }
 
+pub fn Column.unit(self) -> Name? {
+  if @kind is :number(unit) { unit } else { none }
+}
+
 pub type KindName = text | number | choice
 pub type Choices = List<Name> where 1 <= it.size <= 200
 

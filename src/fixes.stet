@@ -2,9 +2,10 @@
 import error
 import ./cells
 import ./changes { are_in_order, Change, is_live }
-import ./columns { Column, ColumnId }
+import ./columns { ColumnId }
 import ./design { Design }
 import ./rows { Entry }
+import ./versions { all_convert_to }
 
 // `column` is one of today's, and has the flagged value `was`. `entry` is for that column, or for
 // one that it came from by retypes and changes of unit alone. `versions` has both, and those
@@ -16,15 +17,6 @@ pub spec fn Fix.is_for(self, changes: [Change]) -> Bool {
     and is_live(changes, changes.size, @column)
     and @versions.has(@entry.column.id)
     and all_convert_to(@versions, changes, @column)
-}
-
-// Whether each of these columns but `last` was converted to another of them.
-pub spec fn all_convert_to(ids: Set<ColumnId>, changes: [Change], last: ColumnId) -> Bool {
-  every id: ColumnId {
-    not ids.has(id) or id == last or any change in changes {
-      change is :convert(conversion) and conversion.from.id == id and ids.has(conversion.to.id)
-    }
-  }
 }
 
 pub fn Fix.new(design: Design, column: ColumnId, was: Str, text: Str, value_in: ColumnId?) -> Fix {
@@ -39,25 +31,12 @@ pub fn Fix.new(design: Design, column: ColumnId, was: Str, text: Str, value_in: 
   layout = design.layout(none)
   fixed = layout.columns.first_where(each => each.id == column) else fail rows.stale_repair()
   wanted = value_in else column
-  var typed_in = copy fixed, versions = Set.of([column])
-  for change in reverse design.changes {
-    invariant versions.has(typed_in.id) and all_convert_to(versions, design.changes, column)
-
-    if typed_in.id == wanted { break }
-    if change is :convert(conversion) and conversion.to.id == typed_in.id {
-      typed_in = conversion.from
-      versions.add(typed_in.id)
-    }
-  }
-
-  if typed_in.id != wanted {
-    fail error.with_field(
+  typed_in = versions.find_earlier(design.changes, fixed, each => each.id == wanted)
+    else fail error.with_field(
       error.bad_request("must be the fixed column, or an earlier type or unit of it"),
       "value_in",
     )
-  }
-
-  Fix { column, was, entry: Entry { column: typed_in, text }, versions }
+  Fix { column, was, entry: Entry { column: typed_in.column, text }, versions: typed_in.ids }
 }
 
 // Refuses a value that's too long, or would end up flagged in today's column. Neither depends on
@@ -65,10 +44,8 @@ pub fn Fix.new(design: Design, column: ColumnId, was: Str, text: Str, value_in: 
 pub fn Fix.check_fits(self, changes: [Change]) {
   rows.check_size(@entry.text, @was)
   var cell = cells.typed(@entry.column, @entry.text) else return
-  for change in changes {
-    if change is :convert(conversion) and @versions.has(conversion.from.id) {
-      cell = conversion.forward(cell)
-    }
+  for conversion in versions.conversions_from(changes, [@entry.column.id]) {
+    cell = conversion.forward(cell)
   }
 
   if cell.flag is some(flag) {

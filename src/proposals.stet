@@ -7,6 +7,7 @@ import ./columns { Column, ColumnId, Name, NewColumn }
 import ./conversions { Conversion }
 import ./numbers { Factor, Number, Places, Scale }
 import ./parts { CutAt, Parts, Separator }
+import ./versions
 
 pub type Proposal =
   | add(Add)
@@ -94,26 +95,14 @@ pub fn Proposal.resolve(self, layout: [Column], earlier: [Change], next_id: Colu
 // Otherwise 10 lb could become 10 kg by way of a text.
 fn check_keeps_unit(earlier: [Change], retype: Conversion) {
   :number(new_unit) = retype.to.kind else return
-  unit = last_unit(earlier, retype.from.id) else return
+  with_unit = versions.find_earlier(earlier, retype.from, column => column.unit() is not none)
+  unit = with_unit?.column.unit() else return
   if new_unit == unit { return }
   fail error.with_sentence(
     error.bad_request("the retype would skip a change of unit"),
     `its numbers are in {unit}, so retype it to that unit, and then change the unit`,
     [("unit", unit)],
   )
-}
-
-// The unit of the latest column that has one, among those that this one was converted from.
-fn last_unit(earlier: [Change], column: ColumnId) -> Name? {
-  var id = column
-  for change in reverse earlier {
-    if change is :convert(conversion) and conversion.to.id == id {
-      if conversion.from.kind is :number(some(unit)) { return unit }
-      id = conversion.from.id
-    }
-  }
-
-  none
 }
 
 fn find(layout: [Column], name: Str) -> Column {

@@ -38,8 +38,7 @@ pub fn Finder.new(design: Design) -> Finder {
 }
 
 fn label(column: Column) -> ColumnLabel {
-  unit = if column.kind is :number(name) { name } else { none }
-  ColumnLabel { id: column.id, name: column.name, unit }
+  ColumnLabel { id: column.id, name: column.name, unit: column.unit() }
 }
 
 const bytes_per_cell = 32

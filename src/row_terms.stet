@@ -208,11 +208,8 @@ spec fn Row.differs_only_in(self, earlier: Row, group: Set<ColumnId>) -> Bool {
 
 // Whether `group` has the entries' columns, and whatever a conversion makes of one that it has.
 spec fn has_direct_columns(group: Set<ColumnId>, changes: [Change], entries: [Entry]) -> Bool {
-  (every entry in entries { group.has(entry.column.id) }) and every change in changes {
-    if change is :convert(conversion) and group.has(conversion.from.id) {
-      group.has(conversion.to.id)
-    }
-  }
+  (every entry in entries { group.has(entry.column.id) })
+    and versions.has_next_versions(group, changes)
 }
 
 spec fn Row.has_newer(self, seen: Row, id: ColumnId) -> Bool {

@@ -19,6 +19,7 @@ import ./fixes { Fix }
 import ./merge_checks { is_full, is_waiting, MergeCheck }
 import ./parts { Halves, Parts }
 import ./selections { Selection }
+import ./versions
 
 const max_value_bytes = 4_000
 
@@ -295,20 +296,14 @@ fn Row.newer_values(self, design: Design, seen: Row, entries: [Entry]) -> List<M
   })
 }
 
-// The entries' columns, and those that retypes and changes of unit alone have made of them.
+// The entries' columns and their later versions.
 fn direct_columns(changes: [Change], entries: [Entry]) -> Set<ColumnId> {
   claim every group: Set<ColumnId> {
     if has_direct_columns(group, changes, entries) { covers(group, result) }
   }
 
-  var found = Set.of(entries.map(entry => entry.column.id))
-  for change in changes {
-    if change is :convert(conversion) and found.has(conversion.from.id) {
-      found.add(conversion.to.id)
-    }
-  }
-
-  found
+  own = entries.map(entry => entry.column.id)
+  Set.of(own + versions.conversions_from(changes, own).map(conversion => conversion.to.id))
 }
 
 // Adds a merge check for each of these values that the row no longer shows.
