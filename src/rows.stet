@@ -4,7 +4,7 @@
 // without being converted back, and each layout shows what was typed in it. An edit sets some of
 // those cells, and is then carried forward through the later changes and back through the earlier
 // ones. Nothing else is recomputed, so a rounded or lossy view never overwrites its source.
-part row_lemmas, row_terms
+part rows/catching_up, rows/carrying, rows/terms, rows/lemmas
 
 import error
 import json { Json }
@@ -64,44 +64,6 @@ pub fn Row.text_size(self) -> Int {
 
 fn Row.set(edit self, column: ColumnId, take cell: Cell?) {
   if take cell is some(value) { @cells[column] = value } else { @cells.swap_remove(column) }
-}
-
-// Fills in the columns that were made since the row was last saved. `changes` may stop short of
-// the current layout.
-pub fn Row.catch_up(edit self, changes: [Change]) {
-  claim @changes_applied == max(old @changes_applied, changes.size)
-  claim @stranded == old @stranded
-
-  // It alters no value that the row had, and each new column gets what its change makes of them.
-  claim @only_gained(old self, changes, changes.size)
-  claim if are_in_order(changes) { @follows(changes, old @changes_applied, changes.size) }
-
-  if changes.size <= @changes_applied { return }
-  for done in @changes_applied..changes.size {
-    invariant @only_gained(old self, changes, done)
-    invariant if are_in_order(changes) { @follows(changes, old @changes_applied, done) }
-
-    @fill_in(changes[done])
-  }
-
-  @changes_applied = changes.size
-}
-
-fn Row.fill_in(edit self, change: Change) {
-  claim every id: ColumnId { change.makes(id) or @cells.get(id) == (old @cells).get(id) }
-  claim @stranded == old @stranded and @changes_applied == old @changes_applied
-
-  match change {
-    :add(column) => @set(column.id, none)
-    :delete(_) | :rename(_, _) | :set_places(_, _) => {}
-    :convert(conversion) => @convert_forward(conversion)
-    :split(parts) => {
-      halves = parts.split(@cell(parts.whole.id), Halves {})
-      @set(parts.left.id, halves.left)
-      @set(parts.right.id, halves.right)
-    }
-    :combine(parts) => @join_parts(parts)
-  }
 }
 
 // Takes the values from someone who was looking at `seen`, an earlier or equal copy of this row.
@@ -420,202 +382,6 @@ pub fn check_size(text: Str, replaced: Str) {
   )
 }
 
-// Carries the edited cells to the columns that came from theirs, and those that theirs came from.
-// There's only a baseline, and so only a merge, if someone else has changed one of those cells too.
-fn Row.spread(edit self, changes: [Change], take baseline: Baseline?, edited: Set<ColumnId>) {
-  claim every group: Set<ColumnId> {
-    if is_closed(changes, group) and covers(group, edited) { @differs_only_in(old self, group) }
-  }
-
-  // Only a merge comes back to the layout that the edit was made in.
-  claim every done: Int {
-    if (old baseline) is none and are_live(edited, changes, done) {
-      @has_layout_of(old self, changes, done)
-    }
-  }
-
-  claim if (old baseline) is none { @has_carried(old self, edited, changes, changes.size) }
-
-  // Of today's columns, it only changes those that were made from the edited ones.
-  claim every group: Set<ColumnId> {
-    if has_its_heirs(group, changes) and covers(group, edited) {
-      every id: ColumnId {
-        group.has(id) or not is_live(changes, changes.size, id) or @cell(id) == (old self).cell(id)
-      }
-    }
-  }
-
-  behind = @carry_forward(changes, baseline, edited)
-  spec carried = self
-  @carry_back(changes, behind)
-  proof going_back_spares_later_changes(carried, self, changes)
-}
-
-// Returns the columns whose new values have to be carried back.
-fn Row.carry_forward(
-  edit self,
-  changes: [Change],
-  take baseline: Baseline?,
-  edited: Set<ColumnId>,
-) -> Set<ColumnId> {
-  claim every group: Set<ColumnId> {
-    if is_closed(changes, group) and covers(group, edited) {
-      @differs_only_in(old self, group) and covers(group, result)
-    }
-  }
-
-  claim if (old baseline) is none { covers(edited, result) }
-  claim every done: Int {
-    if are_live(edited, changes, done) { @has_layout_of(old self, changes, done) }
-  }
-
-  claim if (old baseline) is none { @has_carried(old self, edited, changes, changes.size) }
-  claim every group: Set<ColumnId> {
-    if has_its_heirs(group, changes) and covers(group, edited) { @differs_only_in(old self, group) }
-  }
-
-  var ahead = copy edited, behind = copy edited
-  for at, change in changes {
-    invariant every group: Set<ColumnId> {
-      if has_its_heirs(group, changes) and covers(group, edited) { covers(group, ahead) }
-    }
-
-    invariant if (old baseline) is none { baseline is none and covers(edited, behind) }
-    invariant covers(ahead, edited) and @differs_only_in(old self, ahead)
-    invariant every done: Int {
-      if are_live(edited, changes, done) {
-        @has_layout_of(old self, changes, done) and none_retired_before(ahead, changes, done)
-      }
-    }
-
-    invariant has_come_to(ahead, edited, changes, at)
-    invariant if (old baseline) is none { @has_carried(old self, edited, changes, at) }
-    invariant every group: Set<ColumnId> {
-      if is_closed(changes, group) and covers(group, edited) {
-        @differs_only_in(old self, group) and covers(group, ahead) and covers(group, behind)
-      }
-    }
-
-    if edit baseline is some(it) { it.follow(change, self, ahead) }
-    spec before = self
-    spec reached = ahead
-    @step_forward(change, baseline, edit ahead, edit behind)
-    proof one_more_carried(old self, before, self, edited, reached, changes, at)
-  }
-
-  behind
-}
-
-fn Row.carry_back(edit self, changes: [Change], take behind: Set<ColumnId>) {
-  claim every group: Set<ColumnId> {
-    if is_closed(changes, group) and covers(group, old behind) { @differs_only_in(old self, group) }
-  }
-
-  claim @stranded == old @stranded and @differs_only_before(old self, changes, changes.size)
-  claim every done: Int {
-    if are_live(old behind, changes, done) { @differs_only_before(old self, changes, done) }
-  }
-
-  for change in reverse changes {
-    invariant every done: Int {
-      if are_live(old behind, changes, done) {
-        @differs_only_before(old self, changes, done) and none_made_after(behind, changes, done)
-      }
-    }
-
-    invariant every group: Set<ColumnId> {
-      if is_closed(changes, group) and covers(group, old behind) {
-        @differs_only_in(old self, group) and covers(group, behind)
-      }
-    }
-
-    @step_back(change, edit behind)
-  }
-}
-
-// `ahead` and `behind` are the columns whose new values have to be carried forward and back.
-fn Row.step_forward(
-  edit self,
-  change: Change,
-  baseline: Baseline?,
-  edit ahead: Set<ColumnId>,
-  edit behind: Set<ColumnId>,
-) {
-  claim every group: Set<ColumnId> {
-    if change.stays_within(group) and covers(group, old ahead) and covers(group, old behind) {
-      @differs_only_in(old self, group) and covers(group, ahead) and covers(group, behind)
-    }
-  }
-
-  claim if baseline is none { identical(behind, old behind) }
-  claim every id: ColumnId {
-    (change.makes(id) and change.retires_any(old ahead))
-      or (@cell(id) == (old self).cell(id) and ahead.has(id) == (old ahead).has(id))
-  }
-
-  claim every id: ColumnId {
-    (change.retires(id) and (old ahead).has(id)) or @stranded.has(id) == (old @stranded).has(id)
-  }
-
-  claim if baseline is none { @has_stepped(old self, old ahead, change) }
-
-  match change {
-    :add(_) | :rename(_, _) | :set_places(_, _) => {}
-    :delete(column) => if ahead.has(column.id) {
-      @stranded.retain(id => id != column.id)
-      if @cells.has(column.id) { @stranded.push(column.id) }
-    }
-    :convert(conversion) => if ahead.has(conversion.from.id) {
-      @convert_forward(conversion)
-      ahead.add(conversion.to.id)
-    }
-    :split(parts) => if ahead.has(parts.whole.id) {
-      merged = baseline?.merge(parts, self)
-
-      // After a merge, the whole has to be joined again to show both edits.
-      if merged is not none { behind.add(parts.left.id) }
-      @set_parts(parts, merged else @split_whole(parts), baseline, edit ahead)
-    }
-    :combine(parts) => if ahead.has(parts.left.id) or ahead.has(parts.right.id) {
-      @join_parts(parts)
-      ahead.add(parts.whole.id)
-    }
-  }
-}
-
-fn Row.step_back(edit self, change: Change, edit behind: Set<ColumnId>) {
-  claim every group: Set<ColumnId> {
-    if change.stays_within(group) and covers(group, old behind) {
-      @differs_only_in(old self, group) and covers(group, behind)
-    }
-  }
-
-  claim every id: ColumnId {
-    (change.retires(id) and change.makes_any(old behind))
-      or (@cell(id) == (old self).cell(id) and behind.has(id) == (old behind).has(id))
-  }
-
-  claim @stranded == old @stranded
-
-  match change {
-    :add(_) | :delete(_) | :rename(_, _) | :set_places(_, _) => {}
-    :convert(conversion) => if behind.has(conversion.to.id) {
-      @set(conversion.from.id, @cell(conversion.to.id).map(cell => conversion.back(cell)))
-      behind.add(conversion.from.id)
-    }
-    :split(parts) => if behind.has(parts.left.id) or behind.has(parts.right.id) {
-      @join_parts(parts)
-      behind.add(parts.whole.id)
-    }
-    :combine(parts) => if behind.has(parts.whole.id) {
-      halves = @split_whole(parts)
-      @set_parts(parts, halves, none, edit behind)
-      @respell(parts, parts.left, halves.left, edit behind)
-      @respell(parts, parts.right, halves.right, edit behind)
-    }
-  }
-}
-
 fn Row.convert_forward(edit self, conversion: Conversion) {
   @set(conversion.to.id, @cell(conversion.from.id).map(cell => conversion.forward(cell)))
 }
@@ -626,35 +392,6 @@ pub fn Row.halves(self, parts: Parts) -> Halves {
 
 fn Row.split_whole(self, parts: Parts) -> Halves {
   parts.split(@cell(parts.whole.id), @halves(parts))
-}
-
-// Adds the columns that this changes to `changed`.
-fn Row.set_parts(
-  edit self,
-  parts: Parts,
-  halves: Halves,
-  baseline: Baseline?,
-  edit changed: Set<ColumnId>,
-) {
-  if not parts.is_untouched(@cell(parts.left.id), halves.left)
-      or baseline?.replaces(self, parts.left.id, halves.left) == true {
-    @set(parts.left.id, halves.left)
-    changed.add(parts.left.id)
-  }
-
-  if not parts.is_untouched(@cell(parts.right.id), halves.right)
-      or baseline?.replaces(self, parts.right.id, halves.right) == true {
-    @set(parts.right.id, halves.right)
-    changed.add(parts.right.id)
-  }
-}
-
-// A combined text is joined anew when one part is edited, so the other has to have its spelling.
-fn Row.respell(edit self, parts: Parts, column: Column, part: Cell?, edit changed: Set<ColumnId>) {
-  if parts.is_respelled(column, @cell(column.id), part) {
-    @set(column.id, part)
-    changed.add(column.id)
-  }
 }
 
 fn Row.join_parts(edit self, parts: Parts) { @set(parts.whole.id, parts.join(@halves(parts))) }

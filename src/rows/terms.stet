@@ -1,4 +1,4 @@
-// The terms that the claims in rows.stet use. None of this is built into the server.
+// The terms that this module's claims use. None of this is built into the server.
 part of rows
 
 // Whether it differs from `earlier` only in columns that `changes[..done]` made since that was
