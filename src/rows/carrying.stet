@@ -156,7 +156,9 @@ fn Row.step_forward(
 
       // After a merge, the whole has to be joined again to show both edits.
       if merged is not none { behind.add(parts.left.id) }
-      @set_parts(parts, merged else @split_whole(parts), baseline, edit ahead)
+      halves = merged else @split_whole(parts)
+      @set_newer_part(parts, parts.left, halves.left, baseline, edit ahead)
+      @set_newer_part(parts, parts.right, halves.right, baseline, edit ahead)
     }
     :combine(parts) => if ahead.has(parts.left.id) or ahead.has(parts.right.id) {
       @join_parts(parts)
@@ -165,6 +167,28 @@ fn Row.step_forward(
   }
 }
 
+// Gives a split's column its part of an edited text, unless the edit left that part alone.
+//
+// A part that reads as the column does may still be an edit. Someone else may have typed "1,200"
+// there in kilograms, while this late edit's author changed 10 to "1,200" in pounds. Only the
+// baseline shows that they typed it, so that their unit wins.
+fn Row.set_newer_part(
+  edit self,
+  parts: Parts,
+  column: Column,
+  part: Cell?,
+  baseline: Baseline?,
+  edit ahead: Set<ColumnId>,
+) {
+  if not parts.is_untouched(@cell(column.id), part)
+      or baseline?.replaces(self, column.id, part) == true {
+    @set(column.id, part)
+    ahead.add(column.id)
+  }
+}
+
+// This needs no baseline. The way forward has already settled whose values win, and older columns
+// only show the result.
 fn Row.step_back(edit self, change: Change, edit behind: Set<ColumnId>) {
   claim every group: Set<ColumnId> {
     if change.stays_within(group) and covers(group, old behind) {
@@ -191,38 +215,24 @@ fn Row.step_back(edit self, change: Change, edit behind: Set<ColumnId>) {
     }
     :combine(parts) => if behind.has(parts.whole.id) {
       halves = @split_whole(parts)
-      @set_parts(parts, halves, none, edit behind)
-      @respell(parts, parts.left, halves.left, edit behind)
-      @respell(parts, parts.right, halves.right, edit behind)
+      @set_older_part(parts, parts.left, halves.left, edit behind)
+      @set_older_part(parts, parts.right, halves.right, edit behind)
     }
   }
 }
 
-// Adds the columns that this changes to `changed`.
-fn Row.set_parts(
+// Gives a combination's column its part of an edited text, unless the edit left that part alone. A
+// new spelling counts here, since the text is joined anew from these columns when one is edited.
+fn Row.set_older_part(
   edit self,
   parts: Parts,
-  halves: Halves,
-  baseline: Baseline?,
-  edit changed: Set<ColumnId>,
+  column: Column,
+  part: Cell?,
+  edit behind: Set<ColumnId>,
 ) {
-  if not parts.is_untouched(@cell(parts.left.id), halves.left)
-      or baseline?.replaces(self, parts.left.id, halves.left) == true {
-    @set(parts.left.id, halves.left)
-    changed.add(parts.left.id)
-  }
-
-  if not parts.is_untouched(@cell(parts.right.id), halves.right)
-      or baseline?.replaces(self, parts.right.id, halves.right) == true {
-    @set(parts.right.id, halves.right)
-    changed.add(parts.right.id)
-  }
-}
-
-// A combined text is joined anew when one part is edited, so the other has to have its spelling.
-fn Row.respell(edit self, parts: Parts, column: Column, part: Cell?, edit changed: Set<ColumnId>) {
-  if parts.is_respelled(column, @cell(column.id), part) {
+  if not parts.is_untouched(@cell(column.id), part)
+      or parts.is_respelled(column, @cell(column.id), part) {
     @set(column.id, part)
-    changed.add(column.id)
+    behind.add(column.id)
   }
 }
