@@ -2,8 +2,6 @@
 // NOTES.md lists the rules that must always hold, and README.md says what checks each.
 
 import cores
-import error
-import json
 import settings
 import system
 import server/auth
@@ -15,6 +13,7 @@ import server/saved_state
 import server/saved_state_disk
 import ./access
 import ./accounts
+import ./errors
 import ./people_routes
 import ./repair_routes
 import ./resaving
@@ -51,16 +50,6 @@ fn sign_in(request: http.SignInRequest) -> auth.SignIn<Text> {
   members.identify_caller(request, database.members())
 }
 
-// An error's own message is logged, so one that names a table's unit has it in a sentence apart.
-fn error_response(request: http.Request, failure: error.Error) -> http.Response {
-  some((sentence, [("unit", unit)])) =
-    failure.sentence() else return http.coded_errors(request, failure)
-  body = json.object()
-    .put("error", http.error_code(request, failure))
-    .put("message", sentence.replace("\{unit}", unit))
-  http.json(failure.status, body.finish())
-}
-
 fn main() {
   system.private_file_modes()  // so that this machine's other users can't read what it saves
   host = settings.host("HOST") else "127.0.0.1"
@@ -81,7 +70,7 @@ fn main() {
         port,
         http_config,
         sign_in,
-        error_response,
+        errors.response,
         add_routes,
         store: database.upkeep(),
       )

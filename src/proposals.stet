@@ -5,6 +5,7 @@ import ./changes { Change }
 import ./clearing
 import ./columns { Column, ColumnId, Name, NewColumn }
 import ./conversions { Conversion }
+import ./errors
 import ./numbers { Factor, Number, Places, Scale }
 import ./parts { CutAt, Parts, Separator }
 import ./versions
@@ -98,10 +99,9 @@ fn check_keeps_unit(earlier: [Change], retype: Conversion) {
   with_unit = versions.find_earlier(earlier, retype.from, column => column.unit() is not none)
   unit = with_unit?.column.unit() else return
   if new_unit == unit { return }
-  fail error.with_sentence(
+  fail errors.with_private_message(
     error.bad_request("the retype would skip a change of unit"),
-    `its numbers are in {unit}, so retype it to that unit, and then change the unit`,
-    [("unit", unit)],
+    "its numbers are in {unit}, so retype it to that unit, and then change the unit",
   )
 }
 
