@@ -8,9 +8,9 @@ import ./batches { BulkRepair, Candidates }
 import ./cells { Problem }
 import ./columns { ColumnId }
 import ./fixes { Fix }
-import ./queries { Wanted }
 import ./repairs { Finder, Repair }
-import ./row_routes
+import ./requests { Wanted }
+import ./row_views { saved_view }
 import ./selections { Selection }
 import ./state { database, State }
 import ./summaries { Summary, Tally }
@@ -29,13 +29,13 @@ pub fn add_routes(edit router: http.Router<Text>) {
     group.read("GET /tables/:table_id/repairs/summary", summarize)
   })
 
-  router.with(row_routes.whole_rows, group => {
+  router.with(requests.large_body, group => {
     group.write("POST /tables/:table_id/rows/:row_id/fix", fix)
     group.write("POST /tables/:table_id/rows/:row_id/dismiss", dismiss)
   })
 
   // A batch has to get past rows that are too large to repair, if they don't match.
-  router.with(http.Options { ..row_routes.whole_rows, memory: 2 << 30 }, group => {
+  router.with(http.Options { ..requests.large_body, memory: 2 << 30 }, group => {
     group.write("POST /tables/:table_id/repairs/fix", fix_group)
     group.write("POST /tables/:table_id/repairs/dismiss", dismiss_group)
   })
@@ -116,7 +116,7 @@ fn fix(
   row_id: Str,
   sent: SingleFix,
 ) -> Response {
-  text = row_routes.text_of("value", sent.value)
+  text = requests.text_of("value", sent.value)
   database.write(request, caller, (state, tx) => {
     viewer = access.editor_for(state, tx, table_id)
     sheet = viewer.sheet(state)
@@ -124,7 +124,7 @@ fn fix(
     var row = current.row
     row.fix(sheet.design.changes, Fix(sheet.design, sent.column, sent.was, text, sent.value_in))
     saved = state.revise(table_id, row_id, current, row)
-    http.json_of(200, row_routes.saved_view(sheet.design, sheet.design.layout(none), row_id, saved))
+    http.json_of(200, saved_view(sheet.design, sheet.design.layout(none), row_id, saved))
   })
 }
 
@@ -144,7 +144,7 @@ fn dismiss(
     var row = current.row
     row.dismiss(sent.column, sent.was)
     saved = state.revise(table_id, row_id, current, row)
-    http.json_of(200, row_routes.saved_view(sheet.design, sheet.design.layout(none), row_id, saved))
+    http.json_of(200, saved_view(sheet.design, sheet.design.layout(none), row_id, saved))
   })
 }
 
@@ -184,7 +184,7 @@ fn fix_group(
   sent: GroupFix,
 ) -> Response {
   GroupFix { column, problem, was, typed_in, value, value_in } = sent
-  text = row_routes.text_of("value", value)
+  text = requests.text_of("value", value)
   selection = Selection { column, problem, value: was, typed_in }
   found = find_candidates(caller, request, table_id, selection, cursor)
   database.write(request, caller, (state, tx) => {

@@ -2,7 +2,7 @@ import server/private_rows { Private }
 import server/saved_state
 import ./columns { NewColumn }
 import ./design { Design }
-import ./queries { PageSize }
+import ./requests { PageSize }
 import ./rows { Entry, Row }
 import ./state { Record, Sheet }
 

@@ -8,14 +8,11 @@ import server/verbs { Verbs }
 import ./access
 import ./cells { Problem }
 import ./columns
-import ./design { Design, Layout }
-import ./queries { InLayout, Wanted }
-import ./repairs { Finder, Repair }
-import ./rows { Conflict, Entry, Row }
+import ./design { Layout }
+import ./requests { InLayout, Wanted }
+import ./row_views { row_view, RowView, saved_view }
+import ./rows { Entry, Row }
 import ./state { database, Record }
-
-// A client may send back a whole row, with every column full.
-pub const whole_rows = http.Options { max_body: 8 << 20, cpu: 1s }
 
 pub fn add_routes(edit router: http.Router<Text>) {
   router.read("GET /tables/:table_id/rows", list)
@@ -23,39 +20,10 @@ pub fn add_routes(edit router: http.Router<Text>) {
   router.write("DELETE /tables/:table_id/rows/:row_id", delete)
   router.background(() => erase_deleted_rows())
 
-  router.with(whole_rows, group => {
+  router.with(requests.large_body, group => {
     group.write("POST /tables/:table_id/rows", create)
     group.write("PATCH /tables/:table_id/rows/:row_id", update)
   })
-}
-
-// Numbers are sent as text too, so that no client rounds one as it reads and resaves a row.
-pub data RowView {
-  id: Text,
-  layout: Int,
-  revision: Int,
-  values: Map<Text, Text?>,
-  flags: Map<Text, Problem>,
-}
-
-RowView is Json { writes_null = true }
-
-fn row_view(id: Str, record: Record, layout: Layout) -> RowView {
-  var view = RowView {
-    id,
-    layout: layout.number,
-    revision: record.revision,
-    values: Map(),
-    flags: Map(),
-  }
-
-  for column in layout.columns {
-    cell = record.row.cell(column.id)
-    view.values[column.name] = cells.displayed(column, cell)
-    if cell?.flag is some(flag) { view.flags[column.name] = flag.problem }
-  }
-
-  view
 }
 
 type Values = Map<Text, json.Tree>
@@ -74,40 +42,13 @@ fn entries_in(layout: Layout, values: Values) -> List<Entry> {
     field = "values.{name}"
     column = columns.named(layout.columns, name)
       else fail error.with_field(error.bad_request("isn't a column of that layout"), field)
-    entries.push(Entry { column, text: text_of(field, value) })
+    entries.push(Entry { column, text: requests.text_of(field, value) })
   }
 
   entries
 }
 
-pub fn text_of(field: Str, value: json.Tree) -> Text {
-  match value {
-    :null => ""
-    :text(text) => text
-    :number(number) => number.source
-    :bool(_) | :list(_) | :object(_) => {
-      fail error.with_field(error.bad_request("must be a text, a number or null"), field)
-    }
-  }
-}
-
 data NewRow is Json { layout: Int, values: Values }
-pub data Saved is Json { row: RowView, conflicts: List<Conflict>, repairs: List<Repair> }
-
-// The row is shown in the editor's layout. Its repairs tell them what didn't reach today's.
-pub fn saved_view(
-  design: Design,
-  layout: Layout,
-  id: Str,
-  record: Record,
-  conflicts: [Conflict] = [],
-) -> Saved {
-  Saved {
-    row: row_view(id, record, layout),
-    conflicts,
-    repairs: Finder(design).repairs(id, record.row),
-  }
-}
 
 fn create(caller: SignedIn<Text>, request: Request, table_id: Str, new: NewRow) -> Response {
   claim before Row.save(_, design, _, entries) {

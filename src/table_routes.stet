@@ -8,15 +8,11 @@ import ./changes { Change }
 import ./columns { ColumnView, Name, NewColumn }
 import ./design { Design }
 import ./proposals { Proposal }
-import ./queries { InLayout, Wanted }
+import ./requests { InLayout, Wanted }
 import ./state { database, Role, Sheet, State }
 
 pub fn add_routes(edit router: http.Router<Text>) {
-  // Every column may have a full list of choices.
-  router.with(http.Options { max_body: 8 << 20, cpu: 1s }, group => {
-    group.write("POST /tables", create)
-  })
-
+  router.with(requests.large_body, group => { group.write("POST /tables", create) })
   router.read("GET /tables", list)
   router.read("GET /tables/:table_id", show)
   router.write("POST /tables/:table_id/changes", change_columns)

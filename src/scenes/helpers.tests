@@ -6,7 +6,7 @@ import ../cells { Problem }
 import ../main
 import ../parts { CutAt }
 import ../repairs { Repair }
-import ../row_routes { RowView }
+import ../row_views { RowView }
 import ../summaries { Summary }
 
 pub fn with_server(scene: fn()) { scenarios.run(main.main, scene) }

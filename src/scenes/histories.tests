@@ -6,7 +6,7 @@ import ../cells
 import ../columns { NewColumn }
 import ../design { Design }
 import ../repairs { Repair }
-import ../row_routes { RowView, Saved }
+import ../row_views { RowView, Saved }
 import ../samples { any_proposal, pick, texts }
 import ./helpers { new_table, post_change, post_row, RepairPage, sign_up, with_server }
 
