@@ -7,10 +7,12 @@ import ./access { Viewer }
 import ./batches { BulkRepair, Candidates }
 import ./cells { Problem }
 import ./columns { ColumnId }
+import ./design { Design }
 import ./fixes { Fix }
 import ./repairs { Finder, Repair }
 import ./requests { Wanted }
 import ./row_views { saved_view }
+import ./rows { Row }
 import ./selections { Selection }
 import ./state { database, State }
 import ./summaries { Summary, Tally }
@@ -106,6 +108,25 @@ fn summarize(caller: SignedIn<Text>, request: Request, table_id: Str, filter: Fi
   })
 }
 
+// Repairs a row's current revision, saves it, and replies with it in today's layout.
+fn repair_row(
+  caller: SignedIn<Text>,
+  request: Request,
+  table_id: Str,
+  row_id: Str,
+  repair: fn(Design, edit Row) fails error.Error,
+) -> Response {
+  database.write(request, caller, (state, tx) => {
+    viewer = access.editor_for(state, tx, table_id)
+    sheet = viewer.sheet(state)
+    current = viewer.record(state, row_id, sheet.design.changes)
+    var row = current.row
+    repair(sheet.design, edit row)
+    saved = state.revise(table_id, row_id, current, row)
+    http.json_of(200, saved_view(sheet.design, sheet.design.layout(none), row_id, saved))
+  })
+}
+
 // `column` and `was` come from the list. They show if the column or the value has changed since.
 data SingleFix is Json { column: ColumnId, was: Text, value: json.Tree, value_in: ColumnId? = none }
 
@@ -117,14 +138,8 @@ fn fix(
   sent: SingleFix,
 ) -> Response {
   text = requests.text_of("value", sent.value)
-  database.write(request, caller, (state, tx) => {
-    viewer = access.editor_for(state, tx, table_id)
-    sheet = viewer.sheet(state)
-    current = viewer.record(state, row_id, sheet.design.changes)
-    var row = current.row
-    row.fix(sheet.design.changes, Fix(sheet.design, sent.column, sent.was, text, sent.value_in))
-    saved = state.revise(table_id, row_id, current, row)
-    http.json_of(200, saved_view(sheet.design, sheet.design.layout(none), row_id, saved))
+  repair_row(caller, request, table_id, row_id, (design, row) => {
+    row.fix(design.changes, Fix(design, sent.column, sent.was, text, sent.value_in))
   })
 }
 
@@ -137,15 +152,7 @@ fn dismiss(
   row_id: Str,
   sent: Dismissal,
 ) -> Response {
-  database.write(request, caller, (state, tx) => {
-    viewer = access.editor_for(state, tx, table_id)
-    sheet = viewer.sheet(state)
-    current = viewer.record(state, row_id, sheet.design.changes)
-    var row = current.row
-    row.dismiss(sent.column, sent.was)
-    saved = state.revise(table_id, row_id, current, row)
-    http.json_of(200, saved_view(sheet.design, sheet.design.layout(none), row_id, saved))
-  })
+  repair_row(caller, request, table_id, row_id, (_, row) => row.dismiss(sent.column, sent.was))
 }
 
 // `from` is the previous batch's `next`.
