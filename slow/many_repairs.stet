@@ -4,24 +4,22 @@ import exec
 import json
 import tasks
 import web
-import ../test/serving { change, post, repair_all, sign_up, start, text_at }
+import ../test/serving {
+  add_row, change, Column, new_table, op, repair_all, retype, sign_up, start,
+}
 
 const fix_loads =
   `{"column":11,"problem":"not_a_number","was":"1,200","typed_in":1,"value":1200,"value_in":1}`
 
-fn new_table(api: web.Client) -> Text {
-  others = List.filled_by(9, at => "\{\"name\":\"c{at}\"}").join(",")
-  columns = `{"name":"load","type":"number","unit":"lb"},` + others
-  text_at(post(api, "/tables", "\{\"name\":\"jobs\",\"columns\":[{columns}]}"), "id")
-}
+const columns: List<Column> = [Column { name: "load", kind: "number", unit: "lb" }]
+  + List.filled_by(9, at => Column { name: "c{at}" })
 
 // 17 rows in each hundred need a repair.
-fn add_row(api: web.Client, id: Str, number: Int) -> Duration {
+fn time_new_row(api: web.Client, id: Str, number: Int) -> Duration {
   var values = Map<Text, Text>()
   values["load"] = if number % 100 < 17 { "1,200" } else { "{number}" }
   for at in 0..9 { values["c{at}"] = "value {number}" }
-  body = "\{\"layout\":1,\"values\":{json.encode(values)}}"
-  time_of(() => { _ = post(api, "/tables/{id}/rows", body) })
+  time_of(() => { _ = add_row(api, id, values) })
 }
 
 fn time_of<E>(work: fn() fails E) -> Duration {
@@ -31,12 +29,12 @@ fn time_of<E>(work: fn() fails E) -> Duration {
 }
 
 fn check_time<E>(api: web.Client, name: Str, limit: Duration, work: fn() fails E) {
-  (other, until) = (new_table(api), Clock.monotonic() + limit)
+  (other, until) = (new_table(api, columns), Clock.monotonic() + limit)
   (taken, longest_wait) = tasks.all(
     () => time_of(work),
     () => {
       var longest = 0ms
-      while Clock.monotonic() < until { longest = max(longest, add_row(api, other, 0)) }
+      while Clock.monotonic() < until { longest = max(longest, time_new_row(api, other, 0)) }
       longest
     },
   )
@@ -48,17 +46,10 @@ fn check_time<E>(api: web.Client, name: Str, limit: Duration, work: fn() fails E
 fn main() {
   server = start()
   api = sign_up()
-  id = new_table(api)
-  _ = tasks.map_index(100_000, 16, number => add_row(api, id, number))
-  change(api, id, 1, `{"op":"change_unit","column":"load","unit":"kg","multiply":0.45359237}`)
-  for at in 0..2 {
-    change(
-      api,
-      id,
-      2 + at,
-      "\{\"op\":\"retype\",\"column\":\"c{at}\",\"to\":\{\"name\":\"c{at}\"}}",
-    )
-  }
+  id = new_table(api, columns)
+  _ = tasks.map_index(100_000, 16, number => time_new_row(api, id, number))
+  change(api, id, 1, op("change_unit", "load").put("unit", "kg").raw("multiply", "0.45359237"))
+  for at in 0..2 { change(api, id, 2 + at, retype(Column { name: "c{at}" })) }
 
   check_time(api, "the summary", 2s, () => {
     total = json.parse(api.get("/tables/{id}/repairs/summary").body).at("total").int()

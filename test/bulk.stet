@@ -1,22 +1,17 @@
 // Runs bulk fixes on the built server, where they take several batches.
 import exec
-import json { Json }
 import tasks
 import web
-import ./serving { Batch, change, post, repair_all, sign_up, start, text_at }
+import ./serving {
+  add_row, Batch, change, Column, new_table, repair_all, retype, RowPage, sign_up, start,
+}
 
-data Row is Json { revision: Int, values: Map<Text, Text> }
-data RowPage is Json { rows: List<Row>, next: Text? }
-
-const rush_to_choices =
-  `{"op":"retype","column":"rush","to":{"name":"rush","type":"choice","choices":["Low","High"]}}`
+const low_or_high = Column { name: "rush", kind: "choice", choices: ["Low", "High"] }
 
 // Returns the id of a table whose rows all have these values, in its first layout's text columns.
 fn table_of(api: web.Client, count: Int, values: Map<Text, Text>) -> Text {
-  columns = values.keys().map(name => "\{\"name\":\"{name}\"}").join(",")
-  id = text_at(post(api, "/tables", "\{\"name\":\"jobs\",\"columns\":[{columns}]}"), "id")
-  row = "\{\"layout\":1,\"values\":{json.encode(values)}}"
-  _ = tasks.map_index(count, 16, _ => post(api, "/tables/{id}/rows", row).status)
+  id = new_table(api, values.keys().map(name => Column { name }))
+  _ = tasks.map_index(count, 16, _ => add_row(api, id, values).revision)
   id
 }
 
@@ -44,15 +39,9 @@ fn fix_wide_rows(api: web.Client) {
   var values = Map<Text, Text>.of_pairs([("rush", "asap")])
   for at in 0..99 { values["c{at}"] = "x".repeat(4_000) }
   id = table_of(api, 20, values)
-  change(api, id, 1, rush_to_choices)
+  change(api, id, 1, retype(low_or_high))
   for layout in 2..500 {
-    name = "c{layout % 99}"
-    change(
-      api,
-      id,
-      layout,
-      "\{\"op\":\"retype\",\"column\":\"{name}\",\"to\":\{\"name\":\"{name}\"}}",
-    )
+    change(api, id, layout, retype(Column { name: "c{layout % 99}" }))
   }
 
   if repair_all(api, id, "fix", asap_to_high(101)).sum() != 20 { panic("a wide row was missed") }
@@ -63,7 +52,7 @@ fn main() {
   var server = start()
   api = sign_up()
   id = table_of(api, 2_500, Map<Text, Text>.of_pairs([("rush", "asap")]))
-  change(api, id, 1, rush_to_choices)
+  change(api, id, 1, retype(low_or_high))
   first = api.post_json<Batch>("/tables/{id}/repairs/fix", asap_to_high(2))
   _ = exec.stop(server, :kill, 0s)
   server = start()

@@ -3,43 +3,25 @@
 import exec
 import json { Json }
 import web
-import ./serving { post, sign_up, start, text_at }
+import ./serving {
+  add_row, change, Column, new_table, op, post, repair_all, retype, Row, RowPage, save, sign_up,
+  start,
+}
 
 const column_count = 100
 const layout_count = 500
 const value_size = 4_000
 
-data Column is Json { name: Text }
-data NewTable is Json { name: Text, columns: List<Column> }
-data Retype is Json { op: Text, column: Text, to: Column, mapping: Map<Text, Text> = Map() }
-data NewChange is Json { layout: Int, change: Retype }
-data Split is Json { op: Text, column: Text, separator: Text, into: List<Column> }
-data NewSplit is Json { layout: Int, change: Split }
-data NewRow is Json { layout: Int, values: Map<Text, Text> }
-data Row is Json { id: Text, layout: Int, revision: Int, values: Map<Text, Text> }
-data RowPage is Json { rows: List<Row> }
-data Saved is Json { row: Row }
 data Label is Json { id: Int }
 data Repair is Json { column: Label, value: Text }
-
-fn save(api: web.Client, table_id: Str, row: Row) -> Row {
-  request = web.Request { method: "PATCH", body: :json(json.encode(row)) }
-  json.decode<Saved>(api.request("/tables/{table_id}/rows/{row.id}", request).body).row
-}
 
 fn filled(columns: [Column], letter: Str) -> Map<Text, Text> {
   Map.of(columns, column => (column.name, letter.repeat(value_size)))
 }
 
-fn new_table(api: web.Client, columns: [Column]) -> Text {
-  text_at(post(api, "/tables", json.encode(NewTable { name: "large", columns })), "id")
-}
-
 fn retype_until_full(api: web.Client, table_id: Str, columns: [Column], current_layout: Int) {
   for layout in current_layout..layout_count {
-    column = columns[layout % column_count]
-    change = NewChange { layout, change: Retype { op: "retype", column: column.name, to: column } }
-    _ = post(api, "/tables/{table_id}/changes", json.encode(change))
+    change(api, table_id, layout, retype(columns[layout % column_count]))
   }
 }
 
@@ -47,11 +29,10 @@ fn retype_until_full(api: web.Client, table_id: Str, columns: [Column], current_
 fn list_rows_that_are_far_behind(api: web.Client) {
   column = Column { name: "note" }
   id = new_table(api, [column])
-  new_row = NewRow { layout: 1, values: Map.of_pairs([("note", "É".repeat(value_size / 2))]) }
-  for _ in 0..1_000 { _ = post(api, "/tables/{id}/rows", json.encode(new_row)) }
-  change = Retype { op: "retype", column: "note", to: column, mapping: Map.of_pairs([("a", "b")]) }
+  values = Map<Text, Text>.of_pairs([("note", "É".repeat(value_size / 2))])
+  for _ in 0..1_000 { _ = add_row(api, id, values) }
   for layout in 1..layout_count {
-    _ = post(api, "/tables/{id}/changes", json.encode(NewChange { layout, change: copy change }))
+    change(api, id, layout, retype(column, mapping: Map.of_pairs([("a", "b")])))
   }
 
   _ = api.get("/tables/{id}/repairs?limit=1")
@@ -76,20 +57,10 @@ fn delete_after_many_edits(api: web.Client, table_id: Str, row: Row) {
 fn fill_a_row_with_merge_checks(api: web.Client, parts: [Column]) {
   wholes = List.filled_by(column_count / 2, i => Column { name: "w{i}" })
   id = new_table(api, wholes)
-  row = api.post_json<Saved>("/tables/{id}/rows", json.encode(NewRow {
-    layout: 1,
-    values: filled(wholes, "a"),
-  })).row
-
+  row = add_row(api, id, filled(wholes, "a"))
   for at, whole in wholes {
-    change = Split {
-      op: "split",
-      column: whole.name,
-      separator: " ",
-      into: parts[2 * at..2 * at + 2],
-    }
-
-    _ = post(api, "/tables/{id}/changes", json.encode(NewSplit { layout: at + 1, change }))
+    into = copy parts[2 * at..2 * at + 2]
+    change(api, id, at + 1, op("split", whole.name).put("separator", " ").put("into", into))
   }
 
   retype_until_full(api, id, parts, wholes.size + 1)
@@ -108,7 +79,7 @@ fn fill_a_row_with_merge_checks(api: web.Client, parts: [Column]) {
   _ = post(api, "/tables/{id}/rows/{row.id}/dismiss", dismissal.finish())
   _ = api.get("/tables/{id}/repairs/summary")
   the_rest = json.object().put("column", listed[0].column.id).put("problem", "check_merge")
-  if serving.repair_all(api, id, "dismiss", the_rest.finish()) != [9] {
+  if repair_all(api, id, "dismiss", the_rest.finish()) != [9] {
     panic("the column's other nine weren't dismissed")
   }
 }
@@ -116,19 +87,12 @@ fn fill_a_row_with_merge_checks(api: web.Client, parts: [Column]) {
 // Every column holds the largest number, and every change sets places. The last leaves each with
 // one.
 fn round_a_full_page(api: web.Client, columns: [Column]) {
-  wanted = columns.map(column => "\{\"name\":\"{column.name}\",\"type\":\"number\"}").join(",")
-  id = text_at(post(api, "/tables", "\{\"name\":\"large\",\"columns\":[{wanted}]}"), "id")
+  id = new_table(api, columns.map(column => Column { ..column, kind: "number" }))
   full = Map.of(columns, column => (column.name, Text("9223372036854.775807")))
-  for _ in 0..200 {
-    _ = post(api, "/tables/{id}/rows", json.encode(NewRow { layout: 1, values: copy full }))
-  }
-
+  for _ in 0..200 { _ = add_row(api, id, full) }
   for layout in 1..layout_count {
-    change = json.object()
-      .put("op", "set_places")
-      .put("column", columns[layout % column_count].name)
-      .put("places", 5 - layout / column_count)
-    serving.change(api, id, layout, change.finish())
+    name = columns[layout % column_count].name
+    change(api, id, layout, op("set_places", name).put("places", 5 - layout / column_count))
   }
 
   rows = api.get_json<RowPage>("/tables/{id}/rows?limit=200").rows
@@ -144,8 +108,7 @@ fn main() {
   api = sign_up()
   columns = List.filled_by(column_count, i => Column { name: "c{i}" })
   id = new_table(api, columns)
-  new_row = NewRow { layout: 1, values: filled(columns, "a") }
-  first = api.post_json<Saved>("/tables/{id}/rows", json.encode(new_row)).row
+  first = add_row(api, id, filled(columns, "a"))
   retype_until_full(api, id, columns, 1)
 
   late = filled(columns, "b")

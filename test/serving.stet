@@ -13,9 +13,7 @@ pub fn start() -> exec.Child {
   server
 }
 
-pub fn text_at(response: web.Response, name: Str) -> Text {
-  json.parse(response.body).at(name).text()
-}
+fn text_at(response: web.Response, name: Str) -> Text { json.parse(response.body).at(name).text() }
 
 pub fn post(api: web.Client, path: Url, body: Text) -> web.Response { api.post(path, :json(body)) }
 
@@ -27,9 +25,44 @@ pub fn sign_up() -> web.Client {
   api
 }
 
+pub data Column { name: Text, kind: Text = "text", unit: Text? = none, choices: List<Text>? = none }
+pub Column is Json { kind as "type" }
+
+// Returns the table's id.
+pub fn new_table(api: web.Client, columns: List<Column>) -> Text {
+  body = json.object().put("name", "jobs").put("columns", columns)
+  text_at(post(api, "/tables", body.finish()), "id")
+}
+
 // Makes a new layout from `layout`.
-pub fn change(api: web.Client, table_id: Str, layout: Int, wanted: Str) {
-  _ = post(api, "/tables/{table_id}/changes", "\{\"layout\":{layout},\"change\":{wanted}}")
+pub fn change(api: web.Client, table_id: Str, layout: Int, take wanted: json.Writer) {
+  body = json.object().put("layout", layout).object("change", wanted)
+  _ = post(api, "/tables/{table_id}/changes", body.finish())
+}
+
+// Starts a change of the named column, which the caller adds its other fields to.
+pub fn op(name: Str, column: Str) -> json.Writer {
+  json.object().put("op", name).put("column", column)
+}
+
+// Retypes the column that has the same name as `to`.
+pub fn retype(to: Column, mapping: Map<Text, Text> = Map()) -> json.Writer {
+  op("retype", to.name).put("to", to).put("mapping", mapping)
+}
+
+pub data Row is Json { id: Text, layout: Int, revision: Int, values: Map<Text, Text> }
+pub data RowPage is Json { rows: List<Row>, next: Text? }
+data Saved is Json { row: Row }
+
+// Adds a row in the first layout, with a value for every column.
+pub fn add_row(api: web.Client, table_id: Str, values: Map<Text, Text>) -> Row {
+  body = json.object().put("layout", 1).put("values", values)
+  api.post_json<Saved>("/tables/{table_id}/rows", body.finish()).row
+}
+
+pub fn save(api: web.Client, table_id: Str, row: Row) -> Row {
+  request = web.Request { method: "PATCH", body: :json(json.encode(row)) }
+  json.decode<Saved>(api.request("/tables/{table_id}/rows/{row.id}", request).body).row
 }
 
 pub data Batch is Json { done: Int, next: Text? }
