@@ -78,11 +78,14 @@ fn any_repair(edit rng: Rng, design: Design, before: Row) -> Step? {
   Step { design, action: :fix, seen: before, before, entry, after }
 }
 
-fn live(seed: u64, check: fn(Step)) {
-  live_with(seed, (rng, design) => try_a_change(edit rng, edit design), check)
+// Makes up one row's history, and calls `check` after each edit, fix and dismissal. Each of its 60
+// rounds tries a column change, edits the row, and may then repair it.
+fn for_each_step(seed: u64, check: fn(Step)) {
+  for_each_step_with(seed, (rng, design) => try_a_change(edit rng, edit design), check)
 }
 
-fn live_with(seed: u64, redesign: fn(edit Rng, edit Design), check: fn(Step)) {
+// The same, where `redesign` chooses the column changes.
+fn for_each_step_with(seed: u64, redesign: fn(edit Rng, edit Design), check: fn(Step)) {
   var rng = random.new(seed), design = new_design(), revisions: List<Row> = [Row([])]
   for _ in 0..60 {
     redesign(edit rng, edit design)
@@ -111,7 +114,7 @@ fn Design.heirs(self, column: ColumnId) -> Set<ColumnId> {
 }
 
 test "resaving any revision through any layout changes nothing" (seed: u64) {
-  live(
+  for_each_step(
     seed,
     step => for number in 1..=step.design.current_number() {
       var row = copy step.after
@@ -123,7 +126,7 @@ test "resaving any revision through any layout changes nothing" (seed: u64) {
 }
 
 test "an edit changes none of today's columns but those made from its own" (seed: u64) {
-  live(seed, step => {
+  for_each_step(seed, step => {
     heirs = step.design.heirs(step.entry.column.id)
     for column in step.design.layout(none).columns {
       expect heirs.has(column.id) or step.after.cell(column.id) == step.before.cell(column.id)
@@ -132,7 +135,7 @@ test "an edit changes none of today's columns but those made from its own" (seed
 }
 
 test "an edit is kept as typed, and reaches one of today's columns or the repair list" (seed: u64) {
-  live(seed, step => {
+  for_each_step(seed, step => {
     id = step.entry.column.id
     if step.action is not :dismiss and step.seen == step.before and step.after != step.before {
       expect (step.after.cell(id)?.original.text else "") == step.entry.text
@@ -159,7 +162,7 @@ fn Step.sends_back_figure(self) -> Bool {
 }
 
 test "a late edit is kept as typed, unless it's merged with others' work on a part" (seed: u64) {
-  live(seed, step => {
+  for_each_step(seed, step => {
     column = step.entry.column
     cell = cells.typed(column, step.entry.text)
     is_edit = step.entry.text != step.seen.shown(column.id)
@@ -179,7 +182,7 @@ test "a late edit is kept as typed, unless it's merged with others' work on a pa
 }
 
 test "a value in a number or choice column is flagged unless it's really one" (seed: u64) {
-  live(
+  for_each_step(
     seed,
     step => for number in 1..=step.design.current_number() {
       for column in step.design.layout(number).columns {
@@ -200,7 +203,7 @@ test "a value in a number or choice column is flagged unless it's really one" (s
 test "a number is displayed within half a place of its full value, and the rest as it is" (
   seed: u64,
 ) {
-  live(
+  for_each_step(
     seed,
     step => for number in 1..=step.design.current_number() {
       for column in step.design.layout(number).columns {
@@ -257,7 +260,10 @@ fn Row.agrees_across(self, change: Change) -> Bool {
 }
 
 test "no layout is left showing a value that an edit replaced" (seed: u64) {
-  live(seed, step => for change in step.design.changes { expect step.after.agrees_across(change) })
+  for_each_step(
+    seed,
+    step => for change in step.design.changes { expect step.after.agrees_across(change) },
+  )
 }
 
 // Whether a step wrote a column. A conversion or a combination passes an edit on even if it happens
@@ -272,7 +278,7 @@ fn Step.wrote(self, column: ColumnId) -> Bool {
 
 test "the repair list has each flag and each late edit to a deleted column, once" (seed: u64) {
   var late = Set<ColumnId>()
-  live(seed, step => {
+  for_each_step(seed, step => {
     deleted = step.design.deleted()
     for column in deleted {
       if step.wrote(column.id) { late.add(column.id) }
@@ -305,7 +311,7 @@ test "the repair list has each flag and each late edit to a deleted column, once
 }
 
 test "a fix counts as newly typed, and a dismissal changes no value" (seed: u64) {
-  live(seed, step => match step.action {
+  for_each_step(seed, step => match step.action {
     :save => {}
     :fix => {
       expect step.after.cell(step.entry.column.id)
@@ -332,7 +338,7 @@ test "a fix may be typed in any version of its column, and arrives as a late edi
   seed: u64,
 ) {
   var rng = random.new(seed)
-  live(seed, step => {
+  for_each_step(seed, step => {
     (design, before) = (step.design, step.after)
     today = design.layout(none).columns
     flagged = today.filter(column => before.cell(column.id)?.flag is not none)
@@ -359,7 +365,7 @@ test "a fix may be typed in any version of its column, and arrives as a late edi
 }
 
 test "an edit reports a value that it overwrites, whichever layout showed it" (seed: u64) {
-  live(seed, step => {
+  for_each_step(seed, step => {
     column = step.entry.column
     is_overwritten = step.design.versions(column.id).any(id => {
       (seen, held) = (step.seen.cell(id), step.before.cell(id))
@@ -408,7 +414,7 @@ fn Step.update_waiting(self, edit waiting: List<(ColumnId, Cell)>) {
 
 test "a newer value that's replaced across a split or a combination stays listed" (seed: u64) {
   var waiting = List<(ColumnId, Cell)>()
-  live(seed, step => {
+  for_each_step(seed, step => {
     step.update_waiting(edit waiting)
     listed = Finder(step.design).repairs("row", step.after)
     merges = listed.last_items(listed.count(each => each.problem is :check_merge))
@@ -440,43 +446,67 @@ fn try_a_regrouping(edit rng: Rng, edit design: Design) {
   design.change(layout.number, proposal) catch _ {}
 }
 
-// Whether the edit left alone a flagged part that only shows what someone typed in a later column.
-fn Step.spares_later_value(self, column: ColumnId) -> Bool {
-  cell = @after.cell(column) else return false
-  cell.is_stuck() and cell.original.column > column and @before.cell(column) == cell
+// Rule 15 demands this of each column that holds a value which missed its conversion: some column
+// that was made from it has a flag, whether that's one of today's or has been deleted.
+fn Row.has_flagged_heir(self, design: Design, column: ColumnId) -> Bool {
+  heirs = design.heirs(column)
+  latest = design.layout(none).columns + design.deleted()
+  latest.any(each => heirs.has(each.id) and @cell(each.id)?.flag is not none)
 }
 
-// `missed` has the columns that a conversion made, and that a value passed into unconverted. The
-// changes from `first_new` on were made just before this step.
-fn Step.update_missed(self, edit missed: Set<ColumnId>, first_new: Int) {
-  edited = @entry.column.id
-  reached = @design.heirs(edited)
+fn conversions_in(changes: [Change]) -> List<Conversion> {
+  changes.filter_map(change => if change is :convert(conversion) { conversion } else { none })
+}
 
-  // After a merge, these columns show today's values instead, on their way back.
-  is_merged = @after.cell(edited) != cells.typed(@entry.column, @entry.text)
-  for at, change in @design.changes {
-    :convert(conversion) = change else continue
-    id = conversion.to.id
-    if at >= first_new and @before.cell(id)?.is_stuck() == true { missed.add(id) }
-    if not reached.has(conversion.from.id) or @after.cell(id) == @before.cell(id) { continue }
-    if is_merged or @design.heirs(id).any(heir => @spares_later_value(heir)) {
-      missed.swap_remove(id)
-    } else {
-      missed.add(id)
+fn Row.is_stuck_in(self, column: ColumnId) -> Bool { @cell(column)?.is_stuck() == true }
+
+// With no edits, every value has gone forward, so the rule has no exceptions.
+test "no column change takes the flag off a value that missed a conversion" (seed: u64) {
+  var rng = random.new(seed), design = new_design(), row = Row([])
+  entries = design.first_columns.map(column => Entry { column, text: pick(edit rng, texts) })
+  _ = row.save(design, Row([]), entries)
+  for _ in 0..30 {
+    try_a_regrouping(edit rng, edit design)
+    row.catch_up(design.changes)
+    for id in conversions_in(design.changes).map(each => each.to.id) {
+      if row.is_stuck_in(id) { expect row.has_flagged_heir(design, id) }
     }
   }
+}
 
-  edits_a_flag =
-    @before.cell(edited)?.flag is not none and @after.cell(edited) != @before.cell(edited)
-  missed.retain(id => {
-    @after.cell(id)?.is_stuck() == true and not (edits_a_flag and @design.heirs(id).has(edited))
+// Whether a conversion's new column holds a value that missed it, after this step. `had_missed` is
+// the same for before it. Only a value that came forward has missed anything. One that came back
+// from a later layout may be stuck here too, and rightly have no flag where it was typed.
+fn Step.leaves_missed(self, conversion: Conversion, had_missed: Bool) -> Bool {
+  id = conversion.to.id
+  if not @after.is_stuck_in(id) or @deals_with(id) { return false }
+  is_rewritten =
+    @design.heirs(@entry.column.id).has(conversion.from.id) and @after.cell(id) != @before.cell(id)
+  if is_rewritten { not @brings_later_value_to(id) } else { had_missed }
+}
+
+// Whether a person changed a flagged value in this column, or in one that was made from it.
+fn Step.deals_with(self, column: ColumnId) -> Bool {
+  edited = @entry.column.id
+  @before.cell(edited)?.flag is not none
+    and @after.cell(edited) != @before.cell(edited)
+    and @design.heirs(column).has(edited)
+}
+
+// Whether what an older layout's edit wrote in this column really came back from a later one. A
+// merge carries today's values back, and an edit of a whole repeats the parts that it leaves alone.
+fn Step.brings_later_value_to(self, column: ColumnId) -> Bool {
+  is_merged = @after.cell(@entry.column.id) != cells.typed(@entry.column, @entry.text)
+  is_merged or @design.heirs(column).any(heir => {
+    cell = @after.cell(heir) else return false
+    cell.is_stuck() and cell.original.column > heir and @before.cell(heir) == cell
   })
 }
 
 test "a value that missed a conversion stays flagged until a person deals with it" (seed: u64) {
-  var missed = Set<ColumnId>(), first_new = 0
+  var missed = Set<ColumnId>(), changes_seen = 0
   is_small = each(true, false)
-  live_with(
+  for_each_step_with(
     seed,
     (rng, design) => if is_small {
       try_a_regrouping(edit rng, edit design)
@@ -484,13 +514,16 @@ test "a value that missed a conversion stays flagged until a person deals with i
       try_a_change(edit rng, edit design)
     },
     step => {
-      step.update_missed(edit missed, first_new)
-      first_new = step.design.changes.size
-      latest = step.design.layout(none).columns + step.design.deleted()
-      for id in missed {
-        heirs = step.design.heirs(id)
-        expect latest.any(each => heirs.has(each.id) and step.after.cell(each.id)?.flag is not none)
+      // The row's values went forward through the changes that were made just before this step.
+      for conversion in conversions_in(step.design.changes[changes_seen..]) {
+        if step.before.is_stuck_in(conversion.to.id) { missed.add(conversion.to.id) }
       }
+
+      changes_seen = step.design.changes.size
+      still_missed = conversions_in(step.design.changes)
+        .filter(each => step.leaves_missed(each, had_missed: missed.has(each.to.id)))
+      missed = Set.of(still_missed.map(each => each.to.id))
+      for id in missed { expect step.after.has_flagged_heir(step.design, id) }
     },
   )
 }
@@ -498,7 +531,7 @@ test "a value that missed a conversion stays flagged until a person deals with i
 test "a misfit counts as typed where the last edit typed it, whatever others typed before" (
   seed: u64,
 ) {
-  live(seed, step => {
+  for_each_step(seed, step => {
     Step { design, seen, before, after, entry, .. } = step
     if before.shown(entry.column.id) == seen.shown(entry.column.id) { return }
     var alone = copy seen
