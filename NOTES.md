@@ -74,7 +74,8 @@ README.md gives the limits on these, and says which are proved.
   value is then just listed as `check_merge`. A column change alone is no conflict.
 
 **Repairs**
-- A flag that's only in an older layout isn't on the repair list, and nor is one in a deleted column.
+- The repair list has today's flags, late edits to deleted columns and `check_merge` entries. A flag
+  that's only in an older layout isn't on it, and nor is one in a column that has since been deleted.
 - If a late edit to a deleted column and a `check_merge` have the same column and value, a single
   dismissal takes off both. A bulk one takes off only the problem that it names.
 - A bulk dismissal of an unknown column or `typed_in` matches nothing. A null `was` or `typed_in` gets

@@ -1,49 +1,65 @@
 # Table with changing columns
 
-An HTTP service for shared tables whose columns keep changing. A designer renames, retypes, splits
-and combines columns, and changes their units. Each change makes a new numbered *layout*, and every
-older layout stays readable and writable, so contributors can send in what they edited offline.
-Values that won't convert are kept, flagged and put on a repair list.
+This is an HTTP service for a team that shares a table whose columns keep changing. The table's designer
+may split a name in two, turn free text into choices or change a number's unit, while its contributors
+are still editing offline.
 
-    stet run        # serves it at http://127.0.0.1:8080
+Each change of columns makes a new numbered *layout*, and each edit of a row makes a new *revision*.
+Older layouts can still be read and written. So when a *late edit* arrives, which was made in an older
+layout or revision, the service converts it to today's columns. A value that won't convert is kept as it
+was typed, flagged, and put on a *repair list*.
 
-`HOST` and `PORT` say where it listens, `HOSTS` lists the names that it answers to, and `DATA` is the
-folder for its data (data/ by default).
+## Try it
+
+Start the server from this folder. Once it has been built, it listens at http://127.0.0.1:8080.
+
+    stet run
+
+Then run these commands in another terminal. They need curl and Python 3, and a server on which nobody
+has signed up as "ann" yet.
+
+```sh
+# Ann signs up. `api` sends a request as her, and `field` picks a value out of a reply.
+field() { python3 -c "import json, sys; print(json.load(sys.stdin)$1)"; }
+TOKEN=$(curl -s 127.0.0.1:8080/join --json '{"name": "ann", "password": "a long password"}' | field '["token"]')
+api() { route=$1; shift; curl -s "127.0.0.1:8080$route" -H "Authorization: Bearer $TOKEN" "$@"; echo; }
+
+# She makes a table with a driver and a load in pounds, and adds a row.
+TABLE=/tables/$(api /tables --json '{"name": "Deliveries", "columns":
+  [{"name": "driver"}, {"name": "load", "type": "number", "unit": "lb"}]}' | field '["id"]')
+ROW=$TABLE/rows/$(api $TABLE/rows --json '{"layout": 1, "values": {"driver": "Al Roe", "load": 10}}' | field '["row"]["id"]')
+
+# She splits the name and moves to kilograms, which makes layouts 2 and 3.
+api $TABLE/changes --json '{"layout": 1, "change":
+  {"op": "split", "column": "driver", "separator": " ", "into": [{"name": "first"}, {"name": "last"}]}}'
+api $TABLE/changes --json '{"layout": 2, "change":
+  {"op": "change_unit", "column": "load", "unit": "kg", "multiply": 0.45359237}}'
+
+# A late edit arrives, which was made in layout 1.
+api $ROW -X PATCH --json '{"layout": 1, "revision": 1, "values": {"driver": "Cher", "load": 100}}'
+api $ROW               # Today, first is "Cher" and is flagged, and load is "45.359237".
+api "$ROW?layout=1"    # In layout 1, driver is "Cher" and load is "100".
+api $TABLE/repairs     # "Cher" is listed in column 3, since it has no space to split at.
+
+# She accepts "Cher" as a first name, which takes it off the list.
+api $ROW/fix --json '{"column": 3, "was": "Cher", "value": "Cher"}'
+```
+
+## Settings
+
+The server reads its settings from the environment. `HOST` and `PORT` say where it listens, `HOSTS` lists
+the names that it answers to, and `DATA` is the folder for its data (data/ by default).
 
 Set `JOIN_CODE` to close sign-up, and give the code to those whom you invite. `POST /join` then gets 403
 unless its `join-code` header has exactly that code. Logging in never needs it. The server won't start
 with a code of under 16 bytes, and no header can carry one that has a space at either end. If it's
 unset or empty, anyone may sign up.
 
-## Try it
-
-```sh
-field() { python3 -c "import json, sys; print(json.load(sys.stdin)$1)"; }
-TOKEN=$(curl -s 127.0.0.1:8080/join --json '{"name": "ann", "password": "a long password"}' | field '["token"]')
-api() { path=$1; shift; curl -s "127.0.0.1:8080$path" -H "Authorization: Bearer $TOKEN" "$@"; echo; }
-
-TABLE=/tables/$(api /tables --json '{"name": "Deliveries", "columns":
-  [{"name": "driver"}, {"name": "load", "type": "number", "unit": "lb"}]}' | field '["id"]')
-ROW=$TABLE/rows/$(api $TABLE/rows --json '{"layout": 1, "values": {"driver": "Al Roe", "load": 10}}' | field '["row"]["id"]')
-
-# The designer splits the name and moves to kilograms.
-api $TABLE/changes --json '{"layout": 1, "change":
-  {"op": "split", "column": "driver", "separator": " ", "into": [{"name": "first"}, {"name": "last"}]}}'
-api $TABLE/changes --json '{"layout": 2, "change":
-  {"op": "change_unit", "column": "load", "unit": "kg", "multiply": 0.45359237}}'
-
-# An edit arrives that was made under layout 1.
-api $ROW -X PATCH --json '{"layout": 1, "revision": 1, "values": {"driver": "Cher", "load": 100}}'
-api $ROW               # first is "Cher" and is flagged, and load is "45.359237"
-api "$ROW?layout=1"    # driver is "Cher", and load is "100"
-api $TABLE/repairs     # "Cher" has no separator
-api $ROW/fix --json '{"column": 3, "was": "Cher", "value": "Cher"}'
-```
-
 ## Routes
 
 `POST /join` and `POST /login` take `{name, password}` and return a bearer token, which `POST /logout`
-ends. Below, T is `/tables/:id` and R is `T/rows/:id`. Only a table's designer may use those marked *.
+ends. `GET /healthz` needs no token. Below, T is `/tables/:id` and R is `T/rows/:id`. Only a table's
+designer may use those marked *.
 
 | Route | Body or query | What it does |
 |-|-|-|
@@ -223,94 +239,58 @@ can reach the server.
 
 ## What's proved, and what's tested
 
-The numbers are those of the rules in NOTES.md.
+`stet prove` checks the proofs, and `stet test --scripts` runs the tests. The numbers are those of the
+rules in NOTES.md.
 
-**Proved**
-- What you typed is kept beside the value, through every retype and change of unit. A value is flagged
-  just when it can't be converted, and then its text stays as it was. A text that can't be split is
-  kept whole and flagged, and a combination leaves out neither part (1).
-- A row's repairs are just its flags in today's columns, its late edits to deleted ones and, last, its
-  `check_merge` entries, each with its original text. A fix is kept as typed. A dismissal changes no
-  value, and takes off just what it names. Neither is refused unless it's stale or too long (1, 3, 9).
-- A write's column names mean what they did in the layout that it gives, and a new column never gets
-  an earlier one's id. An edit changes only the columns that retypes, changes of unit, splits and
-  combinations link to its own. Late edits to other deleted columns stay on the list (1, 2).
-- Saving exactly what you read, in any layout, leaves the row as it is, even if its numbers were
-  rounded. An unchanged row gets no new revision (3).
-- Setting places changes none of a row's values. How a number is shown depends only on the full number
-  and the column's places, and a flagged value isn't rounded. Rounding picks the nearest figure, and
-  the even one in a tie (1, 13).
-- A row takes an edit from any revision that's still kept, unless a value is too long. If there's no
-  conflict, your layout has the values that you changed, and its others stay. Each later change then
-  converts yours, up to today's columns, or up to a deletion, which marks it for repair. A value isn't
-  taken if it's the rounded figure that you saw, or if your layout already shows it (1, 3, 4).
-- If your edit replaces a value whose text someone else has changed in your layout, or whose flag has
-  come or gone there, theirs is among the conflicts. There's no conflict if nobody has touched the values
-  that you edited (4).
-- If a late edit replaces a newer value in one of today's columns, that value is listed in full. That
-  leaves out the columns that the edit names, and what retypes and changes of unit alone made of them.
-  An edit lists nothing else, and pushes out an entry only from a column that's left with ten or more (9).
-- A fix changes none of today's other values, whichever column it's typed in. A bulk fix changes a row
-  only if it has the group's flag at that moment. A bulk dismissal takes off just the entries that
-  match, and changes no value. A batch runs only for the designer, and revises no row twice and none
-  of another table (7, 10).
-- A column change only adds to the list of changes, and one that's refused does nothing. It alters no
-  value that a row had, and each new column gets what the change converts (1, 5).
-- No route rewrites a layout or an earlier revision. Each edit makes the next revision, and one is kept
-  under the last number until it expires or its row is deleted (5, 6).
-- Only a table's people can change its rows, and only its first designer its columns or people. Its
+### Proved
+
+These are proved about a row in memory:
+- **Converting keeps what you typed.** A retype or a change of unit flags a value just when it can't
+  convert it, and then leaves its text alone. A text that can't be split is kept whole and flagged, and
+  a combination leaves out neither part. Each flag in today's columns is among the row's repairs (1).
+- **An edit stays with its own columns,** and those that column changes link to them. So an edit to a
+  deleted column never reaches a newer one with the same name (2).
+- **Saving exactly what you read changes nothing,** in any layout, even if its numbers were rounded (3).
+- **A late edit is taken,** unless a value is too long. If it has no conflict, what you changed is
+  passed on through each later change, and the other values in your layout stay as they were. Sending
+  the rounded figure that you read, or a value that your layout already shows, isn't a change (4).
+- **Replacing someone's work is reported.** If you replace a value in your layout whose text has changed
+  since you read it, or whose flag has come or gone, you get a conflict. If you replace one of today's
+  values across a split or a combination, and its text had changed, it's listed as `check_merge` (4, 9).
+- **A column change alters no value that a row had** (5).
+- **A repair spares the rest of the row.** A fix changes none of today's other values, and a dismissal
+  changes no value. A bulk repair only touches a row that has a matching entry at that moment (3, 10).
+- **Rounding works from the full number,** and picks the nearest figure, or the even one in a tie (13).
+
+These are proved for every route:
+- **No layout or earlier revision is rewritten.** A revision is kept until it expires or its row is
+  deleted (5, 6).
+- **Only a table's people change its rows,** and only its designer changes its columns or people. Its
   rows and columns are only read for one of its people, or to check these rules (7).
-- `POST /join` makes no account until the join code's check has passed, and while there's a code, only
-  its exact bytes match (8).
+- **Nobody signs up without passing the join code's check,** which only the exact code does (8).
 
-The proofs about values cover what happens to a row in memory. That the routes hand over the right row
-and values, and store and show the result, is only tested, and a row can still run into the limits
-above. The proofs don't rule out a panic, which fails its request. They trust the library's store, and
-take as given how a number is read and rescaled, and how choices are matched.
+The proofs trust the library's store, and take as given how numbers are read and rescaled, and how
+choices are matched. They don't rule out a panic, which fails its request, or any of the limits above.
+The quotas on tables, people and rows aren't proved, but are checked at each write.
 
-**Checked at run time:** the limits on tables, people and rows, and that a change removes at most one
-revision, at each write.
+### Only tested
 
-**Only tested**
-- That numbers are read and rescaled rightly, that mappings give the right values, that a new or an
-  edited text is cut in the right place, and which combinations are flagged (1, 14).
-- That a value which missed a conversion stays flagged through later changes and edits (15). A
-  combination that's older than that rule can still clear it (see Limits).
-- That a retype is refused if it would skip a change of unit.
-- That an edit of one part of a text keeps the other's boundary, spaces and spelling (1, 4). It can
-  lose a spelling that was corrected after a split (see Limits).
-- That the repair list's pages have each repair once, and that a fix takes no late edit off it. Also
-  each entry's `typed_in`, and that the same misfit in another unit counts as an edit (1, 4).
-- That a layout has all the columns that it should, and that a change is the one that was asked for.
-- That a rounded number is written with the right digits, zeros and sign, which changes keep a
-  column's places, and that setting them revises no row (13).
-- That the rounded figure in another spelling, such as "544.30", is a resave too (3).
-- That a new row starts empty, and that a JSON number or null is taken as it was sent (1, 2).
-- That an earlier revision holds the values that the row had then, that the routes fetch the one that
-  the client gave, and that their replies show what the row holds (3, 4, 6).
-- What an edit with a conflict leaves in the columns that are linked to its own, including how it
-  merges with other people's work on the parts of a split (4).
-- That there's a conflict when your layout shows the same text and flag as before, as when it rounds the
-  other person's change away. Also that undoing a mapping gives one, and a column change alone doesn't (4).
-- That a column which came through no split or combination gets no `check_merge`. Also those entries'
-  order, that none is repeated, that a column keeps just its latest ten, and that they outlast fixes,
-  column changes and restarts (9).
-- What an edit shows in layouts older than its own, and which of those values are flagged (1, 4).
-- That the filters and the summary cover the right entries, and the summary's counts and order.
-- That a fix in an earlier unit reaches today's column as a late edit would, and which `value_in` and
-  which bulk values are refused.
-- That a bulk repair is given the group that was asked for, finds all of its entries and counts them,
-  and that each row ends up as a single fix would leave it (10, 11). Also that a batch saves nothing else,
-  and where it ends.
-- That a bulk repair that's refused or cut off by a crash changes nothing (12).
-- That acknowledged writes survive simulated crashes and disk faults (6).
-- That a deleted row's revisions are erased.
-- That no reply to an outsider depends on what a table holds (7).
-- That the join code is read from its setting and its header, that a short one stops the server, and
-  that no reply or log shows it (8).
+Take everything else as only tested, and these above all:
+- The routes pass on the right row, revision and values, and store and show the result.
+- A column change is the one that was asked for, and a retype that would skip a unit is refused.
+- Numbers are read, rescaled and written rightly, and mappings give the right values.
+- A text is cut in the right place, and an edit of one part keeps the other (14).
+- A value that missed a change of unit stays flagged through later combinations and edits (15).
+- An edit shows the right values in older layouts, and a conflicting one is merged rightly with others'
+  work. It gets a conflict even if your layout hides their change (4).
+- The repair list's pages, filters and summary are complete, and `check_merge` entries last until
+  they're dismissed or pushed out (9).
+- A bulk repair finds its whole group, and changes nothing if it's refused. A bulk fix does what single
+  fixes would (10 to 12).
+- Acknowledged writes survive simulated crashes and disk faults, and a deleted row's revisions are
+  erased (6).
+- No reply to an outsider depends on what a table holds, and no reply or log shows the join code (7, 8).
 
-Rules 1 to 5 are tried on generated histories of changes, late edits, fixes and dismissals, both on a
-row and through the server, and so are rules 9 and 13 to 15 on a row. Rules 10 and 11 are tried on
-generated tables. Rounding is compared with a model that works on digits, and merges with one that knows
-who wrote each word. Its edits never move a word across a split, so only examples say what the merge
-should be when one does.
+Many tests make up histories of column changes, late edits and repairs, and check the rules at each step.
+Rounding and merging are also compared with simple models. The model of merging never moves a word
+across a split, so only examples test that.

@@ -1,5 +1,5 @@
 // A server for shared tables, which accepts rows that were written under old column layouts.
-// NOTES.md lists the rules that must always hold, and README.md says what checks each.
+// NOTES.md lists the rules that must always hold, and README.md says which are proved.
 
 import cores
 import settings
