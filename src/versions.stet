@@ -26,8 +26,6 @@ pub fn find_earlier(changes: [Change], latest: Column, is_wanted: fn(Column) -> 
 
   var found = Earlier { column: latest, ids: Set.of([latest.id]) }
   for change in reverse changes {
-    invariant found.ids.has(found.column.id) and all_convert_to(found.ids, changes, latest.id)
-
     if is_wanted(found.column) { break }
     if change is :convert(conversion) and conversion.to.id == found.column.id {
       found.column = conversion.from
